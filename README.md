@@ -1,0 +1,2 @@
+# views
+Finds ways to answer a join query from saved views.
