@@ -1,0 +1,81 @@
+// Join queries: lists of relation patterns that share variables and constants.
+
+// A number never equals a text, so 7 and '7' are different values.
+pub type Value = number(Int) | text(Text)
+
+pub type Term = variable(Text) | constant(Value)
+
+// Matches the rows of a relation, with one term for each column.
+pub data Pattern { relation: Text, terms: List<Term> }
+
+// Gives a row for `head` whenever its variables can be given values that match all of `body`.
+pub type Query {
+  pub readonly name: Text,
+  pub readonly head: List<Term>,
+  pub readonly body: List<Pattern>,
+}
+
+pub Query is Equal
+
+pub type QueryError = no_patterns | unbound_variable(Text)
+
+// One relation was given two different numbers of columns. That's refused because the patterns
+// could never match each other, so the slip would look like a query that no view can answer.
+pub data ColumnMismatch { relation: Text, first: Size, second: Size }
+
+QueryError is Shown {
+  fn text(self) -> Text {
+    match self {
+      :no_patterns => "a query needs at least one pattern"
+      :unbound_variable(name) => "the head has the variable {name}, which is in no pattern"
+    }
+  }
+}
+
+ColumnMismatch is Shown {
+  fn text(self) -> Text {
+    "{@relation} has {@first.with_noun("column", "columns")} in one pattern and {@second} in another"
+  }
+}
+
+pub fn Query.new(name: Str, take head: List<Term>, take body: List<Pattern>) -> Query
+    fails QueryError | ColumnMismatch {
+  if body.is_empty() { fail QueryError.no_patterns }
+
+  var widths = Widths {}
+  widths.check(body)
+
+  bound = variables_in(body)
+  for variable in variables_of(head) {
+    if not bound.has(variable) { fail QueryError.unbound_variable(variable) }
+  }
+
+  Query { name, head, body }
+}
+
+// How many columns each relation had in the patterns that were checked so far.
+internal data Widths { by_relation: Map<Text, Size> = Map() }
+
+internal fn Widths.check(edit self, patterns: [Pattern]) {
+  for pattern in patterns {
+    second = pattern.terms.size
+    first = @by_relation.get_or_insert(pattern.relation, second)
+    if first != second {
+      fail ColumnMismatch { relation: pattern.relation, first, second }
+    }
+  }
+}
+
+// Both of these list the variables in the order in which they first appear.
+internal fn variables_of(terms: [Term]) -> Set<Text> {
+  var names = Set<Text>()
+  for term in terms {
+    if term is :variable(name) { names.add(name) }
+  }
+
+  names
+}
+
+internal fn variables_in(patterns: [Pattern]) -> Set<Text> {
+  variables_of(patterns.flat_map(pattern => pattern.terms))
+}
