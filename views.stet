@@ -10,3 +10,4 @@ pub type Pattern = query.Pattern
 pub type Query = query.Query
 pub type QueryError = query.QueryError
 pub type ColumnMismatch = query.ColumnMismatch
+pub type SyntaxError = query.SyntaxError

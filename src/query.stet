@@ -1,5 +1,7 @@
 // Join queries: lists of relation patterns that share variables and constants.
 
+part notation
+
 // A number never equals a text, so 7 and '7' are different values.
 pub type Value = number(Int) | text(Text)
 
@@ -78,4 +80,18 @@ internal fn variables_of(terms: [Term]) -> Set<Text> {
 
 internal fn variables_in(patterns: [Pattern]) -> Set<Text> {
   variables_of(patterns.flat_map(pattern => pattern.terms))
+}
+
+// Makes up variables, named _1, _2 and so on, that differ from each other and from those taken.
+internal data FreshNames { taken: Set<Text> = Set(), count: Size = 0 }
+
+internal fn FreshNames.next(edit self) -> Term {
+  @count += 1
+  while @taken.has("_{@count}") { @count += 1 }
+  :variable("_{@count}")
+}
+
+// Puts a new variable in each gap.
+internal fn FreshNames.fill(edit self, terms: [Term?]) -> List<Term> {
+  terms.map(term => term else @next())
 }

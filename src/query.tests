@@ -26,3 +26,53 @@ test "a relation has one number of columns" {
 
 expect "{ColumnMismatch { relation: "edge", first: 1, second: 2 }}"
   == "edge has 1 column in one pattern and 2 in another"
+
+fn reprinted(text: Str) -> Text { "{Query.parse(text)}" }
+
+fn refusal(text: Str) -> Text {
+  _ = Query.parse(text) catch error { return "{error}" }
+  "accepted"
+}
+
+test "text is read into patterns" {
+  query = Query.parse("q(x) :- shop.orders(x, -7, 'it''s', \"7\")")
+  terms: List<Term> = [
+    :variable("x"),
+    :constant(:number(-7)),
+    :constant(:text("it's")),
+    :constant(:text("7")),
+  ]
+
+  expect query == Query.new("q", [:variable("x")], [Pattern { relation: "shop.orders", terms }])
+}
+
+expect reprinted(" q( )\n:- r( x ,y ),\n  open() . ") == "q() :- r(x, y), open()"
+expect reprinted("`my query`(`å`) :- r(`å`, `_`, '')") == "`my query`(`å`) :- r(`å`, `_`, '')"
+
+test "each wildcard is a variable of its own, even beside a name like the ones it's given" {
+  expect reprinted("q(x) :- r(x, _, _), s(_2)") == "q(x) :- r(x, _1, _3), s(_2)"
+}
+
+test "a mistake is reported with its place" {
+  expect refusal("") == "line 1, column 1: expected a name"
+  expect refusal("q(x) :-\n  r(x,)")
+    == "line 2, column 7: expected a variable, a whole number or a text in quotes"
+  expect refusal("q(x) :- r(x, 'a)") == "line 1, column 14: this quote is never closed"
+  expect refusal("q() :- r(9223372036854775808)")
+    == "line 1, column 10: expected a whole number that fits in 64 bits"
+  expect Query.parse("q(x) :- r(x) s(x)") fails SyntaxError { column: 14, .. }
+  expect Query.parse("q(x) :- r(x, 1.5)") fails SyntaxError { column: 15, .. }
+  expect refusal("q(_) :- r(_)") == "the head has the variable _1, which is in no pattern"
+}
+
+test "any query reads back as it was printed" (name: Text, relation: Text, terms: List<Term>) {
+  query = Query.new(name, terms, [Pattern { relation, terms }])
+  expect Query.parse("{query}") == query
+}
+
+test "damaged text is read or refused, and never panics" (at: u8, noise: Text) {
+  text = "q(x, 1) :- r(x, 'a''b', _), `s t`(x, -2)."
+  cut = Int(at) % text.size
+  query = Query.parse("{text[..cut]}{noise}{text[cut + 1..]}") catch _ { return }
+  expect Query.parse("{query}") == query
+}
