@@ -2,6 +2,7 @@
 
 pub module
 
+import ./src/mapping
 import ./src/query
 
 pub type Value = query.Value
@@ -11,3 +12,4 @@ pub type Query = query.Query
 pub type QueryError = query.QueryError
 pub type ColumnMismatch = query.ColumnMismatch
 pub type SyntaxError = query.SyntaxError
+pub type Mapping = mapping.Mapping
