@@ -1,2 +1,2 @@
-# views
+# rewriter
 Finds ways to answer a join query from saved views.

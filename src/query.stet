@@ -56,9 +56,9 @@ pub fn Query.new(name: Str, take head: List<Term>, take body: List<Pattern>) -> 
 }
 
 // How many columns each relation had in the patterns that were checked so far.
-internal data Widths { by_relation: Map<Text, Size> = Map() }
+pub data Widths { by_relation: Map<Text, Size> = Map() }
 
-internal fn Widths.check(edit self, patterns: [Pattern]) {
+pub fn Widths.check(edit self, patterns: [Pattern]) fails ColumnMismatch {
   for pattern in patterns {
     second = pattern.terms.size
     first = @by_relation.get_or_insert(pattern.relation, second)

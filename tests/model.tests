@@ -1,0 +1,85 @@
+// A plain model to test against. It answers queries by running them on data, with nested loops, and
+// uses none of the package's searches or checks.
+
+import random { Rng }
+import rewriter { Fact, Pattern, Query, Term, Value }
+
+pub type Row = List<Value>
+
+pub fn run(head: [Term], body: [Pattern], facts: [Fact]) -> Set<Row> {
+  var matches: List<Map<Text, Value>> = [Map()]
+  for pattern in body {
+    rows = facts.filter(fact => fact.relation == pattern.relation)
+    matches = matches.flat_map(known => rows.filter_map(fact => matched(known, pattern, fact)))
+  }
+
+  Set.of(matches.map(known => head.map(term => match term {
+    :variable(name) => known[name]
+    :constant(value) => value
+  })))
+}
+
+fn matched(take known: Map<Text, Value>, pattern: Pattern, fact: Fact) -> Map<Text, Value>? {
+  for i, term in pattern.terms {
+    expected = match term {
+      :variable(name) => known.get_or_insert(name, fact.values[i])
+      :constant(value) => value
+    }
+
+    if expected != fact.values[i] { return none }
+  }
+
+  known
+}
+
+pub fn answers(query: Query, facts: [Fact]) -> Set<Row> { run(query.head, query.body, facts) }
+
+// Turns each variable into a value of its own. No test uses a constant that starts with ?.
+pub fn frozen_row(terms: [Term]) -> Row {
+  terms.map(term => match term {
+    :variable(name) => :text("?{name}")
+    :constant(value) => value
+  })
+}
+
+// The data that has just what these patterns ask for. If any data can show that a query's answers
+// don't lie within another's, this can.
+pub fn frozen_facts(body: [Pattern]) -> List<Fact> {
+  body.map(pattern => Fact { relation: pattern.relation, values: frozen_row(pattern.terms) })
+}
+
+pub fn is_within(inner: Query, outer: Query) -> Bool {
+  answers(outer, frozen_facts(inner.body)).has(frozen_row(inner.head))
+}
+
+// There are few relations, variables and constants, so that random queries often overlap. One
+// variable has a name like those that the package makes up.
+const relations: List<(Text, Size)> = [("e", 2), ("e", 2), ("e", 2), ("f", 2), ("r", 1), ("t", 3)]
+const variables: List<Text> = ["x", "y", "z", "w", "_1"]
+
+fn random_value(edit rng: Rng) -> Value { :number(rng.below(2)) }
+
+fn random_pattern(edit rng: Rng) -> Pattern {
+  (relation, width) = relations[rng.below(relations.size)]
+  terms: List<Term> = List.filled_by(width, _ => if rng.chance(0.1) {
+    :constant(random_value(edit rng))
+  } else {
+    :variable(variables[rng.below(variables.size)])
+  })
+
+  Pattern { relation, terms }
+}
+
+pub fn random_body(edit rng: Rng, most_patterns: Size) -> List<Pattern> {
+  List.filled_by(1 + rng.below(most_patterns), _ => random_pattern(edit rng))
+}
+
+pub fn random_head(edit rng: Rng, body: [Pattern], width: Size) -> List<Term> {
+  terms = body.flat_map(pattern => pattern.terms)
+  List.filled_by(width, _ => terms[rng.below(terms.size)])
+}
+
+pub fn random_query(edit rng: Rng, width: Size, most_patterns: Size) -> Query {
+  body = random_body(edit rng, most_patterns)
+  Query.new("q", random_head(edit rng, body, width), body)
+}
