@@ -4,6 +4,7 @@ pub module
 
 import ./src/mapping as mappings
 import ./src/meaning { gives }
+import ./src/minimize { needed_patterns }
 import ./src/query as queries
 import ./src/search { find_mapping, shape_of }
 
@@ -16,6 +17,13 @@ pub type ColumnMismatch = queries.ColumnMismatch
 pub type SyntaxError = queries.SyntaxError
 pub type Mapping = mappings.Mapping
 pub type Fact = meaning.Fact
+
+// The evidence that two queries always give the same rows.
+pub data Equivalence { first_to_second: Mapping, second_to_first: Mapping }
+
+// A query without its needless joins. `mapping` turns each pattern of the original into one that
+// was kept.
+pub data Minimized { query: Query, mapping: Mapping }
 
 // Decides whether every answer of `inner` is an answer of `outer`, on any data. If so, it returns
 // the evidence: a mapping that turns outer's head into inner's, and each of outer's patterns into
@@ -38,4 +46,40 @@ pub fn contained_in(inner: Query, outer: Query) -> Mapping? fails ColumnMismatch
   mapping = try find_mapping(shape_of(outer), shape_of(inner))
   if not mappings.shows_containment(mapping, inner, outer) { panic("a wrong mapping was found") }
   mapping
+}
+
+// Decides whether two queries give the same rows on any data.
+pub fn equivalent(first: Query, second: Query) -> Equivalence? fails ColumnMismatch {
+  claim if succeeds and result is some(evidence) {
+    mappings.shows_containment(evidence.first_to_second, second, first)
+      and mappings.shows_containment(evidence.second_to_first, first, second)
+  }
+
+  claim every facts: List<Fact> {
+    every row: List<Value> {
+      if succeeds and result is not none { gives(first, facts, row) == gives(second, facts, row) }
+    }
+  }
+
+  Equivalence {
+    second_to_first: try contained_in(first, second),
+    first_to_second: try contained_in(second, first),
+  }
+}
+
+// Removes every join that makes no difference to the answers. No query with fewer patterns gives
+// the same rows. The patterns that are kept stay in their order.
+pub fn minimize(query: Query) -> Minimized {
+  claim mappings.shows_containment(result.mapping, result.query, query)
+  claim every facts: List<Fact> {
+    every row: List<Value> { gives(result.query, facts, row) == gives(query, facts, row) }
+  }
+
+  smaller = Query.new(query.name, query.head, needed_patterns(shape_of(query))) catch error {
+    panic("minimizing broke a query: {error}")
+  }
+
+  evidence = equivalent(query, smaller) catch error { panic("minimizing broke a query: {error}") }
+  some(both_ways) = evidence else panic("minimizing changed a query's answers")
+  Minimized { query: smaller, mapping: both_ways.first_to_second }
 }
