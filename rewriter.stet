@@ -6,6 +6,7 @@ import ./src/mapping as mappings
 import ./src/meaning { gives }
 import ./src/minimize { needed_patterns }
 import ./src/query as queries
+import ./src/rewriting as rewritings
 import ./src/search { find_mapping, shape_of }
 
 pub type Value = queries.Value
@@ -17,6 +18,12 @@ pub type ColumnMismatch = queries.ColumnMismatch
 pub type SyntaxError = queries.SyntaxError
 pub type Mapping = mappings.Mapping
 pub type Fact = meaning.Fact
+pub type View = rewritings.View
+pub type Rewriting = rewritings.Rewriting
+pub type Scan = rewritings.Scan
+pub type Evidence = rewritings.Evidence
+pub type Source = rewritings.Source
+pub type Match = rewritings.Match
 
 // The evidence that two queries always give the same rows.
 pub data Equivalence { first_to_second: Mapping, second_to_first: Mapping }

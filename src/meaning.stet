@@ -16,6 +16,10 @@ pub spec fn value_of(term: Term, assignment: Assignment) -> Value {
   }
 }
 
+pub spec fn values_of(terms: [Term], assignment: Assignment) -> [Value] {
+  terms.map(term => value_of(term, assignment))
+}
+
 pub spec fn spells(terms: [Term], assignment: Assignment, row: [Value]) -> Bool {
   terms.size == row.size and every i, term in terms { value_of(term, assignment) == row[i] }
 }
