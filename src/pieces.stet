@@ -1,0 +1,130 @@
+// Finds the parts of a query that each view can answer, as the MiniCon algorithm does.
+//
+// If one of the query's variables falls on a column that the view hides, nothing outside the view
+// can be joined with it. So the same scan has to answer every pattern that has that variable, and
+// those patterns make up one piece. Any rewriting splits the query into such pieces.
+
+import bitset { BitSet }
+import ./query { Pattern, Query, Term, variables_of }
+import ./rewriting { View }
+import ./search { Shape }
+import ./unifier { Unifier }
+
+internal data Piece {
+  // A position in the list of views.
+  view: Size,
+  // The positions of the query's patterns that the piece answers, in order.
+  patterns: List<Size>,
+  // The query's term for each column of the view, or none if the piece doesn't need that column.
+  columns: List<Term?>,
+  // The query's terms that have to be equal for the view to apply. Each pair loses some rows.
+  equalities: List<(Term, Term)>,
+}
+
+// Returns the pieces in the order of their first patterns.
+internal fn find_pieces(query: Shape, views: [Frozen<View>]) -> List<Piece> {
+  var start = Draft {}
+  for name in variables_of(query.head) { start.places[name] = :shown }
+
+  var pieces = Set<Piece>()
+  for first in 0..query.body.size {
+    for index, view in views {
+      for draft in start.completions(query, first, view.definition) {
+        pieces.add(draft.piece(index, view.definition))
+      }
+    }
+  }
+
+  pieces.keys()
+}
+
+// Where one of the query's variables fell in the view.
+type Place = shown | hidden(Text)
+
+type Draft {
+  patterns: BitSet = BitSet.new(),
+  places: Map<Text, Place> = Map(),
+  // The query's term for each variable of the view's head that has been met so far.
+  columns: Map<Text, Term> = Map(),
+  unifier: Unifier = Unifier {},
+}
+
+// The finished drafts whose first pattern is `first`.
+fn Draft.completions(self, query: Shape, first: Size, view: Query) -> List<Draft> {
+  var finished = List<Draft>(), pending = @extensions(query, first, view)
+  while pending.pop() is some(draft) {
+    forced = draft.forced_patterns(query)
+    if forced.any(pattern => pattern < first) { continue }  // It was found from that pattern.
+
+    // Taking the pattern with the fewest matches finds a dead end soonest.
+    choices = forced.map(pattern => draft.extensions(query, pattern, view))
+    match choices.min_by(extensions => extensions.size) {
+      some(extensions) => pending.extend(extensions)
+      none => finished.push(draft)
+    }
+  }
+
+  finished.reversed()
+}
+
+// The patterns that the draft doesn't have yet, but has to, since it hides one of their variables.
+fn Draft.forced_patterns(self, query: Shape) -> List<Size> {
+  var forced = List<Size>()
+  for index, pattern in query.body {
+    if not @patterns.has(index) and pattern.terms.any(term => @hides(term)) { forced.push(index) }
+  }
+
+  forced
+}
+
+fn Draft.hides(self, term: Term) -> Bool {
+  term is :variable(name) and @places.get(name) is some(:hidden(_))
+}
+
+// Each way to add one of the query's patterns, by matching it with one of the view's.
+fn Draft.extensions(self, query: Shape, index: Size, view: Query) -> List<Draft> {
+  pattern = query.body[index]
+  var drafts = List<Draft>()
+  for inner in view.body {
+    if inner.relation != pattern.relation { continue }
+
+    var draft = copy self
+    draft.patterns.add(index)
+    if draft.match_pattern(pattern, inner, view) { drafts.push(draft) }
+  }
+
+  drafts
+}
+
+fn Draft.match_pattern(edit self, pattern: Pattern, inner: Pattern, view: Query) -> Bool {
+  for i, term in pattern.terms {
+    if not @match_term(term, inner.terms[i], view) { return false }
+  }
+
+  true
+}
+
+fn Draft.match_term(edit self, term: Term, inner: Term, view: Query) -> Bool {
+  :variable(name) = inner else return @put(term, :shown) and @unifier.unify(term, inner)
+  if not view.head.has(inner) { return @put(term, :hidden(name)) }
+
+  column = copy @columns.get_or_insert(name, term)
+  @put(term, :shown) and @unifier.unify(column, term)
+}
+
+// A variable has one place throughout, and a constant can't be tested against a hidden column.
+fn Draft.put(edit self, term: Term, place: Place) -> Bool {
+  match term {
+    :variable(name) => @places.get_or_insert(name, place) == place
+    :constant(_) => place is :shown
+  }
+}
+
+fn Draft.piece(self, index: Size, view: Query) -> Piece {
+  columns: List<Term?> = view.head.map(term => match term {
+    :variable(name) => @columns.get(name)
+    :constant(_) => term
+  })
+
+  Piece { view: index, patterns: @patterns.list(), columns, equalities: @unifier.equalities() }
+}
