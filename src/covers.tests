@@ -1,0 +1,61 @@
+import random
+
+// Returns the first few complete covers, and how many covers were visited on the way.
+fn search(pattern_count: Size, options: [Option], limit: Size = 1_000_000) -> (List<Cover>, Int) {
+  var covers = Covers.new(pattern_count, copy options), complete = List<Cover>(), visited = 0
+  while complete.size < limit and covers.next() is some(cover) {
+    visited += 1
+    if covers.is_complete(cover) { complete.push(cover) } else { covers.extend(cover) }
+  }
+
+  (complete, visited)
+}
+
+test "options that share a scan are paid for once" {
+  (found, _) = search(2, [
+    Option { patterns: [0], cost: 4 },
+    Option { patterns: [0], cost: 5, sharers: [2] },
+    Option { patterns: [1], cost: 5, sharers: [1] },
+    Option { patterns: [0, 1], cost: 7 },
+  ])
+
+  expect found.map(cover => "{cover.chosen.sorted()} {cover.bound}")
+    == ["[1, 2] 5", "[3] 7", "[0, 2] 9"]
+}
+
+test "options that overlap don't make a cover" {
+  options = [Option { patterns: [0, 1], cost: 1 }, Option { patterns: [1, 2], cost: 1 }]
+  expect search(3, options).0.is_empty()
+}
+
+test "the cheapest of 5^20 covers is found directly, whether or not the costs tie" {
+  step = each(0, 1)
+  options = List.filled_by(100, i => Option { patterns: [i / 5], cost: 10 + step * (4 - i % 5) })
+  (found, visited) = search(20, options, limit: 1)
+  expect found[0].bound == 200 and visited == 21
+}
+
+test "it finds what trying every set of options does, in order of cost" (seed: Int) {
+  var rng = random.new(seed)
+  scan_costs: List<Size> = List.filled_by(5, _ => rng.below(6))
+  scans: List<Size> = List.filled_by(9, _ => rng.below(5))
+  options = List.filled_by(9, i => {
+    count = 1 + rng.below(2)
+    Option {
+      patterns: rng.sample<Size>([0, 1, 2, 3], count),
+      cost: scan_costs[scans[i]],
+      sharers: List.filled_by(9, j => Size(j)).filter(j => j != i and scans[j] == scans[i]),
+    }
+  })
+
+  var expected = List<(i128, List<Size>)>()
+  for bits in 0..(1 << 9) {
+    chosen = BitSet.of_words([u64(bits)]).list()
+    if chosen.flat_map(i => options[i].patterns).sorted() != [0, 1, 2, 3] { continue }
+    expected.push((Set.of(chosen.map(i => scans[i])).keys().sum(scan => scan_costs[scan]), chosen))
+  }
+
+  (found, _) = search(4, options)
+  expect found.map(cover => cover.bound).is_sorted()
+  expect found.map(cover => (cover.bound, cover.chosen.sorted())).sorted() == expected.sorted()
+}
