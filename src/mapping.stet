@@ -5,6 +5,11 @@ import ./query { Pattern, Query, Term, Value }
 
 pub type Mapping = Map<Text, Term>
 
+// Requires the mapping to have each of these variables.
+internal fn mapped(mapping: Mapping, terms: [Term]) -> List<Term> {
+  terms.map(term => if term is :variable(name) { mapping[name] } else { term })
+}
+
 // Whether `mapping` turns outer's head into inner's, and each of outer's patterns into one of
 // inner's.
 pub fn shows_containment(mapping: Mapping, inner: Query, outer: Query) -> Bool {

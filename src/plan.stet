@@ -1,0 +1,82 @@
+// A rewriting that a search has proposed, and how it gets its evidence.
+
+import ./mapping { mapped }
+import ./query { FreshNames, Pattern, Query, Term, variables_of }
+import ./rewriting { Evidence, Match, Rewriting, Scan, Source, view_source }
+import ./search { Shape, find_mapping, shape_of }
+
+pub data Plan { head: List<Term>, scans: List<Scan> }
+
+// What a plan asks of the source, with each scan replaced by its view's patterns.
+internal data Unfolding {
+  head: List<Term>,
+  body: List<Pattern> = [],
+  // Which view's pattern each one came from.
+  origins: List<Match> = [],
+  // The variable that was made up for each one that a scan hides.
+  hidden: Map<Source, Term> = Map(),
+}
+
+internal fn Unfolding.shape(self) -> Shape { Shape { head: @head, body: @body } }
+
+// Each scan gets new variables for those that its view hides, so nothing else can join with them.
+// They avoid the plan's own variables, and any in `names`.
+internal fn Plan.unfold(self, take names: FreshNames = FreshNames {}) -> Unfolding {
+  names.taken.add_all(variables_of(@head + @scans.flat_map(scan => scan.terms)))
+
+  var unfolding = Unfolding { head: @head }
+  for position, scan in @scans {
+    for index, pattern in scan.view.definition.body {
+      terms = pattern.terms.map(term => match view_source(scan, position, term) {
+        :shown(shown) => shown
+        source => unfolding.hidden.get_or_insert_by(source, () => names.next())
+      })
+
+      unfolding.body.push(Pattern { relation: pattern.relation, terms })
+      unfolding.origins.push(Match { scan: position, pattern: index })
+    }
+  }
+
+  unfolding
+}
+
+// Finds the evidence for a plan, and checks it. The searches only propose plans that have some, so
+// a panic here means a bug in one of them.
+pub fn Plan.certify(self, query: Query, is_exact: Bool) -> Rewriting {
+  claim result.is_proved_for(query)
+  claim result.is_exact == is_exact and result.scans == @scans
+
+  evidence = @evidence(query, is_exact) else panic("a rewriting has no evidence")
+  rewriting = Rewriting { name: query.name, head: @head, scans: @scans, is_exact, evidence }
+  if not rewriting.is_proved_for(query) { panic("a rewriting's evidence is wrong") }
+  rewriting
+}
+
+fn Plan.evidence(self, query: Query, is_exact: Bool) -> Evidence? {
+  unfolding = @unfold()
+  mapping = try find_mapping(shape_of(query), unfolding.shape())
+
+  var evidence = Evidence { sources: Map(), matches: [], view_mappings: [] }
+  for name, term in mapping { evidence.sources[name] = unfolding.source_of(term) }
+  for pattern in query.body {
+    image = Pattern { relation: pattern.relation, terms: mapped(mapping, pattern.terms) }
+    evidence.matches.push(unfolding.origins[try unfolding.body.find(image)])
+  }
+
+  if is_exact {
+    for scan in @scans {
+      target = Shape { head: scan.terms, body: query.body }
+      evidence.view_mappings.push(try find_mapping(shape_of(scan.view.definition), target))
+    }
+  }
+
+  evidence
+}
+
+fn Unfolding.source_of(self, term: Term) -> Source {
+  for source, variable in @hidden {
+    if variable == term { return source }
+  }
+
+  :shown(term)
+}
