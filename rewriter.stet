@@ -2,12 +2,13 @@
 
 pub module
 
+import ./src/exact { exact_plans }
 import ./src/mapping as mappings
 import ./src/meaning { gives }
 import ./src/minimize { needed_patterns }
 import ./src/query as queries
-import ./src/rewriting as rewritings
-import ./src/search { find_mapping, shape_of }
+import ./src/rewriting as rewritings { keeps_its_promise, relies_on_no_hidden_column }
+import ./src/search { Shape, find_mapping, shape_of }
 
 pub type Value = queries.Value
 pub type Term = queries.Term
@@ -31,6 +32,13 @@ pub data Equivalence { first_to_second: Mapping, second_to_first: Mapping }
 // A query without its needless joins. `mapping` turns each pattern of the original into one that
 // was kept.
 pub data Minimized { query: Query, mapping: Mapping }
+
+// Two views had this name, so a rewriting couldn't say which of them it reads.
+pub data DuplicateView { name: Text }
+
+DuplicateView is Shown {
+  fn text(self) -> Text { "two views are named {@name}" }
+}
 
 // Decides whether every answer of `inner` is an answer of `outer`, on any data. If so, it returns
 // the evidence: a mapping that turns outer's head into inner's, and each of outer's patterns into
@@ -89,4 +97,33 @@ pub fn minimize(query: Query) -> Minimized {
   evidence = equivalent(query, smaller) catch error { panic("minimizing broke a query: {error}") }
   some(both_ways) = evidence else panic("minimizing changed a query's answers")
   Minimized { query: smaller, mapping: both_ways.first_to_second }
+}
+
+// Returns the rewritings that give just the query's rows, cheapest first. With a `limit`, it stops
+// once it has that many.
+pub fn rewrite_exactly(query: Query, views: [View], limit: Size? = none) -> List<Rewriting>
+    fails ColumnMismatch | DuplicateView {
+  claim if succeeds { result.all(rewriting => rewriting.is_exact) }
+  claim if succeeds { are_sound(result, query) }
+
+  check_views(query, views)
+  minimal = Shape { head: query.head, body: needed_patterns(shape_of(query)) }
+  exact_plans(minimal, views.map(view => Frozen.of(view)), limit)
+    .map(plan => plan.certify(query, is_exact: true))
+}
+
+fn check_views(query: Query, views: [View]) {
+  var widths = queries.Widths {}, names = Set<Str>()
+  widths.check(query.body)
+  for view in views {
+    widths.check(view.definition.body)
+    if not names.add(view.definition.name) { fail DuplicateView { name: view.definition.name } }
+  }
+}
+
+// No rewriting gives a wrong row or uses a hidden column, and an exact one misses no row.
+pub spec fn are_sound(found: [Rewriting], query: Query) -> Bool {
+  every rewriting in found {
+    keeps_its_promise(rewriting, query) and relies_on_no_hidden_column(rewriting, query)
+  }
 }

@@ -19,6 +19,16 @@ internal data Unfolding {
 
 internal fn Unfolding.shape(self) -> Shape { Shape { head: @head, body: @body } }
 
+// The patterns of all the scans but the one at this position.
+internal fn Unfolding.body_without(self, position: Size) -> List<Pattern> {
+  var rest = List<Pattern>()
+  for i, pattern in @body {
+    if @origins[i].scan != position { rest.push(pattern) }
+  }
+
+  rest
+}
+
 // Each scan gets new variables for those that its view hides, so nothing else can join with them.
 // They avoid the plan's own variables, and any in `names`.
 internal fn Plan.unfold(self, take names: FreshNames = FreshNames {}) -> Unfolding {

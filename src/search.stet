@@ -6,7 +6,7 @@
 
 import bitset { BitSet }
 import ./mapping { Mapping }
-import ./query { Pattern, Query, Term }
+import ./query { Pattern, Query, Term, variables_of }
 
 // The parts of a query that a mapping has to preserve.
 pub data Shape { head: [Term], body: [Pattern] }
@@ -20,6 +20,25 @@ pub fn find_mapping(source: Shape, target: Shape) -> Mapping? {
   var choices = try puzzle.first_choices()
   if not puzzle.solve(edit choices, puzzle.all_variables()) { return none }
   puzzle.mapping(choices)
+}
+
+// Finds one such mapping for each thing that the `wanted` terms of the source can be mapped to.
+internal fn find_mappings(source: Shape, target: Shape, wanted: [Term]) -> List<Mapping> {
+  puzzle = Puzzle.of(source, target) else return []
+  variables = variables_of(wanted).map(name => puzzle.variables[name])
+
+  var found = List<Mapping>(), pending: List<Choices> = [puzzle.first_choices() else return []]
+  while pending.pop() is some(taken) {
+    var choices = taken
+    if variables.first_where(each => choices[each].count() > 1) is some(variable) {
+      terms = choices[variable].list().reversed()
+      pending.append(terms.filter_map(term => puzzle.choose(copy choices, variable, term)))
+    } else if puzzle.solve(edit choices, puzzle.all_variables()) {
+      found.push(puzzle.mapping(choices))
+    }
+  }
+
+  found
 }
 
 // The source's variables and the target's terms are known here by their positions in these maps.

@@ -2,7 +2,7 @@
 // uses none of the package's searches or checks.
 
 import random { Rng }
-import rewriter { Fact, Pattern, Query, Term, Value }
+import rewriter { Fact, Pattern, Query, Term, Value, View }
 
 pub type Row = List<Value>
 
@@ -52,6 +52,47 @@ pub fn is_within(inner: Query, outer: Query) -> Bool {
   answers(outer, frozen_facts(inner.body)).has(frozen_row(inner.head))
 }
 
+// What the views hold on this data, as a relation for each.
+pub fn saved_rows(views: [View], facts: [Fact]) -> List<Fact> {
+  views.flat_map(view => {
+    answers(view.definition, facts).map(values => Fact { relation: view.definition.name, values })
+  })
+}
+
+// The least that the source must hold for the views to have these rows. Each value that a view hid
+// becomes a text that starts with #, and is unlike any other.
+pub fn implied_facts(views: [View], saved: [Fact]) -> List<Fact> {
+  var facts = List<Fact>()
+  for number, row in saved {
+    view =
+      views.first_where(each => each.definition.name == row.relation) else panic("no such view")
+    for pattern in view.definition.body {
+      values = pattern.terms.map(term => match view.definition.head.find(term) {
+        some(column) => row.values[column]
+        none => if term is :constant(value) { value } else { :text("#{number} {term}") }
+      })
+
+      facts.push(Fact { relation: pattern.relation, values })
+    }
+  }
+
+  facts
+}
+
+// The answers that follow from the views' rows, whatever else the source holds.
+pub fn certain_answers(query: Query, views: [View], saved: [Fact]) -> Set<Row> {
+  rows = answers(query, implied_facts(views, saved))
+  rows.filter(row => not row.any(value => value is :text(text) and text.starts_with("#")))
+}
+
+pub fn total_cost(views: [View], saved: [Fact]) -> Int {
+  saved.sum(row => views.sum(view => if view.definition.name == row.relation {
+    Int(view.cost)
+  } else {
+    0
+  }))
+}
+
 // There are few relations, variables and constants, so that random queries often overlap. One
 // variable has a name like those that the package makes up.
 const relations: List<(Text, Size)> = [("e", 2), ("e", 2), ("e", 2), ("f", 2), ("r", 1), ("t", 3)]
@@ -82,4 +123,24 @@ pub fn random_head(edit rng: Rng, body: [Pattern], width: Size) -> List<Term> {
 pub fn random_query(edit rng: Rng, width: Size, most_patterns: Size) -> Query {
   body = random_body(edit rng, most_patterns)
   Query.new("q", random_head(edit rng, body, width), body)
+}
+
+// Views that are mostly cut from the query, so that they often fit it, or nearly do.
+pub fn random_views(edit rng: Rng, query: Query) -> List<View> {
+  List.filled_by(1 + rng.below(5), index => {
+    count = 1 + rng.below(min(3, query.body.size))
+    var body = rng.sample(query.body, count)
+    if rng.chance(0.25) { body.push(random_pattern(edit rng)) }
+    if rng.chance(0.25) { body[0] = with_random_term(edit rng, body[0]) }
+
+    var head = Set.of(body.flat_map(pattern => pattern.terms)).keys().filter(_ => rng.chance(0.8))
+    if rng.chance(0.15) { head.append(random_head(edit rng, body, 1)) }
+    View { definition: Query.new("v{index}", head, body), cost: rng.below(5) }
+  })
+}
+
+fn with_random_term(edit rng: Rng, take pattern: Pattern) -> Pattern {
+  column = rng.below(pattern.terms.size)
+  pattern.terms[column] = random_pattern(edit rng).terms[0]
+  pattern
 }

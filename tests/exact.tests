@@ -1,0 +1,119 @@
+import random
+import rewriter { ColumnMismatch, DuplicateView, Fact, Query, View }
+import ./helpers { patterns_of, summary, views_of }
+import ./model
+
+fn exact(query: Str, views: [(Str, Size)], limit: Size? = none) -> List<Text> {
+  rewriter.rewrite_exactly(Query.parse(query), views_of(views), limit).map(summary)
+}
+
+const two_steps = "q(x, z) :- r(x, y), s(y, z)"
+
+test "views are combined, cheapest first, up to the limit" {
+  views: List<(Str, Size)> = [
+    ("both(a, c) :- r(a, b), s(b, c)", 9),
+    ("left(a, b) :- r(a, b)", 3),
+    ("right(b, a) :- s(a, b)", 4),
+  ]
+
+  all: List<Text> = [
+    "exact 7: q(x, z) :- left(x, y), right(z, y)",
+    "exact 9: q(x, z) :- both(x, z)",
+  ]
+  expect exact(two_steps, views) == all
+  limit = each(0..=3)
+  expect exact(two_steps, views, limit) == all.first_items(limit)
+}
+
+test "a view that has the whole join is read once" {
+  views: List<(Str, Size)> = [("v(a, b, c) :- r(a, b), s(b, c)", 5), ("left(a, b) :- r(a, b)", 0)]
+  expect exact(two_steps, views) == ["exact 5: q(x, z) :- v(x, y, z)"]
+}
+
+test "a view that's read twice is paid for twice" {
+  expect exact("q(x, z) :- e(x, y), e(y, z)", [("v(a, b) :- e(a, b)", 5)])
+    == ["exact 10: q(x, z) :- v(x, y), v(y, z)"]
+}
+
+test "views aren't joined on a column that one of them hides" {
+  expect exact(two_steps, [("left(a) :- r(a, b)", 1), ("right(a, b) :- s(a, b)", 1)]).is_empty()
+}
+
+test "views that overlap don't answer a query just by covering all of its patterns" {
+  views: List<(Str, Size)> = [
+    ("v(a, c) :- r(a, b), s(b, c)", 1),
+    ("w(b, d) :- s(b, c), t(c, d)", 1),
+  ]
+  expect exact("q(a, d) :- r(a, b), s(b, c), t(c, d)", views).is_empty()
+}
+
+test "a needless join needs no view" {
+  expect exact("q(x) :- e(x, y), e(z, y)", [("v(a) :- e(a, b)", 1)]) == ["exact 1: q(x) :- v(x)"]
+}
+
+test "a constant filters a view's column, or matches the view's own" {
+  views: List<(Str, Size)> = [
+    ("all(a, b) :- r(a, b)", 3),
+    ("ones(a) :- r(a, 1)", 2),
+    ("twos(a) :- r(a, 2)", 1),
+    ("texts(a) :- r(a, '1')", 1),
+  ]
+
+  expect exact("q(x) :- r(x, 1)", views)
+    == ["exact 2: q(x) :- ones(x)", "exact 3: q(x) :- all(x, 1)"]
+}
+
+test "the views need names of their own, and the query's columns" {
+  expect exact(two_steps, []).is_empty()
+  expect exact(two_steps, [("v(a) :- t(a)", 1), ("v(a) :- u(a)", 1)]) fails DuplicateView {
+    name: "v",
+  }
+
+  expect exact(two_steps, [("v(a) :- r(a)", 1)]) fails ColumnMismatch {
+    relation: "r",
+    first: 2,
+    second: 1,
+  }
+}
+
+// Whether these rows, which the views hold on the query's own data, are enough to answer it.
+fn are_enough(query: Query, views: [View], rows: [Fact]) -> Bool {
+  model.certain_answers(query, views, rows).has(model.frozen_row(query.head))
+}
+
+// Every set of the rows that's enough, and has none to spare.
+fn smallest_sets(query: Query, views: [View], rows: [Fact]) -> List<List<Fact>> {
+  var all: List<List<Fact>> = [[]]
+  for row in rows { all.append(all.map(set => set + [row])) }
+
+  enough = all.filter(set => are_enough(query, views, set))
+  enough.filter(
+    set => not enough.any(other => other.size < set.size and other.all(row => set.has(row)))
+  )
+}
+
+test "it finds just what trying every set of scans does" (seed: Int) {
+  var rng = random.new(seed)
+  for _ in 0..10 {
+    width = rng.below(3)
+    query = model.random_query(edit rng, width, 5)
+    views = model.random_views(edit rng, query)
+    found = rewriter.rewrite_exactly(query, views)
+    expect found.map(rewriting => rewriting.cost()).is_sorted()
+
+    own_rows = model.saved_rows(views, model.frozen_facts(query.body))
+    expect found.is_empty() != are_enough(query, views, own_rows)
+
+    minimal = rewriter.minimize(query).query
+    rows = model.saved_rows(views, model.frozen_facts(minimal.body))
+    if rows.size > 9 { continue }  // The model tries 2^size sets.
+
+    expected = smallest_sets(query, views, rows)
+    expect found.size == expected.size
+    for set in expected {
+      same =
+        try found.first_where(each => Set.of(model.frozen_facts(patterns_of(each))) == Set.of(set))
+      expect same.cost() == model.total_cost(views, set)
+    }
+  }
+}
