@@ -6,6 +6,7 @@ import ./src/exact { exact_plans }
 import ./src/mapping as mappings
 import ./src/meaning { gives }
 import ./src/minimize { needed_patterns }
+import ./src/partial { partial_plans }
 import ./src/query as queries
 import ./src/rewriting as rewritings { keeps_its_promise, relies_on_no_hidden_column }
 import ./src/search { Shape, find_mapping, shape_of }
@@ -99,17 +100,40 @@ pub fn minimize(query: Query) -> Minimized {
   Minimized { query: smaller, mapping: both_ways.first_to_second }
 }
 
-// Returns the rewritings that give just the query's rows, cheapest first. With a `limit`, it stops
-// once it has that many.
+// Returns ways to answer the query from the views alone, cheapest first. None has a needless join.
+// A partial one is left out if another gives all of its rows and costs no more.
+//
+// There can be very many, so pass a `limit` unless you need them all. Partial ones come before the
+// exact ones and may fill it, so if only an exact one will do, call `rewrite_exactly`. A limit
+// can miss a partial rewriting that only becomes cheap once its own needless joins are removed.
+pub fn rewrite(query: Query, views: [View], limit: Size? = none) -> List<Rewriting>
+    fails ColumnMismatch | DuplicateView {
+  claim if succeeds { are_sound(result, query) and are_cheapest_first(result) }
+
+  exact = rewrite_exactly(query, views, limit)
+  exact_cost = exact.first().map(rewriting => rewriting.cost())
+
+  minimal = Shape { head: query.head, body: needed_patterns(shape_of(query)) }
+  plans = partial_plans(minimal, views.map(view => Frozen.of(view)), exact_cost, limit)
+  cheapest(plans.map(plan => plan.certify(query, is_exact: false)) + exact, limit)
+}
+
+// Like `rewrite`, but returns only the exact rewritings, and is quicker.
 pub fn rewrite_exactly(query: Query, views: [View], limit: Size? = none) -> List<Rewriting>
     fails ColumnMismatch | DuplicateView {
+  claim if succeeds { are_sound(result, query) and are_cheapest_first(result) }
   claim if succeeds { result.all(rewriting => rewriting.is_exact) }
-  claim if succeeds { are_sound(result, query) }
 
   check_views(query, views)
   minimal = Shape { head: query.head, body: needed_patterns(shape_of(query)) }
-  exact_plans(minimal, views.map(view => Frozen.of(view)), limit)
-    .map(plan => plan.certify(query, is_exact: true))
+  plans = exact_plans(minimal, views.map(view => Frozen.of(view)), limit)
+  cheapest(plans.map(plan => plan.certify(query, is_exact: true)), limit)
+}
+
+fn cheapest(take found: List<Rewriting>, limit: Size?) -> List<Rewriting> {
+  found.sort_by(rewriting => rewriting.cost())
+  if limit is some(most) { found.truncate(most) }
+  found
 }
 
 fn check_views(query: Query, views: [View]) {
@@ -125,5 +149,11 @@ fn check_views(query: Query, views: [View]) {
 pub spec fn are_sound(found: [Rewriting], query: Query) -> Bool {
   every rewriting in found {
     keeps_its_promise(rewriting, query) and relies_on_no_hidden_column(rewriting, query)
+  }
+}
+
+pub spec fn are_cheapest_first(found: [Rewriting]) -> Bool {
+  every i in 1..found.size {
+    found[i - 1].scans.sum(scan => scan.view.cost) <= found[i].scans.sum(scan => scan.view.cost)
   }
 }

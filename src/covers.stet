@@ -84,7 +84,8 @@ fn Covers.fits(self, cover: Cover, index: Size) -> Bool {
   not @options[index].patterns.any(pattern => cover.covered.has(pattern))
 }
 
-fn Covers.offer(edit self, take cover: Cover) {
+// Queues a cover, unless it can't be completed.
+internal fn Covers.offer(edit self, take cover: Cover) {
   rest = @least_to_finish(cover) else return
   cover.bound = max(cover.bound, cover.paid.sum(index => i128(@options[index].cost)) + rest)
   @entry_count += 1

@@ -12,6 +12,10 @@ internal fn Unifier.resolve(self, term: Term) -> Term {
   current
 }
 
+internal fn Unifier.resolve_all(self, terms: [Term]) -> List<Term> {
+  terms.map(term => @resolve(term))
+}
+
 // Makes two terms equal, or returns false if they stand for different constants.
 internal fn Unifier.unify(edit self, first: Term, second: Term) -> Bool {
   match (@resolve(first), @resolve(second)) {

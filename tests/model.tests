@@ -8,9 +8,15 @@ pub type Row = List<Value>
 
 pub fn run(head: [Term], body: [Pattern], facts: [Fact]) -> Set<Row> {
   var matches: List<Map<Text, Value>> = [Map()]
-  for pattern in body {
+  for i, pattern in body {
     rows = facts.filter(fact => fact.relation == pattern.relation)
     matches = matches.flat_map(known => rows.filter_map(fact => matched(known, pattern, fact)))
+
+    // Forgetting the variables that aren't used again keeps cross products small.
+    later = head + body[i + 1..].flat_map(each => each.terms)
+    for edit known in matches { known.retain((name, _) => later.has(:variable(name))) }
+    matches = Set.of(matches.map(known => known.map((name, value) => (name, value))))
+      .map(pairs => Map.of_pairs(pairs))
   }
 
   Set.of(matches.map(known => head.map(term => match term {
@@ -109,6 +115,13 @@ fn random_pattern(edit rng: Rng) -> Pattern {
   })
 
   Pattern { relation, terms }
+}
+
+pub fn random_facts(edit rng: Rng) -> List<Fact> {
+  List.filled_by(rng.below(20), _ => {
+    (relation, width) = relations[rng.below(relations.size)]
+    Fact { relation, values: List.filled_by(width, _ => Value.number(rng.below(3))) }
+  })
 }
 
 pub fn random_body(edit rng: Rng, most_patterns: Size) -> List<Pattern> {

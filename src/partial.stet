@@ -1,0 +1,165 @@
+// Searches for partial rewritings.
+//
+// Any cover of the query by pieces gives only right rows, and all of the covers together give every
+// row that the views can vouch for. Most add nothing to a cheaper one, and are dropped.
+
+import ./covers { Cover, Covers, Option }
+import ./exact { exact_plans }
+import ./minimize { needed_patterns }
+import ./pieces { Piece, find_pieces }
+import ./plan { Plan, Unfolding }
+import ./query { FreshNames, Pattern, Term, variables_in }
+import ./rewriting { Scan, View }
+import ./search { Shape, find_mapping }
+import ./unifier { Unifier }
+
+type Found { plan: Plan, cost: i128, unfolding: Unfolding }
+
+// `exact_cost` is the cost of the cheapest exact rewriting, if there is one. That one gives every
+// row, so only plans that cost less are returned, which also means that none of them is exact.
+pub fn partial_plans(
+  query: Shape,
+  views: [Frozen<View>],
+  exact_cost: i128?,
+  limit: Size?,
+) -> List<Plan> {
+  names = FreshNames { taken: variables_in(query.body) }
+  affordable = views.filter(view => is_cheaper(view.cost, exact_cost))
+  pieces = find_pieces(query, affordable)
+  var covers = Covers.new(query.body.size, options_for(pieces, affordable))
+  var found = List<Found>(), postponed = List<Cover>()
+  while covers.next() is some(cover) and is_cheaper(cover.bound, exact_cost) {
+    best = found.first_items(limit else found.size)
+    is_full = best.size == limit and best.all(each => each.cost <= cover.bound)
+    if is_full and best.all(each => each.cost < cover.bound) { break }
+
+    chosen = cover.chosen.map(index => pieces[index])
+    draft = Draft.of(query, affordable, chosen, copy names) else continue
+    if found.any(each => outdoes(each.unfolding, each.cost, draft.unfolding, cover.bound)) {
+      continue
+    }
+
+    if is_full
+        and not best.any(each => outdoes(draft.unfolding, cover.bound, each.unfolding, each.cost)) {
+      // There's no room for another plan of this cost, unless it could replace one.
+      postponed.push(cover)
+    } else if not covers.is_complete(cover) {
+      covers.extend(cover)
+    } else {
+      candidate = draft.tidied(names)
+      if is_cheaper(candidate.cost, exact_cost) and add_unless_outdone(edit found, candidate) {
+        // It may have replaced several, which makes room again.
+        while postponed.pop() is some(waiting) { covers.offer(waiting) }
+      }
+    }
+  }
+
+  found.map(each => each.plan)
+}
+
+fn is_cheaper(cost: i128, exact_cost: i128?) -> Bool {
+  if exact_cost is some(exact) { cost < exact } else { true }
+}
+
+// Whether the first gives all the rows that the other does, and costs no more.
+fn outdoes(first: Unfolding, cost: i128, other: Unfolding, other_cost: i128) -> Bool {
+  cost <= other_cost and find_mapping(first.shape(), other.shape()) is not none
+}
+
+// Keeps `found` in order of cost, and drops the plans that the new one outdoes.
+fn add_unless_outdone(edit found: List<Found>, take new: Found) -> Bool {
+  if found.any(each => outdoes(each.unfolding, each.cost, new.unfolding, new.cost)) { return false }
+  found.retain(each => not outdoes(new.unfolding, new.cost, each.unfolding, each.cost))
+  found.insert(found.partition_point(each => each.cost <= new.cost), new)
+  true
+}
+
+// Whether two pieces really end up in one scan is only known once the plan is tidied. Supposing
+// that they do keeps the search's bound from being too high.
+fn options_for(pieces: [Piece], views: [Frozen<View>]) -> List<Option> {
+  var by_view = List.filled(views.size, List<Size>())
+  for index, piece in pieces { by_view[piece.view].push(index) }
+
+  pieces.map(piece => Option {
+    patterns: piece.patterns,
+    cost: views[piece.view].cost,
+    sharers: by_view[piece.view].filter(other => may_share_a_scan(piece, pieces[other])),
+  })
+}
+
+fn may_share_a_scan(first: Piece, second: Piece) -> Bool {
+  if first.patterns.any(pattern => second.patterns.has(pattern)) { return false }
+  for i, column in first.columns {
+    if column is some(term) and second.columns[i] is some(other) and term != other { return false }
+  }
+
+  true
+}
+
+// Some pieces, each with a scan of its own. The unfolding also has the query's patterns that aren't
+// covered yet, so it gives every row that any plan with these pieces could.
+type Draft { views: List<Frozen<View>>, unfolding: Unfolding }
+
+// Returns none if the pieces need one variable to equal two constants.
+fn Draft.of(
+  query: Shape,
+  views: [Frozen<View>],
+  pieces: [Piece],
+  take names: FreshNames,
+) -> Draft? {
+  var unifier = Unifier {}
+  for (first, second) in pieces.flat_map(piece => piece.equalities) {
+    if not unifier.unify(first, second) { return none }
+  }
+
+  scans = pieces.map(piece => {
+    view = views[piece.view]
+    Scan { view, terms: unifier.resolve_all(filled(piece, view.definition.head, edit names)) }
+  })
+
+  var unfolding = Plan { head: unifier.resolve_all(query.head), scans }.unfold(names)
+  for index, pattern in query.body {
+    if pieces.any(piece => piece.patterns.has(index)) { continue }
+    unfolding.body.push(Pattern { ..pattern, terms: unifier.resolve_all(pattern.terms) })
+  }
+
+  Draft { views: Set.of(pieces.map(piece => piece.view)).map(index => views[index]), unfolding }
+}
+
+// Gives a new variable to each column that the piece doesn't need. Where the view repeats a column,
+// so does the result.
+fn filled(piece: Piece, head: [Term], edit names: FreshNames) -> List<Term> {
+  var made_up = Map<Term, Term>(), terms = List<Term>()
+  for i, column in piece.columns {
+    terms.push(column else made_up.get_or_insert_by(head[i], () => names.next()))
+  }
+
+  terms
+}
+
+// The cheapest plan that gives the same rows from the same views. That merges the scans that can be
+// merged, and drops any that's needless.
+fn Draft.tidied(self, names: FreshNames) -> Found {
+  minimal = Shape { head: @unfolding.head, body: needed_patterns(@unfolding.shape()) }
+  [plan] =
+    exact_plans(minimal, @views, limit: 1) else panic("a plan doesn't answer its own unfolding")
+  Found {
+    plan: renumbered(plan, names),
+    cost: plan.scans.sum(scan => i128(scan.view.cost)),
+    unfolding: plan.unfold(),
+  }
+}
+
+// Names the made-up variables in order, without the gaps that tidying left.
+fn renumbered(take plan: Plan, take names: FreshNames) -> Plan {
+  var renamed = Map<Text, Term>()
+  for edit scan in plan.scans {
+    for edit term in scan.terms {
+      if term is :variable(name) and not names.taken.has(name) {
+        term = copy renamed.get_or_insert_by(name, () => names.next())
+      }
+    }
+  }
+
+  plan
+}

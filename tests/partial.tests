@@ -1,0 +1,178 @@
+import random
+import rewriter { Fact, Query, Rewriting, View }
+import ./helpers { patterns_of, summary, views_of }
+import ./model { Row }
+
+fn rewritings(query: Str, views: [(Str, Size)], limit: Size? = none) -> List<Text> {
+  rewriter.rewrite(Query.parse(query), views_of(views), limit).map(summary)
+}
+
+test "a partial rewriting is offered only if it's cheaper than an exact one" {
+  views: List<(Str, Size)> = [
+    ("all(a) :- r(a)", 5),
+    ("red(a) :- r(a), red(a)", 2),
+    ("big(a) :- r(a), big(a)", 5),
+  ]
+
+  expect rewritings("q(x) :- r(x)", views)
+    == ["partial 2: q(x) :- red(x)", "exact 5: q(x) :- all(x)"]
+  expect rewritings("q(x) :- r(x)", views, limit: 1) == ["partial 2: q(x) :- red(x)"]
+  expect rewritings("q(x) :- r(x)", views, limit: 0).is_empty()
+}
+
+test "a narrower rewriting is kept only if it's cheaper, whichever view comes first" {
+  cost = each(1, 2, 3)
+  var views: List<(Str, Size)> = [
+    ("few(a) :- r(a), red(a), big(a)", cost),
+    ("more(a) :- r(a), red(a)", 2),
+  ]
+  if each(false, true) { views.reverse() }
+
+  narrower: List<Text> = if cost == 1 { ["partial 1: q(x) :- few(x)"] } else { [] }
+  expect rewritings("q(x) :- r(x)", views) == narrower + ["partial 2: q(x) :- more(x)"]
+}
+
+test "a limit doesn't let a narrow rewriting in ahead of a wider one of the same cost" {
+  views: List<(Str, Size)> = [
+    ("few(a) :- r(a), red(a), big(a)", 1),
+    ("old(a) :- r(a), red(a), old(a)", 1),
+    ("blue(a) :- r(a), blue(a)", 1),
+    ("more(a) :- r(a), red(a)", 1),
+  ]
+
+  expect rewritings("q(x) :- r(x)", views, limit: 1) == ["partial 1: q(x) :- more(x)"]
+  expect rewritings("q(x) :- r(x)", views, limit: 2).sorted()
+    == ["partial 1: q(x) :- blue(x)", "partial 1: q(x) :- more(x)"]
+}
+
+test "a view's constants and repeated columns show in the head" {
+  views: List<(Str, Size)> = [("ones(a) :- r(a, 1)", 1), ("loops(a) :- r(a, a)", 2)]
+  expect rewritings("q(x, y) :- r(x, y)", views)
+    == ["partial 1: q(x, 1) :- ones(x)", "partial 2: q(x, x) :- loops(x)"]
+}
+
+test "a column that a view has fixed filters the other views, unless they disagree" {
+  views: List<(Str, Size)> = [
+    ("ones(a) :- r(a, 1)", 1),
+    ("twos(a) :- s(2, a)", 1),
+    ("right(a, b) :- s(a, b)", 3),
+  ]
+
+  expect rewritings("q(x, z) :- r(x, y), s(y, z)", views)
+    == ["partial 4: q(x, z) :- ones(x), right(1, z)"]
+}
+
+test "a view that has the whole join is read once, and its spare columns get new names" {
+  views: List<(Str, Size)> = [("v(a, b, c, d) :- r(a, b), s(b, c), t(c, d)", 5)]
+  expect rewritings("q(x, _1) :- r(x, y), s(y, _1)", views)
+    == ["partial 5: q(x, _1) :- v(x, y, _1, _2)"]
+}
+
+test "a view is read twice if reading it once would lose rows" {
+  views: List<(Str, Size)> = [("v(a, b, c) :- r(a, b), s(b, c), t(a, c)", 5)]
+  expect rewritings("q(x, z) :- r(x, y), s(y, z)", views)
+    == ["partial 10: q(x, z) :- v(x, y, _1), v(_2, y, z)"]
+}
+
+test "not even a partial rewriting joins on a hidden column" {
+  views: List<(Str, Size)> = [("left(a) :- r(a, b)", 1), ("right(c) :- s(b, c)", 1)]
+  expect rewritings("q(x, z) :- r(x, y), s(y, z)", views).is_empty()
+}
+
+fn rows_of(rewriting: Rewriting, saved: [Fact]) -> Set<Row> {
+  model.run(rewriting.head, patterns_of(rewriting), saved)
+}
+
+fn check_on(facts: [Fact], query: Query, views: [View], found: [Rewriting]) {
+  saved = model.saved_rows(views, facts)
+  answers = model.answers(query, facts)
+  var together = Set<Row>()
+  for rewriting in found {
+    rows = rows_of(rewriting, saved)
+    expect answers.has_all(rows) and (rows == answers or not rewriting.is_exact)
+    together.add_all(rows)
+  }
+
+  expect together == model.certain_answers(query, views, saved)
+}
+
+test "on data, no row is wrong, and together they give every row that the views vouch for" (
+  seed: Int,
+) {
+  var rng = random.new(seed)
+  for _ in 0..10 {
+    width = rng.below(3)
+    query = model.random_query(edit rng, width, 4)
+    views = model.random_views(edit rng, query)
+    found = rewriter.rewrite(query, views)
+    check_on(model.frozen_facts(query.body), query, views, found)
+    check_on(model.frozen_facts(views.flat_map(view => view.definition.body)), query, views, found)
+    for _ in 0..3 { check_on(model.random_facts(edit rng), query, views, found) }
+  }
+}
+
+// Whether `wider` gives every row that these scans do, judged on the least data that they need.
+fn gives_all_of(wider: Rewriting, head: Row, scans: [Fact], views: [View]) -> Bool {
+  rows_of(wider, model.saved_rows(views, model.implied_facts(views, scans))).has(head)
+}
+
+test "none is wrongly called partial, has a needless scan or is outdone by another" (seed: Int) {
+  var rng = random.new(seed)
+  for _ in 0..10 {
+    width = rng.below(3)
+    query = model.random_query(edit rng, width, 4)
+    views = model.random_views(edit rng, query)
+    own_rows = model.saved_rows(views, model.frozen_facts(query.body))
+    found = rewriter.rewrite(query, views)
+    for index, rewriting in found {
+      expect rewriting.is_exact == rows_of(rewriting, own_rows).has(model.frozen_row(query.head))
+
+      head = model.frozen_row(rewriting.head)
+      scans = model.frozen_facts(patterns_of(rewriting))
+      for i in 0..scans.size {
+        expect not gives_all_of(rewriting, head, scans[..i] + scans[i + 1..], views)
+      }
+
+      for other_index, other in found {
+        if rewriting.is_exact or other_index == index or other.cost() > rewriting.cost() {
+          continue
+        }
+
+        expect not gives_all_of(other, head, scans, views)
+      }
+    }
+
+    // A limit may miss a cheap rewriting, and so keep one that it would have outdone.
+    expect min(2, found.size) <= rewriter.rewrite(query, views, limit: 2).size <= 2
+  }
+}
+
+// A run of the chain r0(x0, x1), r1(x1, x2), r2(x2, x3), with some filters and hidden columns.
+fn random_run(edit rng: random.Rng, name: Str) -> View {
+  first = rng.below(3)
+  last = rng.between(first, 2)
+  var head: List<Text> = ["x{first}", "x{last + 1}"], body = List<Text>()
+  for i in first..=last {
+    body.push("r{i}(x{i}, x{i + 1})")
+    if i > first and rng.chance(0.5) { head.push("x{i}") }
+    for filter in ["red", "big"] {
+      if rng.chance(0.5) { body.push("{filter}(x{i})") }
+    }
+  }
+
+  View {
+    definition: Query.parse("{name}({head.join(", ")}) :- {body.join(", ")}"),
+    cost: 1 + rng.below(3),
+  }
+}
+
+test "where no scan can absorb another, a limit gives the cheapest of the whole list" (seed: Int) {
+  var rng = random.new(seed)
+  query = Query.parse("q(x0, x3) :- r0(x0, x1), r1(x1, x2), r2(x2, x3)")
+  views = List.filled_by(9, i => random_run(edit rng, "v{i}"))
+  all = rewriter.rewrite(query, views)
+  for limit in 1..=3 {
+    few = rewriter.rewrite(query, views, limit)
+    expect few.map(each => each.cost()) == all.first_items(limit).map(each => each.cost())
+  }
+}
