@@ -1,0 +1,104 @@
+// Runs large queries and catalogs through the package, checks what's found, and prints the times.
+
+import random { Rng }
+import rewriter { Query, View }
+
+data WrongCount { workload: Text, expected: Int, found: Int }
+
+fn measure<E>(workload: Str, expected: Int, count: fn() -> Int fails E) {
+  start = Clock.monotonic()
+  found = count()
+  Console.print("{workload}: {found} in {Clock.monotonic() - start}")
+  if found != expected { fail WrongCount { workload, expected, found } }
+}
+
+fn joined(count: Size, part: fn(Int) -> Text) -> Text {
+  List.filled_by(count, i => part(i)).join(", ")
+}
+
+fn view(text: Str, cost: Size = 1) -> View { View { definition: Query.parse(text), cost } }
+
+fn chain(size: Size) -> Query {
+  Query.parse("q(x0, x{size}) :- {joined(size, i => "r{i}(x{i}, x{i + 1})")}")
+}
+
+fn path(size: Size) -> Query {
+  Query.parse("q(x0, x{size}) :- {joined(size, i => "e(x{i}, x{i + 1})")}")
+}
+
+// A run of up to four of 200 chained relations, which hides some columns and may have a filter.
+fn random_run(edit rng: Rng, index: Int, filter_chance: F64) -> View {
+  first = rng.below(200)
+  size = 1 + rng.below(4)
+  shown = List.filled_by(size + 1, i => i).filter(i => i == 0 or i == size or rng.chance(0.5))
+  body = joined(size, i => "r{first + i}(x{i}, x{i + 1})")
+  filter = if rng.chance(filter_chance) { ", f{rng.below(20)}(x0)" } else { "" }
+  view("v{index}({shown.map(i => "x{i}").join(", ")}) :- {body}{filter}", 1 + rng.below(1000))
+}
+
+fn catalogs() {
+  var rng = random.new(1)
+  mixed = List.filled_by(10_000, i => random_run(edit rng, i, 0.5))
+  measure(
+    "20 joins, 10,000 views, first 100 exact",
+    100,
+    () => rewriter.rewrite_exactly(chain(20), mixed, 100).size,
+  )
+  measure(
+    "20 joins, 10,000 views, first 100",
+    100,
+    () => rewriter.rewrite(chain(20), mixed, 100).size,
+  )
+
+  filtered = List.filled_by(10_000, i => random_run(edit rng, i, 1.0))
+  measure(
+    "20 joins, 10,000 filtered views, first 100",
+    100,
+    () => rewriter.rewrite(chain(20), filtered, 100).size,
+  )
+}
+
+fn many_rewritings() {
+  copies = List.filled_by(40, i => view("v{i}(a, b) :- r{i / 10}(a, b)"))
+  measure("all of 10^4 exact", 10_000, () => rewriter.rewrite(chain(4), copies).size)
+
+  colors = List.filled_by(5, i => view("v{i}(a, b) :- e(a, b), color(a, {i})"))
+  measure("all of 5^4 partial", 625, () => rewriter.rewrite(path(4), colors).size)
+  measure("first 10 of 5^20 partial", 10, () => rewriter.rewrite(path(20), colors, 10).size)
+}
+
+fn self_joins() {
+  hops = [
+    view("one(a, b) :- e(a, b)", 2),
+    view("two(a, b, c) :- e(a, b), e(b, c)", 3),
+    view("skip(a, c) :- e(a, b), e(b, c)", 3),
+  ]
+  measure("a path of 40, first 10", 10, () => rewriter.rewrite(path(40), hops, 10).size)
+
+  twice = Query.parse("q(x0) :- {joined(100, i => "e(x{i}, x{i + 1}), e(x{i}, y{i})")}")
+  measure("200 patterns minimized", 100, () => rewriter.minimize(twice).query.body.size)
+
+  star = "({joined(5, i => "y{i}")}) :- {joined(5, i => "e(x, y{i})")}"
+  measure(
+    "a star of 5 like arms",
+    1,
+    () => rewriter.rewrite(Query.parse("q{star}"), [view("v{star}")], 1).size,
+  )
+}
+
+// A view of the whole query, and one for each of its patterns. Any mix of them is a cover.
+fn wide_view() {
+  head = joined(30, i => "y{i}")
+  body = joined(30, i => "r{i}(x, y{i})")
+  query = Query.parse("q({head}) :- {body}")
+  singles = List.filled_by(30, i => view("v{i}(x, y) :- r{i}(x, y)"))
+  whole = [view("whole(x, {head}) :- {body}", 10), view("red(x, {head}) :- {body}, red(x)", 5)]
+  measure("30 arms, saved whole and singly", 3, () => rewriter.rewrite(query, singles + whole).size)
+}
+
+fn main() {
+  catalogs()
+  many_rewritings()
+  self_joins()
+  wide_view()
+}
