@@ -1,18 +1,22 @@
 // Finds the joins that a query can do without.
 
+import ./mapping { mapped }
 import ./query { Pattern }
 import ./search { Shape, find_mapping }
 
-// A pattern is needless if the query maps into the rest. One pass is enough, since a pattern that's
-// needed is still needed once others have gone. It runs backward, so that of two patterns that do
-// the same job, the first is kept.
+// A pattern is needless if the query maps into the rest, and then so is every other pattern that
+// the mapping doesn't land on. One pass is enough, since a pattern that's needed is still needed
+// once others have gone. It runs backward, so that of two that do the same job, the first is kept.
 pub fn needed_patterns(query: Shape) -> List<Pattern> {
-  var kept = copy query.body
-  for index in reverse 0..kept.size {
-    rest = kept[..index] + kept[index + 1..]
-    is_needless =
-      find_mapping(Shape { ..query, body: kept }, Shape { ..query, body: rest }) is not none
-    if is_needless { kept = rest }
+  var kept = Set.of(query.body).keys()
+  for pattern in reverse query.body {
+    if not kept.has(pattern) { continue }
+
+    rest = kept.filter(other => other != pattern)
+    mapping =
+      find_mapping(Shape { ..query, body: kept }, Shape { ..query, body: rest }) else continue
+    image = Set.of(kept.map(each => Pattern { ..each, terms: mapped(mapping, each.terms) }))
+    kept.retain(each => image.has(each))
   }
 
   kept
