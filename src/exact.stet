@@ -38,8 +38,7 @@ type Candidates { scans: List<Scan> = [], options: List<Option> = [], scan_of: L
 
 fn Candidates.of(query: Shape, views: [Frozen<View>]) -> Candidates {
   var parts_by_scan = Map<(Size, List<Term>), Set<List<Size>>>()
-  for piece in find_pieces(query, views) {
-    if not piece.equalities.is_empty() { continue }
+  for piece in find_pieces(query, views, allows_equalities: false) {
     for terms in lossless_fillings(piece, views[piece.view].definition, query) {
       parts_by_scan.get_or_insert((piece.view, terms), Set()).add(piece.patterns)
     }

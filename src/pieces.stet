@@ -21,9 +21,14 @@ internal data Piece {
   equalities: List<(Term, Term)>,
 }
 
-// Returns the pieces in the order of their first patterns.
-internal fn find_pieces(query: Shape, views: [Frozen<View>]) -> List<Piece> {
-  var start = Draft {}
+// Returns the pieces in the order of their first patterns. Those with equalities can far outnumber
+// the rest, so a caller that has no use for them can say so.
+internal fn find_pieces(
+  query: Shape,
+  views: [Frozen<View>],
+  allows_equalities: Bool = true,
+) -> List<Piece> {
+  var start = Draft { allows_equalities }
   for name in variables_of(query.head) { start.places[name] = :shown }
 
   var pieces = Set<Piece>()
@@ -42,6 +47,7 @@ internal fn find_pieces(query: Shape, views: [Frozen<View>]) -> List<Piece> {
 type Place = shown | hidden(Text)
 
 type Draft {
+  allows_equalities: Bool,
   patterns: BitSet = BitSet.new(),
   places: Map<Text, Place> = Map(),
   // The query's term for each variable of the view's head that has been met so far.
@@ -101,7 +107,7 @@ fn Draft.match_pattern(edit self, pattern: Pattern, inner: Pattern, view: Query)
     if not @match_term(term, inner.terms[i], view) { return false }
   }
 
-  true
+  @allows_equalities or @unifier.replacements.is_empty()
 }
 
 fn Draft.match_term(edit self, term: Term, inner: Term, view: Query) -> Bool {

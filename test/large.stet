@@ -78,9 +78,9 @@ fn self_joins() {
   twice = Query.parse("q(x0) :- {joined(100, i => "e(x{i}, x{i + 1}), e(x{i}, y{i})")}")
   measure("200 patterns minimized", 100, () => rewriter.minimize(twice).query.body.size)
 
-  star = "({joined(5, i => "y{i}")}) :- {joined(5, i => "e(x, y{i})")}"
+  star = "({joined(7, i => "y{i}")}) :- {joined(7, i => "e(x, y{i})")}"
   measure(
-    "a star of 5 like arms",
+    "a star of 7 like arms",
     1,
     () => rewriter.rewrite(Query.parse("q{star}"), [view("v{star}")], 1).size,
   )
