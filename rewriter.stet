@@ -145,10 +145,13 @@ fn check_views(query: Query, views: [View]) {
   }
 }
 
-// No rewriting gives a wrong row or uses a hidden column, and an exact one misses no row.
+// No rewriting gives a wrong row or uses a hidden column, an exact one misses no row, and each has
+// evidence that passes the check.
 pub spec fn are_sound(found: [Rewriting], query: Query) -> Bool {
   every rewriting in found {
-    keeps_its_promise(rewriting, query) and relies_on_no_hidden_column(rewriting, query)
+    keeps_its_promise(rewriting, query)
+      and relies_on_no_hidden_column(rewriting, query)
+      and rewriting.is_proved_for(query)
   }
 }
 
