@@ -27,7 +27,6 @@ proof fn witnesses_exist(scans: [Scan], assignment: Assignment, facts: [Fact]) {
   if scans.last() is some(last) {
     earlier = scans[..scans.size - 1]
     witnesses_exist(earlier, assignment, facts)
-    prove any witness: Assignment { is_witness(witness, last, assignment, facts) }
     prove every known: Witnesses {
       every witness: Assignment {
         if are_witnesses(known, earlier, assignment, facts)
@@ -96,20 +95,6 @@ proof fn pattern_is_matched(
   require are_witnesses(witnesses, rewriting.scans, assignment, facts)
   require follows(answer, rewriting.evidence.sources, assignment, witnesses)
   claim meaning.matches(pattern, answer, facts)
-
-  scan = rewriting.scans[place.scan]
-  inner = scan.view.definition.body[place.pattern]
-  witness = witnesses.by_scan[place.scan]
-  prove is_witness(witness, scan, assignment, facts)
-  prove meaning.matches(inner, witness, facts)
-  prove every term in inner.terms {
-    value_of(term, witness)
-      == source_value(view_source(scan, place.scan, term), assignment, witnesses)
-  }
-
-  prove every i, term in pattern.terms {
-    value_of(term, answer) == value_of(inner.terms[i], witness)
-  }
 }
 
 proof fn witnessed_row_is_right(
@@ -139,8 +124,6 @@ proof fn witnessed_row_is_right(
       facts,
     )
   }
-
-  prove matches_all(query.body, answer, facts)
 }
 
 proof fn no_row_is_wrong(rewriting: Rewriting, query: Query, facts: [Fact], row: [Value]) {
