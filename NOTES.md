@@ -18,3 +18,22 @@
 5. Removing needless joins never changes my query's answers, and leaves no needless join behind.
 6. Rewritings come cheapest first, and if my views can answer the query exactly, I'm told so.
 7. The mappings that come with an answer really show it, so I can check it myself.
+
+## Other rules
+- A partial rewriting is as wide as its views allow. A narrower use of the same views isn't offered,
+  even if it would read one of them fewer times.
+- Partial rewritings are searched by an estimate of their cost. One that only becomes cheap once its
+  own needless joins are removed can be missed, if a limit or an exact rewriting ends the search
+  first. The exact ones that are returned are always the cheapest.
+- An exact rewriting is listed even if another is cheaper. If the query is symmetric, two may differ
+  only in their variables' names.
+- A view's cost is 1 unless it's given, and may be 0.
+- A variable that the package makes up is named _1, _2 and so on. `_` is a wildcard only in text: to
+  `Query.new` it's an ordinary name.
+- A head may be empty, repeat a variable or hold a constant. Each of its variables has to be in a
+  pattern, and a query needs at least one pattern.
+- It's an error to give one relation two different numbers of columns, or two views one name. Queries
+  whose heads differ in width are just not contained in each other.
+- Every pattern names a relation of the source, even if a view has the same name. So a view that's
+  defined over another view isn't expanded.
+- Keys and other constraints on the data aren't known, so a join that only a key makes needless is kept.

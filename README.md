@@ -1,2 +1,86 @@
 # rewriter
-Finds ways to answer a join query from saved views.
+Finds ways to answer a join query from saved views, without touching the source. It also decides
+whether one query's answers always lie within another's, and removes needless joins. Each answer
+comes with the variable mappings that prove it. It works on the queries alone, and never sees data.
+
+Add it to a project with `stet add PATH/TO/THIS/FOLDER local/rewriter`, and then:
+
+```stet
+import local/rewriter { Query, View }
+
+fn main() {
+  views = [
+    View { definition: Query.parse("bought(who, item) :- orders(_, who, item)"), cost: 900 },
+    View { definition: Query.parse("homes(who, city) :- customers(who, city)"), cost: 80 },
+    View {
+      definition: Query.parse("oslo(item) :- orders(_, who, item), customers(who, 'Oslo')"),
+      cost: 7,
+    },
+  ]
+
+  query = Query.parse("q(item, city) :- orders(_, who, item), customers(who, city)")
+  for rewriting in rewriter.rewrite(query, views, limit: 10) {
+    kind = if rewriting.is_exact { "exact" } else { "partial" }
+    Console.print("{kind}, cost {rewriting.cost()}: {rewriting}")
+  }
+}
+```
+```text
+partial, cost 7: q(item, 'Oslo') :- oslo(item)
+exact, cost 980: q(item, city) :- bought(who, item), homes(who, city)
+```
+
+`stet run demo/main.stet` runs a longer example, which prints the evidence too.
+
+## Queries
+A query is a head, `:-`, and the patterns to join. A view is a query with a cost, and it hides each
+variable that isn't in its head. A bare name is a variable, `_` is one that appears nowhere else, and
+a constant is a whole number or a text in single or double quotes. Put any unusual name in backticks.
+To build a query without text, call `Query.new(name, head, patterns)`.
+
+Answers are sets, as with `SELECT DISTINCT`. Joins and constants test only for equality, and there
+are no nulls. The guarantees suppose that each view holds all of its query's current answers.
+
+| Call | What it returns |
+|-|-|
+| `rewrite(query, views, limit)` | Exact and partial rewritings, cheapest first. The limit is optional. |
+| `rewrite_exactly(query, views, limit)` | Only the exact ones. The list is empty if there are none. |
+| `contained_in(inner, outer)` | A mapping from outer's variables to inner's terms, or none. |
+| `equivalent(first, second)` | A mapping each way, or none. |
+| `minimize(query)` | The query without its needless joins, and a mapping onto what's left. |
+| `rewriting.is_proved_for(query)` | Whether its evidence holds, as for one that you built or changed. |
+
+A rewriting has a `head`, the `scans` of views to join, `is_exact`, `cost()` and `evidence`. The
+evidence says where each of the query's variables and patterns is found in the views and, for an
+exact one, how each view maps back into the query.
+
+## Speed
+The first 100 rewritings of a 20-pattern query over 10,000 views take about 0.3 s. Pass a limit, since
+there can be millions: listing all 3,125 partial rewritings of one query took 9 s.
+
+The problem is NP-hard, and the worst cases join one relation to itself many times. A query and a
+view that are both a star of eight such joins take about a second, and each further one takes at least
+ten times the time and memory. If strangers write the queries, call this inside `tasks.isolated`, with
+limits on both.
+
+## What's proved
+The searches aren't proved. Instead, **each answer is checked on every call,** and one that failed
+would be a panic. It's proved that every answer goes through its check, and that on any data:
+- A rewriting marked exact gives the same rows as the query.
+- A rewriting marked partial gives no row that the query doesn't.
+- A column that a view hides is never returned, compared with a constant, or joined with anything
+  outside that one reading of the view.
+- If `contained_in` or `equivalent` returns evidence, the answers are contained or equal.
+- A minimized query gives the same rows as the original.
+
+It's also proved that the returned list is in order of cost. src/meaning.stet defines a query's rows.
+
+## What's only tested
+These are compared with a plain model, which runs random queries on data:
+- Containment is found whenever it holds, and minimizing leaves no needless join.
+- An exact rewriting is found whenever there is one, and the first is the cheapest.
+- Rewritings read only the views that were given, have no needless join, and aren't marked partial if
+  they're exact.
+- With no limit, the rewritings together give every row that the views can vouch for.
+
+Reading and printing queries is only tested too, as is the fact that the searches end without a panic.
