@@ -30,7 +30,7 @@ partial, cost 7: q(item, 'Oslo') :- oslo(item)
 exact, cost 980: q(item, city) :- bought(who, item), homes(who, city)
 ```
 
-`stet run demo/main.stet` runs a longer example, which prints the evidence too.
+demo/main.stet is a longer example, which prints the evidence too.
 
 ## Queries
 A query is a head, `:-`, and the patterns to join. A view is a query with a cost, and it hides each

@@ -69,7 +69,7 @@ test "a join that a view has already made may be hidden, but only within one sca
 
 test "damaged evidence is refused, and never panics" {
   var rewriting = joined()
-  match each(0..8) {
+  match each(0..9) {
     0 => rewriting.head.reverse()
     1 => rewriting.head.truncate(1)
     2 => rewriting.scans.truncate(1)
@@ -77,6 +77,7 @@ test "damaged evidence is refused, and never panics" {
     4 => rewriting.evidence.sources.clear()
     5 => rewriting.evidence.matches.truncate(1)
     6 => rewriting.evidence.matches[0].pattern = 1
+    7 => rewriting.scans[0] = scan_of("v(a, b) :- other(a, b)", ["x", "y"])
     else => rewriting.evidence.view_mappings.truncate(1)
   }
 

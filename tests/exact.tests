@@ -117,3 +117,5 @@ test "it finds just what trying every set of scans does" (seed: Int) {
     }
   }
 }
+
+expect "{DuplicateView { name: "v" }}" == "two views are named v"
