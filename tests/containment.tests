@@ -75,3 +75,10 @@ test "it agrees with running the outer query on the inner one's own data" (seed:
     expect (rewriter.contained_in(inner, outer) is not none) == model.is_within(inner, outer)
   }
 }
+
+test "a text is neither the number nor the variable that it spells" {
+  expect not is_within("q() :- r('1')", "q() :- r(1)")
+  expect not is_within("q() :- r(x)", "q() :- r('x')")
+  expect not is_within("q() :- e(x, 'x')", "q() :- e(y, y)")
+  expect is_within("q() :- r('x')", "q() :- r(x)")
+}

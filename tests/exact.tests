@@ -119,3 +119,10 @@ test "it finds just what trying every set of scans does" (seed: Int) {
 }
 
 expect "{DuplicateView { name: "v" }}" == "two views are named v"
+
+test "a relation with no columns needs a view like any other" {
+  query = "q(x) :- r(x), open()"
+  expect exact(query, [("v(a) :- r(a)", 1)]).is_empty()
+  expect exact(query, [("v(a) :- r(a)", 1), ("w() :- open()", 2)]) == ["exact 3: q(x) :- v(x), w()"]
+  expect exact("q(x) :- r(x)", [("v(a) :- r(a), open()", 1)]).is_empty()
+}

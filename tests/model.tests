@@ -100,27 +100,48 @@ pub fn total_cost(views: [View], saved: [Fact]) -> Int {
 }
 
 // There are few relations, variables and constants, so that random queries often overlap. One
-// variable has a name like those that the package makes up.
-const relations: List<(Text, Size)> = [("e", 2), ("e", 2), ("e", 2), ("f", 2), ("r", 1), ("t", 3)]
+// variable has a name like those that the package makes up, and each text could be mistaken for a
+// number or a variable.
+const relations: List<(Text, Size)> = [
+  ("e", 2),
+  ("e", 2),
+  ("e", 2),
+  ("e", 2),
+  ("f", 2),
+  ("r", 1),
+  ("t", 3),
+  ("open", 0),
+]
+
 const variables: List<Text> = ["x", "y", "z", "w", "_1"]
 
-fn random_value(edit rng: Rng) -> Value { :number(rng.below(2)) }
+const constants: List<Value> = [
+  :number(0),
+  :number(1),
+  :number(1),
+  :text("1"),
+  :text("x"),
+  :text("_1"),
+]
+
+fn random_value(edit rng: Rng) -> Value { constants[rng.below(constants.size)] }
+
+fn random_term(edit rng: Rng) -> Term {
+  if rng.chance(0.15) { return :constant(random_value(edit rng)) }
+  :variable(variables[rng.below(variables.size)])
+}
 
 fn random_pattern(edit rng: Rng) -> Pattern {
   (relation, width) = relations[rng.below(relations.size)]
-  terms: List<Term> = List.filled_by(width, _ => if rng.chance(0.1) {
-    :constant(random_value(edit rng))
-  } else {
-    :variable(variables[rng.below(variables.size)])
-  })
-
-  Pattern { relation, terms }
+  Pattern { relation, terms: List.filled_by(width, _ => random_term(edit rng)) }
 }
 
+// It uses only three values, so that its rows often join. One of them is in no query.
 pub fn random_facts(edit rng: Rng) -> List<Fact> {
+  values: List<Value> = [random_value(edit rng), random_value(edit rng), :number(2)]
   List.filled_by(rng.below(20), _ => {
     (relation, width) = relations[rng.below(relations.size)]
-    Fact { relation, values: List.filled_by(width, _ => Value.number(rng.below(3))) }
+    Fact { relation, values: List.filled_by(width, _ => values[rng.below(3)]) }
   })
 }
 
@@ -130,7 +151,11 @@ pub fn random_body(edit rng: Rng, most_patterns: Size) -> List<Pattern> {
 
 pub fn random_head(edit rng: Rng, body: [Pattern], width: Size) -> List<Term> {
   terms = body.flat_map(pattern => pattern.terms)
-  List.filled_by(width, _ => terms[rng.below(terms.size)])
+  List.filled_by(width, _ => if terms.is_empty() or rng.chance(0.05) {
+    :constant(random_value(edit rng))
+  } else {
+    terms[rng.below(terms.size)]
+  })
 }
 
 pub fn random_query(edit rng: Rng, width: Size, most_patterns: Size) -> Query {
@@ -153,7 +178,9 @@ pub fn random_views(edit rng: Rng, query: Query) -> List<View> {
 }
 
 fn with_random_term(edit rng: Rng, take pattern: Pattern) -> Pattern {
+  if pattern.terms.is_empty() { return pattern }
+
   column = rng.below(pattern.terms.size)
-  pattern.terms[column] = random_pattern(edit rng).terms[0]
+  pattern.terms[column] = random_term(edit rng)
   pattern
 }
