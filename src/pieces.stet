@@ -92,7 +92,7 @@ fn Draft.extensions(self, query: Shape, index: Size, view: Query) -> List<Draft>
   pattern = query.body[index]
   var drafts = List<Draft>()
   for inner in view.body {
-    if inner.relation != pattern.relation { continue }
+    if inner.relation != pattern.relation or inner.terms.size != pattern.terms.size { continue }
 
     var draft = copy self
     draft.patterns.add(index)

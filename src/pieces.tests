@@ -37,3 +37,7 @@ test "a view's constants and repeated variables narrow the query" {
   expect pieces("q(x) :- r(x, 2)", "v(a) :- r(a, 1)").is_empty()
   expect pieces("q() :- r(1, 2)", "v(a) :- r(a, a)").is_empty()
 }
+
+test "a pattern with another number of columns is no match" {
+  expect pieces("q(x) :- r(x, y)", each("v() :- r()", "v(a) :- r(a, b, c)")).is_empty()
+}
