@@ -86,6 +86,9 @@ pub fn equivalent(first: Query, second: Query) -> Equivalence? fails ColumnMisma
 // Removes every join that makes no difference to the answers. No query with fewer patterns gives
 // the same rows. The patterns that are kept stay in their order.
 pub fn minimize(query: Query) -> Minimized {
+  claim result.query.name == query.name and result.query.head == query.head
+  claim result.query.body.all(pattern => query.body.has(pattern))
+  claim result.query.body.size <= query.body.size
   claim mappings.shows_containment(result.mapping, result.query, query)
   claim every facts: List<Fact> {
     every row: List<Value> { gives(result.query, facts, row) == gives(query, facts, row) }
@@ -109,6 +112,7 @@ pub fn minimize(query: Query) -> Minimized {
 pub fn rewrite(query: Query, views: [View], limit: Size? = none) -> List<Rewriting>
     fails ColumnMismatch | DuplicateView {
   claim if succeeds { are_sound(result, query) and are_cheapest_first(result) }
+  claim if succeeds and limit is some(most) { result.size <= most }
 
   exact = rewrite_exactly(query, views, limit)
   exact_cost = exact.first().map(rewriting => rewriting.cost())
@@ -122,6 +126,7 @@ pub fn rewrite(query: Query, views: [View], limit: Size? = none) -> List<Rewriti
 pub fn rewrite_exactly(query: Query, views: [View], limit: Size? = none) -> List<Rewriting>
     fails ColumnMismatch | DuplicateView {
   claim if succeeds { are_sound(result, query) and are_cheapest_first(result) }
+  claim if succeeds and limit is some(most) { result.size <= most }
   claim if succeeds { result.all(rewriting => rewriting.is_exact) }
 
   check_views(query, views)

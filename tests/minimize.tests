@@ -43,6 +43,7 @@ test "the answers stay the same, and every pattern that's left is needed" (seed:
     minimal = rewriter.minimize(query).query
     expect model.is_within(minimal, query) and model.is_within(query, minimal)
     expect minimal.head == query.head and minimal.body.all(pattern => query.body.has(pattern))
+    expect minimal.body.filter_map(pattern => query.body.find(pattern)).is_sorted()
 
     for index in 0..minimal.body.size {
       facts = model.frozen_facts(minimal.body[..index] + minimal.body[index + 1..])
