@@ -49,6 +49,7 @@ are no nulls. The guarantees suppose that each view holds all of its query's cur
 | `equivalent(first, second)` | A mapping each way, or none. |
 | `minimize(query)` | The query without its needless joins, and a mapping onto what's left. |
 | `rewriting.is_proved_for(query)` | Whether its evidence holds, as for one that you built or changed. |
+| `rewriting.reads_only(views)` | Whether each view that it reads is one of these. `is_proved_for` takes its views on trust. |
 
 A rewriting has a `head`, the `scans` of views to join, `is_exact`, `cost()` and `evidence`. The
 evidence says where each of the query's variables and patterns is found in the views and, for an
@@ -73,14 +74,16 @@ would be a panic. It's proved that every answer goes through its check, and that
 - If `contained_in` or `equivalent` returns evidence, the answers are contained or equal.
 - A minimized query gives the same rows as the original.
 
-It's also proved that the returned list is in order of cost. src/meaning.stet defines a query's rows.
+src/meaning.stet defines a query's rows. These are proved of the code itself, with no check:
+- Every view that a rewriting reads is one that you gave, with the same definition and cost.
+- The returned list is in order of cost, and no longer than the limit.
+- A minimized query keeps its name and head, and has only patterns of the original.
 
 ## What's only tested
 These are compared with a plain model, which runs random queries on data:
 - Containment is found whenever it holds, and minimizing leaves no needless join.
 - An exact rewriting is found whenever there is one, and the first is the cheapest.
-- Rewritings read only the views that were given, have no needless join, and aren't marked partial if
-  they're exact.
+- Rewritings have no needless join, and aren't marked partial if they're exact.
 - With no limit, the rewritings together give every row that the views can vouch for.
 
 Reading and printing queries is only tested too, as is the fact that the searches end without a panic.

@@ -112,6 +112,7 @@ pub fn minimize(query: Query) -> Minimized {
 pub fn rewrite(query: Query, views: [View], limit: Size? = none) -> List<Rewriting>
     fails ColumnMismatch | DuplicateView {
   claim if succeeds { are_sound(result, query) and are_cheapest_first(result) }
+  claim if succeeds { result.all(rewriting => rewriting.reads_only(views)) }
   claim if succeeds and limit is some(most) { result.size <= most }
 
   exact = rewrite_exactly(query, views, limit)
@@ -126,6 +127,7 @@ pub fn rewrite(query: Query, views: [View], limit: Size? = none) -> List<Rewriti
 pub fn rewrite_exactly(query: Query, views: [View], limit: Size? = none) -> List<Rewriting>
     fails ColumnMismatch | DuplicateView {
   claim if succeeds { are_sound(result, query) and are_cheapest_first(result) }
+  claim if succeeds { result.all(rewriting => rewriting.reads_only(views)) }
   claim if succeeds and limit is some(most) { result.size <= most }
   claim if succeeds { result.all(rewriting => rewriting.is_exact) }
 

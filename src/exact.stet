@@ -14,6 +14,8 @@ import ./search { Shape, find_mapping, find_mappings, shape_of }
 // Returns the plans that have no needless scan, cheapest first. The query mustn't have a needless
 // join, or some may be missed.
 pub fn exact_plans(query: Shape, views: [Frozen<View>], limit: Size?) -> List<Plan> {
+  claim result.all(plan => plan.reads_only(views))
+
   Candidates { scans, options, scan_of } = Candidates.of(query, views)
   var covers = Covers.new(query.body.size, options)
   var found = List<Plan>(), seen = Set<(List<Size>, List<Size>)>()
@@ -37,6 +39,8 @@ pub fn exact_plans(query: Shape, views: [Frozen<View>], limit: Size?) -> List<Pl
 type Candidates { scans: List<Scan> = [], options: List<Option> = [], scan_of: List<Size> = [] }
 
 fn Candidates.of(query: Shape, views: [Frozen<View>]) -> Candidates {
+  claim result.scans.all(scan => views.has(scan.view))
+
   var parts_by_scan = Map<(Size, List<Term>), Set<List<Size>>>()
   for piece in find_pieces(query, views, allows_equalities: false) {
     for terms in lossless_fillings(piece, views[piece.view].definition, query) {

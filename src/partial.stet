@@ -23,12 +23,16 @@ pub fn partial_plans(
   exact_cost: i128?,
   limit: Size?,
 ) -> List<Plan> {
+  claim result.all(plan => plan.reads_only(views))
+
   names = FreshNames { taken: variables_in(query.body) }
   affordable = views.filter(view => is_cheaper(view.cost, exact_cost))
   pieces = find_pieces(query, affordable)
   var covers = Covers.new(query.body.size, options_for(pieces, affordable))
   var found = List<Found>(), postponed = List<Cover>()
   while covers.next() is some(cover) and is_cheaper(cover.bound, exact_cost) {
+    invariant found.all(each => each.plan.reads_only(views))
+
     best = found.first_items(limit else found.size)
     is_full = best.size == limit and best.all(each => each.cost <= cover.bound)
     if is_full and best.all(each => each.cost < cover.bound) { break }
@@ -107,6 +111,8 @@ fn Draft.of(
   pieces: [Piece],
   take names: FreshNames,
 ) -> Draft? {
+  claim if result is some(draft) { draft.views.all(view => views.has(view)) }
+
   var unifier = Unifier {}
   for (first, second) in pieces.flat_map(piece => piece.equalities) {
     if not unifier.unify(first, second) { return none }
@@ -140,6 +146,8 @@ fn filled(piece: Piece, head: [Term], edit names: FreshNames) -> List<Term> {
 // The cheapest plan that gives the same rows from the same views. That merges the scans that can be
 // merged, and drops any that's needless.
 fn Draft.tidied(self, names: FreshNames) -> Found {
+  claim result.plan.reads_only(@views)
+
   minimal = Shape { head: @unfolding.head, body: needed_patterns(@unfolding.shape()) }
   [plan] =
     exact_plans(minimal, @views, limit: 1) else panic("a plan doesn't answer its own unfolding")
@@ -152,6 +160,9 @@ fn Draft.tidied(self, names: FreshNames) -> Found {
 
 // Names the made-up variables in order, without the gaps that tidying left.
 fn renumbered(take plan: Plan, take names: FreshNames) -> Plan {
+  claim result.scans.size == (old plan).scans.size
+  claim every i, scan in result.scans { scan.view == (old plan).scans[i].view }
+
   var renamed = Map<Text, Term>()
   for edit scan in plan.scans {
     for edit term in scan.terms {

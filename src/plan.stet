@@ -2,10 +2,14 @@
 
 import ./mapping { mapped }
 import ./query { FreshNames, Pattern, Query, Term, variables_of }
-import ./rewriting { Evidence, Match, Rewriting, Scan, Source, view_source }
+import ./rewriting { Evidence, Match, Rewriting, Scan, Source, View, view_source }
 import ./search { Shape, find_mapping, shape_of }
 
 pub data Plan { head: List<Term>, scans: List<Scan> }
+
+pub spec fn Plan.reads_only(self, views: [Frozen<View>]) -> Bool {
+  every scan in @scans { views.has(scan.view) }
+}
 
 // What a plan asks of the source, with each scan replaced by its view's patterns.
 internal data Unfolding {

@@ -57,11 +57,21 @@ pub fn Rewriting.cost(self) -> i128 {
 }
 
 // Whether the evidence shows that this is a rewriting of `query`, and an exact one if it says so.
+// It takes the scans' views on trust, so for a rewriting from elsewhere, ask `reads_only` too.
 pub fn Rewriting.is_proved_for(self, query: Query) -> Bool {
   claim if result { keeps_its_promise(self, query) } by { promise_follows(self, query) }
   claim if result { relies_on_no_hidden_column(self, query) }
 
   lies_within(self, query) and (not @is_exact or loses_nothing(self, query))
+}
+
+// Whether each view that this reads is one of these, with the same definition and cost.
+pub fn Rewriting.reads_only(self, views: [View]) -> Bool {
+  claim result == every scan in @scans {
+    any view in views { view == scan.view.value }
+  }
+
+  @scans.all(scan => views.has(scan.view.value))
 }
 
 // Whether `row` is one of the rewriting's answers, when each view holds its answers on `facts`.

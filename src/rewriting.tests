@@ -84,6 +84,19 @@ test "damaged evidence is refused, and never panics" {
   expect not rewriting.is_proved_for(two_steps())
 }
 
+test "a view that's made up, redefined or given another cost isn't one of the caller's" {
+  views = joined().scans.map(scan => scan.view.value)
+  var rewriting = joined()
+  expect rewriting.reads_only(views) and not rewriting.reads_only(views[1..])
+
+  rewriting.scans[1] = each(
+    scan_of("other(a, b) :- s(a, b)", ["y", "z"], 4),
+    scan_of("w(a, b) :- s(a, b), s(a, c)", ["y", "z"], 4),
+    scan_of("w(a, b) :- s(a, b)", ["y", "z"], 0),
+  )
+  expect not rewriting.reads_only(views)
+}
+
 test "the largest costs add up" {
   scans = List.filled(1024, scan_of("v(a) :- r(a)", ["x"], 1 << 56))
   expect Rewriting { ..joined(), scans }.cost() == i128(1) << 66
