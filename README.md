@@ -78,6 +78,10 @@ src/meaning.stet defines a query's rows. These are proved of the code itself, wi
 - Every view that a rewriting reads is one that you gave, with the same definition and cost.
 - The returned list is in order of cost, and no longer than the limit.
 - A minimized query keeps its name and head, and has only patterns of the original.
+- A call fails just if a relation has two numbers of columns, or two views have one name.
+- `Query.new` accepts just the queries that have a pattern, give each relation one number of columns
+  and have each variable of the head in a pattern. It keeps what it's given, and every Query is one
+  that it would accept.
 
 ## What's only tested
 These are compared with a plain model, which runs random queries on data:

@@ -7,7 +7,7 @@ import ./src/mapping as mappings
 import ./src/meaning { gives }
 import ./src/minimize { needed_patterns }
 import ./src/partial { partial_plans }
-import ./src/query as queries
+import ./src/query as queries { agree_on_widths }
 import ./src/rewriting as rewritings { keeps_its_promise, relies_on_no_hidden_column }
 import ./src/search { Shape, find_mapping, shape_of }
 
@@ -45,6 +45,7 @@ DuplicateView is Shown {
 // the evidence: a mapping that turns outer's head into inner's, and each of outer's patterns into
 // one of inner's.
 pub fn contained_in(inner: Query, outer: Query) -> Mapping? fails ColumnMismatch {
+  claim succeeds == agree_on_widths(inner.body, outer.body)
   claim if succeeds and result is some(mapping) {
     mappings.shows_containment(mapping, inner, outer)
   }
@@ -66,6 +67,7 @@ pub fn contained_in(inner: Query, outer: Query) -> Mapping? fails ColumnMismatch
 
 // Decides whether two queries give the same rows on any data.
 pub fn equivalent(first: Query, second: Query) -> Equivalence? fails ColumnMismatch {
+  claim succeeds == agree_on_widths(first.body, second.body)
   claim if succeeds and result is some(evidence) {
     mappings.shows_containment(evidence.first_to_second, second, first)
       and mappings.shows_containment(evidence.second_to_first, first, second)
@@ -111,6 +113,7 @@ pub fn minimize(query: Query) -> Minimized {
 // can miss a partial rewriting that only becomes cheap once its own needless joins are removed.
 pub fn rewrite(query: Query, views: [View], limit: Size? = none) -> List<Rewriting>
     fails ColumnMismatch | DuplicateView {
+  claim succeeds == fit_together(query, views)
   claim if succeeds { are_sound(result, query) and are_cheapest_first(result) }
   claim if succeeds { result.all(rewriting => rewriting.reads_only(views)) }
   claim if succeeds and limit is some(most) { result.size <= most }
@@ -126,6 +129,7 @@ pub fn rewrite(query: Query, views: [View], limit: Size? = none) -> List<Rewriti
 // Like `rewrite`, but returns only the exact rewritings, and is quicker.
 pub fn rewrite_exactly(query: Query, views: [View], limit: Size? = none) -> List<Rewriting>
     fails ColumnMismatch | DuplicateView {
+  claim succeeds == fit_together(query, views)
   claim if succeeds { are_sound(result, query) and are_cheapest_first(result) }
   claim if succeeds { result.all(rewriting => rewriting.reads_only(views)) }
   claim if succeeds and limit is some(most) { result.size <= most }
@@ -144,11 +148,33 @@ fn cheapest(take found: List<Rewriting>, limit: Size?) -> List<Rewriting> {
 }
 
 fn check_views(query: Query, views: [View]) {
+  claim succeeds == fit_together(query, views)
+
   var widths = queries.Widths {}, names = Set<Str>()
   widths.check(query.body)
-  for view in views {
+  for at, view in views {
+    invariant fit_together(query, views[..at])
+    invariant every name: Text {
+      names.has(name) == views[..at].any(each => each.definition.name == name)
+    }
+
+    invariant widths.extends(
+      queries.Widths {},
+      query.body + views[..at].flat_map(each => each.definition.body),
+    )
+
     widths.check(view.definition.body)
     if not names.add(view.definition.name) { fail DuplicateView { name: view.definition.name } }
+  }
+}
+
+// No two views have one name, and no relation has two numbers of columns.
+pub spec fn fit_together(query: Query, views: [View]) -> Bool {
+  every i, view in views {
+    agree_on_widths(query.body, view.definition.body) and every j in 0..i {
+      views[j].definition.name != view.definition.name
+        and agree_on_widths(views[j].definition.body, view.definition.body)
+    }
   }
 }
 

@@ -16,6 +16,7 @@ pub type Query {
   pub readonly head: List<Term>,
   pub readonly body: List<Pattern>,
 }
+  claim is_well_formed(@head, @body)
 
 pub Query is Equal
 
@@ -42,6 +43,11 @@ ColumnMismatch is Shown {
 
 pub fn Query.new(name: Str, take head: List<Term>, take body: List<Pattern>) -> Query
     fails QueryError | ColumnMismatch {
+  claim succeeds == is_well_formed(old head, old body)
+  claim if succeeds {
+    result.name == name and result.head == old head and result.body == old body
+  }
+
   if body.is_empty() { fail QueryError.no_patterns }
 
   var widths = Widths {}
@@ -55,11 +61,31 @@ pub fn Query.new(name: Str, take head: List<Term>, take body: List<Pattern>) -> 
   Query { name, head, body }
 }
 
+pub spec fn is_well_formed(head: [Term], body: [Pattern]) -> Bool {
+  body.size > 0 and agree_on_widths(body, body) and every term in head {
+    term is :constant(_) or any pattern in body { pattern.terms.has(term) }
+  }
+}
+
+// No relation has one number of columns in `first` and another in `second`.
+pub spec fn agree_on_widths(first: [Pattern], second: [Pattern]) -> Bool {
+  every one in first {
+    every other in second {
+      one.relation != other.relation or one.terms.size == other.terms.size
+    }
+  }
+}
+
 // How many columns each relation had in the patterns that were checked so far.
 pub data Widths { by_relation: Map<Text, Size> = Map() }
 
 pub fn Widths.check(edit self, patterns: [Pattern]) fails ColumnMismatch {
-  for pattern in patterns {
+  claim succeeds == (agree_on_widths(patterns, patterns) and (old self).allows(patterns))
+  claim if succeeds { @extends(old self, patterns) }
+
+  for at, pattern in patterns {
+    invariant @extends(old self, patterns[..at])
+
     second = pattern.terms.size
     first = @by_relation.get_or_insert(pattern.relation, second)
     if first != second {
@@ -68,8 +94,25 @@ pub fn Widths.check(edit self, patterns: [Pattern]) fails ColumnMismatch {
   }
 }
 
+pub spec fn Widths.allows(self, patterns: [Pattern]) -> Bool {
+  every pattern in patterns {
+    if @by_relation.get(pattern.relation) is some(width) { width == pattern.terms.size }
+  }
+}
+
+// These are the earlier widths and those of the patterns, and no others.
+pub spec fn Widths.extends(self, earlier: Widths, patterns: [Pattern]) -> Bool {
+  (every relation, width in earlier.by_relation { @by_relation.get(relation) == width })
+    and (every pattern in patterns { @by_relation.get(pattern.relation) == pattern.terms.size })
+    and every relation, _ in @by_relation {
+      earlier.by_relation.has(relation) or any pattern in patterns { pattern.relation == relation }
+    }
+}
+
 // Both of these list the variables in the order in which they first appear.
 internal fn variables_of(terms: [Term]) -> Set<Text> {
+  claim every name: Text { result.has(name) == terms.has(:variable(name)) }
+
   var names = Set<Text>()
   for term in terms {
     if term is :variable(name) { names.add(name) }
