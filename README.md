@@ -82,6 +82,7 @@ src/meaning.stet defines a query's rows. These are proved of the code itself, wi
 - `Query.new` accepts just the queries that have a pattern, give each relation one number of columns
   and have each variable of the head in a pattern. It keeps what it's given, and every Query is one
   that it would accept.
+- `is_proved_for` never panics, however the rewriting was damaged.
 
 ## What's only tested
 These are compared with a plain model, which runs random queries on data:

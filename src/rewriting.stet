@@ -59,6 +59,7 @@ pub fn Rewriting.cost(self) -> i128 {
 // Whether the evidence shows that this is a rewriting of `query`, and an exact one if it says so.
 // It takes the scans' views on trust, so for a rewriting from elsewhere, ask `reads_only` too.
 pub fn Rewriting.is_proved_for(self, query: Query) -> Bool {
+  claim never panics
   claim if result { keeps_its_promise(self, query) } by { promise_follows(self, query) }
   claim if result { relies_on_no_hidden_column(self, query) }
 
