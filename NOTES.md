@@ -20,11 +20,11 @@
 7. The mappings that come with an answer really show it, so I can check it myself.
 
 ## Other rules
-- A partial rewriting is as wide as its views allow. A narrower use of the same views isn't offered,
-  even if it would read one of them fewer times.
-- Partial rewritings are searched by an estimate of their cost. One that only becomes cheap once its
-  own needless joins are removed can be missed, if a limit or an exact rewriting ends the search
-  first. The exact ones that are returned are always the cheapest.
+- A partial rewriting is as wide as its views allow. Two columns are only made equal if a view's own
+  patterns call for it, even if that would let a view be read fewer times.
+- `effort` counts the combinations of views that are tried, whether finished or not. Once it runs out,
+  the search goes on by an estimate of cost, and keeps what it has found. If no two of the query's
+  variables could fold into one, the estimate is never too high, and no effort is spent.
 - An exact rewriting is listed even if another is cheaper. If the query is symmetric, two may differ
   only in their variables' names.
 - A view's cost is 1 unless it's given, and may be 0.

@@ -43,7 +43,7 @@ are no nulls. The guarantees suppose that each view holds all of its query's cur
 
 | Call | What it returns |
 |-|-|
-| `rewrite(query, views, limit)` | Exact and partial rewritings, cheapest first. The limit is optional. |
+| `rewrite(query, views, limit, effort)` | Exact and partial rewritings, cheapest first. The last two are optional. |
 | `rewrite_exactly(query, views, limit)` | Only the exact ones. The list is empty if there are none. |
 | `contained_in(inner, outer)` | A mapping from outer's variables to inner's terms, or none. |
 | `equivalent(first, second)` | A mapping each way, or none. |
@@ -54,6 +54,16 @@ are no nulls. The guarantees suppose that each view holds all of its query's cur
 A rewriting has a `head`, the `scans` of views to join, `is_exact`, `cost()` and `evidence`. The
 evidence says where each of the query's variables and patterns is found in the views and, for an
 exact one, how each view maps back into the query.
+
+## What the list can leave out
+Cheap partial rewritings can fill the limit, so if you need an exact one, call `rewrite_exactly`.
+
+**`rewrite` can miss a cheap partial rewriting, if its `effort` runs out.** Some rewritings only
+become cheap when two readings of a view fold into one, and those take a slower search to find.
+`effort` is how many combinations of views that search may try, and is 100 unless you give it. After
+that, one can be skipped in favor of a dearer one, with or without a limit, and you aren't told. What's
+returned is still right and in order, and the search for exact ones isn't affected. With
+`effort: none` nothing is missed, but a long chain of self-joins can take exponential time.
 
 ## Speed
 The first 100 rewritings of a 20-pattern query over 10,000 views take about 0.3 s. Pass a limit, since
@@ -89,6 +99,8 @@ These are compared with a plain model, which runs random queries on data:
 - Containment is found whenever it holds, and minimizing leaves no needless join.
 - An exact rewriting is found whenever there is one, and the first is the cheapest.
 - Rewritings have no needless join, and aren't marked partial if they're exact.
+- With `effort: none`, a limit gives the cheapest of the whole list. With the usual effort it does so
+  in a fixed set of 1,000 small problems.
 - With no limit, the rewritings together give every row that the views can vouch for.
 
 Reading and printing queries is only tested too, as is the fact that the searches end without a panic.

@@ -109,10 +109,17 @@ pub fn minimize(query: Query) -> Minimized {
 // A partial one is left out if another gives all of its rows and costs no more.
 //
 // There can be very many, so pass a `limit` unless you need them all. Partial ones come before the
-// exact ones and may fill it, so if only an exact one will do, call `rewrite_exactly`. A limit
-// can miss a partial rewriting that only becomes cheap once its own needless joins are removed.
-pub fn rewrite(query: Query, views: [View], limit: Size? = none) -> List<Rewriting>
-    fails ColumnMismatch | DuplicateView {
+// exact ones and may fill it, so if only an exact one will do, call `rewrite_exactly`.
+//
+// A partial rewriting may only become cheap once its own needless joins are removed. `effort` is
+// how many combinations of views to try in search of those, and if it runs out, some may be missed.
+// With none, nothing is missed, but a long chain of self-joins can take exponential time.
+pub fn rewrite(
+  query: Query,
+  views: [View],
+  limit: Size? = none,
+  effort: Size? = 100,
+) -> List<Rewriting> fails ColumnMismatch | DuplicateView {
   claim succeeds == fit_together(query, views)
   claim if succeeds { are_sound(result, query) and are_cheapest_first(result) }
   claim if succeeds { result.all(rewriting => rewriting.reads_only(views)) }
@@ -122,7 +129,7 @@ pub fn rewrite(query: Query, views: [View], limit: Size? = none) -> List<Rewriti
   exact_cost = exact.first().map(rewriting => rewriting.cost())
 
   minimal = Shape { head: query.head, body: needed_patterns(shape_of(query)) }
-  plans = partial_plans(minimal, views.map(view => Frozen.of(view)), exact_cost, limit)
+  plans = partial_plans(minimal, views.map(view => Frozen.of(view)), exact_cost, limit, effort)
   cheapest(plans.map(plan => plan.certify(query, is_exact: false)) + exact, limit)
 }
 

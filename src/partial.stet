@@ -2,6 +2,11 @@
 //
 // Any cover of the query by pieces gives only right rows, and all of the covers together give every
 // row that the views can vouch for. Most add nothing to a cheaper one, and are dropped.
+//
+// Covers are tried in order of what they seem to cost. But a cover can *fold*: two of the query's
+// variables turn out to be able to stand for one value, and two scans become one. So where that can
+// happen, the search supposes that each view is read just once. That misses nothing, but tells
+// covers apart so poorly that it could go on for ever, and so the caller limits its steps.
 
 import ./covers { Cover, Covers, Option }
 import ./exact { exact_plans }
@@ -10,7 +15,7 @@ import ./pieces { Piece, find_pieces }
 import ./plan { Plan, Unfolding }
 import ./query { FreshNames, Pattern, Term, variables_in }
 import ./rewriting { Scan, View }
-import ./search { Shape, find_mapping }
+import ./search { Shape, find_mapping, may_merge_terms }
 import ./unifier { Unifier }
 
 type Found { plan: Plan, cost: i128, unfolding: Unfolding }
@@ -22,23 +27,63 @@ pub fn partial_plans(
   views: [Frozen<View>],
   exact_cost: i128?,
   limit: Size?,
+  effort: Size?,
 ) -> List<Plan> {
   claim result.all(plan => plan.reads_only(views))
 
-  names = FreshNames { taken: variables_in(query.body) }
   affordable = views.filter(view => is_cheaper(view.cost, exact_cost))
   pieces = find_pieces(query, affordable)
-  var covers = Covers.new(query.body.size, options_for(pieces, affordable))
-  var found = List<Found>(), postponed = List<Cover>()
-  while covers.next() is some(cover) and is_cheaper(cover.bound, exact_cost) {
-    invariant found.all(each => each.plan.reads_only(views))
+  search = Search { query, views: affordable, pieces, exact_cost, limit }
 
-    best = found.first_items(limit else found.size)
-    is_full = best.size == limit and best.all(each => each.cost <= cover.bound)
+  var found = List<Found>()
+  if not search.may_fold() {
+    _ = search.run(edit found, :no_folds)
+  } else if not search.run(edit found, :any_fold, most_steps: effort) {
+    _ = search.run(edit found, :estimate)
+  }
+
+  found.map(each => each.plan)
+}
+
+type Search {
+  query: Shape,
+  views: [Frozen<View>],
+  pieces: [Piece],
+  exact_cost: i128?,
+  limit: Size?,
+}
+
+// What a search supposes about folds. With the first two, no plan is missed.
+type Outlook = no_folds | any_fold | estimate
+
+// If this is false then no cover folds. Each cover's patterns are among those of all the pieces
+// together, so it's enough that the query can't be folded into those.
+fn Search.may_fold(self) -> Bool {
+  if @pieces.any(piece => not piece.equalities.is_empty()) { return true }
+
+  names = FreshNames { taken: variables_in(@query.body) }
+  all = Draft.of(@query, @views, @pieces, names) else panic("pieces with no equalities clash")
+  may_merge_terms(@query, all.unfolding.shape())
+}
+
+// Adds to `found`, and returns false if it ran out of steps.
+fn Search.run(self, edit found: List<Found>, outlook: Outlook, most_steps: Size? = none) -> Bool {
+  claim if (old found).all(each => each.plan.reads_only(@views)) {
+    found.all(each => each.plan.reads_only(@views))
+  }
+
+  names = FreshNames { taken: variables_in(@query.body) }
+  var covers = Covers.new(@query.body.size, options_for(@pieces, @views, outlook))
+  var postponed = List<Cover>(), steps: Size = 0
+  while covers.next() is some(cover) and is_cheaper(cover.bound, @exact_cost) {
+    best = found.first_items(@limit else found.size)
+    is_full = best.size == @limit and best.all(each => each.cost <= cover.bound)
     if is_full and best.all(each => each.cost < cover.bound) { break }
+    if steps == most_steps { return false }
+    steps += 1
 
-    chosen = cover.chosen.map(index => pieces[index])
-    draft = Draft.of(query, affordable, chosen, copy names) else continue
+    chosen = cover.chosen.map(index => @pieces[index])
+    draft = Draft.of(@query, @views, chosen, copy names) else continue
     if found.any(each => outdoes(each.unfolding, each.cost, draft.unfolding, cover.bound)) {
       continue
     }
@@ -51,14 +96,19 @@ pub fn partial_plans(
       covers.extend(cover)
     } else {
       candidate = draft.tidied(names)
-      if is_cheaper(candidate.cost, exact_cost) and add_unless_outdone(edit found, candidate) {
+
+      // Keeping a plan that's cheaper than its bound would make the list depend on where the search
+      // ends. Another cover gives it or a wider one in good time, unless the bounds are estimates.
+      if candidate.cost < cover.bound and outlook is not :estimate { continue }
+
+      if is_cheaper(candidate.cost, @exact_cost) and add_unless_outdone(edit found, candidate) {
         // It may have replaced several, which makes room again.
         while postponed.pop() is some(waiting) { covers.offer(waiting) }
       }
     }
   }
 
-  found.map(each => each.plan)
+  true
 }
 
 fn is_cheaper(cost: i128, exact_cost: i128?) -> Bool {
@@ -80,19 +130,21 @@ fn add_unless_outdone(edit found: List<Found>, take new: Found) -> Bool {
 
 // Whether two pieces really end up in one scan is only known once the plan is tidied. Supposing
 // that they do keeps the search's bound from being too high.
-fn options_for(pieces: [Piece], views: [Frozen<View>]) -> List<Option> {
+fn options_for(pieces: [Piece], views: [Frozen<View>], outlook: Outlook) -> List<Option> {
   var by_view = List.filled(views.size, List<Size>())
   for index, piece in pieces { by_view[piece.view].push(index) }
 
   pieces.map(piece => Option {
     patterns: piece.patterns,
     cost: views[piece.view].cost,
-    sharers: by_view[piece.view].filter(other => may_share_a_scan(piece, pieces[other])),
+    sharers: by_view[piece.view].filter(other => may_share_a_scan(piece, pieces[other], outlook)),
   })
 }
 
-fn may_share_a_scan(first: Piece, second: Piece) -> Bool {
+fn may_share_a_scan(first: Piece, second: Piece, outlook: Outlook) -> Bool {
   if first.patterns.any(pattern => second.patterns.has(pattern)) { return false }
+  if outlook is :any_fold { return true }
+
   for i, column in first.columns {
     if column is some(term) and second.columns[i] is some(other) and term != other { return false }
   }

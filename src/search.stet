@@ -41,6 +41,25 @@ internal fn find_mappings(source: Shape, target: Shape, wanted: [Term]) -> List<
   found
 }
 
+// If this is false, no such mapping sends two variables to one term, or one to a constant. It
+// doesn't search, so it can be true when there's no such mapping either.
+internal fn may_merge_terms(source: Shape, target: Shape) -> Bool {
+  puzzle = Puzzle.of(source, target) else return false
+  choices = puzzle.first_choices() else return false
+
+  var taken = BitSet.new()
+  for term, position in puzzle.terms {
+    if term is :constant(_) { taken.add(position) }
+  }
+
+  for terms in choices {
+    if taken.has_any(terms) { return true }
+    taken.add_all(terms)
+  }
+
+  false
+}
+
 // The source's variables and the target's terms are known here by their positions in these maps.
 type Puzzle {
   variables: Map<Text, Size> = Map(),

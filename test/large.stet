@@ -65,6 +65,14 @@ fn many_rewritings() {
   colors = List.filled_by(5, i => view("v{i}(a, b) :- e(a, b), color(a, {i})"))
   measure("all of 5^4 partial", 625, () => rewriter.rewrite(path(4), colors).size)
   measure("first 10 of 5^20 partial", 10, () => rewriter.rewrite(path(20), colors, 10).size)
+
+  // Only the limit on effort ends the search for folds here.
+  with_loop = colors + [view("loop(a) :- e(a, a)", 50)]
+  measure(
+    "first 10 of 6^20 that may fold",
+    10,
+    () => rewriter.rewrite(path(20), with_loop, 10).size,
+  )
 }
 
 fn self_joins() {

@@ -163,6 +163,14 @@ pub fn random_query(edit rng: Rng, width: Size, most_patterns: Size) -> Query {
   Query.new("q", random_head(edit rng, body, width), body)
 }
 
+pub fn random_self_join(edit rng: Rng, width: Size, pattern_count: Size) -> Query {
+  body = List.filled_by(pattern_count, _ => {
+    Pattern { relation: "e", terms: List.filled_by(2, _ => random_term(edit rng)) }
+  })
+
+  Query.new("q", random_head(edit rng, body, width), body)
+}
+
 // Views that are mostly cut from the query, so that they often fit it, or nearly do.
 pub fn random_views(edit rng: Rng, query: Query) -> List<View> {
   List.filled_by(1 + rng.below(5), index => {

@@ -79,6 +79,38 @@ test "not even a partial rewriting joins on a hidden column" {
   expect rewritings("q(x, z) :- r(x, y), s(y, z)", views).is_empty()
 }
 
+test "a limit doesn't skip a rewriting whose two scans fold into one" {
+  views: List<(Str, Size)> = [
+    ("v(u, 1) :- d(1, u), g(1)", 2),
+    ("w(x, u, a) :- d(z, u), d(a, x), g(x)", 1),
+  ]
+  query = "q(u, a) :- d(z, u), d(a, x)"
+  all = rewritings(query, views)
+  expect all.size == 3 and all[1] == "partial 2: q(u, 1) :- v(u, 1)"
+  expect rewritings(query, views, limit: 2) == all[..2]
+}
+
+test "an exact rewriting doesn't hide a cheaper one that folds" {
+  views: List<(Str, Size)> = [
+    ("both(a, b) :- e(a, b), e(b, a)", 2),
+    ("whole(a) :- e(a, b), e(b, c)", 3),
+  ]
+  expect rewritings("q(x) :- e(x, y), e(y, z)", views)
+    == ["partial 2: q(x) :- both(x, y)", "exact 3: q(x) :- whole(x)"]
+}
+
+test "a view that a rewriting doesn't read can't make it narrower" {
+  views: List<(Str, Size)> = [("v(a, b) :- r(a, b), s(b, a)", 1), ("loop(a) :- s(a, a)", 9)]
+  expect rewritings("q(x, y) :- r(x, y), s(x, y)", views)
+    == ["partial 2: q(x, y) :- v(x, y), v(y, x)"]
+}
+
+// The search may run out of effort at once, part of the way through, or never.
+fn random_effort(edit rng: random.Rng) -> Size? {
+  efforts: List<Size?> = [0, 5, 100, none]
+  efforts[rng.below(efforts.size)]
+}
+
 fn rows_of(rewriting: Rewriting, saved: [Fact]) -> Set<Row> {
   model.run(rewriting.head, patterns_of(rewriting), saved)
 }
@@ -104,7 +136,8 @@ test "on data, no row is wrong, and together they give every row that the views 
     width = rng.below(3)
     query = model.random_query(edit rng, width, 4)
     views = model.random_views(edit rng, query)
-    found = rewriter.rewrite(query, views)
+    effort = random_effort(edit rng)
+    found = rewriter.rewrite(query, views, effort: effort)
     check_on(model.frozen_facts(query.body), query, views, found)
     check_on(model.frozen_facts(views.flat_map(view => view.definition.body)), query, views, found)
     for _ in 0..3 { check_on(model.random_facts(edit rng), query, views, found) }
@@ -123,7 +156,8 @@ test "none is wrongly called partial, has a needless scan or is outdone by anoth
     query = model.random_query(edit rng, width, 4)
     views = model.random_views(edit rng, query)
     own_rows = model.saved_rows(views, model.frozen_facts(query.body))
-    found = rewriter.rewrite(query, views)
+    effort = random_effort(edit rng)
+    found = rewriter.rewrite(query, views, effort: effort)
     for index, rewriting in found {
       expect rewriting.is_exact == rows_of(rewriting, own_rows).has(model.frozen_row(query.head))
 
@@ -142,8 +176,8 @@ test "none is wrongly called partial, has a needless scan or is outdone by anoth
       }
     }
 
-    // A limit may miss a cheap rewriting, and so keep one that it would have outdone.
-    expect min(2, found.size) <= rewriter.rewrite(query, views, limit: 2).size <= 2
+    // If the effort runs out, a limit may miss a cheap rewriting, and keep one that it would outdo.
+    expect min(2, found.size) <= rewriter.rewrite(query, views, limit: 2, effort: effort).size <= 2
   }
 }
 
@@ -175,4 +209,91 @@ test "where no scan can absorb another, a limit gives the cheapest of the whole 
     few = rewriter.rewrite(query, views, limit)
     expect few.map(each => each.cost()) == all.first_items(limit).map(each => each.cost())
   }
+}
+
+// Any of the model's queries, or half the time one that only joins a relation to itself.
+fn random_problem(edit rng: random.Rng) -> (Query, List<View>) {
+  width = rng.below(3)
+  query = if rng.chance(0.5) {
+    model.random_self_join(edit rng, width, 3)
+  } else {
+    model.random_query(edit rng, width, 4)
+  }
+
+  views = model.random_views(edit rng, query)
+  (query, views)
+}
+
+// Whether one of those found gives all of this rewriting's rows, for no more than `cost`.
+fn is_matched(rewriting: Rewriting, cost: i128, found: [Rewriting], views: [View]) -> Bool {
+  head = model.frozen_row(rewriting.head)
+  scans = model.frozen_facts(patterns_of(rewriting))
+  found.any(other => other.cost() <= cost and gives_all_of(other, head, scans, views))
+}
+
+// Whether each limit gives the start of the whole list, apart from which of a tie comes first.
+fn limits_miss_nothing<E>(
+  query: Query,
+  views: [View],
+  search: fn(Size) -> List<Rewriting> fails E,
+) -> Bool {
+  all = rewriter.rewrite(query, views, effort: none)
+  for limit in 1..=min(3, all.size) {
+    few = search(limit)
+    if few.map(each => each.cost()) != all[..limit].map(each => each.cost()) { return false }
+    if not few.all(each => all.any(other => is_matched(other, other.cost(), [each], views))) {
+      return false
+    }
+  }
+
+  true
+}
+
+test "with no end to the effort, a limit gives the cheapest of the whole list" (seed: Int) {
+  var rng = random.new(seed)
+  for _ in 0..10 {
+    (query, views) = random_problem(edit rng)
+    expect limits_miss_nothing(
+      query,
+      views,
+      limit => rewriter.rewrite(query, views, limit, effort: none),
+    )
+  }
+}
+
+// When views are free, no search can end early because of a cost.
+test "with no end to the effort, it matches whatever one or two of the views offer for free" (
+  seed: Int,
+) {
+  var rng = random.new(seed)
+  for _ in 0..10 {
+    (query, views) = random_problem(edit rng)
+    found = rewriter.rewrite(query, views, effort: none)
+    free = views.map(view => View { ..view, cost: 0 })
+    for first in 0..free.size {
+      for rewriting in rewriter.rewrite(query, free[first..].first_items(2), effort: 0) {
+        cost = model.total_cost(views, model.frozen_facts(patterns_of(rewriting)))
+        expect is_matched(rewriting, cost, found, views)
+      }
+    }
+  }
+}
+
+// The problems are fixed, so the count only moves if the search or the model's draws do.
+test "in 1,000 problems, the usual effort misses nothing, and the estimate alone misses few" {
+  set_time_limit(120s)
+  var rng = random.new(1), misses = 0
+  for _ in 0..1000 {
+    (query, views) = random_problem(edit rng)
+    expect limits_miss_nothing(query, views, limit => rewriter.rewrite(query, views, limit))
+    if not limits_miss_nothing(
+      query,
+      views,
+      limit => rewriter.rewrite(query, views, limit, effort: 0),
+    ) {
+      misses += 1
+    }
+  }
+
+  expect misses <= 35
 }
