@@ -69,10 +69,23 @@ returned is still right and in order, and the search for exact ones isn't affect
 The first 100 rewritings of a 20-pattern query over 10,000 views take about 0.3 s. Pass a limit, since
 there can be millions: listing all 3,125 partial rewritings of one query took 9 s.
 
-The problem is NP-hard, and the worst cases join one relation to itself many times. A query and a
-view that are both a star of eight such joins take about a second, and each further one takes at least
-ten times the time and memory. If strangers write the queries, call this inside `tasks.isolated`, with
-limits on both.
+The problem is NP-hard, and the worst cases join one relation to itself many times. Even small ones
+can be slow, as these stars show. Each is `q(s, p0, v0, …) :- attr(s, p0, v0), …`, with one view of
+the same form.
+
+| Query's arms | View's arms | Limit | Time |
+|-|-|-|-|
+| 20 | 20 | 10 | 0.01 s |
+| 8 | 8 | 1 | 0.001 s |
+| 5 | 4 | 1 | 19 s |
+| 8 | 3 | 1 | stopped after 25 s |
+| 4 | 4 | none | stopped after 25 s, at 1.2 GB |
+
+A star that hides its center is slow even if the view is the same as the query. With a limit of 1,
+`q(y0, …) :- e(x, y0), …` took 0.5 s for eight arms, and 7 s and 1.7 GB for nine.
+
+Neither `limit` nor `effort` bounds the time or the memory. If strangers write the queries or the
+views, call this inside `tasks.isolated`, with limits on both.
 
 ## What's proved
 The searches aren't proved. Instead, **each answer is checked on every call,** and one that failed
@@ -97,7 +110,7 @@ src/meaning.stet defines a query's rows. These are proved of the code itself, wi
 ## What's only tested
 These are compared with a plain model, which runs random queries on data:
 - Containment is found whenever it holds, and minimizing leaves no needless join.
-- An exact rewriting is found whenever there is one, and the first is the cheapest.
+- An exact rewriting is found whenever there is one, and a limit on the exact ones gives the cheapest.
 - Rewritings have no needless join, and aren't marked partial if they're exact.
 - With `effort: none`, a limit gives the cheapest of the whole list. With the usual effort it does so
   in a fixed set of 1,000 small problems.

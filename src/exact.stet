@@ -16,7 +16,7 @@ import ./search { Shape, find_mapping, find_mappings, shape_of }
 pub fn exact_plans(query: Shape, views: [Frozen<View>], limit: Size?) -> List<Plan> {
   claim result.all(plan => plan.reads_only(views))
 
-  Candidates { scans, options, scan_of } = Candidates.of(query, views)
+  Candidates { scans, options, scan_of } = Candidates.of(query, views, limit)
   var covers = Covers.new(query.body.size, options)
   var found = List<Plan>(), seen = Set<(List<Size>, List<Size>)>()
   while found.size != limit and covers.next() is some(cover) {
@@ -38,12 +38,22 @@ pub fn exact_plans(query: Shape, views: [Frozen<View>], limit: Size?) -> List<Pl
 // The scans that lose no rows, and the parts of the query that each can answer.
 type Candidates { scans: List<Scan> = [], options: List<Option> = [], scan_of: List<Size> = [] }
 
-fn Candidates.of(query: Shape, views: [Frozen<View>]) -> Candidates {
+fn Candidates.of(query: Shape, views: [Frozen<View>], limit: Size?) -> Candidates {
   claim result.scans.all(scan => views.has(scan.view))
 
+  pieces = find_pieces(query, views, allows_equalities: false)
+  var best_by_view = Map<Size, List<List<Term>>>()
+  if limit is some(most) {
+    for view, own in pieces.group_by(piece => piece.view) {
+      best_by_view[view] = best_fillings(own, views[view].definition, query, most) else continue
+    }
+  }
+
   var parts_by_scan = Map<(Size, List<Term>), Set<List<Size>>>()
-  for piece in find_pieces(query, views, allows_equalities: false) {
-    for terms in lossless_fillings(piece, views[piece.view].definition, query) {
+  for piece in pieces {
+    fillings = best_by_view.get(piece.view)
+      else lossless_fillings(piece.columns, views[piece.view].definition, query)
+    for terms in fillings {
       parts_by_scan.get_or_insert((piece.view, terms), Set()).add(piece.patterns)
     }
   }
@@ -63,11 +73,57 @@ fn Candidates.of(query: Shape, views: [Frozen<View>]) -> Candidates {
   candidates
 }
 
-// Each way to give all of the view's columns terms, agreeing with the piece, that maps the view
-// into the query.
-fn lossless_fillings(piece: Piece, view: Query, query: Shape) -> List<List<Term>> {
+// A view that joins a relation to itself n times can have n^n fillings. The best ones answer every
+// part of the query that the view can. Each of those does all that any other filling would, for the
+// same cost, so if there are enough to reach the limit, the others needn't be made.
+//
+// This is only a shortcut. It returns none if it has tried as many steps as there are pieces
+// without finding another.
+fn best_fillings(pieces: [Piece], view: Query, query: Shape, limit: Size) -> List<List<Term>>? {
+  by_part = pieces.group_by(piece => piece.patterns).values()
+  if by_part.size == pieces.size { return none }  // No part can be matched in two ways.
+
+  var found = Set<List<Term>>(), idle_steps = 0
+  var pending: List<(Size, List<Term?>)> = [(0, List.filled(view.head.size, none))]
+  while found.size < limit {
+    if idle_steps > pieces.size { return none }
+    idle_steps += 1
+
+    (part, columns) = try pending.pop()
+    if part == by_part.size {
+      for terms in lossless_fillings(columns, view, query, limit) {
+        if found.add(terms) { idle_steps = 0 }
+      }
+    } else if not lossless_fillings(columns, view, query, limit: 1).is_empty() {
+      for piece in reverse by_part[part] {
+        if merged(copy columns, piece.columns) is some(more) { pending.push((part + 1, more)) }
+      }
+    }
+  }
+
+  found.keys()
+}
+
+// The columns of a scan that serves both, unless they want different terms in one.
+fn merged(take columns: List<Term?>, other: [Term?]) -> List<Term?>? {
+  for i, term in other {
+    if term is none { continue }
+    if columns[i] is not none and columns[i] != term { return none }
+    columns[i] = term
+  }
+
+  columns
+}
+
+// Each way to give the rest of the view's columns terms that maps the view into the query.
+fn lossless_fillings(
+  columns: [Term?],
+  view: Query,
+  query: Shape,
+  limit: Size? = none,
+) -> List<List<Term>> {
   var from = List<Term>(), to = List<Term>()
-  for i, column in piece.columns {
+  for i, column in columns {
     some(term) = column else continue
     from.push(view.head[i])
     to.push(term)
@@ -77,6 +133,7 @@ fn lossless_fillings(piece: Piece, view: Query, query: Shape) -> List<List<Term>
     Shape { head: from, body: view.body },
     Shape { head: to, body: query.body },
     view.head,
+    limit,
   ).map(mapping => mapped(mapping, view.head))
 }
 

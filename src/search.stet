@@ -22,13 +22,19 @@ pub fn find_mapping(source: Shape, target: Shape) -> Mapping? {
   puzzle.mapping(choices)
 }
 
-// Finds one such mapping for each thing that the `wanted` terms of the source can be mapped to.
-internal fn find_mappings(source: Shape, target: Shape, wanted: [Term]) -> List<Mapping> {
+// Finds one such mapping for each thing that the `wanted` terms of the source can be mapped to, up
+// to the limit.
+internal fn find_mappings(
+  source: Shape,
+  target: Shape,
+  wanted: [Term],
+  limit: Size? = none,
+) -> List<Mapping> {
   puzzle = Puzzle.of(source, target) else return []
   variables = variables_of(wanted).map(name => puzzle.variables[name])
 
   var found = List<Mapping>(), pending: List<Choices> = [puzzle.first_choices() else return []]
-  while pending.pop() is some(taken) {
+  while found.size != limit and pending.pop() is some(taken) {
     var choices = taken
     if variables.first_where(each => choices[each].count() > 1) is some(variable) {
       terms = choices[variable].list().reversed()

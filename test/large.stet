@@ -92,6 +92,13 @@ fn self_joins() {
     1,
     () => rewriter.rewrite(Query.parse("q{star}"), [view("v{star}")], 1).size,
   )
+
+  shown = "(s, {joined(20, i => "p{i}, v{i}")}) :- {joined(20, i => "attr(s, p{i}, v{i})")}"
+  measure(
+    "a star of 20 that shows its center, first 10",
+    10,
+    () => rewriter.rewrite(Query.parse("q{shown}"), [view("v{shown}")], 10).size,
+  )
 }
 
 // A view of the whole query, and one for each of its patterns. Any mix of them is a cover.

@@ -1,5 +1,5 @@
 import random
-import rewriter { ColumnMismatch, DuplicateView, Fact, Query, View }
+import rewriter { ColumnMismatch, DuplicateView, Fact, Query, Rewriting, View }
 import ./helpers { patterns_of, summary, views_of }
 import ./model
 
@@ -116,6 +116,55 @@ test "it finds just what trying every set of scans does" (seed: Int) {
       expect same.cost() == model.total_cost(views, set)
     }
   }
+}
+
+test "a limit gives the cheapest of the whole list, and none of them twice" (seed: Int) {
+  var rng = random.new(seed)
+  for _ in 0..10 {
+    (query, views) = model.random_problem(edit rng)
+    all = rewriter.rewrite_exactly(query, views)
+    for limit in 0..=4 {
+      few = rewriter.rewrite_exactly(query, views, limit)
+      expect few.map(each => each.cost()) == all.first_items(limit).map(each => each.cost())
+
+      scans = few.map(sorted_scans)
+      expect Set.of(scans).size == few.size and Set.of(all.map(sorted_scans)).has_all(Set.of(scans))
+    }
+  }
+}
+
+fn sorted_scans(rewriting: Rewriting) -> List<Text> {
+  rewriting.scans.map(scan => "{scan}").sorted()
+}
+
+// A head and a body that return this many attributes of one subject.
+fn star(size: Size) -> Text {
+  head = List.filled_by(size, i => "p{i}, v{i}")
+  body = List.filled_by(size, i => "attr(s, p{i}, v{i})")
+  "(s, {head.join(", ")}) :- {body.join(", ")}"
+}
+
+test "a limit gives the cheapest for stars too, whichever has more arms" {
+  query = Query.parse("q{star(each(1..=3))}")
+  views = views_of([("v{star(each(2..=3))}", 2), ("one{star(1)}", each(1, 3))])
+  costs = rewriter.rewrite_exactly(query, views).map(each => each.cost())
+  for limit in 1..=8 {
+    few = rewriter.rewrite_exactly(query, views, limit)
+    expect few.map(each => each.cost()) == costs.first_items(limit)
+  }
+}
+
+test "a view of a whole star is found without making each of its 8^8 scans" {
+  head = star(8).cut_text(" :- ").0
+  expect exact("q{star(8)}", [("v{star(8)}", 1)], limit: 1) == ["exact 1: q{head} :- v{head}"]
+  expect Set.of(exact("q{star(8)}", [("v{star(8)}", 1)], limit: 10)).size == 10
+}
+
+test "a view that matches each pattern twice doesn't have 2^30 matches tried" {
+  arms = List.filled_by(30, i => "r{i}(x, y{i})").join(", ")
+  head = List.filled_by(30, i => "y{i}, z{i}").join(", ")
+  view = "v(x, {head}) :- {arms}, {arms.replace("y", "z")}"
+  expect exact("q(x) :- {arms}", [(view, 1)], limit: 2).size == 1
 }
 
 expect "{DuplicateView { name: "v" }}" == "two views are named v"

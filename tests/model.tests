@@ -163,7 +163,7 @@ pub fn random_query(edit rng: Rng, width: Size, most_patterns: Size) -> Query {
   Query.new("q", random_head(edit rng, body, width), body)
 }
 
-pub fn random_self_join(edit rng: Rng, width: Size, pattern_count: Size) -> Query {
+fn random_self_join(edit rng: Rng, width: Size, pattern_count: Size) -> Query {
   body = List.filled_by(pattern_count, _ => {
     Pattern { relation: "e", terms: List.filled_by(2, _ => random_term(edit rng)) }
   })
@@ -183,6 +183,19 @@ pub fn random_views(edit rng: Rng, query: Query) -> List<View> {
     if rng.chance(0.15) { head.append(random_head(edit rng, body, 1)) }
     View { definition: Query.new("v{index}", head, body), cost: rng.below(5) }
   })
+}
+
+// A query and its views. Half of the queries only join one relation to itself.
+pub fn random_problem(edit rng: Rng) -> (Query, List<View>) {
+  width = rng.below(3)
+  query = if rng.chance(0.5) {
+    random_self_join(edit rng, width, 3)
+  } else {
+    random_query(edit rng, width, 4)
+  }
+
+  views = random_views(edit rng, query)
+  (query, views)
 }
 
 fn with_random_term(edit rng: Rng, take pattern: Pattern) -> Pattern {

@@ -211,19 +211,6 @@ test "where no scan can absorb another, a limit gives the cheapest of the whole 
   }
 }
 
-// Any of the model's queries, or half the time one that only joins a relation to itself.
-fn random_problem(edit rng: random.Rng) -> (Query, List<View>) {
-  width = rng.below(3)
-  query = if rng.chance(0.5) {
-    model.random_self_join(edit rng, width, 3)
-  } else {
-    model.random_query(edit rng, width, 4)
-  }
-
-  views = model.random_views(edit rng, query)
-  (query, views)
-}
-
 // Whether one of those found gives all of this rewriting's rows, for no more than `cost`.
 fn is_matched(rewriting: Rewriting, cost: i128, found: [Rewriting], views: [View]) -> Bool {
   head = model.frozen_row(rewriting.head)
@@ -252,7 +239,7 @@ fn limits_miss_nothing<E>(
 test "with no end to the effort, a limit gives the cheapest of the whole list" (seed: Int) {
   var rng = random.new(seed)
   for _ in 0..10 {
-    (query, views) = random_problem(edit rng)
+    (query, views) = model.random_problem(edit rng)
     expect limits_miss_nothing(
       query,
       views,
@@ -267,7 +254,7 @@ test "with no end to the effort, it matches whatever one or two of the views off
 ) {
   var rng = random.new(seed)
   for _ in 0..10 {
-    (query, views) = random_problem(edit rng)
+    (query, views) = model.random_problem(edit rng)
     found = rewriter.rewrite(query, views, effort: none)
     free = views.map(view => View { ..view, cost: 0 })
     for first in 0..free.size {
@@ -284,7 +271,7 @@ test "in 1,000 problems, the usual effort misses nothing, and the estimate alone
   set_time_limit(120s)
   var rng = random.new(1), misses = 0
   for _ in 0..1000 {
-    (query, views) = random_problem(edit rng)
+    (query, views) = model.random_problem(edit rng)
     expect limits_miss_nothing(query, views, limit => rewriter.rewrite(query, views, limit))
     if not limits_miss_nothing(
       query,
