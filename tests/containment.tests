@@ -82,3 +82,32 @@ test "a text is neither the number nor the variable that it spells" {
   expect not is_within("q() :- e(x, 'x')", "q() :- e(y, y)")
   expect is_within("q() :- r('x')", "q() :- r(x)")
 }
+
+fn both_ways(edges: [(Int, Int)]) -> Text {
+  edges.map(((from, to)) => "e(x{from}, x{to}), e(x{to}, x{from})").join(", ")
+}
+
+// Whether the first nodes' colors can be extended to all of them, with no edge between two alike.
+fn can_color(edges: [(Int, Int)], node_count: Size, colors: [Int]) -> Bool {
+  if edges.any(((from, to)) => max(from, to) < colors.size and colors[from] == colors[to]) {
+    return false
+  }
+
+  colors.size == node_count
+    or [0, 1, 2].any(color => can_color(edges, node_count, colors + [color]))
+}
+
+// The small random queries are all decided by striking out. These need choices undone, at any
+// depth.
+test "a graph maps into a triangle just if three colors are enough for it" (seed: Int) {
+  var rng = random.new(seed)
+  triangle = "q() :- {both_ways([(0, 1), (1, 2), (2, 0)])}"
+  for _ in 0..10 {
+    edges = List.filled_by(24, _ => {
+      ends = rng.sample(List.filled_by(12, i => i), 2)
+      (ends[0], ends[1])
+    })
+
+    expect is_within(triangle, "q() :- {both_ways(edges)}") == can_color(edges, 12, [])
+  }
+}
