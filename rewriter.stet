@@ -125,6 +125,12 @@ pub fn rewrite(
   claim if succeeds { result.all(rewriting => rewriting.reads_only(views)) }
   claim if succeeds and limit is some(most) { result.size <= most }
 
+  // An exact rewriting that was found is only left out if the limit is full of ones that cost no
+  // more.
+  claim if succeeds and rewrite_exactly(query, views, limit) returns found {
+    every rewriting in found { is_kept_or_outranked(rewriting, result, limit) }
+  }
+
   exact = rewrite_exactly(query, views, limit)
   exact_cost = exact.first().map(rewriting => rewriting.cost())
 
@@ -149,6 +155,8 @@ pub fn rewrite_exactly(query: Query, views: [View], limit: Size? = none) -> List
 }
 
 fn cheapest(take found: List<Rewriting>, limit: Size?) -> List<Rewriting> {
+  claim every rewriting in old found { is_kept_or_outranked(rewriting, result, limit) }
+
   found.sort_by(rewriting => rewriting.cost())
   if limit is some(most) { found.truncate(most) }
   found
@@ -186,10 +194,11 @@ pub spec fn fit_together(query: Query, views: [View]) -> Bool {
 }
 
 // No rewriting gives a wrong row or uses a hidden column, an exact one misses no row, and each has
-// evidence that passes the check.
+// the query's name and evidence that passes the check.
 pub spec fn are_sound(found: [Rewriting], query: Query) -> Bool {
   every rewriting in found {
-    keeps_its_promise(rewriting, query)
+    rewriting.name == query.name
+      and keeps_its_promise(rewriting, query)
       and relies_on_no_hidden_column(rewriting, query)
       and rewriting.is_proved_for(query)
   }
@@ -199,4 +208,11 @@ pub spec fn are_cheapest_first(found: [Rewriting]) -> Bool {
   every i in 1..found.size {
     found[i - 1].scans.sum(scan => scan.view.cost) <= found[i].scans.sum(scan => scan.view.cost)
   }
+}
+
+pub spec fn is_kept_or_outranked(rewriting: Rewriting, kept: [Rewriting], limit: Size?) -> Bool {
+  kept.has(rewriting)
+    or (limit is some(most) and kept.size == most and every other in kept {
+      other.scans.sum(scan => scan.view.cost) <= rewriting.scans.sum(scan => scan.view.cost)
+    })
 }

@@ -58,7 +58,7 @@ internal fn Plan.unfold(self, take names: FreshNames = FreshNames {}) -> Unfoldi
 // a panic here means a bug in one of them.
 pub fn Plan.certify(self, query: Query, is_exact: Bool) -> Rewriting {
   claim result.is_proved_for(query)
-  claim result.is_exact == is_exact and result.scans == @scans
+  claim result.name == query.name and result.is_exact == is_exact and result.scans == @scans
 
   evidence = @evidence(query, is_exact) else panic("a rewriting has no evidence")
   rewriting = Rewriting { name: query.name, head: @head, scans: @scans, is_exact, evidence }
