@@ -24,6 +24,8 @@ test "a relation has one number of columns" {
   }
 }
 
+expect "{QueryError.no_patterns}" == "a query needs at least one pattern"
+
 expect "{ColumnMismatch { relation: "edge", first: 1, second: 2 }}"
   == "edge has 1 column in one pattern and 2 in another"
 

@@ -157,7 +157,7 @@ test "a limit gives the cheapest for stars too, whichever has more arms" {
 test "a view of a whole star is found without making each of its 8^8 scans" {
   head = star(8).cut_text(" :- ").0
   expect exact("q{star(8)}", [("v{star(8)}", 1)], limit: 1) == ["exact 1: q{head} :- v{head}"]
-  expect Set.of(exact("q{star(8)}", [("v{star(8)}", 1)], limit: 10)).size == 10
+  expect Set.of(exact("q{star(8)}", [("v{star(8)}", 1)], limit: 30)).size == 30
 }
 
 test "a view that matches each pattern twice doesn't have 2^30 matches tried" {
@@ -168,6 +168,14 @@ test "a view that matches each pattern twice doesn't have 2^30 matches tried" {
 }
 
 expect "{DuplicateView { name: "v" }}" == "two views are named v"
+
+test "a query may have more patterns than a word has bits" {
+  steps = List.filled_by(70, i => "r{i}(x{i}, x{i + 1})")
+  query = Query.parse("q(x0, x70) :- {steps.join(", ")}")
+  views = List.filled_by(70, i => View { definition: Query.parse("v{i}(a, b) :- r{i}(a, b)") })
+  expect rewriter.rewrite_exactly(query, views).map(each => each.cost()) == [70]
+  expect rewriter.rewrite_exactly(query, views[..69]).is_empty()
+}
 
 test "a relation with no columns needs a view like any other" {
   query = "q(x) :- r(x), open()"

@@ -14,6 +14,10 @@ test "a repeated pattern is kept once" {
   expect minimized("q(x) :- r(x), s(x), r(x)") == "q(x) :- r(x), s(x)"
 }
 
+test "of two patterns that do the same job, the first is kept" {
+  expect minimized("q(x) :- e(x, y), e(x, z)") == "q(x) :- e(x, y)"
+}
+
 test "a join that gives a column or tests a constant is kept" {
   expect minimized("q(x, y, z) :- e(x, y), e(x, z)") == "q(x, y, z) :- e(x, y), e(x, z)"
   expect minimized("q(x) :- e(x, 1), e(x, 2), e(x, y)") == "q(x) :- e(x, 1), e(x, 2)"

@@ -105,6 +105,26 @@ test "a view that a rewriting doesn't read can't make it narrower" {
     == ["partial 2: q(x, y) :- v(x, y), v(y, x)"]
 }
 
+fn path(size: Size) -> Query {
+  steps = List.filled_by(size, i => "e(x{i}, x{i + 1})")
+  Query.parse("q(x0, x{size}) :- {steps.join(", ")}")
+}
+
+fn colors() -> List<View> {
+  List.filled_by(5, i => View { definition: Query.parse("v{i}(a, b) :- e(a, b), color(a, {i})") })
+}
+
+test "a fold that was found is kept when the effort runs out" {
+  views = colors() + views_of([("loop(a) :- e(a, a)", 1)])
+  expect summary(rewriter.rewrite(path(8), views, limit: 10)[0])
+    == "partial 1: q(x0, x0) :- loop(x0)"
+}
+
+test "a path that can't fold doesn't have its 5^12 covers searched for one that does" {
+  found = rewriter.rewrite(path(12), colors(), limit: 2, effort: none)
+  expect found.map(each => each.cost()) == [12, 12]
+}
+
 // The search may run out of effort at once, part of the way through, or never.
 fn random_effort(edit rng: random.Rng) -> Size? {
   efforts: List<Size?> = [0, 5, 100, none]
@@ -283,4 +303,14 @@ test "in 1,000 problems, the usual effort misses nothing, and the estimate alone
   }
 
   expect misses <= 35
+}
+
+test "the largest costs give the same list as small ones in the same proportions" (seed: Int) {
+  var rng = random.new(seed)
+  for _ in 0..5 {
+    (query, views) = model.random_problem(edit rng)
+    dear = views.map(view => View { ..view, cost: view.cost << 54 })
+    expect rewriter.rewrite(query, dear, limit: 3, effort: none).map(each => each.cost())
+      == rewriter.rewrite(query, views, limit: 3, effort: none).map(each => each.cost() << 54)
+  }
 }
