@@ -16,10 +16,26 @@ import ./search { Shape, find_mapping, find_mappings, shape_of }
 pub fn exact_plans(query: Shape, views: [Frozen<View>], limit: Size?) -> List<Plan> {
   claim result.all(plan => plan.reads_only(views))
 
+  exact_plans_within(query, views, limit, most_steps: none)
+    else panic("a search with no limit ran out of steps")
+}
+
+// The same, but returns none if it runs out of steps.
+pub fn exact_plans_within(
+  query: Shape,
+  views: [Frozen<View>],
+  limit: Size?,
+  most_steps: Size?,
+) -> List<Plan>? {
+  claim if result is some(plans) { plans.all(plan => plan.reads_only(views)) }
+
   Candidates { scans, options, scan_of } = Candidates.of(query, views, limit)
   var covers = Covers.new(query.body.size, options)
-  var found = List<Plan>(), seen = Set<(List<Size>, List<Size>)>()
+  var found = List<Plan>(), seen = Set<(List<Size>, List<Size>)>(), steps: Size = 0
   while found.size != limit and covers.next() is some(cover) {
+    if steps == most_steps { return none }
+    steps += 1
+
     // Where two scans can answer the same pattern, it makes no difference which of them does.
     used = cover.paid.map(option => scan_of[option]).sorted()
     if not seen.add((copy used, cover.covered.list())) { continue }

@@ -9,7 +9,7 @@
 // covers apart so poorly that it could go on for ever, and so the caller limits its steps.
 
 import ./covers { Cover, Covers, Option }
-import ./exact { exact_plans }
+import ./exact { exact_plans_within }
 import ./minimize { needed_patterns }
 import ./pieces { Piece, find_pieces }
 import ./plan { Plan, Unfolding }
@@ -66,7 +66,8 @@ fn Search.may_fold(self) -> Bool {
   may_merge_terms(@query, all.unfolding.shape())
 }
 
-// Adds to `found`, and returns false if it ran out of steps.
+// Adds to `found`, and returns false if it ran out of steps. Tidying a plan is a search too, and
+// each one may take that many steps of its own.
 fn Search.run(self, edit found: List<Found>, outlook: Outlook, most_steps: Size? = none) -> Bool {
   claim if (old found).all(each => each.plan.reads_only(@views)) {
     found.all(each => each.plan.reads_only(@views))
@@ -95,7 +96,7 @@ fn Search.run(self, edit found: List<Found>, outlook: Outlook, most_steps: Size?
     } else if not covers.is_complete(cover) {
       covers.extend(cover)
     } else {
-      candidate = draft.tidied(names)
+      candidate = draft.tidied(names, most_steps) else return false
 
       // Keeping a plan that's cheaper than its bound would make the list depend on where the search
       // ends. Another cover gives it or a wider one in good time, unless the bounds are estimates.
@@ -196,13 +197,13 @@ fn filled(piece: Piece, head: [Term], edit names: FreshNames) -> List<Term> {
 }
 
 // The cheapest plan that gives the same rows from the same views. That merges the scans that can be
-// merged, and drops any that's needless.
-fn Draft.tidied(self, names: FreshNames) -> Found {
-  claim result.plan.reads_only(@views)
+// merged, and drops any that's needless. It returns none if it runs out of steps.
+fn Draft.tidied(self, names: FreshNames, most_steps: Size?) -> Found? {
+  claim if result is some(found) { found.plan.reads_only(@views) }
 
   minimal = Shape { head: @unfolding.head, body: needed_patterns(@unfolding.shape()) }
-  [plan] =
-    exact_plans(minimal, @views, limit: 1) else panic("a plan doesn't answer its own unfolding")
+  plans = try exact_plans_within(minimal, @views, 1, most_steps)
+  [plan] = plans else panic("a plan doesn't answer its own unfolding")
   Found {
     plan: renumbered(plan, names),
     cost: plan.scans.sum(scan => i128(scan.view.cost)),

@@ -125,6 +125,19 @@ test "a path that can't fold doesn't have its 5^12 covers searched for one that 
   expect found.map(each => each.cost()) == [12, 12]
 }
 
+test "the effort also ends the search for the cheapest form of one large cover" {
+  query =
+    "q(1) :- e(y, '1'), t(1, 1, 1), e(u, z), e(z, 'x'), e(x, u), e(0, x), r(y), e(x, y), e(1, w)"
+  views: List<(Str, Size)> = [
+    ("v0(z, 'x', 1, w) :- e(z, 'x'), e(1, w)", 1),
+    ("v1(1, w, x, u) :- e(1, w), e(x, u), t(1, 1, 1)", 3),
+    ("v2(x, y, '1', u, u) :- e(x, y), e(y, '1'), r(y), e(u, '1')", 2),
+  ]
+
+  found = rewriter.rewrite(Query.parse(query), views_of(views), limit: 3)
+  expect found.size == 3 and found.all(each => each.cost() <= 5)
+}
+
 // The search may run out of effort at once, part of the way through, or never.
 fn random_effort(edit rng: random.Rng) -> Size? {
   efforts: List<Size?> = [0, 5, 100, none]
