@@ -8,6 +8,9 @@
   gives all of its rows for no more.
 - **May a rewriting read the source too?** Here it may not ("without touching the source"). A caller
   who wants that can offer a relation as a view of itself, with a high cost.
+- **May a cheap partial rewriting be missed, to save time?** The spec promises cost order, but not
+  that every partial rewriting is found. Finding them all can take exponential time, so here `effort`
+  limits the search unless the caller lifts it, and the caller isn't told when it runs out.
 
 ## Rules that must always hold
 1. A rewriting marked exact gives the same rows as my query, whatever the data.
@@ -20,11 +23,11 @@
 7. The mappings that come with an answer really show it, so I can check it myself.
 
 ## Other rules
-- A partial rewriting is as wide as its views allow. Two columns are only made equal if a view's own
-  patterns call for it, even if that would let a view be read fewer times.
-- `effort` counts the combinations of views that are tried, whether finished or not. Once it runs out,
-  the search goes on by an estimate of cost, and keeps what it has found. If no two of the query's
-  variables could fold into one, the estimate is never too high, and no effort is spent.
+- A partial rewriting only makes two columns equal, or fixes one, where a view's own patterns call for
+  it. It doesn't do so just to read a view fewer times.
+- `effort` counts the combinations of views that are tried, whether finished or not. It also runs out
+  if finding the cheapest form of one takes that many steps. The search then goes on by an estimate of
+  cost, and keeps what it has found. No effort is spent where folds can be ruled out beforehand.
 - An exact rewriting is listed even if another is cheaper. If the query is symmetric, two may differ
   only in their variables' names.
 - A view's cost is 1 unless it's given, and may be 0.

@@ -67,7 +67,7 @@ returned is still right and in order, and the search for exact ones isn't affect
 
 ## Speed
 The first 100 rewritings of a 20-pattern query over 10,000 views take about 0.3 s. Pass a limit, since
-there can be millions: listing all 3,125 partial rewritings of one query took 9 s.
+there can be millions: listing all 3,125 partial rewritings of one query took 10 to 15 s.
 
 The problem is NP-hard, and the worst cases join one relation to itself many times. Even small ones
 can be slow, as these stars show. Each is `q(s, p0, v0, …) :- attr(s, p0, v0), …`, with one view of
@@ -100,20 +100,33 @@ would be a panic. It's proved that every answer goes through its check, and that
 src/meaning.stet defines a query's rows. These are proved of the code itself, with no check:
 - Every view that a rewriting reads is one that you gave, with the same definition and cost.
 - The returned list is in order of cost, and no longer than the limit.
+- If `rewrite_exactly` finds a rewriting, `rewrite` lists it too, unless its limit is full of ones
+  that cost no more.
 - A minimized query keeps its name and head, and has only patterns of the original.
-- A call fails just if a relation has two numbers of columns, or two views have one name.
+- `rewrite`, `rewrite_exactly`, `contained_in` and `equivalent` fail just if a relation has two
+  numbers of columns, or two views have one name.
 - `Query.new` accepts just the queries that have a pattern, give each relation one number of columns
   and have each variable of the head in a pattern. It keeps what it's given, and every Query is one
   that it would accept.
 - `is_proved_for` never panics, however the rewriting was damaged.
 
+The proofs stop short of saying that anything is found: a search that always gave an empty list or
+none would keep them all. They're also only about calls that return, apart from the last one above.
+
 ## What's only tested
-These are compared with a plain model, which runs random queries on data:
-- Containment is found whenever it holds, and minimizing leaves no needless join.
-- An exact rewriting is found whenever there is one, and a limit on the exact ones gives the cheapest.
+These are compared with a plain model, which runs small random queries on data:
+- Containment is found whenever it holds. Harder cases are compared with a plain graph coloring.
+- Minimizing leaves no needless join.
+- The exact rewritings that are found are just those that there are.
 - Rewritings have no needless join, and aren't marked partial if they're exact.
-- With `effort: none`, a limit gives the cheapest of the whole list. With the usual effort it does so
-  in a fixed set of 1,000 small problems.
 - With no limit, the rewritings together give every row that the views can vouch for.
 
-Reading and printing queries is only tested too, as is the fact that the searches end without a panic.
+These are compared with the package's own answers to other calls:
+- A limit on the exact rewritings gives the cheapest of them.
+- With `effort: none`, a limit gives the cheapest of the whole list, and the list has a match for
+  whatever one or two of the views would offer if they were free.
+- With the usual effort, a limit gives the cheapest in each of 1,000 fixed small problems. With an
+  effort of 0, it may miss in no more than 35 of them.
+
+Reading and printing queries is only tested too, as are the order of a minimized query's patterns and
+the fact that the searches end without a panic.
