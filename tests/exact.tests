@@ -183,3 +183,17 @@ test "a relation with no columns needs a view like any other" {
   expect exact(query, [("v(a) :- r(a)", 1), ("w() :- open()", 2)]) == ["exact 3: q(x) :- v(x), w()"]
   expect exact("q(x) :- r(x)", [("v(a) :- r(a), open()", 1)]).is_empty()
 }
+
+// Each view joins two steps of a chain and hides the middle, so an odd chain has a step left over.
+test "a step that's left over isn't found again for each of 4^15 ways to answer the rest" {
+  steps = List.filled_by(31, i => "r{i}(x{i}, x{i + 1})")
+  query = Query.parse("q(x0, x31) :- {steps.join(", ")}")
+  pairs = List.filled_by(4 * 30, i => {
+    View { definition: Query.parse("v{i}(a, c) :- r{i / 4}(a, b), r{i / 4 + 1}(b, c)") }
+  })
+
+  expect rewriter.rewrite(query, pairs, limit: 1).is_empty()
+
+  last = views_of([("last(a, b) :- r30(a, b)", 100)])
+  expect rewriter.rewrite(query, pairs + last, limit: 2).map(each => each.cost()) == [115, 115]
+}
