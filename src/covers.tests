@@ -59,3 +59,33 @@ test "it finds what trying every set of options does, in order of cost" (seed: I
   expect found.map(cover => cover.bound).is_sorted()
   expect found.map(cover => (cover.bound, cover.chosen.sorted())).sorted() == expected.sorted()
 }
+
+// Each option has a scan to itself, or else each answers one pattern. With a mix of the two, a
+// bound may be too low.
+fn random_options(edit rng: random.Rng) -> List<Option> {
+  is_shared = rng.chance(0.5)
+  scan_costs: List<Size> = List.filled_by(14, _ => rng.below(100))
+  scans: List<Size> = List.filled_by(14, i => if is_shared { rng.below(6) } else { i })
+  List.filled_by(14, i => {
+    count = if is_shared { 1 } else { 1 + rng.below(3) }
+    Option {
+      patterns: rng.sample<Size>([0, 1, 2, 3, 4], count),
+      cost: scan_costs[scans[i]],
+      sharers: List.filled_by(14, j => Size(j)).filter(j => j != i and scans[j] == scans[i]),
+    }
+  })
+}
+
+test "no cover is visited unless it can be completed for what its bound says" (seed: Int) {
+  var rng = random.new(seed)
+  var covers = Covers.new(5, random_options(edit rng)), visited = List<Cover>()
+  while covers.next() is some(cover) {
+    covers.extend(cover)
+    visited.push(cover)
+  }
+
+  complete = visited.filter(cover => covers.is_complete(cover))
+  expect visited.all(cover => complete.any(whole => {
+    whole.bound == cover.bound and cover.chosen.all(index => whole.chosen.has(index))
+  }))
+}

@@ -1,15 +1,21 @@
-// Runs large queries and catalogs through the package, checks what's found, and prints the times.
+// Runs large queries and catalogs through the package, and checks what's found and how soon.
 
 import random { Rng }
 import rewriter { Query, View }
 
+// This is many times what any workload takes, so a slow machine passes and a blowup doesn't.
+const time_limit = 20s
+
 data WrongCount { workload: Text, expected: Int, found: Int }
+data TooSlow { workload: Text, took: Duration }
 
 fn measure<E>(workload: Str, expected: Int, count: fn() -> Int fails E) {
   start = Clock.monotonic()
   found = count()
-  Console.print("{workload}: {found} in {Clock.monotonic() - start}")
+  took = Clock.monotonic() - start
+  Console.print("{workload}: {found} in {took}")
   if found != expected { fail WrongCount { workload, expected, found } }
+  if took > time_limit { fail TooSlow { workload, took } }
 }
 
 fn joined(count: Size, part: fn(Int) -> Text) -> Text {
@@ -111,9 +117,33 @@ fn wide_view() {
   measure("30 arms, saved whole and singly", 3, () => rewriter.rewrite(query, singles + whole).size)
 }
 
+// Joins a table of facts with these of its dimensions, and shows every column.
+fn sales(name: Str, dimension_count: Size, dimensions: [Int]) -> Text {
+  keys = joined(dimension_count, i => "k{i}")
+  columns = dimensions.map(i => "a{i}").join(", ")
+  joins = dimensions.map(i => "d{i}(k{i}, a{i})").join(", ")
+  "{name}(id, {keys}, {columns}) :- facts(id, {keys}), {joins}"
+}
+
+fn all_sales(dimension_count: Size) -> Query {
+  Query.parse(sales("q", dimension_count, List.filled_by(dimension_count, i => i)))
+}
+
+// Every view could answer the facts too, so each seems to cost less for its dimension than it does.
+fn warehouse() {
+  var rng = random.new(1)
+  views = List.filled_by(48, i => view(sales("v{i}", 16, [i % 16]), 1000 + rng.below(1000)))
+  measure(
+    "16 dimensions with 3 views each, first 10",
+    10,
+    () => rewriter.rewrite(all_sales(16), views, 10).size,
+  )
+}
+
 fn main() {
   catalogs()
   many_rewritings()
   self_joins()
   wide_view()
+  warehouse()
 }
