@@ -3,10 +3,9 @@
 // This is an A* search. There can be millions of covers, and it reaches the cheapest few without
 // visiting the rest. The caller drives it, and drops a cover by not extending it.
 
-import bitset { BitSet }
+part bounds
 
-// Shares of a cost are counted in fractions this small, and rounded down.
-const share_scale = 1 << 16
+import bitset { BitSet }
 
 // Choosing an option costs nothing if one of its `sharers` has been paid for, since one scan of a
 // view serves both. Sharing goes both ways.
@@ -35,6 +34,7 @@ internal type Covers {
   options_for: List<List<Size>>,
   frontier: Heap<Entry> = Heap(),
   entry_count: Size = 0,
+  known: Map<RestKey, Known> = Map(),
 }
 
 internal fn Covers.new(pattern_count: Size, take options: List<Option>) -> Covers {
@@ -56,18 +56,31 @@ internal fn Covers.new(pattern_count: Size, take options: List<Option>) -> Cover
   covers
 }
 
-// Returns the waiting cover with the lowest bound, which may not be complete yet.
-internal fn Covers.next(edit self) -> Cover? { (try @frontier.pop(comes_first)).cover }
+// Returns the waiting cover with the lowest bound, which may not be complete yet. It returns none
+// once no bound is under the ceiling.
+internal fn Covers.next(edit self, ceiling: i128? = none) -> Cover? {
+  loop {
+    cover = (try @frontier.pop(comes_first)).cover
+    if ceiling is some(too_dear) and cover.bound >= too_dear { return none }
+
+    // A cover that's far dearer than it seemed may never be needed, so this only looks a little way
+    // past its bound.
+    spent = @spent(cover)
+    horizon = cover.bound + cover.bound / 16 + 1
+    bound = spent + (@least_to_finish(@rest_of(cover), horizon - spent) else continue)
+    if bound <= cover.bound { return cover }
+
+    @offer(Cover { ..cover, bound })
+  }
+}
 
 internal fn Covers.is_complete(self, cover: Cover) -> Bool {
   cover.covered.count() == @options_for.size
 }
 
-// Queues each way to cover one more pattern. It takes the pattern with the fewest options left.
+// Queues each way to cover one more pattern.
 internal fn Covers.extend(edit self, cover: Cover) {
-  choices = @uncovered(cover).map(pattern => @options_for[pattern].filter(i => @fits(cover, i)))
-  fewest = choices.min_by(indexes => indexes.size) else return
-  for index in fewest {
+  for index in @fewest_options(@uncovered(cover.covered), cover.covered) {
     var larger = copy cover
     larger.chosen.push(index)
     if not @options[index].sharers.any(sharer => cover.paid.has(sharer)) { larger.paid.push(index) }
@@ -76,39 +89,29 @@ internal fn Covers.extend(edit self, cover: Cover) {
   }
 }
 
-internal fn Covers.uncovered(self, cover: Cover) -> List<Size> {
-  cover.covered.complement(@options_for.size).list()
+// The options that are left for whichever of these patterns has the fewest.
+fn Covers.fewest_options(self, patterns: [Size], covered: BitSet) -> List<Size> {
+  choices = patterns.map(pattern => @options_for[pattern].filter(index => @fits(covered, index)))
+  choices.min_by(indexes => indexes.size) else []
 }
 
-fn Covers.fits(self, cover: Cover, index: Size) -> Bool {
-  not @options[index].patterns.any(pattern => cover.covered.has(pattern))
+fn Covers.uncovered(self, covered: BitSet) -> List<Size> {
+  covered.complement(@options_for.size).list()
 }
 
-// Queues a cover, unless it can't be completed.
+fn Covers.fits(self, covered: BitSet, index: Size) -> Bool {
+  not @options[index].patterns.any(pattern => covered.has(pattern))
+}
+
+fn Covers.spent(self, cover: Cover) -> i128 { cover.paid.sum(index => i128(@options[index].cost)) }
+
+// Queues a cover, unless some pattern has no option left.
 internal fn Covers.offer(edit self, take cover: Cover) {
-  rest = @least_to_finish(cover) else return
-  cover.bound = max(cover.bound, cover.paid.sum(index => i128(@options[index].cost)) + rest)
+  rest = @estimate(@rest_of(cover)) else return
+  cover.bound = max(cover.bound, @spent(cover) + rest)
   @entry_count += 1
   @frontier.push(
     Entry { rank: (cover.bound, -cover.covered.count(), @entry_count), cover },
     comes_first,
   )
-}
-
-// Never more than the rest of the cover will cost. It's none if some pattern has no option left.
-fn Covers.least_to_finish(self, cover: Cover) -> i128? {
-  var free = BitSet.new()
-  for index in cover.paid {
-    for sharer in @options[index].sharers {
-      if @fits(cover, sharer) { free.add_all(BitSet.of(@options[sharer].patterns)) }
-    }
-  }
-
-  var total: i128 = 0
-  for pattern in @uncovered(cover) {
-    if free.has(pattern) { continue }
-    total += @shares[try @options_for[pattern].first_where(index => @fits(cover, index))]
-  }
-
-  (total + share_scale - 1) / share_scale  // Costs are whole numbers, so this can round up.
 }

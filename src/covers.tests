@@ -28,6 +28,13 @@ test "options that overlap don't make a cover" {
   expect search(3, options).0.is_empty()
 }
 
+test "only covers under the ceiling are returned" {
+  var covers = Covers.new(1, [Option { patterns: [0], cost: 4 }, Option { patterns: [0], cost: 5 }])
+  covers.extend(try covers.next(ceiling: 5))
+  expect covers.next(ceiling: 5)?.bound == 4
+  expect covers.next(ceiling: 5) is none
+}
+
 test "the cheapest of 5^20 covers is found directly, whether or not the costs tie" {
   step = each(0, 1)
   options = List.filled_by(100, i => Option { patterns: [i / 5], cost: 10 + step * (4 - i % 5) })

@@ -76,10 +76,7 @@ fn Search.run(self, edit found: List<Found>, outlook: Outlook, most_steps: Size?
   names = FreshNames { taken: variables_in(@query.body) }
   var covers = Covers.new(@query.body.size, options_for(@pieces, @views, outlook))
   var postponed = List<Cover>(), steps: Size = 0
-  while covers.next() is some(cover) and is_cheaper(cover.bound, @exact_cost) {
-    best = found.first_items(@limit else found.size)
-    is_full = best.size == @limit and best.all(each => each.cost <= cover.bound)
-    if is_full and best.all(each => each.cost < cover.bound) { break }
+  while covers.next(@ceiling(found)) is some(cover) {
     if steps == most_steps { return false }
     steps += 1
 
@@ -89,6 +86,8 @@ fn Search.run(self, edit found: List<Found>, outlook: Outlook, most_steps: Size?
       continue
     }
 
+    best = found.first_items(@limit else found.size)
+    is_full = best.size == @limit and best.all(each => each.cost <= cover.bound)
     if is_full
         and not best.any(each => outdoes(draft.unfolding, cover.bound, each.unfolding, each.cost)) {
       // There's no room for another plan of this cost, unless it could replace one.
@@ -110,6 +109,14 @@ fn Search.run(self, edit found: List<Found>, outlook: Outlook, most_steps: Size?
   }
 
   true
+}
+
+// Only a plan that costs less than this could still be listed. One that ties with the last of a
+// full list could, since it may replace that one.
+fn Search.ceiling(self, found: [Found]) -> i128? {
+  best = found.first_items(@limit else found.size)
+  if best.size != @limit { return @exact_cost }
+  best.last().map(dearest => dearest.cost + 1) else 0
 }
 
 fn is_cheaper(cost: i128, exact_cost: i128?) -> Bool {

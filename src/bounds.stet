@@ -1,0 +1,100 @@
+// Works out the least that it can cost to finish a cover.
+//
+// Very many covers leave the same patterns to be covered, so the answer is found once and kept.
+// Otherwise a dead end, or a dear one, would be found again for each way of reaching it.
+
+part of covers
+
+// Shares of a cost are counted in fractions this small, and rounded down.
+const share_scale = 1 << 16
+
+// What's left to do. The free patterns are those that a scan that's been paid for could still
+// answer. Which scan isn't kept, which can only make the rest seem cheaper.
+type Rest { covered: BitSet, free: BitSet = BitSet.new() }
+
+type RestKey = (List<u64>, List<u64>)
+
+fn Rest.key(self) -> RestKey { (copy @covered.key(), copy @free.key()) }
+
+// `least` is none for a dead end. Unless it's final, a longer search may raise it.
+type Known { least: i128?, is_final: Bool = false }
+
+// A way to cover one more pattern, and what that leaves.
+type Step { cost: i128, rest: Rest }
+
+fn Covers.rest_of(self, cover: Cover) -> Rest {
+  var rest = Rest { covered: cover.covered }
+  for index in cover.paid { @free_sharers(edit rest, index) }
+  rest
+}
+
+fn Covers.free_sharers(self, edit rest: Rest, index: Size) {
+  for sharer in @options[index].sharers {
+    if not @fits(rest.covered, sharer) { continue }
+    for pattern in @options[sharer].patterns { rest.free.add(pattern) }
+  }
+}
+
+// Never more than the rest will cost, and none for a dead end. It stops looking once it knows that
+// the answer is at least `horizon`.
+fn Covers.least_to_finish(edit self, rest: Rest, horizon: i128) -> i128? {
+  if rest.covered.count() == @options_for.size { return 0 }
+
+  known = copy @known.get(rest.key()) else Known { least: @estimate(rest) }
+  at_least = try known.least
+  if known.is_final or at_least >= horizon { return at_least }
+
+  var best: i128? = none
+  for step in @steps(rest) {
+    // allow(may-not-terminate): Each level covers one more of the query's patterns.
+    after = @least_to_finish(step.rest, min(horizon, best else horizon) - step.cost) else continue
+    total = max(at_least, step.cost + after)
+    best = min(total, best else total)
+    if total == at_least { break }
+  }
+
+  @known[rest.key()] = Known { least: best, is_final: best is some(least) and least < horizon }
+  best
+}
+
+// Each way to cover the next pattern, likeliest first. Free patterns go before the others, so that
+// covers that paid for different scans soon have the same rest.
+fn Covers.steps(self, rest: Rest) -> List<Step> {
+  patterns = if rest.free.is_empty() { @uncovered(rest.covered) } else { rest.free.list() }
+  var cheapest = Map<RestKey, Step>()
+  for index in @fewest_options(patterns, rest.covered) {
+    step = @step(copy rest, index)
+    edit kept = cheapest.get_or_insert(step.rest.key(), step)
+    kept.cost = min(kept.cost, step.cost)
+  }
+
+  var ranked = cheapest.filter_map((_, step) => (step.cost + try @estimate(step.rest), step))
+  ranked.sort_by(((total, _)) => total)
+  ranked.map(((_, step)) => step)
+}
+
+fn Covers.step(self, take rest: Rest, index: Size) -> Step {
+  option = @options[index]
+  is_free = option.patterns.all(pattern => rest.free.has(pattern))
+  for pattern in option.patterns {
+    rest.covered.add(pattern)
+    rest.free.remove(pattern)
+  }
+
+  if is_free { return Step { cost: 0, rest } }
+
+  @free_sharers(edit rest, index)
+  Step { cost: option.cost, rest }
+}
+
+// A quick guess that's never more than the rest will cost. It's none if some pattern has no option
+// left.
+fn Covers.estimate(self, rest: Rest) -> i128? {
+  var total: i128 = 0
+  for pattern in @uncovered(rest.covered) {
+    if rest.free.has(pattern) { continue }
+    total += @shares[try @options_for[pattern].first_where(index => @fits(rest.covered, index))]
+  }
+
+  (total + share_scale - 1) / share_scale  // Costs are whole numbers, so this can round up.
+}
