@@ -1,6 +1,6 @@
 import random
 import rewriter { ColumnMismatch, DuplicateView, Fact, Query, Rewriting, View }
-import ./helpers { patterns_of, summary, views_of }
+import ./helpers { patterns_of, star, summary, views_of }
 import ./model
 
 fn exact(query: Str, views: [(Str, Size)], limit: Size? = none) -> List<Text> {
@@ -135,13 +135,6 @@ test "a limit gives the cheapest of the whole list, and none of them twice" (see
 
 fn sorted_scans(rewriting: Rewriting) -> List<Text> {
   rewriting.scans.map(scan => "{scan}").sorted()
-}
-
-// A head and a body that return this many attributes of one subject.
-fn star(size: Size) -> Text {
-  head = List.filled_by(size, i => "p{i}, v{i}")
-  body = List.filled_by(size, i => "attr(s, p{i}, v{i})")
-  "(s, {head.join(", ")}) :- {body.join(", ")}"
 }
 
 test "a limit gives the cheapest for stars too, whichever has more arms" {

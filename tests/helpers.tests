@@ -12,3 +12,10 @@ pub fn patterns_of(rewriting: Rewriting) -> List<Pattern> {
 pub fn summary(rewriting: Rewriting) -> Text {
   "{if rewriting.is_exact { "exact" } else { "partial" }} {rewriting.cost()}: {rewriting}"
 }
+
+// A head and a body that return this many attributes of one subject.
+pub fn star(size: Size) -> Text {
+  head = List.filled_by(size, i => "p{i}, v{i}")
+  body = List.filled_by(size, i => "attr(s, p{i}, v{i})")
+  "(s, {head.join(", ")}) :- {body.join(", ")}"
+}

@@ -1,6 +1,6 @@
 import random
 import rewriter { Fact, Query, Rewriting, View }
-import ./helpers { patterns_of, summary, views_of }
+import ./helpers { patterns_of, star, summary, views_of }
 import ./model { Row }
 
 fn rewritings(query: Str, views: [(Str, Size)], limit: Size? = none) -> List<Text> {
@@ -326,4 +326,9 @@ test "the largest costs give the same list as small ones in the same proportions
     expect rewriter.rewrite(query, dear, limit: 3, effort: none).map(each => each.cost())
       == rewriter.rewrite(query, views, limit: 3, effort: none).map(each => each.cost() << 54)
   }
+}
+
+test "a star's 3^12 covers aren't searched for a partial rewriting, if its view loses no rows" {
+  found = rewritings("q{star(12)}", [("v{star(3)}", 1)], limit: 1)
+  expect found.size == 1 and found[0].starts_with("exact 4: ")
 }
