@@ -332,3 +332,24 @@ test "a star's 3^12 covers aren't searched for a partial rewriting, if its view 
   found = rewritings("q{star(12)}", [("v{star(3)}", 1)], limit: 1)
   expect found.size == 1 and found[0].starts_with("exact 4: ")
 }
+
+// Each view is some of the query's patterns, and shows all of their columns.
+test "views that filter nothing give just the exact rewritings, however large the query" (
+  seed: Int,
+) {
+  var rng = random.new(seed)
+  query = if rng.chance(0.5) {
+    Query.parse("q{star(rng.between(6, 10))}")
+  } else {
+    path(rng.between(8, 16))
+  }
+
+  views = List.filled_by(1 + rng.below(3), i => {
+    body = query.body.first_items(1 + rng.below(3))
+    head = Set.of(body.flat_map(pattern => pattern.terms)).keys()
+    View { definition: Query.new("v{i}", head, body), cost: 1 + rng.below(5) }
+  })
+
+  effort = random_effort(edit rng)
+  expect rewriter.rewrite(query, views, 2, effort) == rewriter.rewrite_exactly(query, views, 2)
+}
