@@ -35,8 +35,13 @@ pub fn partial_plans(
   pieces = find_pieces(query, affordable)
   search = Search { query, views: affordable, pieces, exact_cost, limit }
 
+  // Each cover's patterns are among those of all the pieces together. So if those lose no rows then
+  // no cover does, and if the query can't be folded into them then no cover folds.
+  all = search.all_pieces()
+  if all is some(together) and find_mapping(together.shape(), query) is not none { return [] }
+
   var found = List<Found>()
-  if not search.may_fold() {
+  if all is some(together) and not may_merge_terms(query, together.shape()) {
     _ = search.run(edit found, :no_folds)
   } else if not search.run(edit found, :any_fold, most_steps: effort) {
     _ = search.run(edit found, :estimate)
@@ -56,14 +61,13 @@ type Search {
 // What a search supposes about folds. With the first two, no plan is missed.
 type Outlook = no_folds | any_fold | estimate
 
-// If this is false then no cover folds. Each cover's patterns are among those of all the pieces
-// together, so it's enough that the query can't be folded into those.
-fn Search.may_fold(self) -> Bool {
-  if @pieces.any(piece => not piece.equalities.is_empty()) { return true }
+// The unfolding of every piece at once, or none if any has equalities.
+fn Search.all_pieces(self) -> Unfolding? {
+  if @pieces.any(piece => not piece.equalities.is_empty()) { return none }
 
   names = FreshNames { taken: variables_in(@query.body) }
   all = Draft.of(@query, @views, @pieces, names) else panic("pieces with no equalities clash")
-  may_merge_terms(@query, all.unfolding.shape())
+  all.unfolding
 }
 
 // Adds to `found`, and returns false if it ran out of steps. Tidying a plan is a search too, and
