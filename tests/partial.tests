@@ -333,10 +333,13 @@ test "a star's 3^12 covers aren't searched for a partial rewriting, if its view 
   expect found.size == 1 and found[0].starts_with("exact 4: ")
 }
 
-// Each view is some of the query's patterns, and shows all of their columns.
-test "views that filter nothing give just the exact rewritings, however large the query" (
-  seed: Int,
-) {
+test "a path's 3^13 covers aren't searched as if steps far apart could be read in one scan" {
+  views = views_of([("hops(a, b, c, d) :- e(a, b), e(b, c), e(c, d)", 1)])
+  expect rewriter.rewrite(path(13), views, limit: 2).map(each => each.cost()) == [5, 5]
+}
+
+// Each view is the query's first few patterns, and shows all of their columns.
+test "views that are cut from a large star or path give just the exact rewritings" (seed: Int) {
   var rng = random.new(seed)
   query = if rng.chance(0.5) {
     Query.parse("q{star(rng.between(6, 10))}")
