@@ -8,7 +8,7 @@ part bounds
 import bitset { BitSet }
 
 // Choosing an option costs nothing if one of its `sharers` has been paid for, since one scan of a
-// view serves both. Sharing goes both ways.
+// view serves both. Any two that could end up in one scan have to list each other.
 internal data Option { patterns: List<Size>, cost: Size, sharers: List<Size> = [] }
 
 internal data Cover {

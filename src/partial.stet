@@ -16,6 +16,7 @@ import ./plan { Plan, Unfolding }
 import ./query { FreshNames, Pattern, Term, variables_in }
 import ./rewriting { Scan, View }
 import ./search { Shape, find_mapping, may_merge_terms }
+import ./sharing { Room, fixed_variables }
 import ./unifier { Unifier }
 
 type Found { plan: Plan, cost: i128, unfolding: Unfolding }
@@ -38,11 +39,11 @@ pub fn partial_plans(
   // Each cover's patterns are among those of all the pieces together. So if those lose no rows then
   // no cover does, and if the query can't be folded into them then no cover folds.
   all = search.all_pieces()
-  if all is some(together) and find_mapping(together.shape(), query) is not none { return [] }
+  if all is some(draft) and find_mapping(draft.unfolding.shape(), query) is not none { return [] }
 
   var found = List<Found>()
-  if all is some(together) and not may_merge_terms(query, together.shape()) {
-    _ = search.run(edit found, :no_folds)
+  if all is some(draft) and not may_merge_terms(query, draft.unfolding.shape()) {
+    _ = search.run(edit found, :no_folds(draft))
   } else if not search.run(edit found, :any_fold, most_steps: effort) {
     _ = search.run(edit found, :estimate)
   }
@@ -58,16 +59,16 @@ type Search {
   limit: Size?,
 }
 
-// What a search supposes about folds. With the first two, no plan is missed.
-type Outlook = no_folds | any_fold | estimate
+// What a search supposes about folds. With the first two, no plan is missed. The first holds the
+// draft of all the pieces.
+type Outlook = no_folds(Draft) | any_fold | estimate
 
-// The unfolding of every piece at once, or none if any has equalities.
-fn Search.all_pieces(self) -> Unfolding? {
+// A draft with every piece at once, or none if any has equalities.
+fn Search.all_pieces(self) -> Draft? {
   if @pieces.any(piece => not piece.equalities.is_empty()) { return none }
 
   names = FreshNames { taken: variables_in(@query.body) }
-  all = Draft.of(@query, @views, @pieces, names) else panic("pieces with no equalities clash")
-  all.unfolding
+  Draft.of(@query, @views, @pieces, names) else panic("pieces with no equalities clash")
 }
 
 // Adds to `found`, and returns false if it ran out of steps. Tidying a plan is a search too, and
@@ -78,7 +79,7 @@ fn Search.run(self, edit found: List<Found>, outlook: Outlook, most_steps: Size?
   }
 
   names = FreshNames { taken: variables_in(@query.body) }
-  var covers = Covers.new(@query.body.size, options_for(@pieces, @views, outlook))
+  var covers = Covers.new(@query.body.size, @options(outlook))
   var postponed = List<Cover>(), steps: Size = 0
   while covers.next(@ceiling(found)) is some(cover) {
     if steps == most_steps { return false }
@@ -142,15 +143,31 @@ fn add_unless_outdone(edit found: List<Found>, take new: Found) -> Bool {
 
 // Whether two pieces really end up in one scan is only known once the plan is tidied. Supposing
 // that they do keeps the search's bound from being too high.
-fn options_for(pieces: [Piece], views: [Frozen<View>], outlook: Outlook) -> List<Option> {
-  var by_view = List.filled(views.size, List<Size>())
-  for index, piece in pieces { by_view[piece.view].push(index) }
+fn Search.options(self, outlook: Outlook) -> List<Option> {
+  var by_view = List.filled(@views.size, List<Size>())
+  for index, piece in @pieces { by_view[piece.view].push(index) }
 
-  pieces.map(piece => Option {
+  var options = @pieces.map(piece => Option {
     patterns: piece.patterns,
-    cost: views[piece.view].cost,
-    sharers: by_view[piece.view].filter(other => may_share_a_scan(piece, pieces[other], outlook)),
+    cost: @views[piece.view].cost,
+    sharers: by_view[piece.view].filter(other => may_share_a_scan(piece, @pieces[other], outlook)),
   })
+
+  if outlook is :no_folds(all) { drop_distant_sharers(edit options, @query, all) }
+  options
+}
+
+// A view that joins a relation to itself has pieces all over the query, and most pairs of them have
+// no column in common to disagree on. Other views aren't worth the time that this takes.
+fn drop_distant_sharers(edit options: List<Option>, query: Shape, all: Draft) {
+  fixed = fixed_variables(query, all.unfolding.body)
+  for index, scan in all.scans {
+    body = scan.view.definition.body
+    if Set.of(body.map(pattern => pattern.relation)).size == body.size { continue }
+
+    room = Room.of(scan, fixed, all.unfolding.body)
+    options[index].sharers.retain(other => room.may_take(all.scans[other]))
+  }
 }
 
 fn may_share_a_scan(first: Piece, second: Piece, outlook: Outlook) -> Bool {
@@ -166,7 +183,7 @@ fn may_share_a_scan(first: Piece, second: Piece, outlook: Outlook) -> Bool {
 
 // Some pieces, each with a scan of its own. The unfolding also has the query's patterns that aren't
 // covered yet, so it gives every row that any plan with these pieces could.
-type Draft { views: List<Frozen<View>>, unfolding: Unfolding }
+type Draft { views: List<Frozen<View>>, scans: List<Scan>, unfolding: Unfolding }
 
 // Returns none if the pieces need one variable to equal two constants.
 fn Draft.of(
@@ -193,7 +210,11 @@ fn Draft.of(
     unfolding.body.push(Pattern { ..pattern, terms: unifier.resolve_all(pattern.terms) })
   }
 
-  Draft { views: Set.of(pieces.map(piece => piece.view)).map(index => views[index]), unfolding }
+  Draft {
+    views: Set.of(pieces.map(piece => piece.view)).map(index => views[index]),
+    scans,
+    unfolding,
+  }
 }
 
 // Gives a new variable to each column that the piece doesn't need. Where the view repeats a column,

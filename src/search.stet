@@ -66,6 +66,21 @@ internal fn may_merge_terms(source: Shape, target: Shape) -> Bool {
   false
 }
 
+// For each of the source's variables, every term that such a mapping could send it to. This doesn't
+// search either, so it may list others too.
+internal fn possible_terms(source: Shape, target: Shape) -> Map<Text, Set<Term>>? {
+  puzzle = try Puzzle.of(source, target)
+  choices = try puzzle.first_choices()
+  terms = puzzle.terms.keys()
+
+  var possible = Map<Text, Set<Term>>()
+  for name, variable in puzzle.variables {
+    possible[name] = Set.of(choices[variable].list().map(term => terms[term]))
+  }
+
+  possible
+}
+
 // The source's variables and the target's terms are known here by their positions in these maps.
 type Puzzle {
   variables: Map<Text, Size> = Map(),

@@ -79,6 +79,16 @@ test "not even a partial rewriting joins on a hidden column" {
   expect rewritings("q(x, z) :- r(x, y), s(y, z)", views).is_empty()
 }
 
+test "nothing is found if the pieces only overlap" {
+  views: List<(Str, Size)> = [
+    ("v0(y, x) :- r(y, w), t(x, z, w)", 1),
+    ("v1(y, x) :- r(y, w), s(y, x), f(x, x)", 1),
+    ("v2(x) :- t(y, y, x)", 1),
+    ("v3(y, w) :- s(y, x), t(x, z, w), t(y, y, x)", 1),
+  ]
+  expect rewritings("q() :- r(y, w), t(y, y, x), s(y, x), t(x, z, w)", views).is_empty()
+}
+
 test "a limit doesn't skip a rewriting whose two scans fold into one" {
   views: List<(Str, Size)> = [
     ("v(u, 1) :- d(1, u), g(1)", 2),
