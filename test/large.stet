@@ -140,10 +140,30 @@ fn warehouse() {
   )
 }
 
+// Half of the views keep only some of the facts. Reading one of those once for several dimensions
+// would lose rows, so most covers cost far more than they seem to.
+fn filtered_warehouse() {
+  var rng = random.new(13)
+  dimensions = List.filled_by(12, i => Int(i))
+  views = List.filled_by(100, i => {
+    count = 1 + rng.below(3)
+    definition = sales("v{i}", 12, rng.sample(dimensions, count))
+    filter = if rng.chance(0.5) { ", f{rng.below(5)}(id)" } else { "" }
+    view(definition + filter, 1000 + rng.below(1000))
+  })
+
+  measure(
+    "12 dimensions, 100 views with filters, first 10",
+    10,
+    () => rewriter.rewrite(all_sales(12), views, 10).size,
+  )
+}
+
 fn main() {
   catalogs()
   many_rewritings()
   self_joins()
   wide_view()
   warehouse()
+  filtered_warehouse()
 }
