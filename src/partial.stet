@@ -16,7 +16,7 @@ import ./plan { Plan, Unfolding }
 import ./query { FreshNames, Pattern, Term, variables_in }
 import ./rewriting { Scan, View }
 import ./search { Shape, find_mapping, may_merge_terms }
-import ./sharing { Room, fixed_variables }
+import ./sharing { Room, fixed_variables, scans_apart }
 import ./unifier { Unifier }
 
 type Found { plan: Plan, cost: i128, unfolding: Unfolding }
@@ -99,6 +99,9 @@ fn Search.run(self, edit found: List<Found>, outlook: Outlook, most_steps: Size?
       postponed.push(cover)
     } else if not covers.is_complete(cover) {
       covers.extend(cover)
+    } else if @closer_bound(draft, outlook) is some(bound) and bound > cover.bound {
+      // Tidying is slow, and a cover that's this dear may never need it.
+      covers.offer(Cover { ..cover, bound })
     } else {
       candidate = draft.tidied(names, most_steps) else return false
 
@@ -122,6 +125,19 @@ fn Search.ceiling(self, found: [Found]) -> i128? {
   best = found.first_items(@limit else found.size)
   if best.size != @limit { return @exact_cost }
   best.last().map(dearest => dearest.cost + 1) else 0
+}
+
+// The bound of a complete cover, without the merges that would lose rows. There's none where a
+// cover may well fold, since putting it off could then lose a cheap plan.
+fn Search.closer_bound(self, draft: Draft, outlook: Outlook) -> i128? {
+  if outlook is :any_fold or has_self_join(@query.body) { return none }
+
+  unfolding = draft.unfolding
+  scans_apart(draft.scans, Set.of(unfolding.head), unfolding.body).sum(scan => i128(scan.view.cost))
+}
+
+fn has_self_join(body: [Pattern]) -> Bool {
+  Set.of(body.map(pattern => pattern.relation)).size < body.size
 }
 
 fn is_cheaper(cost: i128, exact_cost: i128?) -> Bool {
@@ -162,8 +178,7 @@ fn Search.options(self, outlook: Outlook) -> List<Option> {
 fn drop_distant_sharers(edit options: List<Option>, query: Shape, all: Draft) {
   fixed = fixed_variables(query, all.unfolding.body)
   for index, scan in all.scans {
-    body = scan.view.definition.body
-    if Set.of(body.map(pattern => pattern.relation)).size == body.size { continue }
+    if not has_self_join(scan.view.definition.body) { continue }
 
     room = Room.of(scan, fixed, all.unfolding.body)
     options[index].sharers.retain(other => room.may_take(all.scans[other]))

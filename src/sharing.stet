@@ -37,6 +37,24 @@ internal fn Room.may_take(self, other: Scan) -> Bool {
   true
 }
 
+// Some of the scans, no two of which can be merged.
+internal fn scans_apart(scans: [Scan], fixed: Set<Term>, body: [Pattern]) -> List<Scan> {
+  var apart = List<Scan>()
+  for _, group in scans.group_by(scan => scan.view.definition.name) {
+    var others = copy group
+    while others.pop() is some(scan) {
+      if not others.is_empty() {
+        room = Room.of(scan, fixed, body)
+        others.retain(other => not room.may_take(other))
+      }
+
+      apart.push(scan)
+    }
+  }
+
+  apart
+}
+
 // The variables that every mapping of the query into these patterns leaves as they are.
 internal fn fixed_variables(query: Shape, body: [Pattern]) -> Set<Term> {
   // There may be no mapping, if the views have every pattern but hide the joins between them.

@@ -3,29 +3,29 @@ import ./query { Query }
 import ./rewriting { View }
 import ./search { shape_of }
 
-// Whether the first scan of a plan such as `q(x) :- v(x, y), v(y, z)` may take the second. The
+// Reads a plan such as `q(x) :- v(x, y), v(y, z)`, and counts the scans that can't be merged. The
 // variables of its head are the fixed ones.
-fn may_merge(plan: Str, view: Str) -> Bool {
+fn count_apart(plan: Str, view: Str) -> Size {
   written = Query.parse(plan)
   saved = Frozen.of(View { definition: Query.parse(view) })
   scans = written.body.map(pattern => Scan { view: saved, terms: pattern.terms })
-  expect scans.size >= 2 and scans.all(scan => scan.terms.size == saved.definition.head.size)
+  expect scans.all(scan => scan.terms.size == saved.definition.head.size)
 
-  fixed = Set.of(written.head)
-  Room.of(scans[0], fixed, Plan { head: written.head, scans }.unfold().body).may_take(scans[1])
+  scans_apart(scans, Set.of(written.head), Plan { head: written.head, scans }.unfold().body).size
 }
 
 test "steps of a path may share a scan only if they're as far apart as the view's" {
   view = "v(a, b, c, d) :- e(a, b), e(b, c), e(c, d)"
   ends = "q(w, x, y, z) :- v(w, x, _, _), v(_, _, y, z)"
-  expect not may_merge(ends, view)
-  expect may_merge("{ends}, v(_, x, y, _)", view)
+  expect count_apart(ends, view) == 2
+  expect count_apart("{ends}, v(_, x, y, _)", view) == 1
 }
 
 test "a term that isn't fixed doesn't keep two scans apart" {
   view = "v(a, b, c) :- r(a, b), s(b, c), t(a, c)"
-  expect not may_merge("q(x, z) :- v(x, y, _), v(_, y, z)", view)
-  expect may_merge("q(x) :- v(x, y, _), v(_, y, z)", view)
+  expect count_apart("q(x, z) :- v(x, y, _), v(_, y, z)", view) == 2
+  expect count_apart("q(x) :- v(x, y, _), v(_, y, z)", view) == 1
+  expect count_apart("q(x) :- v(_, y, z), v(x, y, _)", view) == 1
 }
 
 test "a variable is fixed only if it has nowhere else to go" {

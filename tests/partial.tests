@@ -74,6 +74,15 @@ test "a view is read twice if reading it once would lose rows" {
     == ["partial 10: q(x, z) :- v(x, y, _1), v(_2, y, z)"]
 }
 
+test "a view is read once if the column that a second reading would free isn't returned" {
+  views: List<(Str, Size)> = [
+    ("v(a, b, c) :- r(a, b), s(b, c), t(a, c)", 2),
+    ("all(a, b, c) :- r(a, b), s(b, c)", 3),
+  ]
+  expect rewritings("q(x) :- r(x, y), s(y, z)", views)
+    == ["partial 2: q(x) :- v(x, y, _1)", "exact 3: q(x) :- all(x, y, z)"]
+}
+
 test "not even a partial rewriting joins on a hidden column" {
   views: List<(Str, Size)> = [("left(a) :- r(a, b)", 1), ("right(c) :- s(b, c)", 1)]
   expect rewritings("q(x, z) :- r(x, y), s(y, z)", views).is_empty()
