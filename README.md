@@ -36,6 +36,7 @@ demo/main.stet is a longer example, which prints the evidence too.
 A query is a head, `:-`, and the patterns to join. A view is a query with a cost, and it hides each
 variable that isn't in its head. A bare name is a variable, `_` is one that appears nowhere else, and
 a constant is a whole number or a text in single or double quotes. Put any unusual name in backticks.
+`true`, `false` and `null` are bare names too, so write a flag as `1` or `'true'`.
 To build a query without text, call `Query.new(name, head, patterns)`.
 
 Answers are sets, as with `SELECT DISTINCT`. Joins and constants test only for equality, and there
@@ -62,30 +63,41 @@ Cheap partial rewritings can fill the limit, so if you need an exact one, call `
 become cheap when two readings of a view fold into one, and those take a slower search to find.
 `effort` is how many combinations of views that search may try, and is 100 unless you give it. After
 that, one can be skipped in favor of a dearer one, with or without a limit, and you aren't told. What's
-returned is still right and in order, and the search for exact ones isn't affected. With
-`effort: none` nothing is missed, but a long chain of self-joins can take exponential time.
+returned is still right and in order, and the search for exact ones isn't affected. That happened in
+one in ten random queries of 6 to 11 patterns that were mostly self-joins. With `effort: none` those
+aren't missed, but a long chain of self-joins can take exponential time.
+
+**No effort finds a partial rewriting that gives up rows just to read a view fewer times.** Take
+`q(x, z) :- r(x, y), s(y, z)` and `v(a, b, c) :- r(a, b), s(b, c), t(a, c)`. You get
+`v(x, y, _1), v(_2, y, z)`, and not `v(x, y, z)`, which gives fewer rows for half the cost. One of
+these can turn up by chance when the effort runs out, so more effort can also give a dearer list.
 
 ## Speed
-The first 100 rewritings of a 20-pattern query over 10,000 views take about 0.3 s. Pass a limit, since
-there can be millions: listing all 3,125 partial rewritings of one query took 10 to 15 s.
+The first 100 rewritings of a 20-pattern chain over 10,000 views take about 0.3 s. Pass a limit, since
+there can be millions: listing all 3,125 partial rewritings of one query took about 15 s.
 
-The problem is NP-hard, and the worst cases join one relation to itself many times. Even small ones
-can be slow, as these stars show. Each is `q(s, p0, v0, …) :- attr(s, p0, v0), …`, with one view of
-the same form.
+The problem is NP-hard, and **the search for partial rewritings can be slow even with a limit.** That
+happens when many views overlap and have filters, or when a relation is joined to itself. In each case
+below, `rewrite_exactly` finds its first 10 in under 0.05 s.
 
-| Query's arms | View's arms | Limit | Time |
+| Query | Views | Limit | Time of `rewrite` |
 |-|-|-|-|
-| 20 | 20 | 10 | 0.01 s |
-| 8 | 8 | 1 | 0.001 s |
-| 5 | 4 | 1 | 19 s |
-| 8 | 3 | 1 | stopped after 25 s |
-| 4 | 4 | none | stopped after 25 s, at 1.2 GB |
+| A fact table and 12 dimensions | 100, each with up to 3 dimensions, and half with a filter | 10 | 0.02 s to 44 s, by the draw |
+| A fact table and 16 dimensions | 40, each with up to 8, and half with a filter | 10 | stopped after 25 s |
+| A star of 8 arms | a star of 3 | 1 | 0.01 s |
+| The same | that, and one arm with a filter | 1 | 9 s |
+| A star of 4 arms | a star of 4 | none | stopped after 25 s |
+| A path of 13 steps | a path of 3 | 1 | 0.002 s |
+| The same | that, and `loop(a) :- e(a, a)` | 1 | stopped after 25 s |
 
-A star that hides its center is slow even if the view is the same as the query. With a limit of 1,
-`q(y0, …) :- e(x, y0), …` took 0.5 s for eight arms, and 7 s and 1.7 GB for nine.
+A star here is `q(s, p0, v0, …) :- attr(s, p0, v0), …`, and a path is `e(x0, x1), e(x1, x2), …`.
 
-Neither `limit` nor `effort` bounds the time or the memory. If strangers write the queries or the
-views, call this inside `tasks.isolated`, with limits on both.
+Some shapes are slow in other calls too. A star that hides its center, `q(y0, …) :- e(x, y0), …`, took
+about 1 s for eight arms and 8 s for nine, even for one exact rewriting from a view of the same query.
+Minimizing a query that joins every pair of eight variables took 6 s.
+
+Neither `limit` nor `effort` bounds the time or the memory. If you can't wait, or strangers write the
+queries or the views, call this inside `tasks.isolated`, with limits on both.
 
 ## What's proved
 The searches aren't proved. Instead, **each answer is checked on every call,** and one that failed
@@ -129,4 +141,4 @@ These are compared with the package's own answers to other calls:
   effort of 0, it may miss in no more than 35 of them.
 
 Reading and printing queries is only tested too, as are the order of a minimized query's patterns and
-the fact that the searches end without a panic.
+the fact that the searches end without a panic. test/large.stet runs large cases under a time limit.

@@ -113,7 +113,8 @@ pub fn minimize(query: Query) -> Minimized {
 //
 // A partial rewriting may only become cheap once its own needless joins are removed. `effort` is
 // how many combinations of views to try in search of those, and if it runs out, some may be missed.
-// With none, nothing is missed, but a long chain of self-joins can take exponential time.
+// With none, those are all found, but a long chain of self-joins can take exponential time. It
+// never looks for one that gives up rows just to read a view fewer times.
 pub fn rewrite(
   query: Query,
   views: [View],
