@@ -67,6 +67,18 @@ test "a mistake is reported with its place" {
   expect refusal("q(_) :- r(_)") == "the head has the variable _1, which is in no pattern"
 }
 
+test "a bare flag is refused, and isn't taken for a variable" {
+  word = each("true", "False", "NULL")
+  expect Query.parse("q(u) :- users(u, {word})") fails SyntaxError { line: 1, column: 18, .. }
+}
+
+test "a flag's name is a variable in backticks, and a text in quotes" {
+  text = "q(`true`) :- users(`true`, 'true', truer)"
+  terms: List<Term> = [:variable("true"), :constant(:text("true")), :variable("truer")]
+  expect Query.parse(text).body[0].terms == terms
+  expect reprinted(text) == text
+}
+
 test "any query reads back as it was printed" (name: Text, relation: Text, terms: List<Term>) {
   query = Query.new(name, terms, [Pattern { relation, terms }])
   expect Query.parse("{query}") == query
