@@ -79,6 +79,32 @@ test "a flag's name is a variable in backticks, and a text in quotes" {
   expect reprinted(text) == text
 }
 
+// Each bit of `capitals` stands for one letter.
+fn with_capitals(word: Str, capitals: Int) -> Text {
+  var mixed = ""
+  for i in 0..word.size {
+    mixed.add(if (capitals >> i) & 1 == 1 { word[i..i + 1].upper_ascii() } else { word[i..i + 1] })
+  }
+
+  mixed
+}
+
+test "no spelling of a flag is a variable in any place, unless it's in backticks" {
+  word = with_capitals(each("true", "false", "null"), each(0..32))
+  text = each("q(?) :- r(?)", "q() :- r(?, 1)", "q(x) :- r(x), s(x,  ? ).")
+  column = (try text.find('?')) + 1
+  expect refusal(text.replace("?", word))
+    == "line 1, column {column}: {word} needs quotes: '{word}' for a text, or `{word}` for a variable"
+
+  query = Query.parse(text.replace("?", "`{word}`"))
+  expect variables_in(query.body).has(word) and Query.parse("{query}") == query
+}
+
+test "a longer name, or the name of a query or a relation, isn't a flag" {
+  text = each("q(nullable) :- r(nullable, true_, _false, null.id, true1)", "true(x) :- null(x)")
+  expect reprinted(text) == text
+}
+
 test "any query reads back as it was printed" (name: Text, relation: Text, terms: List<Term>) {
   query = Query.new(name, terms, [Pattern { relation, terms }])
   expect Query.parse("{query}") == query
