@@ -36,7 +36,7 @@ demo/main.stet is a longer example, which prints the evidence too.
 A query is a head, `:-`, and the patterns to join. A view is a query with a cost, and it hides each
 variable that isn't in its head. A bare name is a variable, `_` is one that appears nowhere else, and
 a constant is a whole number or a text in single or double quotes. Put any unusual name in backticks.
-`true`, `false` and `null` are bare names too, so write a flag as `1` or `'true'`.
+A bare `true`, `false` or `null` is refused, in any mix of capitals, so write a flag as `1` or `'true'`.
 To build a query without text, call `Query.new(name, head, patterns)`.
 
 Answers are sets, as with `SELECT DISTINCT`. Joins and constants test only for equality, and there

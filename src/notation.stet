@@ -12,6 +12,11 @@ const name_characters = ascii_set_where(c => c is 'a'..='z' | 'A'..='Z' | '0'..=
 // Stands for a variable that appears nowhere else.
 const wildcard = "_"
 
+// These look like constants, so reading one as a variable would drop a filter without a word.
+fn is_flag(name: Str) -> Bool {
+  ["true", "false", "null"].any(flag => name.equals_no_case_ascii(flag))
+}
+
 Value is Shown {
   fn text(self) -> Text {
     match self {
@@ -24,7 +29,7 @@ Value is Shown {
 Term is Shown {
   fn text(self) -> Text {
     match self {
-      :variable(name) => name_text(name)
+      :variable(name) => if is_flag(name) { quoted(name, "`") } else { name_text(name) }
       :constant(value) => "{value}"
     }
   }
@@ -114,12 +119,20 @@ fn read_term(edit input: scan.Scanner) -> Term? {
     some('"') => :constant(:text(read_quoted(edit input, "\"")))
     some('-' | '0'..='9') => :constant(:number(read_number(edit input)))
     some('`') => :variable(read_quoted(edit input, "`"))
-    some(first) if starts_name(first) => {
-      name = input.eat_while(name_characters)
-      if name == wildcard { none } else { :variable(name) }
-    }
+    some(first) if starts_name(first) => read_bare_term(edit input)
     else => fail input.error("expected a variable, a whole number or a text in quotes")
   }
+}
+
+fn read_bare_term(edit input: scan.Scanner) -> Term? {
+  start = input.offset()
+  name = input.eat_while(name_characters)
+  if is_flag(name) {
+    advice = "{name} needs quotes: '{name}' for a text, or `{name}` for a variable"
+    fail input.error_at(start, advice)
+  }
+
+  if name == wildcard { none } else { :variable(name) }
 }
 
 fn read_number(edit input: scan.Scanner) -> Int {
