@@ -19,7 +19,7 @@ fn main() {
   ]
 
   query = Query.parse("q(item, city) :- orders(_, who, item), customers(who, city)")
-  for rewriting in rewriter.rewrite(query, views, limit: 10) {
+  for rewriting in rewriter.rewrite(query, views, limit: 10).rewritings {
     kind = if rewriting.is_exact { "exact" } else { "partial" }
     Console.print("{kind}, cost {rewriting.cost()}: {rewriting}")
   }

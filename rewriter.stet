@@ -34,6 +34,14 @@ pub data Equivalence { first_to_second: Mapping, second_to_first: Mapping }
 // was kept.
 pub data Minimized { query: Query, mapping: Mapping }
 
+// What `rewrite` found.
+pub data Answer {
+  // Exact and partial ones, cheapest first.
+  rewritings: List<Rewriting>,
+  // This is none only if the views can't answer the query exactly. It may be in the list too.
+  cheapest_exact: Rewriting?,
+}
+
 // Two views had this name, so a rewriting couldn't say which of them it reads.
 pub data DuplicateView { name: Text }
 
@@ -109,38 +117,56 @@ pub fn minimize(query: Query) -> Minimized {
 // A partial one is left out if another gives all of its rows and costs no more.
 //
 // There can be very many, so pass a `limit` unless you need them all. Partial ones come before the
-// exact ones and may fill it, so if only an exact one will do, call `rewrite_exactly`.
+// exact ones and may fill it, so the answer holds a cheapest exact one beside the list.
 //
 // A partial rewriting may only become cheap once its own needless joins are removed. `effort` is
 // how many combinations of views to try in search of those, and if it runs out, some may be missed.
 // With none, those are all found, but a long chain of self-joins can take exponential time. It
 // never looks for one that gives up rows just to read a view fewer times.
-pub fn rewrite(
-  query: Query,
-  views: [View],
-  limit: Size? = none,
-  effort: Size? = 100,
-) -> List<Rewriting> fails ColumnMismatch | DuplicateView {
+pub fn rewrite(query: Query, views: [View], limit: Size? = none, effort: Size? = 100) -> Answer
+    fails ColumnMismatch | DuplicateView {
   claim succeeds == fit_together(query, views)
-  claim if succeeds { are_sound(result, query) and are_cheapest_first(result) }
-  claim if succeeds { result.all(rewriting => rewriting.reads_only(views)) }
-  claim if succeeds and limit is some(most) { result.size <= most }
+  claim if succeeds { are_sound(result.rewritings, query) }
+  claim if succeeds { are_cheapest_first(result.rewritings) }
+  claim if succeeds {
+    result.rewritings.all(rewriting => rewriting.reads_only(views))
+  }
+
+  claim if succeeds and limit is some(most) { result.rewritings.size <= most }
 
   // An exact rewriting that was found is only left out if the limit is full of ones that cost no
   // more.
   claim if succeeds and rewrite_exactly(query, views, limit) returns found {
-    every rewriting in found { is_kept_or_outranked(rewriting, result, limit) }
+    every rewriting in found { is_kept_or_outranked(rewriting, result.rewritings, limit) }
   }
 
-  exact = rewrite_exactly(query, views, limit)
+  // No limit or effort keeps the first exact rewriting from the caller.
+  claim if succeeds and rewrite_exactly(query, views, at_least_one(limit)) returns found {
+    result.cheapest_exact == found.first()
+  }
+
+  claim if succeeds and result.cheapest_exact is some(rewriting) {
+    rewriting.is_exact and are_sound([rewriting], query) and rewriting.reads_only(views)
+  }
+
+  exact = rewrite_exactly(query, views, at_least_one(limit))
   exact_cost = exact.first().map(rewriting => rewriting.cost())
 
   minimal = Shape { head: query.head, body: needed_patterns(shape_of(query)) }
   plans = partial_plans(minimal, views.map(view => Frozen.of(view)), exact_cost, limit, effort)
-  cheapest(plans.map(plan => plan.certify(query, is_exact: false)) + exact, limit)
+  Answer {
+    cheapest_exact: exact.first(),
+    rewritings: cheapest(plans.map(plan => plan.certify(query, is_exact: false)) + exact, limit),
+  }
 }
 
-// Like `rewrite`, but returns only the exact rewritings, and is quicker.
+fn at_least_one(limit: Size?) -> Size? {
+  claim result != 0
+
+  if limit == 0 { 1 } else { limit }
+}
+
+// Like `rewrite`, but returns only a list of the exact rewritings, and is quicker.
 pub fn rewrite_exactly(query: Query, views: [View], limit: Size? = none) -> List<Rewriting>
     fails ColumnMismatch | DuplicateView {
   claim succeeds == fit_together(query, views)

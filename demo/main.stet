@@ -38,7 +38,7 @@ fn main() {
   Console.print("asked:     {asked}")
   Console.print("minimized: {query}")
 
-  for rewriting in rewriter.rewrite(query, views, limit: 10) {
+  for rewriting in rewriter.rewrite(query, views, limit: 10).rewritings {
     print_with_evidence(rewriting, query)
   }
 }

@@ -18,6 +18,10 @@ fn measure<E>(workload: Str, expected: Int, count: fn() -> Int fails E) {
   if took > time_limit { fail TooSlow { workload, took } }
 }
 
+fn listed(query: Query, views: [View], limit: Size? = none) -> Int {
+  rewriter.rewrite(query, views, limit).rewritings.size
+}
+
 fn joined(count: Size, part: fn(Int) -> Text) -> Text {
   List.filled_by(count, i => part(i)).join(", ")
 }
@@ -50,35 +54,23 @@ fn catalogs() {
     100,
     () => rewriter.rewrite_exactly(chain(20), mixed, 100).size,
   )
-  measure(
-    "20 joins, 10,000 views, first 100",
-    100,
-    () => rewriter.rewrite(chain(20), mixed, 100).size,
-  )
+  measure("20 joins, 10,000 views, first 100", 100, () => listed(chain(20), mixed, 100))
 
   filtered = List.filled_by(10_000, i => random_run(edit rng, i, 1.0))
-  measure(
-    "20 joins, 10,000 filtered views, first 100",
-    100,
-    () => rewriter.rewrite(chain(20), filtered, 100).size,
-  )
+  measure("20 joins, 10,000 filtered views, first 100", 100, () => listed(chain(20), filtered, 100))
 }
 
 fn many_rewritings() {
   copies = List.filled_by(40, i => view("v{i}(a, b) :- r{i / 10}(a, b)"))
-  measure("all of 10^4 exact", 10_000, () => rewriter.rewrite(chain(4), copies).size)
+  measure("all of 10^4 exact", 10_000, () => listed(chain(4), copies))
 
   colors = List.filled_by(5, i => view("v{i}(a, b) :- e(a, b), color(a, {i})"))
-  measure("all of 5^4 partial", 625, () => rewriter.rewrite(path(4), colors).size)
-  measure("first 10 of 5^20 partial", 10, () => rewriter.rewrite(path(20), colors, 10).size)
+  measure("all of 5^4 partial", 625, () => listed(path(4), colors))
+  measure("first 10 of 5^20 partial", 10, () => listed(path(20), colors, 10))
 
   // Only the limit on effort ends the search for folds here.
   with_loop = colors + [view("loop(a) :- e(a, a)", 50)]
-  measure(
-    "first 10 of 6^20 that may fold",
-    10,
-    () => rewriter.rewrite(path(20), with_loop, 10).size,
-  )
+  measure("first 10 of 6^20 that may fold", 10, () => listed(path(20), with_loop, 10))
 }
 
 fn self_joins() {
@@ -87,23 +79,19 @@ fn self_joins() {
     view("two(a, b, c) :- e(a, b), e(b, c)", 3),
     view("skip(a, c) :- e(a, b), e(b, c)", 3),
   ]
-  measure("a path of 40, first 10", 10, () => rewriter.rewrite(path(40), hops, 10).size)
+  measure("a path of 40, first 10", 10, () => listed(path(40), hops, 10))
 
   twice = Query.parse("q(x0) :- {joined(100, i => "e(x{i}, x{i + 1}), e(x{i}, y{i})")}")
   measure("200 patterns minimized", 100, () => rewriter.minimize(twice).query.body.size)
 
   star = "({joined(7, i => "y{i}")}) :- {joined(7, i => "e(x, y{i})")}"
-  measure(
-    "a star of 7 like arms",
-    1,
-    () => rewriter.rewrite(Query.parse("q{star}"), [view("v{star}")], 1).size,
-  )
+  measure("a star of 7 like arms", 1, () => listed(Query.parse("q{star}"), [view("v{star}")], 1))
 
   shown = "(s, {joined(20, i => "p{i}, v{i}")}) :- {joined(20, i => "attr(s, p{i}, v{i})")}"
   measure(
     "a star of 20 that shows its center, first 10",
     10,
-    () => rewriter.rewrite(Query.parse("q{shown}"), [view("v{shown}")], 10).size,
+    () => listed(Query.parse("q{shown}"), [view("v{shown}")], 10),
   )
 }
 
@@ -114,7 +102,7 @@ fn wide_view() {
   query = Query.parse("q({head}) :- {body}")
   singles = List.filled_by(30, i => view("v{i}(x, y) :- r{i}(x, y)"))
   whole = [view("whole(x, {head}) :- {body}", 10), view("red(x, {head}) :- {body}, red(x)", 5)]
-  measure("30 arms, saved whole and singly", 3, () => rewriter.rewrite(query, singles + whole).size)
+  measure("30 arms, saved whole and singly", 3, () => listed(query, singles + whole))
 }
 
 // Joins a table of facts with these of its dimensions, and shows every column.
@@ -133,11 +121,7 @@ fn all_sales(dimension_count: Size) -> Query {
 fn warehouse() {
   var rng = random.new(1)
   views = List.filled_by(48, i => view(sales("v{i}", 16, [i % 16]), 1000 + rng.below(1000)))
-  measure(
-    "16 dimensions with 3 views each, first 10",
-    10,
-    () => rewriter.rewrite(all_sales(16), views, 10).size,
-  )
+  measure("16 dimensions with 3 views each, first 10", 10, () => listed(all_sales(16), views, 10))
 }
 
 // Half of the views keep only some of the facts. Reading one of those once for several dimensions
@@ -155,7 +139,7 @@ fn filtered_warehouse() {
   measure(
     "12 dimensions, 100 views with filters, first 10",
     10,
-    () => rewriter.rewrite(all_sales(12), views, 10).size,
+    () => listed(all_sales(12), views, 10),
   )
 }
 

@@ -185,8 +185,9 @@ test "a step that's left over isn't found again for each of 4^15 ways to answer 
     View { definition: Query.parse("v{i}(a, c) :- r{i / 4}(a, b), r{i / 4 + 1}(b, c)") }
   })
 
-  expect rewriter.rewrite(query, pairs, limit: 1).is_empty()
+  expect rewriter.rewrite(query, pairs, limit: 1).rewritings.is_empty()
 
   last = views_of([("last(a, b) :- r30(a, b)", 100)])
-  expect rewriter.rewrite(query, pairs + last, limit: 2).map(each => each.cost()) == [115, 115]
+  expect rewriter.rewrite(query, pairs + last, limit: 2).rewritings.map(each => each.cost())
+    == [115, 115]
 }

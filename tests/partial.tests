@@ -4,7 +4,7 @@ import ./helpers { patterns_of, star, summary, views_of }
 import ./model { Row }
 
 fn rewritings(query: Str, views: [(Str, Size)], limit: Size? = none) -> List<Text> {
-  rewriter.rewrite(Query.parse(query), views_of(views), limit).map(summary)
+  rewriter.rewrite(Query.parse(query), views_of(views), limit).rewritings.map(summary)
 }
 
 test "a partial rewriting is offered only if it's cheaper than an exact one" {
@@ -135,12 +135,12 @@ fn colors() -> List<View> {
 
 test "a fold that was found is kept when the effort runs out" {
   views = colors() + views_of([("loop(a) :- e(a, a)", 1)])
-  expect summary(rewriter.rewrite(path(8), views, limit: 10)[0])
+  expect summary(rewriter.rewrite(path(8), views, limit: 10).rewritings[0])
     == "partial 1: q(x0, x0) :- loop(x0)"
 }
 
 test "a path that can't fold doesn't have its 5^12 covers searched for one that does" {
-  found = rewriter.rewrite(path(12), colors(), limit: 2, effort: none)
+  found = rewriter.rewrite(path(12), colors(), limit: 2, effort: none).rewritings
   expect found.map(each => each.cost()) == [12, 12]
 }
 
@@ -153,7 +153,7 @@ test "the effort also ends the search for the cheapest form of one large cover" 
     ("v2(x, y, '1', u, u) :- e(x, y), e(y, '1'), r(y), e(u, '1')", 2),
   ]
 
-  found = rewriter.rewrite(Query.parse(query), views_of(views), limit: 3)
+  found = rewriter.rewrite(Query.parse(query), views_of(views), limit: 3).rewritings
   expect found.size == 3 and found.all(each => each.cost() <= 5)
 }
 
@@ -189,7 +189,7 @@ test "on data, no row is wrong, and together they give every row that the views 
     query = model.random_query(edit rng, width, 4)
     views = model.random_views(edit rng, query)
     effort = random_effort(edit rng)
-    found = rewriter.rewrite(query, views, effort: effort)
+    found = rewriter.rewrite(query, views, effort: effort).rewritings
     check_on(model.frozen_facts(query.body), query, views, found)
     check_on(model.frozen_facts(views.flat_map(view => view.definition.body)), query, views, found)
     for _ in 0..3 { check_on(model.random_facts(edit rng), query, views, found) }
@@ -209,7 +209,7 @@ test "none is wrongly called partial, has a needless scan or is outdone by anoth
     views = model.random_views(edit rng, query)
     own_rows = model.saved_rows(views, model.frozen_facts(query.body))
     effort = random_effort(edit rng)
-    found = rewriter.rewrite(query, views, effort: effort)
+    found = rewriter.rewrite(query, views, effort: effort).rewritings
     for index, rewriting in found {
       expect rewriting.is_exact == rows_of(rewriting, own_rows).has(model.frozen_row(query.head))
 
@@ -229,7 +229,9 @@ test "none is wrongly called partial, has a needless scan or is outdone by anoth
     }
 
     // If the effort runs out, a limit may miss a cheap rewriting, and keep one that it would outdo.
-    expect min(2, found.size) <= rewriter.rewrite(query, views, limit: 2, effort: effort).size <= 2
+    expect min(2, found.size)
+      <= rewriter.rewrite(query, views, limit: 2, effort: effort).rewritings.size
+      <= 2
   }
 }
 
@@ -256,9 +258,9 @@ test "where no scan can absorb another, a limit gives the cheapest of the whole 
   var rng = random.new(seed)
   query = Query.parse("q(x0, x3) :- r0(x0, x1), r1(x1, x2), r2(x2, x3)")
   views = List.filled_by(9, i => random_run(edit rng, "v{i}"))
-  all = rewriter.rewrite(query, views)
+  all = rewriter.rewrite(query, views).rewritings
   for limit in 1..=3 {
-    few = rewriter.rewrite(query, views, limit)
+    few = rewriter.rewrite(query, views, limit).rewritings
     expect few.map(each => each.cost()) == all.first_items(limit).map(each => each.cost())
   }
 }
@@ -276,7 +278,7 @@ fn limits_miss_nothing<E>(
   views: [View],
   search: fn(Size) -> List<Rewriting> fails E,
 ) -> Bool {
-  all = rewriter.rewrite(query, views, effort: none)
+  all = rewriter.rewrite(query, views, effort: none).rewritings
   for limit in 1..=min(3, all.size) {
     few = search(limit)
     if few.map(each => each.cost()) != all[..limit].map(each => each.cost()) { return false }
@@ -295,7 +297,7 @@ test "with no end to the effort, a limit gives the cheapest of the whole list" (
     expect limits_miss_nothing(
       query,
       views,
-      limit => rewriter.rewrite(query, views, limit, effort: none),
+      limit => rewriter.rewrite(query, views, limit, effort: none).rewritings,
     )
   }
 }
@@ -307,10 +309,10 @@ test "with no end to the effort, it matches whatever one or two of the views off
   var rng = random.new(seed)
   for _ in 0..10 {
     (query, views) = model.random_problem(edit rng)
-    found = rewriter.rewrite(query, views, effort: none)
+    found = rewriter.rewrite(query, views, effort: none).rewritings
     free = views.map(view => View { ..view, cost: 0 })
     for first in 0..free.size {
-      for rewriting in rewriter.rewrite(query, free[first..].first_items(2), effort: 0) {
+      for rewriting in rewriter.rewrite(query, free[first..].first_items(2), effort: 0).rewritings {
         cost = model.total_cost(views, model.frozen_facts(patterns_of(rewriting)))
         expect is_matched(rewriting, cost, found, views)
       }
@@ -324,11 +326,15 @@ test "in 1,000 problems, the usual effort misses nothing, and the estimate alone
   var rng = random.new(1), misses = 0
   for _ in 0..1000 {
     (query, views) = model.random_problem(edit rng)
-    expect limits_miss_nothing(query, views, limit => rewriter.rewrite(query, views, limit))
+    expect limits_miss_nothing(
+      query,
+      views,
+      limit => rewriter.rewrite(query, views, limit).rewritings,
+    )
     if not limits_miss_nothing(
       query,
       views,
-      limit => rewriter.rewrite(query, views, limit, effort: 0),
+      limit => rewriter.rewrite(query, views, limit, effort: 0).rewritings,
     ) {
       misses += 1
     }
@@ -342,8 +348,9 @@ test "the largest costs give the same list as small ones in the same proportions
   for _ in 0..5 {
     (query, views) = model.random_problem(edit rng)
     dear = views.map(view => View { ..view, cost: view.cost << 54 })
-    expect rewriter.rewrite(query, dear, limit: 3, effort: none).map(each => each.cost())
-      == rewriter.rewrite(query, views, limit: 3, effort: none).map(each => each.cost() << 54)
+    expect rewriter.rewrite(query, dear, limit: 3, effort: none).rewritings.map(each => each.cost())
+      == rewriter.rewrite(query, views, limit: 3, effort: none).rewritings
+        .map(each => each.cost() << 54)
   }
 }
 
@@ -354,7 +361,7 @@ test "a star's 3^12 covers aren't searched for a partial rewriting, if its view 
 
 test "a path's 3^13 covers aren't searched as if steps far apart could be read in one scan" {
   views = views_of([("hops(a, b, c, d) :- e(a, b), e(b, c), e(c, d)", 1)])
-  expect rewriter.rewrite(path(13), views, limit: 2).map(each => each.cost()) == [5, 5]
+  expect rewriter.rewrite(path(13), views, limit: 2).rewritings.map(each => each.cost()) == [5, 5]
 }
 
 // Each view is the query's first few patterns, and shows all of their columns.
@@ -373,5 +380,6 @@ test "views that are cut from a large star or path give just the exact rewriting
   })
 
   effort = random_effort(edit rng)
-  expect rewriter.rewrite(query, views, 2, effort) == rewriter.rewrite_exactly(query, views, 2)
+  expect rewriter.rewrite(query, views, 2, effort).rewritings
+    == rewriter.rewrite_exactly(query, views, 2)
 }

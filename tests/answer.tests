@@ -1,0 +1,49 @@
+// Tests of what `rewrite` says beside its list.
+
+import random
+import rewriter { Query, View }
+import ./helpers { patterns_of, summary, views_of }
+import ./model
+
+test "the exact rewriting is given beside a list that has no room for it" {
+  query = Query.parse("q(o, m) :- orders(o, m)")
+  views = views_of([
+    ("jan(o) :- orders(o, 1)", 1),
+    ("feb(o) :- orders(o, 2)", 1),
+    ("every(o, m) :- orders(o, m)", 50),
+  ])
+
+  two = rewriter.rewrite(query, views, limit: 2)
+  expect two.rewritings.map(summary)
+    == ["partial 1: q(o, 1) :- jan(o)", "partial 1: q(o, 2) :- feb(o)"]
+
+  empty = rewriter.rewrite(query, views, limit: 0)
+  expect empty.rewritings.is_empty()
+
+  for answer in [two, empty, rewriter.rewrite(query, views, limit: 2, effort: 0)] {
+    expect answer.cheapest_exact.map(summary) == "exact 50: q(o, m) :- every(o, m)"
+  }
+}
+
+test "whatever the limit and the effort, there's a cheapest exact rewriting if any exists" (
+  seed: Int,
+) {
+  var rng = random.new(seed)
+  limits: List<Size?> = [0, 1, 2, none]
+  efforts: List<Size?> = [0, 1, none]
+  for _ in 0..10 {
+    (query, views) = model.random_problem(edit rng)
+    limit = limits[rng.below(limits.size)]
+    effort = efforts[rng.below(efforts.size)]
+    exact = rewriter.rewrite(query, views, limit, effort).cheapest_exact
+
+    own_rows = model.saved_rows(views, model.frozen_facts(query.body))
+    head = model.frozen_row(query.head)
+    expect (exact is not none) == model.certain_answers(query, views, own_rows).has(head)
+
+    some(rewriting) = exact else continue
+    expect rewriting.is_exact and rewriting.is_proved_for(query)
+    expect model.run(rewriting.head, patterns_of(rewriting), own_rows).has(head)
+    expect rewriter.rewrite_exactly(query, views).all(other => rewriting.cost() <= other.cost())
+  }
+}
