@@ -40,6 +40,8 @@ pub data Answer {
   rewritings: List<Rewriting>,
   // This is none only if the views can't answer the query exactly. It may be in the list too.
   cheapest_exact: Rewriting?,
+  // Whether the effort ran out, so that more of it might give a cheaper or longer list.
+  is_cut_short: Bool,
 }
 
 // Two views had this name, so a rewriting couldn't say which of them it reads.
@@ -157,6 +159,7 @@ pub fn rewrite(query: Query, views: [View], limit: Size? = none, effort: Size? =
   Answer {
     cheapest_exact: exact.first(),
     rewritings: cheapest(plans.map(plan => plan.certify(query, is_exact: false)) + exact, limit),
+    is_cut_short: false,
   }
 }
 

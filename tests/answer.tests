@@ -1,7 +1,7 @@
 // Tests of what `rewrite` says beside its list.
 
 import random
-import rewriter { Query, View }
+import rewriter { Answer, Query, View }
 import ./helpers { patterns_of, summary, views_of }
 import ./model
 
@@ -45,5 +45,28 @@ test "whatever the limit and the effort, there's a cheapest exact rewriting if a
     expect rewriting.is_exact and rewriting.is_proved_for(query)
     expect model.run(rewriting.head, patterns_of(rewriting), own_rows).has(head)
     expect rewriter.rewrite_exactly(query, views).all(other => rewriting.cost() <= other.cost())
+  }
+}
+
+fn costs_and_marks(answer: Answer) -> List<(i128, Bool)> {
+  answer.rewritings.map(rewriting => (rewriting.cost(), rewriting.is_exact))
+}
+
+test "a list that misses a cheap rewriting is said to be cut short" {
+  query = Query.parse("q(z, x, u) :- e(1, z), e(y, x), e(u, w)")
+  views = views_of([
+    ("v0(z, u, y) :- e(z, u), e(y, z)", 4),
+    ("v1(y, x) :- e(y, x), e(x, x), e(x, 1)", 2),
+    ("v2(w, y) :- e(w, y)", 4),
+  ])
+
+  whole = rewriter.rewrite(query, views, limit: 5, effort: none)
+  expect not whole.is_cut_short
+
+  usual = rewriter.rewrite(query, views, limit: 5)
+  expect usual.is_cut_short or costs_and_marks(usual) == costs_and_marks(whole)
+  for effort in 0..=200 {
+    answer = rewriter.rewrite(query, views, limit: 5, effort: effort)
+    expect answer.is_cut_short or costs_and_marks(answer) == costs_and_marks(whole)
   }
 }
