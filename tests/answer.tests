@@ -70,3 +70,21 @@ test "a list that misses a cheap rewriting is said to be cut short" {
     expect answer.is_cut_short or costs_and_marks(answer) == costs_and_marks(whole)
   }
 }
+
+test "unless the search is said to be cut short, more effort gives the same list" (seed: Int) {
+  var rng = random.new(seed)
+  limits: List<Size?> = [0, 1, 3, none]
+  for _ in 0..10 {
+    (query, views) = model.random_problem(edit rng)
+    limit = limits[rng.below(limits.size)]
+    whole = rewriter.rewrite(query, views, limit, effort: none)
+    expect not whole.is_cut_short
+    expect rewriter.rewrite(query, views, limit, effort: 1 << 56) == whole
+
+    for effort in 0..3 {
+      answer = rewriter.rewrite(query, views, limit, effort)
+      expect answer.is_cut_short or costs_and_marks(answer) == costs_and_marks(whole)
+      expect not (answer.is_cut_short and limit == 0)
+    }
+  }
+}
