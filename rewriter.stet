@@ -155,11 +155,12 @@ pub fn rewrite(query: Query, views: [View], limit: Size? = none, effort: Size? =
   exact_cost = exact.first().map(rewriting => rewriting.cost())
 
   minimal = Shape { head: query.head, body: needed_patterns(shape_of(query)) }
-  plans = partial_plans(minimal, views.map(view => Frozen.of(view)), exact_cost, limit, effort)
+  partial = partial_plans(minimal, views.map(view => Frozen.of(view)), exact_cost, limit, effort)
+  certified = partial.plans.map(plan => plan.certify(query, is_exact: false))
   Answer {
     cheapest_exact: exact.first(),
-    rewritings: cheapest(plans.map(plan => plan.certify(query, is_exact: false)) + exact, limit),
-    is_cut_short: false,
+    rewritings: cheapest(certified + exact, limit),
+    is_cut_short: partial.is_cut_short,
   }
 }
 

@@ -19,6 +19,9 @@ import ./search { Shape, find_mapping, may_merge_terms }
 import ./sharing { Room, fixed_variables, scans_apart }
 import ./unifier { Unifier }
 
+// If the search was cut short the plans are right, but they may not be the cheapest.
+pub data PartialPlans { plans: List<Plan> = [], is_cut_short: Bool = false }
+
 type Found { plan: Plan, cost: i128, unfolding: Unfolding }
 
 // `exact_cost` is the cost of the cheapest exact rewriting, if there is one. That one gives every
@@ -29,8 +32,8 @@ pub fn partial_plans(
   exact_cost: i128?,
   limit: Size?,
   effort: Size?,
-) -> List<Plan> {
-  claim result.all(plan => plan.reads_only(views))
+) -> PartialPlans {
+  claim result.plans.all(plan => plan.reads_only(views))
 
   affordable = views.filter(view => is_cheaper(view.cost, exact_cost))
   pieces = find_pieces(query, affordable)
@@ -39,16 +42,19 @@ pub fn partial_plans(
   // Each cover's patterns are among those of all the pieces together. So if those lose no rows then
   // no cover does, and if the query can't be folded into them then no cover folds.
   all = search.all_pieces()
-  if all is some(draft) and find_mapping(draft.unfolding.shape(), query) is not none { return [] }
+  if all is some(draft) and find_mapping(draft.unfolding.shape(), query) is not none {
+    return PartialPlans {}
+  }
 
-  var found = List<Found>()
+  var found = List<Found>(), is_cut_short = false
   if all is some(draft) and not may_merge_terms(query, draft.unfolding.shape()) {
     _ = search.run(edit found, :no_folds(draft))
   } else if not search.run(edit found, :any_fold, most_steps: effort) {
+    is_cut_short = true
     _ = search.run(edit found, :estimate)
   }
 
-  found.map(each => each.plan)
+  PartialPlans { plans: found.map(each => each.plan), is_cut_short }
 }
 
 type Search {
