@@ -1,11 +1,15 @@
 // Runs large queries and catalogs through the package, and checks what's found and how soon.
 
 import random { Rng }
-import rewriter { Query, View }
+import rewriter { Answer, Query, View }
 
 // This is many times what any workload takes, so a slow machine passes and a blowup doesn't.
 const time_limit = 20s
 
+// How long `rewrite` may keep a caller waiting with the usual effort, if the exact search is quick.
+const longest_wait = 2s
+
+data WrongAnswer { workload: Text }
 data WrongCount { workload: Text, expected: Int, found: Int }
 data TooSlow { workload: Text, took: Duration }
 
@@ -16,6 +20,22 @@ fn measure<E>(workload: Str, expected: Int, count: fn() -> Int fails E) {
   Console.print("{workload}: {found} in {took}")
   if found != expected { fail WrongCount { workload, expected, found } }
   if took > time_limit { fail TooSlow { workload, took } }
+}
+
+fn expect_soon(
+  workload: Str,
+  query: Query,
+  views: [View],
+  limit: Size,
+  is_right: fn(Answer) -> Bool,
+) {
+  start = Clock.monotonic()
+  answer = rewriter.rewrite(query, views, limit)
+  took = Clock.monotonic() - start
+  ending = if answer.is_cut_short { "cut short" } else { "finished" }
+  Console.print("{workload}: {answer.rewritings.map(each => each.cost())}, {ending} in {took}")
+  if not is_right(answer) { fail WrongAnswer { workload } }
+  if took > longest_wait { fail TooSlow { workload, took } }
 }
 
 fn listed(query: Query, views: [View], limit: Size? = none) -> Int {
@@ -143,6 +163,31 @@ fn filtered_warehouse() {
   )
 }
 
+fn rush_orders() {
+  views = List.filled_by(16, i => [i, (i + 1) % 16, (i + 2) % 16]).flat_map(dimensions => [
+    view(sales("all{dimensions[0]}", 16, dimensions), 100),
+    view(sales("rush{dimensions[0]}", 16, dimensions) + ", rush(id)", 60),
+  ])
+
+  expect_soon(
+    "16 dimensions in threes, with and without a filter",
+    all_sales(16),
+    views,
+    10,
+    answer => {
+      first = answer.rewritings[0]
+      first.cost() == 360 and not first.is_exact and answer.cheapest_exact?.cost() == 600
+    },
+  )
+}
+
+fn path_with_loop() {
+  views = [view("three(a, b, c, d) :- e(a, b), e(b, c), e(c, d)"), view("loop(a) :- e(a, a)")]
+  expect_soon("a path of 13 over three steps and a loop", path(13), views, 1, answer => {
+    answer.cheapest_exact?.cost() == 5 and (answer.rewritings[0].cost() == 1 or answer.is_cut_short)
+  })
+}
+
 fn main() {
   catalogs()
   many_rewritings()
@@ -150,4 +195,6 @@ fn main() {
   wide_view()
   warehouse()
   filtered_warehouse()
+  rush_orders()
+  path_with_loop()
 }
