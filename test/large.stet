@@ -22,20 +22,20 @@ fn measure<E>(workload: Str, expected: Int, count: fn() -> Int fails E) {
   if took > time_limit { fail TooSlow { workload, took } }
 }
 
-fn expect_soon(
-  workload: Str,
-  query: Query,
-  views: [View],
-  limit: Size,
-  is_right: fn(Answer) -> Bool,
-) {
+// Requires a full list, in good time.
+fn answer_soon(workload: Str, query: Query, views: [View], limit: Size) -> Answer {
   start = Clock.monotonic()
   answer = rewriter.rewrite(query, views, limit)
   took = Clock.monotonic() - start
+  costs = answer.rewritings.map(each => each.cost())
   ending = if answer.is_cut_short { "cut short" } else { "finished" }
-  Console.print("{workload}: {answer.rewritings.map(each => each.cost())}, {ending} in {took}")
-  if not is_right(answer) { fail WrongAnswer { workload } }
+  Console.print("{workload}: {costs}, {ending} in {took}")
+  if costs.size != limit {
+    fail WrongCount { workload, expected: limit, found: costs.size }
+  }
+
   if took > longest_wait { fail TooSlow { workload, took } }
+  answer
 }
 
 fn listed(query: Query, views: [View], limit: Size? = none) -> Int {
@@ -54,6 +54,11 @@ fn chain(size: Size) -> Query {
 
 fn path(size: Size) -> Query {
   Query.parse("q(x0, x{size}) :- {joined(size, i => "e(x{i}, x{i + 1})")}")
+}
+
+// The head and the body of a star that shows its center.
+fn attributes(count: Size) -> Text {
+  "(s, {joined(count, i => "p{i}, v{i}")}) :- {joined(count, i => "attr(s, p{i}, v{i})")}"
 }
 
 // A run of up to four of 200 chained relations, which hides some columns and may have a filter.
@@ -107,7 +112,7 @@ fn self_joins() {
   star = "({joined(7, i => "y{i}")}) :- {joined(7, i => "e(x, y{i})")}"
   measure("a star of 7 like arms", 1, () => listed(Query.parse("q{star}"), [view("v{star}")], 1))
 
-  shown = "(s, {joined(20, i => "p{i}, v{i}")}) :- {joined(20, i => "attr(s, p{i}, v{i})")}"
+  shown = attributes(20)
   measure(
     "a star of 20 that shows its center, first 10",
     10,
@@ -146,16 +151,19 @@ fn warehouse() {
 
 // Half of the views keep only some of the facts. Reading one of those once for several dimensions
 // would lose rows, so most covers cost far more than they seem to.
-fn filtered_warehouse() {
-  var rng = random.new(13)
-  dimensions = List.filled_by(12, i => Int(i))
-  views = List.filled_by(100, i => {
-    count = 1 + rng.below(3)
-    definition = sales("v{i}", 12, rng.sample(dimensions, count))
+fn filtered_sales(seed: Int, dimension_count: Size, view_count: Size, widest: Size) -> List<View> {
+  var rng = random.new(seed)
+  dimensions = List.filled_by(dimension_count, i => Int(i))
+  List.filled_by(view_count, i => {
+    count = 1 + rng.below(widest)
+    definition = sales("v{i}", dimension_count, rng.sample(dimensions, count))
     filter = if rng.chance(0.5) { ", f{rng.below(5)}(id)" } else { "" }
     view(definition + filter, 1000 + rng.below(1000))
   })
+}
 
+fn filtered_warehouse() {
+  views = filtered_sales(13, 12, 100, 3)
   measure(
     "12 dimensions, 100 views with filters, first 10",
     10,
@@ -169,23 +177,62 @@ fn rush_orders() {
     view(sales("rush{dimensions[0]}", 16, dimensions) + ", rush(id)", 60),
   ])
 
-  expect_soon(
-    "16 dimensions in threes, with and without a filter",
-    all_sales(16),
-    views,
-    10,
-    answer => {
-      first = answer.rewritings[0]
-      first.cost() == 360 and not first.is_exact and answer.cheapest_exact?.cost() == 600
-    },
-  )
+  workload = "16 dimensions in threes, with and without a filter"
+  answer = answer_soon(workload, all_sales(16), views, 10)
+  first = answer.rewritings[0]
+  if first.is_exact or first.cost() != 360 or answer.cheapest_exact?.cost() != 600 {
+    fail WrongAnswer { workload }
+  }
 }
 
 fn path_with_loop() {
   views = [view("three(a, b, c, d) :- e(a, b), e(b, c), e(c, d)"), view("loop(a) :- e(a, a)")]
-  expect_soon("a path of 13 over three steps and a loop", path(13), views, 1, answer => {
-    answer.cheapest_exact?.cost() == 5 and (answer.rewritings[0].cost() == 1 or answer.is_cut_short)
+  workload = "a path of 13 over three steps and a loop"
+  answer = answer_soon(workload, path(13), views, 1)
+  is_honest = answer.rewritings[0].cost() == 1 or answer.is_cut_short
+  if not is_honest or answer.cheapest_exact?.cost() != 5 { fail WrongAnswer { workload } }
+}
+
+fn drawn_warehouses() {
+  for seed in 0..5 {
+    narrow = filtered_sales(seed, 12, 100, 3)
+    _ = answer_soon("12 dimensions, draw {seed}", all_sales(12), narrow, 10)
+
+    wide = filtered_sales(seed, 16, 40, 8)
+    _ = answer_soon("16 dimensions, draw {seed}", all_sales(16), wide, 10)
+  }
+}
+
+// Each of these takes exponential time in a different part of the search for partial rewritings.
+fn hard_parts() {
+  star = [view("v{attributes(3)}", 3), view("red{attributes(1)}, red(s)")]
+  _ = answer_soon("many covers", Query.parse("q{attributes(8)}"), star, 1)
+
+  // A piece can put each of the 24 arms on either color.
+  arms = "({joined(24, i => "y{i}")}) :- {joined(24, i => "r{i}(x, y{i})")}"
+  colors = [view("v() :- {joined(24, i => "r{i}(x, 'red'), r{i}(x, 'blue')")}"), view("w{arms}", 9)]
+  _ = answer_soon("many pieces", Query.parse("q{arms}"), colors, 1)
+
+  // Each view answers three of 60 patterns, so the least cost is that of a set cover.
+  var rng = random.new(1)
+  numbers = List.filled_by(60, i => i)
+  threes = List.filled_by(300, i => {
+    body = rng.sample(numbers, 3).map(n => "r{n}(x)").join(", ")
+    view("v{i}(x) :- {body}, red(x)", 1000 + rng.below(100))
   })
+
+  tests = "(x) :- {joined(60, i => "r{i}(x)")}"
+  whole = view("w{tests}", 100_000)
+  _ = answer_soon("a hard bound", Query.parse("q{tests}"), threes + [whole], 1)
+
+  // Whether one outdoes the other depends on whether 12 colors fit in 11.
+  cliques = [view("v(x) :- r(x), {clique(12)}"), view("w(x) :- r(x), {clique(11)}")]
+  plain = view("all(x) :- r(x)", 9)
+  _ = answer_soon("a hard mapping", Query.parse("q(x) :- r(x)"), cliques + [plain], 1)
+}
+
+fn clique(size: Size) -> Text {
+  joined(size, i => joined(size - 1, j => "e(c{i}, c{(i + j + 1) % size})"))
 }
 
 fn main() {
@@ -197,4 +244,6 @@ fn main() {
   filtered_warehouse()
   rush_orders()
   path_with_loop()
+  drawn_warehouses()
+  hard_parts()
 }
