@@ -2,6 +2,7 @@
 
 pub module
 
+import ./src/effort { Effort }
 import ./src/exact { exact_plans }
 import ./src/mapping as mappings
 import ./src/meaning { gives }
@@ -121,10 +122,9 @@ pub fn minimize(query: Query) -> Minimized {
 // There can be very many, so pass a `limit` unless you need them all. Partial ones come before the
 // exact ones and may fill it, so the answer holds a cheapest exact one beside the list.
 //
-// A partial rewriting may only become cheap once its own needless joins are removed. `effort` is
-// how many combinations of views to try in search of those, and if it runs out, some may be missed.
-// With none, those are all found, but a long chain of self-joins can take exponential time. It
-// never looks for one that gives up rows just to read a view fewer times.
+// `effort` bounds the work of the whole search for partial rewritings, and the usual amount takes
+// about half a second to use up. The answer says if it ran out. With none, nothing gives up, but
+// the search can take exponential time. The search for exact rewritings never gives up.
 pub fn rewrite(query: Query, views: [View], limit: Size? = none, effort: Size? = 100) -> Answer
     fails ColumnMismatch | DuplicateView {
   claim succeeds == fit_together(query, views)
@@ -155,7 +155,9 @@ pub fn rewrite(query: Query, views: [View], limit: Size? = none, effort: Size? =
   exact_cost = exact.first().map(rewriting => rewriting.cost())
 
   minimal = Shape { head: query.head, body: needed_patterns(shape_of(query)) }
-  partial = partial_plans(minimal, views.map(view => Frozen.of(view)), exact_cost, limit, effort)
+  var effort_left = Effort.of_units(effort)
+  partial =
+    partial_plans(minimal, views.map(view => Frozen.of(view)), exact_cost, limit, edit effort_left)
   certified = partial.plans.map(plan => plan.certify(query, is_exact: false))
   Answer {
     cheapest_exact: exact.first(),

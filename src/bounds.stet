@@ -37,17 +37,19 @@ fn Covers.free_sharers(self, edit rest: Rest, index: Size) {
 
 // Never more than the rest will cost, and none for a dead end. It stops looking once it knows that
 // the answer is at least `horizon`.
-fn Covers.least_to_finish(edit self, rest: Rest, horizon: i128) -> i128? {
+fn Covers.least_to_finish(edit self, rest: Rest, horizon: i128, edit effort: Effort) -> i128? {
   if rest.covered.count() == @options_for.size { return 0 }
 
-  known = copy @known.get(rest.key()) else Known { least: @estimate(rest) }
+  effort.spend(4 * allocation)
+  known = copy @known.get(rest.key()) else Known { least: @estimate(rest, edit effort) }
   at_least = try known.least
   if known.is_final or at_least >= horizon { return at_least }
 
   var best: i128? = none
-  for step in @steps(rest) {
+  for step in @steps(rest, edit effort) {
     // allow(may-not-terminate): Each level covers one more of the query's patterns.
-    after = @least_to_finish(step.rest, min(horizon, best else horizon) - step.cost) else continue
+    after = @least_to_finish(step.rest, min(horizon, best else horizon) - step.cost, edit effort)
+      else continue
     total = max(at_least, step.cost + after)
     best = min(total, best else total)
     if total == at_least { break }
@@ -59,16 +61,18 @@ fn Covers.least_to_finish(edit self, rest: Rest, horizon: i128) -> i128? {
 
 // Each way to cover the next pattern, likeliest first. Free patterns go before the others, so that
 // covers that paid for different scans soon have the same rest.
-fn Covers.steps(self, rest: Rest) -> List<Step> {
+fn Covers.steps(self, rest: Rest, edit effort: Effort) -> List<Step> {
   patterns = if rest.free.is_empty() { @uncovered(rest.covered) } else { rest.free.list() }
   var cheapest = Map<RestKey, Step>()
-  for index in @fewest_options(patterns, rest.covered) {
+  for index in @fewest_options(patterns, rest.covered, edit effort) {
+    effort.spend(@options[index].sharers.size + 8 * allocation)
     step = @step(copy rest, index)
     edit kept = cheapest.get_or_insert(step.rest.key(), step)
     kept.cost = min(kept.cost, step.cost)
   }
 
-  var ranked = cheapest.filter_map((_, step) => (step.cost + try @estimate(step.rest), step))
+  var ranked =
+    cheapest.filter_map((_, step) => (step.cost + try @estimate(step.rest, edit effort), step))
   ranked.sort_by(((total, _)) => total)
   ranked.map(((_, step)) => step)
 }
@@ -89,7 +93,8 @@ fn Covers.step(self, take rest: Rest, index: Size) -> Step {
 
 // A quick guess that's never more than the rest will cost. It's none if some pattern has no option
 // left.
-fn Covers.estimate(self, rest: Rest) -> i128? {
+fn Covers.estimate(self, rest: Rest, edit effort: Effort) -> i128? {
+  effort.spend(@options_for.size + allocation)
   var total: i128 = 0
   for pattern in @uncovered(rest.covered) {
     if rest.free.has(pattern) { continue }

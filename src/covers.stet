@@ -6,6 +6,7 @@
 part bounds
 
 import bitset { BitSet }
+import ./effort { Effort, allocation }
 
 // Choosing an option costs nothing if one of its `sharers` has been paid for, since one scan of a
 // view serves both. Any two that could end up in one scan have to list each other.
@@ -37,8 +38,13 @@ internal type Covers {
   known: Map<RestKey, Known> = Map(),
 }
 
-internal fn Covers.new(pattern_count: Size, take options: List<Option>) -> Covers {
+internal fn Covers.new(
+  pattern_count: Size,
+  take options: List<Option>,
+  edit effort: Effort,
+) -> Covers {
   shares = options.map(option => {
+    effort.spend((option.sharers.size + 1) * allocation)
     var reach = BitSet.of(option.patterns)
     for sharer in option.sharers { reach.add_all(BitSet.of(options[sharer].patterns)) }
     i128(option.cost) * share_scale / reach.count()
@@ -52,13 +58,13 @@ internal fn Covers.new(pattern_count: Size, take options: List<Option>) -> Cover
   for edit indexes in options_for { indexes.sort_by(index => shares[index]) }
 
   var covers = Covers { options, shares, options_for }
-  covers.offer(Cover {})
+  covers.offer(Cover {}, edit effort)
   covers
 }
 
 // Returns the waiting cover with the lowest bound, which may not be complete yet. It returns none
 // once no bound is under the ceiling.
-internal fn Covers.next(edit self, ceiling: i128? = none) -> Cover? {
+internal fn Covers.next(edit self, edit effort: Effort, ceiling: i128? = none) -> Cover? {
   loop {
     cover = (try @frontier.pop(comes_first)).cover
     if ceiling is some(too_dear) and cover.bound >= too_dear { return none }
@@ -67,10 +73,10 @@ internal fn Covers.next(edit self, ceiling: i128? = none) -> Cover? {
     // past its bound.
     spent = @spent(cover)
     horizon = cover.bound + cover.bound / 16 + 1
-    bound = spent + (@least_to_finish(@rest_of(cover), horizon - spent) else continue)
+    bound = spent + (@least_to_finish(@rest_of(cover), horizon - spent, edit effort) else continue)
     if bound <= cover.bound { return cover }
 
-    @offer(Cover { ..cover, bound })
+    @offer(Cover { ..cover, bound }, edit effort)
   }
 }
 
@@ -79,18 +85,24 @@ internal fn Covers.is_complete(self, cover: Cover) -> Bool {
 }
 
 // Queues each way to cover one more pattern.
-internal fn Covers.extend(edit self, cover: Cover) {
-  for index in @fewest_options(@uncovered(cover.covered), cover.covered) {
+internal fn Covers.extend(edit self, cover: Cover, edit effort: Effort) {
+  for index in @fewest_options(@uncovered(cover.covered), cover.covered, edit effort) {
     var larger = copy cover
     larger.chosen.push(index)
     if not @options[index].sharers.any(sharer => cover.paid.has(sharer)) { larger.paid.push(index) }
     for pattern in @options[index].patterns { larger.covered.add(pattern) }
-    @offer(larger)
+    @offer(larger, edit effort)
   }
 }
 
 // The options that are left for whichever of these patterns has the fewest.
-fn Covers.fewest_options(self, patterns: [Size], covered: BitSet) -> List<Size> {
+fn Covers.fewest_options(
+  self,
+  patterns: [Size],
+  covered: BitSet,
+  edit effort: Effort,
+) -> List<Size> {
+  effort.spend(patterns.sum(pattern => @options_for[pattern].size + allocation))
   choices = patterns.map(pattern => @options_for[pattern].filter(index => @fits(covered, index)))
   choices.min_by(indexes => indexes.size) else []
 }
@@ -106,8 +118,9 @@ fn Covers.fits(self, covered: BitSet, index: Size) -> Bool {
 fn Covers.spent(self, cover: Cover) -> i128 { cover.paid.sum(index => i128(@options[index].cost)) }
 
 // Queues a cover, unless some pattern has no option left.
-internal fn Covers.offer(edit self, take cover: Cover) {
-  rest = @estimate(@rest_of(cover)) else return
+internal fn Covers.offer(edit self, take cover: Cover, edit effort: Effort) {
+  effort.spend(cover.paid.sum(index => @options[index].sharers.size) + 8 * allocation)
+  rest = @estimate(@rest_of(cover), edit effort) else return
   cover.bound = max(cover.bound, @spent(cover) + rest)
   @entry_count += 1
   @frontier.push(

@@ -2,10 +2,13 @@ import random
 
 // Returns the first few complete covers, and how many covers were visited on the way.
 fn search(pattern_count: Size, options: [Option], limit: Size = 1_000_000) -> (List<Cover>, Int) {
-  var covers = Covers.new(pattern_count, copy options), complete = List<Cover>(), visited = 0
-  while complete.size < limit and covers.next() is some(cover) {
+  var effort = Effort.of_units(none)
+  var covers = Covers.new(pattern_count, copy options, edit effort)
+  var complete = List<Cover>()
+  var visited = 0
+  while complete.size < limit and covers.next(edit effort) is some(cover) {
     visited += 1
-    if covers.is_complete(cover) { complete.push(cover) } else { covers.extend(cover) }
+    if covers.is_complete(cover) { complete.push(cover) } else { covers.extend(cover, edit effort) }
   }
 
   (complete, visited)
@@ -29,10 +32,15 @@ test "options that overlap don't make a cover" {
 }
 
 test "only covers under the ceiling are returned" {
-  var covers = Covers.new(1, [Option { patterns: [0], cost: 4 }, Option { patterns: [0], cost: 5 }])
-  covers.extend(try covers.next(ceiling: 5))
-  expect covers.next(ceiling: 5)?.bound == 4
-  expect covers.next(ceiling: 5) is none
+  var effort = Effort.of_units(none)
+  var covers = Covers.new(
+    1,
+    [Option { patterns: [0], cost: 4 }, Option { patterns: [0], cost: 5 }],
+    edit effort,
+  )
+  covers.extend(try covers.next(edit effort, ceiling: 5), edit effort)
+  expect covers.next(edit effort, ceiling: 5)?.bound == 4
+  expect covers.next(edit effort, ceiling: 5) is none
 }
 
 test "the cheapest of 5^20 covers is found directly, whether or not the costs tie" {
@@ -85,9 +93,10 @@ fn random_options(edit rng: random.Rng) -> List<Option> {
 
 test "no cover is visited unless it can be completed for what its bound says" (seed: Int) {
   var rng = random.new(seed)
-  var covers = Covers.new(5, random_options(edit rng)), visited = List<Cover>()
-  while covers.next() is some(cover) {
-    covers.extend(cover)
+  var effort = Effort.of_units(none)
+  var covers = Covers.new(5, random_options(edit rng), edit effort), visited = List<Cover>()
+  while covers.next(edit effort) is some(cover) {
+    covers.extend(cover, edit effort)
     visited.push(cover)
   }
 

@@ -4,47 +4,43 @@
 // out rows. So this fills in each piece's columns in every way that does, and looks for covers.
 
 import ./covers { Cover, Covers, Option }
+import ./effort { Effort, allocation, copying, without_limit }
 import ./mapping { mapped }
 import ./pieces { Piece, find_pieces }
 import ./plan { Plan }
 import ./query { Query, Term }
 import ./rewriting { Scan, View }
-import ./search { Shape, find_mapping, find_mappings, shape_of }
+import ./search { Shape, find_mapping_within, find_mappings, shape_of }
 
 // Returns the plans that have no needless scan, cheapest first. The query mustn't have a needless
 // join, or some may be missed.
 pub fn exact_plans(query: Shape, views: [Frozen<View>], limit: Size?) -> List<Plan> {
   claim result.all(plan => plan.reads_only(views))
 
-  exact_plans_within(query, views, limit, most_steps: none)
-    else panic("a search with no limit ran out of steps")
+  without_limit((edit effort) => exact_plans_within(query, views, limit, edit effort))
 }
 
-// The same, but returns none if it runs out of steps.
 pub fn exact_plans_within(
   query: Shape,
   views: [Frozen<View>],
   limit: Size?,
-  most_steps: Size?,
-) -> List<Plan>? {
-  claim if result is some(plans) { plans.all(plan => plan.reads_only(views)) }
+  edit effort: Effort,
+) -> List<Plan> {
+  claim if succeeds { result.all(plan => plan.reads_only(views)) }
 
-  Candidates { scans, options, scan_of } = Candidates.of(query, views, limit)
-  var covers = Covers.new(query.body.size, options)
-  var found = List<Plan>(), seen = Set<(List<Size>, List<Size>)>(), steps: Size = 0
-  while found.size != limit and covers.next() is some(cover) {
-    if steps == most_steps { return none }
-    steps += 1
-
+  Candidates { scans, options, scan_of } = Candidates.of(query, views, limit, edit effort)
+  var covers = Covers.new(query.body.size, options, edit effort)
+  var found = List<Plan>(), seen = Set<(List<Size>, List<Size>)>()
+  while found.size != limit and covers.next(edit effort) is some(cover) {
     // Where two scans can answer the same pattern, it makes no difference which of them does.
     used = cover.paid.map(option => scan_of[option]).sorted()
     if not seen.add((copy used, cover.covered.list())) { continue }
 
     plan = Plan { head: query.head, scans: used.map(index => scans[index]) }
     if covers.is_complete(cover) {
-      if not has_needless_scan(plan, query) { found.push(plan) }
-    } else if not has_implied_scan(plan) {
-      covers.extend(cover)
+      if not has_needless_scan(plan, query, edit effort) { found.push(plan) }
+    } else if not has_implied_scan(plan, edit effort) {
+      covers.extend(cover, edit effort)
     }
   }
 
@@ -54,22 +50,29 @@ pub fn exact_plans_within(
 // The scans that lose no rows, and the parts of the query that each can answer.
 type Candidates { scans: List<Scan> = [], options: List<Option> = [], scan_of: List<Size> = [] }
 
-fn Candidates.of(query: Shape, views: [Frozen<View>], limit: Size?) -> Candidates {
-  claim result.scans.all(scan => views.has(scan.view))
+fn Candidates.of(
+  query: Shape,
+  views: [Frozen<View>],
+  limit: Size?,
+  edit effort: Effort,
+) -> Candidates {
+  claim if succeeds { result.scans.all(scan => views.has(scan.view)) }
 
-  pieces = find_pieces(query, views, allows_equalities: false)
+  pieces = find_pieces(query, views, edit effort, allows_equalities: false)
   var best_by_view = Map<Size, List<List<Term>>>()
   if limit is some(most) {
     for view, own in pieces.group_by(piece => piece.view) {
-      best_by_view[view] = best_fillings(own, views[view].definition, query, most) else continue
+      best_by_view[view] =
+        best_fillings(own, views[view].definition, query, most, edit effort) else continue
     }
   }
 
   var parts_by_scan = Map<(Size, List<Term>), Set<List<Size>>>()
   for piece in pieces {
     fillings = best_by_view.get(piece.view)
-      else lossless_fillings(piece.columns, views[piece.view].definition, query)
+      else lossless_fillings(piece.columns, views[piece.view].definition, query, none, edit effort)
     for terms in fillings {
+      effort.spend((terms.size + 4) * 2 * allocation)
       parts_by_scan.get_or_insert((piece.view, terms), Set()).add(piece.patterns)
     }
   }
@@ -95,7 +98,13 @@ fn Candidates.of(query: Shape, views: [Frozen<View>], limit: Size?) -> Candidate
 //
 // This is only a shortcut. It returns none if it has tried as many steps as there are pieces
 // without finding another.
-fn best_fillings(pieces: [Piece], view: Query, query: Shape, limit: Size) -> List<List<Term>>? {
+fn best_fillings(
+  pieces: [Piece],
+  view: Query,
+  query: Shape,
+  limit: Size,
+  edit effort: Effort,
+) -> List<List<Term>>? {
   by_part = pieces.group_by(piece => piece.patterns).values()
   if by_part.size == pieces.size { return none }  // No part can be matched in two ways.
 
@@ -107,10 +116,11 @@ fn best_fillings(pieces: [Piece], view: Query, query: Shape, limit: Size) -> Lis
 
     (part, columns) = try pending.pop()
     if part == by_part.size {
-      for terms in lossless_fillings(columns, view, query, limit) {
+      for terms in lossless_fillings(columns, view, query, limit, edit effort) {
         if found.add(terms) { idle_steps = 0 }
       }
-    } else if not lossless_fillings(columns, view, query, limit: 1).is_empty() {
+    } else if not lossless_fillings(columns, view, query, 1, edit effort).is_empty() {
+      effort.spend(by_part[part].size * (columns.size + 1) * allocation)
       for piece in reverse by_part[part] {
         if merged(copy columns, piece.columns) is some(more) { pending.push((part + 1, more)) }
       }
@@ -136,7 +146,8 @@ fn lossless_fillings(
   columns: [Term?],
   view: Query,
   query: Shape,
-  limit: Size? = none,
+  limit: Size?,
+  edit effort: Effort,
 ) -> List<List<Term>> {
   var from = List<Term>(), to = List<Term>()
   for i, column in columns {
@@ -150,26 +161,31 @@ fn lossless_fillings(
     Shape { head: to, body: query.body },
     view.head,
     limit,
+    edit effort,
   ).map(mapping => mapped(mapping, view.head))
 }
 
 // Whether the other scans answer the query without one of them.
-fn has_needless_scan(plan: Plan, query: Shape) -> Bool {
+fn has_needless_scan(plan: Plan, query: Shape, edit effort: Effort) -> Bool {
   unfolding = plan.unfold()
   for position in 0..plan.scans.size {
+    effort.spend(copying(unfolding.body))
     rest = Shape { head: plan.head, body: unfolding.body_without(position) }
-    if find_mapping(query, rest) is not none { return true }
+    if find_mapping_within(query, rest, edit effort) is not none { return true }
   }
 
   false
 }
 
 // Whether the other scans already imply one of them, so that it'll be needless whatever is added.
-fn has_implied_scan(plan: Plan) -> Bool {
+fn has_implied_scan(plan: Plan, edit effort: Effort) -> Bool {
   unfolding = plan.unfold()
   for position, scan in plan.scans {
+    effort.spend(copying(unfolding.body))
     rest = Shape { head: scan.terms, body: unfolding.body_without(position) }
-    if find_mapping(shape_of(scan.view.definition), rest) is not none { return true }
+    if find_mapping_within(shape_of(scan.view.definition), rest, edit effort) is not none {
+      return true
+    }
   }
 
   false

@@ -5,6 +5,7 @@
 // those patterns make up one piece. Any rewriting splits the query into such pieces.
 
 import bitset { BitSet }
+import ./effort { Effort, allocation }
 import ./query { Pattern, Query, Term, variables_of }
 import ./rewriting { View }
 import ./search { Shape }
@@ -26,6 +27,7 @@ internal data Piece {
 internal fn find_pieces(
   query: Shape,
   views: [Frozen<View>],
+  edit effort: Effort,
   allows_equalities: Bool = true,
 ) -> List<Piece> {
   var start = Draft { allows_equalities }
@@ -34,7 +36,7 @@ internal fn find_pieces(
   var pieces = Set<Piece>()
   for first in 0..query.body.size {
     for index, view in views {
-      for draft in start.completions(query, first, view.definition) {
+      for draft in start.completions(query, first, view.definition, edit effort) {
         pieces.add(draft.piece(index, view.definition))
       }
     }
@@ -56,14 +58,21 @@ type Draft {
 }
 
 // The finished drafts whose first pattern is `first`.
-fn Draft.completions(self, query: Shape, first: Size, view: Query) -> List<Draft> {
-  var finished = List<Draft>(), pending = @extensions(query, first, view)
+fn Draft.completions(
+  self,
+  query: Shape,
+  first: Size,
+  view: Query,
+  edit effort: Effort,
+) -> List<Draft> {
+  var finished = List<Draft>(), pending = @extensions(query, first, view, edit effort)
   while pending.pop() is some(draft) {
+    effort.spend(query.body.sum(pattern => pattern.terms.size) + view.head.size * allocation)
     forced = draft.forced_patterns(query)
     if forced.any(pattern => pattern < first) { continue }  // It was found from that pattern.
 
     // Taking the pattern with the fewest matches finds a dead end soonest.
-    choices = forced.map(pattern => draft.extensions(query, pattern, view))
+    choices = forced.map(pattern => draft.extensions(query, pattern, view, edit effort))
     match choices.min_by(extensions => extensions.size) {
       some(extensions) => pending.extend(extensions)
       none => finished.push(draft)
@@ -88,12 +97,20 @@ fn Draft.hides(self, term: Term) -> Bool {
 }
 
 // Each way to add one of the query's patterns, by matching it with one of the view's.
-fn Draft.extensions(self, query: Shape, index: Size, view: Query) -> List<Draft> {
+fn Draft.extensions(
+  self,
+  query: Shape,
+  index: Size,
+  view: Query,
+  edit effort: Effort,
+) -> List<Draft> {
+  effort.spend(view.body.size)
   pattern = query.body[index]
   var drafts = List<Draft>()
   for inner in view.body {
     if inner.relation != pattern.relation or inner.terms.size != pattern.terms.size { continue }
 
+    effort.spend((@places.size + @columns.size + pattern.terms.size + 4) * 4 * allocation)
     var draft = copy self
     draft.patterns.add(index)
     if draft.match_pattern(pattern, inner, view) { drafts.push(draft) }

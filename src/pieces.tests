@@ -3,7 +3,8 @@ import ./search { shape_of }
 // Describes each piece as its patterns' positions, its columns and its equalities.
 fn pieces(query: Str, view: Str) -> List<Text> {
   views = [Frozen.of(View { definition: Query.parse(view) })]
-  find_pieces(shape_of(Query.parse(query)), views).map(piece => {
+  var effort = Effort.of_units(none)
+  find_pieces(shape_of(Query.parse(query)), views, edit effort).map(piece => {
     columns = piece.columns.map(column => if column is some(term) { "{term}" } else { "_" })
     equalities = piece.equalities.map(((first, second)) => " {first}={second}")
     "{piece.patterns} ({columns.join(", ")}){equalities.join("")}"

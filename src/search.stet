@@ -5,6 +5,7 @@
 // Striking out is what keeps it quick: if the joins form a tree, it never has to backtrack.
 
 import bitset { BitSet }
+import ./effort { Effort, allocation, without_limit }
 import ./mapping { Mapping }
 import ./query { Pattern, Query, Term, variables_of }
 
@@ -16,9 +17,13 @@ pub fn shape_of(query: Query) -> Shape { Shape { head: query.head, body: query.b
 // Finds a mapping that turns the source's head into the target's, and each of the source's patterns
 // into one of the target's.
 pub fn find_mapping(source: Shape, target: Shape) -> Mapping? {
-  puzzle = try Puzzle.of(source, target)
-  var choices = try puzzle.first_choices()
-  if not puzzle.solve(edit choices, puzzle.all_variables()) { return none }
+  without_limit((edit effort) => find_mapping_within(source, target, edit effort))
+}
+
+pub fn find_mapping_within(source: Shape, target: Shape, edit effort: Effort) -> Mapping? {
+  puzzle = try Puzzle.of(source, target, edit effort)
+  var choices = try puzzle.first_choices(edit effort)
+  if not puzzle.solve(edit choices, puzzle.all_variables(), edit effort) { return none }
   puzzle.mapping(choices)
 }
 
@@ -28,18 +33,22 @@ internal fn find_mappings(
   source: Shape,
   target: Shape,
   wanted: [Term],
-  limit: Size? = none,
+  limit: Size?,
+  edit effort: Effort,
 ) -> List<Mapping> {
-  puzzle = Puzzle.of(source, target) else return []
+  puzzle = Puzzle.of(source, target, edit effort) else return []
   variables = variables_of(wanted).map(name => puzzle.variables[name])
 
-  var found = List<Mapping>(), pending: List<Choices> = [puzzle.first_choices() else return []]
+  var found = List<Mapping>()
+  var pending: List<Choices> = [puzzle.first_choices(edit effort) else return []]
   while found.size != limit and pending.pop() is some(taken) {
     var choices = taken
     if variables.first_where(each => choices[each].count() > 1) is some(variable) {
       terms = choices[variable].list().reversed()
-      pending.append(terms.filter_map(term => puzzle.choose(copy choices, variable, term)))
-    } else if puzzle.solve(edit choices, puzzle.all_variables()) {
+      pending.append(
+        terms.filter_map(term => puzzle.choose(copy choices, variable, term, edit effort))
+      )
+    } else if puzzle.solve(edit choices, puzzle.all_variables(), edit effort) {
       found.push(puzzle.mapping(choices))
     }
   }
@@ -49,9 +58,9 @@ internal fn find_mappings(
 
 // If this is false, no such mapping sends two variables to one term, or one to a constant. It
 // doesn't search, so it can be true when there's no such mapping either.
-internal fn may_merge_terms(source: Shape, target: Shape) -> Bool {
-  puzzle = Puzzle.of(source, target) else return false
-  choices = puzzle.first_choices() else return false
+internal fn may_merge_terms(source: Shape, target: Shape, edit effort: Effort) -> Bool {
+  puzzle = Puzzle.of(source, target, edit effort) else return false
+  choices = puzzle.first_choices(edit effort) else return false
 
   var taken = BitSet.new()
   for term, position in puzzle.terms {
@@ -68,9 +77,13 @@ internal fn may_merge_terms(source: Shape, target: Shape) -> Bool {
 
 // For each of the source's variables, every term that such a mapping could send it to. This doesn't
 // search either, so it may list others too.
-internal fn possible_terms(source: Shape, target: Shape) -> Map<Text, Set<Term>>? {
-  puzzle = try Puzzle.of(source, target)
-  choices = try puzzle.first_choices()
+internal fn possible_terms(
+  source: Shape,
+  target: Shape,
+  edit effort: Effort,
+) -> Map<Text, Set<Term>>? {
+  puzzle = try Puzzle.of(source, target, edit effort)
+  choices = try puzzle.first_choices(edit effort)
   terms = puzzle.terms.keys()
 
   var possible = Map<Text, Set<Term>>()
@@ -96,7 +109,9 @@ type Constraint { variables: List<Size>, rows: List<Size> }
 // For each variable, the terms that it may still map to.
 type Choices = List<BitSet>
 
-fn Puzzle.of(source: Shape, target: Shape) -> Puzzle? {
+fn Puzzle.of(source: Shape, target: Shape, edit effort: Effort) -> Puzzle? {
+  effort.spend(source.head.size * source.head.size + source.body.size * target.body.size)
+
   // Most searches that fail do so here, before anything is allocated.
   if not fits(source.head, target.head) { return none }
   if not source.body.all(pattern => target.body.any(other => fits_pattern(pattern, other))) {
@@ -111,6 +126,8 @@ fn Puzzle.of(source: Shape, target: Shape) -> Puzzle? {
       if fits_pattern(pattern, other) { rows.push(other.terms) }
     }
 
+    width = pattern.terms.size
+    effort.spend(rows.size * width * (width + allocation) + 4 * (width + 1) * allocation)
     puzzle.add_constraint(pattern.terms, rows)
   }
 
@@ -156,20 +173,31 @@ fn Puzzle.add_constraint(edit self, terms: [Term], rows: [[Term]]) {
 
 fn Puzzle.all_variables(self) -> List<Size> { List.filled_by(@variables.size, i => i) }
 
-fn Puzzle.first_choices(self) -> Choices? {
+fn Puzzle.first_choices(self, edit effort: Effort) -> Choices? {
   var choices = List.filled(@variables.size, BitSet.new().complement(@terms.size))
-  if @narrow(edit choices, List.filled_by(@constraints.size, i => i)) { choices } else { none }
+  if @narrow(edit choices, List.filled_by(@constraints.size, i => i), edit effort) {
+    choices
+  } else {
+    none
+  }
 }
 
 // What's left once a variable is mapped to a term, unless that's a dead end.
-fn Puzzle.choose(self, take choices: Choices, variable: Size, term: Size) -> Choices? {
+fn Puzzle.choose(
+  self,
+  take choices: Choices,
+  variable: Size,
+  term: Size,
+  edit effort: Effort,
+) -> Choices? {
+  effort.spend(choices.size * allocation)
   choices[variable] = BitSet.of([term])
-  if @narrow(edit choices, @constraints_on[variable]) { choices } else { none }
+  if @narrow(edit choices, @constraints_on[variable], edit effort) { choices } else { none }
 }
 
 // Strikes out the terms that these constraints have no row for, and follows the consequences.
 // Returns false if a variable is left with none.
-fn Puzzle.narrow(self, edit choices: Choices, constraints: [Size]) -> Bool {
+fn Puzzle.narrow(self, edit choices: Choices, constraints: [Size], edit effort: Effort) -> Bool {
   var pending = Deque<Size>(), is_pending = BitSet.new()
   for index in constraints {
     if is_pending.add(index) { pending.push_back(index) }
@@ -177,6 +205,7 @@ fn Puzzle.narrow(self, edit choices: Choices, constraints: [Size]) -> Bool {
 
   while pending.pop_front() is some(index) {
     constraint = @constraints[index]
+    effort.spend(constraint.rows.size + constraint.variables.size * allocation)
     supported = constraint.supported_terms(choices)
     for i, variable in constraint.variables {
       if supported[i].is_empty() { return false }
@@ -214,20 +243,20 @@ fn Constraint.allows(self, row: [Size], choices: Choices) -> Bool {
 }
 
 // Leaves one choice for each of these variables, or returns false if there's no way to.
-fn Puzzle.solve(self, edit choices: Choices, variables: [Size]) -> Bool {
+fn Puzzle.solve(self, edit choices: Choices, variables: [Size], edit effort: Effort) -> Bool {
   for group in @independent_groups(choices, variables) {
     // allow(may-not-terminate): Each level decides one more of the query's variables.
-    if not @solve_group(edit choices, group) { return false }
+    if not @solve_group(edit choices, group, edit effort) { return false }
   }
 
   true
 }
 
-fn Puzzle.solve_group(self, edit choices: Choices, group: [Size]) -> Bool {
+fn Puzzle.solve_group(self, edit choices: Choices, group: [Size], edit effort: Effort) -> Bool {
   variable = group.min_by(each => choices[each].count()) else return true
   for term in choices[variable].list() {
-    var attempt = @choose(copy choices, variable, term) else continue
-    if @solve(edit attempt, group) {
+    var attempt = @choose(copy choices, variable, term, edit effort) else continue
+    if @solve(edit attempt, group, edit effort) {
       choices = attempt
       return true
     }

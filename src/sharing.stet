@@ -3,6 +3,7 @@
 // A merged scan has to map into the patterns that it replaces. That mapping may move any term that
 // isn't *fixed*, so only the fixed ones can tell two scans apart.
 
+import ./effort { Effort }
 import ./query { Pattern, Term }
 import ./rewriting { Scan }
 import ./search { Shape, possible_terms }
@@ -11,7 +12,7 @@ import ./search { Shape, possible_terms }
 internal type Room { fixed: read Set<Term>, possible: Map<Text, Set<Term>> }
 
 // The scan's own patterns have to be among those of `body`.
-internal fn Room.of(scan: Scan, fixed: Set<Term>, body: [Pattern]) -> Room {
+internal fn Room.of(scan: Scan, fixed: Set<Term>, body: [Pattern], edit effort: Effort) -> Room {
   view = scan.view.definition
   var from = List<Term>(), to = List<Term>()
   for i, term in scan.terms {
@@ -20,8 +21,11 @@ internal fn Room.of(scan: Scan, fixed: Set<Term>, body: [Pattern]) -> Room {
     to.push(term)
   }
 
-  possible = possible_terms(Shape { head: from, body: view.body }, Shape { head: to, body })
-    else panic("a scan doesn't map into its own patterns")
+  possible = possible_terms(
+    Shape { head: from, body: view.body },
+    Shape { head: to, body },
+    edit effort,
+  ) else panic("a scan doesn't map into its own patterns")
   Room { fixed, possible }
 }
 
@@ -38,13 +42,18 @@ internal fn Room.may_take(self, other: Scan) -> Bool {
 }
 
 // Some of the scans, no two of which can be merged.
-internal fn scans_apart(scans: [Scan], fixed: Set<Term>, body: [Pattern]) -> List<Scan> {
+internal fn scans_apart(
+  scans: [Scan],
+  fixed: Set<Term>,
+  body: [Pattern],
+  edit effort: Effort,
+) -> List<Scan> {
   var apart = List<Scan>()
   for _, group in scans.group_by(scan => scan.view.definition.name) {
     var others = copy group
     while others.pop() is some(scan) {
       if not others.is_empty() {
-        room = Room.of(scan, fixed, body)
+        room = Room.of(scan, fixed, body, edit effort)
         others.retain(other => not room.may_take(other))
       }
 
@@ -56,9 +65,9 @@ internal fn scans_apart(scans: [Scan], fixed: Set<Term>, body: [Pattern]) -> Lis
 }
 
 // The variables that every mapping of the query into these patterns leaves as they are.
-internal fn fixed_variables(query: Shape, body: [Pattern]) -> Set<Term> {
+internal fn fixed_variables(query: Shape, body: [Pattern], edit effort: Effort) -> Set<Term> {
   // There may be no mapping, if the views have every pattern but hide the joins between them.
-  possible = possible_terms(query, Shape { ..query, body }) else return Set()
+  possible = possible_terms(query, Shape { ..query, body }, edit effort) else return Set()
 
   var fixed = Set<Term>()
   for name, terms in possible {

@@ -11,7 +11,13 @@ fn count_apart(plan: Str, view: Str) -> Size {
   scans = written.body.map(pattern => Scan { view: saved, terms: pattern.terms })
   expect scans.all(scan => scan.terms.size == saved.definition.head.size)
 
-  scans_apart(scans, Set.of(written.head), Plan { head: written.head, scans }.unfold().body).size
+  var effort = Effort.of_units(none)
+  scans_apart(
+    scans,
+    Set.of(written.head),
+    Plan { head: written.head, scans }.unfold().body,
+    edit effort,
+  ).size
 }
 
 test "steps of a path may share a scan only if they're as far apart as the view's" {
@@ -31,5 +37,6 @@ test "a term that isn't fixed doesn't keep two scans apart" {
 test "a variable is fixed only if it has nowhere else to go" {
   query = Query.parse("q(x) :- r(x, y), s(y, z)")
   body = Query.parse("q(x) :- r(x, y), s(y, z), s(y, other)").body
-  expect "{fixed_variables(shape_of(query), body).keys()}" == "[x, y]"
+  var effort = Effort.of_units(none)
+  expect "{fixed_variables(shape_of(query), body, edit effort).keys()}" == "[x, y]"
 }

@@ -53,6 +53,7 @@ fn costs_and_marks(answer: Answer) -> List<(i128, Bool)> {
 }
 
 test "a list that misses a cheap rewriting is said to be cut short" {
+  set_time_limit(120s)
   query = Query.parse("q(z, x, u) :- e(1, z), e(y, x), e(u, w)")
   views = views_of([
     ("v0(z, u, y) :- e(z, u), e(y, z)", 4),

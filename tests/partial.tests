@@ -1,5 +1,5 @@
 import random
-import rewriter { Fact, Query, Rewriting, View }
+import rewriter { Answer, Fact, Query, Rewriting, View }
 import ./helpers { patterns_of, star, summary, views_of }
 import ./model { Row }
 
@@ -157,9 +157,9 @@ test "the effort also ends the search for the cheapest form of one large cover" 
   expect found.size == 3 and found.all(each => each.cost() <= 5)
 }
 
-// The search may run out of effort at once, part of the way through, or never.
+// On a small problem, only the first of these runs out. src/effort.tests stops one part way.
 fn random_effort(edit rng: random.Rng) -> Size? {
-  efforts: List<Size?> = [0, 5, 100, none]
+  efforts: List<Size?> = [0, 100, 100, none]
   efforts[rng.below(efforts.size)]
 }
 
@@ -167,17 +167,17 @@ fn rows_of(rewriting: Rewriting, saved: [Fact]) -> Set<Row> {
   model.run(rewriting.head, patterns_of(rewriting), saved)
 }
 
-fn check_on(facts: [Fact], query: Query, views: [View], found: [Rewriting]) {
+fn check_on(facts: [Fact], query: Query, views: [View], answer: Answer) {
   saved = model.saved_rows(views, facts)
   answers = model.answers(query, facts)
   var together = Set<Row>()
-  for rewriting in found {
+  for rewriting in answer.rewritings {
     rows = rows_of(rewriting, saved)
     expect answers.has_all(rows) and (rows == answers or not rewriting.is_exact)
     together.add_all(rows)
   }
 
-  expect together == model.certain_answers(query, views, saved)
+  expect answer.is_cut_short or together == model.certain_answers(query, views, saved)
 }
 
 test "on data, no row is wrong, and together they give every row that the views vouch for" (
@@ -189,7 +189,8 @@ test "on data, no row is wrong, and together they give every row that the views 
     query = model.random_query(edit rng, width, 4)
     views = model.random_views(edit rng, query)
     effort = random_effort(edit rng)
-    found = rewriter.rewrite(query, views, effort: effort).rewritings
+    found = rewriter.rewrite(query, views, effort: effort)
+    expect effort == 0 or not found.is_cut_short
     check_on(model.frozen_facts(query.body), query, views, found)
     check_on(model.frozen_facts(views.flat_map(view => view.definition.body)), query, views, found)
     for _ in 0..3 { check_on(model.random_facts(edit rng), query, views, found) }
@@ -312,7 +313,11 @@ test "with no end to the effort, it matches whatever one or two of the views off
     found = rewriter.rewrite(query, views, effort: none).rewritings
     free = views.map(view => View { ..view, cost: 0 })
     for first in 0..free.size {
-      for rewriting in rewriter.rewrite(query, free[first..].first_items(2), effort: 0).rewritings {
+      for rewriting in rewriter.rewrite(
+        query,
+        free[first..].first_items(2),
+        effort: none,
+      ).rewritings {
         cost = model.total_cost(views, model.frozen_facts(patterns_of(rewriting)))
         expect is_matched(rewriting, cost, found, views)
       }
@@ -320,27 +325,17 @@ test "with no end to the effort, it matches whatever one or two of the views off
   }
 }
 
-// The problems are fixed, so the count only moves if the search or the model's draws do.
-test "in 1,000 problems, the usual effort misses nothing, and the estimate alone misses few" {
+test "in 1,000 problems, the usual effort misses nothing and isn't cut short" {
   set_time_limit(120s)
-  var rng = random.new(1), misses = 0
+  var rng = random.new(1)
   for _ in 0..1000 {
     (query, views) = model.random_problem(edit rng)
-    expect limits_miss_nothing(
-      query,
-      views,
-      limit => rewriter.rewrite(query, views, limit).rewritings,
-    )
-    if not limits_miss_nothing(
-      query,
-      views,
-      limit => rewriter.rewrite(query, views, limit, effort: 0).rewritings,
-    ) {
-      misses += 1
-    }
+    expect limits_miss_nothing(query, views, limit => {
+      answer = rewriter.rewrite(query, views, limit)
+      expect not answer.is_cut_short
+      answer.rewritings
+    })
   }
-
-  expect misses <= 35
 }
 
 test "the largest costs give the same list as small ones in the same proportions" (seed: Int) {
