@@ -9,12 +9,23 @@ part of covers
 const share_scale = 1 << 16
 
 // What's left to do. The free patterns are those that a scan that's been paid for could still
-// answer. Which scan isn't kept, which can only make the rest seem cheaper.
-type Rest { covered: BitSet, free: BitSet = BitSet.new() }
+// answer, and `room` is how many of them those scans could take between them. Which scan isn't
+// kept, which can only make the rest seem cheaper.
+type Rest { covered: BitSet, free: BitSet = BitSet.new(), room: Size = 0 }
 
-type RestKey = (List<u64>, List<u64>)
+type RestKey = (List<u64>, List<u64>, Size)
 
-fn Rest.key(self) -> RestKey { (copy @covered.key(), copy @free.key()) }
+fn Rest.key(self) -> RestKey { (copy @covered.key(), copy @free.key(), @room) }
+
+fn Rest.cover(edit self, patterns: [Size]) {
+  for pattern in patterns {
+    @covered.add(pattern)
+    @free.remove(pattern)
+  }
+
+  @room = min(@room, @free.count())
+  if @room == 0 { @free.clear() }
+}
 
 // `least` is none for a dead end. Unless it's final, a longer search may raise it.
 type Known { least: i128?, is_final: Bool = false }
@@ -24,15 +35,21 @@ type Step { cost: i128, rest: Rest }
 
 fn Covers.rest_of(self, cover: Cover) -> Rest {
   var rest = Rest { covered: cover.covered }
-  for index in cover.paid { @free_sharers(edit rest, index) }
+  for scan in cover.scans { @free_sharers(edit rest, scan) }
   rest
 }
 
-fn Covers.free_sharers(self, edit rest: Rest, index: Size) {
-  for sharer in @options[index].sharers {
+fn Covers.free_sharers(self, edit rest: Rest, scan: [Size]) {
+  payer = @options[scan[0]]
+  spare = (payer.capacity else @options_for.size) - scan.sum(index => @options[index].patterns.size)
+  if spare <= 0 { return }
+
+  for sharer in payer.sharers {
     if not @fits(rest.covered, sharer) { continue }
     for pattern in @options[sharer].patterns { rest.free.add(pattern) }
   }
+
+  rest.room = min(rest.room + spare, rest.free.count())
 }
 
 // Never more than the rest will cost, and none for a dead end. It stops looking once it knows that
@@ -66,9 +83,10 @@ fn Covers.steps(self, rest: Rest, edit effort: Effort) -> List<Step> {
   var cheapest = Map<RestKey, Step>()
   for index in @fewest_options(patterns, rest.covered, edit effort) {
     effort.spend(@options[index].sharers.size + 8 * allocation)
-    step = @step(copy rest, index)
-    edit kept = cheapest.get_or_insert(step.rest.key(), step)
-    kept.cost = min(kept.cost, step.cost)
+    for step in @steps_by(index, rest) {
+      edit kept = cheapest.get_or_insert(step.rest.key(), step)
+      kept.cost = min(kept.cost, step.cost)
+    }
   }
 
   var ranked =
@@ -77,18 +95,22 @@ fn Covers.steps(self, rest: Rest, edit effort: Effort) -> List<Step> {
   ranked.map(((_, step)) => step)
 }
 
-fn Covers.step(self, take rest: Rest, index: Size) -> Step {
+// An option that's free is only worth paying for if the room that it takes could be missed.
+fn Covers.steps_by(self, index: Size, before: Rest) -> List<Step> {
   option = @options[index]
-  is_free = option.patterns.all(pattern => rest.free.has(pattern))
-  for pattern in option.patterns {
-    rest.covered.add(pattern)
-    rest.free.remove(pattern)
+  var steps = List<Step>()
+  if option.patterns.size <= before.room and option.patterns.all(each => before.free.has(each)) {
+    var rest = Rest { ..before, room: before.room - option.patterns.size }
+    rest.cover(option.patterns)
+    steps.push(Step { cost: 0, rest })
+    if before.room == before.free.count() { return steps }
   }
 
-  if is_free { return Step { cost: 0, rest } }
-
-  @free_sharers(edit rest, index)
-  Step { cost: option.cost, rest }
+  var rest = copy before
+  rest.cover(option.patterns)
+  @free_sharers(edit rest, [index])
+  steps.push(Step { cost: option.cost, rest })
+  steps
 }
 
 // A quick guess that's never more than the rest will cost. It's none if some pattern has no option

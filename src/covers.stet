@@ -8,22 +8,31 @@ part bounds
 import bitset { BitSet }
 import ./effort { Effort, allocation }
 
-// Choosing an option costs nothing if one of its `sharers` has been paid for, since one scan of a
-// view serves both. Any two that could end up in one scan have to list each other.
-internal data Option { patterns: List<Size>, cost: Size, sharers: List<Size> = [] }
+// An option can join a scan of a view for nothing, if all the others there are among its `sharers`.
+// Any two that could end up in one scan have to list each other.
+internal data Option {
+  patterns: List<Size>,
+  cost: Size,
+  sharers: List<Size> = [],
+  // The most patterns that its scan could answer, if that's known.
+  capacity: Size? = none,
+}
 
 internal data Cover {
-  // Positions in the list of options: all that were chosen, and those of them that were paid for.
-  chosen: List<Size> = [],
-  paid: List<Size> = [],
+  // The options that each scan serves, by their positions. The first of them pays for it.
+  scans: List<List<Size>> = [],
   covered: BitSet = BitSet.new(),
   // The least that this cover can cost once it's complete.
   bound: i128 = 0,
+  // The caller may set this to put off a cover, and those that extend it, among others of its
+  // bound.
+  delay: i128 = 0,
 }
 
-// The heap is ordered by the cover's bound, then by what's left to cover, and then by age. Without
-// the second, a search among views of equal cost would visit every cover before finishing one.
-type Entry { rank: (i128, Int, Size), cover: Cover }
+// The heap is ordered by the cover's bound and delay, then by what's left to cover, and then by
+// age. Without the third, a search among views of equal cost would visit every cover before
+// finishing one.
+type Entry { rank: (i128, i128, Int, Size), cover: Cover }
 
 fn comes_first(a: Entry, b: Entry) -> Bool { a.rank < b.rank }
 
@@ -33,6 +42,8 @@ internal type Covers {
   shares: List<i128>,
   // For each pattern, the options that cover it, with the lowest share first.
   options_for: List<List<Size>>,
+  // Whether an option that could join a scan is also tried in a scan of its own.
+  may_pay_again: Bool,
   frontier: Heap<Entry> = Heap(),
   entry_count: Size = 0,
   known: Map<RestKey, Known> = Map(),
@@ -42,12 +53,13 @@ internal fn Covers.new(
   pattern_count: Size,
   take options: List<Option>,
   edit effort: Effort,
+  may_pay_again: Bool = false,
 ) -> Covers {
   shares = options.map(option => {
     effort.spend((option.sharers.size + 1) * allocation)
     var reach = BitSet.of(option.patterns)
     for sharer in option.sharers { reach.add_all(BitSet.of(options[sharer].patterns)) }
-    i128(option.cost) * share_scale / reach.count()
+    i128(option.cost) * share_scale / min(reach.count(), option.capacity else pattern_count)
   })
 
   var options_for = List.filled(pattern_count, List<Size>())
@@ -57,7 +69,7 @@ internal fn Covers.new(
 
   for edit indexes in options_for { indexes.sort_by(index => shares[index]) }
 
-  var covers = Covers { options, shares, options_for }
+  var covers = Covers { options, shares, options_for, may_pay_again }
   covers.offer(Cover {}, edit effort)
   covers
 }
@@ -87,11 +99,22 @@ internal fn Covers.is_complete(self, cover: Cover) -> Bool {
 // Queues each way to cover one more pattern.
 internal fn Covers.extend(edit self, cover: Cover, edit effort: Effort) {
   for index in @fewest_options(@uncovered(cover.covered), cover.covered, edit effort) {
-    var larger = copy cover
-    larger.chosen.push(index)
-    if not @options[index].sharers.any(sharer => cover.paid.has(sharer)) { larger.paid.push(index) }
-    for pattern in @options[index].patterns { larger.covered.add(pattern) }
-    @offer(larger, edit effort)
+    option = @options[index]
+    var larger = copy cover, has_joined = false
+    for pattern in option.patterns { larger.covered.add(pattern) }
+    for position, scan in cover.scans {
+      if not scan.all(other => option.sharers.has(other)) { continue }
+
+      var joined = copy larger
+      joined.scans[position].push(index)
+      @offer(joined, edit effort)
+      has_joined = true
+    }
+
+    if @may_pay_again or not has_joined {
+      larger.scans.push([index])
+      @offer(larger, edit effort)
+    }
   }
 }
 
@@ -115,16 +138,20 @@ fn Covers.fits(self, covered: BitSet, index: Size) -> Bool {
   not @options[index].patterns.any(pattern => covered.has(pattern))
 }
 
-fn Covers.spent(self, cover: Cover) -> i128 { cover.paid.sum(index => i128(@options[index].cost)) }
+fn Covers.spent(self, cover: Cover) -> i128 {
+  cover.scans.sum(scan => i128(@options[scan[0]].cost))
+}
 
 // Queues a cover, unless some pattern has no option left.
 internal fn Covers.offer(edit self, take cover: Cover, edit effort: Effort) {
-  effort.spend(cover.paid.sum(index => @options[index].sharers.size) + 8 * allocation)
+  effort.spend(
+    cover.scans.sum(scan => @options[scan[0]].sharers.size + 2 * allocation) + 8 * allocation
+  )
   rest = @estimate(@rest_of(cover), edit effort) else return
   cover.bound = max(cover.bound, @spent(cover) + rest)
   @entry_count += 1
   @frontier.push(
-    Entry { rank: (cover.bound, -cover.covered.count(), @entry_count), cover },
+    Entry { rank: (cover.bound, cover.delay, -cover.covered.count(), @entry_count), cover },
     comes_first,
   )
 }

@@ -1,9 +1,16 @@
 import random
 
+fn Cover.chosen(self) -> List<Size> { @scans.flat_map(scan => scan) }
+
 // Returns the first few complete covers, and how many covers were visited on the way.
-fn search(pattern_count: Size, options: [Option], limit: Size = 1_000_000) -> (List<Cover>, Int) {
+fn search(
+  pattern_count: Size,
+  options: [Option],
+  limit: Size = 1_000_000,
+  may_pay_again: Bool = false,
+) -> (List<Cover>, Int) {
   var effort = Effort.of_units(none)
-  var covers = Covers.new(pattern_count, copy options, edit effort)
+  var covers = Covers.new(pattern_count, copy options, edit effort, may_pay_again)
   var complete = List<Cover>()
   var visited = 0
   while complete.size < limit and covers.next(edit effort) is some(cover) {
@@ -22,7 +29,7 @@ test "options that share a scan are paid for once" {
     Option { patterns: [0, 1], cost: 7 },
   ])
 
-  expect found.map(cover => "{cover.chosen.sorted()} {cover.bound}")
+  expect found.map(cover => "{cover.chosen().sorted()} {cover.bound}")
     == ["[1, 2] 5", "[3] 7", "[0, 2] 9"]
 }
 
@@ -72,7 +79,7 @@ test "it finds what trying every set of options does, in order of cost" (seed: I
 
   (found, _) = search(4, options)
   expect found.map(cover => cover.bound).is_sorted()
-  expect found.map(cover => (cover.bound, cover.chosen.sorted())).sorted() == expected.sorted()
+  expect found.map(cover => (cover.bound, cover.chosen().sorted())).sorted() == expected.sorted()
 }
 
 // Each option has a scan to itself, or else each answers one pattern. With a mix of the two, a
@@ -102,6 +109,65 @@ test "no cover is visited unless it can be completed for what its bound says" (s
 
   complete = visited.filter(cover => covers.is_complete(cover))
   expect visited.all(cover => complete.any(whole => {
-    whole.bound == cover.bound and cover.chosen.all(index => whole.chosen.has(index))
+    whole.bound == cover.bound and cover.chosen().all(index => whole.chosen().has(index))
   }))
+}
+
+// Every way to put one option for each of the patterns from `first` on into these scans or new
+// ones.
+fn every_cover(
+  options: [Option],
+  first: Size,
+  take scans: List<List<Size>>,
+) -> List<List<List<Size>>> {
+  if first == 4 { return [scans.map(scan => scan.sorted()).sorted()] }
+
+  var covers = List<List<List<Size>>>()
+  for index, option in options {
+    if option.patterns != [first] { continue }
+    covers.append(every_cover(options, first + 1, scans + [[index]]))
+    for position, scan in scans {
+      if not scan.all(other => option.sharers.has(other)) { continue }
+
+      var joined = copy scans
+      joined[position].push(index)
+      covers.append(every_cover(options, first + 1, joined))
+    }
+  }
+
+  covers
+}
+
+// Each option puts one pattern in one of a view's two slots, so no scan can answer more than two.
+fn slot_options(costs: [Size], picks: [(Size, Size, Size)]) -> List<Option> {
+  picks.map(((pattern, view, slot)) => Option {
+    patterns: [pattern],
+    cost: costs[view],
+    capacity: 2,
+    sharers: List
+      .filled_by(picks.size, i => Size(i))
+      .filter(i => picks[i].0 != pattern and picks[i].1 == view and picks[i].2 != slot),
+  })
+}
+
+test "if it may pay again, it finds each way to group the options, in order of cost" (seed: Int) {
+  var rng = random.new(seed)
+  costs: List<Size> = List.filled_by(2, _ => rng.below(6))
+  options = slot_options(
+    costs,
+    List.filled_by(10, i => (Size(i % 4), Size(rng.below(2)), Size(rng.below(2)))),
+  )
+  expected = every_cover(options, 0, [])
+    .map(scans => (scans.sum(scan => i128(options[scan[0]].cost)), scans))
+
+  (found, _) = search(4, options, may_pay_again: true)
+  expect found.map(cover => cover.bound).is_sorted()
+  expect found.map(cover => (cover.bound, cover.scans.map(scan => scan.sorted()).sorted())).sorted()
+    == expected.sorted()
+}
+
+test "a scan isn't supposed to answer more patterns than it has room for" {
+  options = slot_options([10], List.filled_by(42, i => (Size(i / 2), Size(0), Size(i % 2))))
+  (found, visited) = search(21, options, limit: 1, may_pay_again: true)
+  expect found[0].bound == 110 and visited == 22
 }

@@ -33,12 +33,12 @@ pub fn exact_plans_within(
   var found = List<Plan>(), seen = Set<(List<Size>, List<Size>)>()
   while found.size != limit and covers.next(edit effort) is some(cover) {
     // Where two scans can answer the same pattern, it makes no difference which of them does.
-    used = cover.paid.map(option => scan_of[option]).sorted()
+    used = cover.scans.map(scan => scan_of[scan[0]]).sorted()
     if not seen.add((copy used, cover.covered.list())) { continue }
 
     plan = Plan { head: query.head, scans: used.map(index => scans[index]) }
     if covers.is_complete(cover) {
-      if not has_needless_scan(plan, query, edit effort) { found.push(plan) }
+      if plan.needless_scan(query, edit effort) is none { found.push(plan) }
     } else if not has_implied_scan(plan, edit effort) {
       covers.extend(cover, edit effort)
     }
@@ -58,7 +58,10 @@ fn Candidates.of(
 ) -> Candidates {
   claim if succeeds { result.scans.all(scan => views.has(scan.view)) }
 
-  pieces = find_pieces(query, views, edit effort, allows_equalities: false)
+  // Which hidden variables a piece uses makes no difference to a scan that loses no rows.
+  found = find_pieces(query, views, edit effort, allows_equalities: false)
+  pieces = Set.of(found.map(piece => Piece { ..piece, hidden: [] })).keys()
+
   var best_by_view = Map<Size, List<List<Term>>>()
   if limit is some(most) {
     for view, own in pieces.group_by(piece => piece.view) {
@@ -163,18 +166,6 @@ fn lossless_fillings(
     limit,
     edit effort,
   ).map(mapping => mapped(mapping, view.head))
-}
-
-// Whether the other scans answer the query without one of them.
-fn has_needless_scan(plan: Plan, query: Shape, edit effort: Effort) -> Bool {
-  unfolding = plan.unfold()
-  for position in 0..plan.scans.size {
-    effort.spend(copying(unfolding.body))
-    rest = Shape { head: plan.head, body: unfolding.body_without(position) }
-    if find_mapping_within(query, rest, edit effort) is not none { return true }
-  }
-
-  false
 }
 
 // Whether the other scans already imply one of them, so that it'll be needless whatever is added.

@@ -3,10 +3,14 @@
 // Any cover of the query by pieces gives only right rows, and all of the covers together give every
 // row that the views can vouch for. Most add nothing to a cheaper one, and are dropped.
 //
-// Covers are tried in order of what they seem to cost. But a cover can *fold*: two of the query's
-// variables turn out to be able to stand for one value, and two scans become one. So where that can
-// happen, a second search supposes that each view is read just once. That misses nothing, but tells
-// covers apart so poorly that it often uses up the effort, which is why it comes last.
+// Pieces of one view can be *joined*, so that one scan serves them all. That's cheaper, and may
+// give fewer rows. The first search tries each cover with each way to join its pieces, in order of
+// cost.
+//
+// But a cover can *fold*: two of the query's variables turn out to be able to stand for one value,
+// and two scans become one. So where that can happen, a second search supposes that each view is
+// read just once. That misses nothing, but tells covers apart so poorly that it often uses up the
+// effort.
 
 import ./covers { Cover, Covers, Option }
 import ./effort { Effort, OutOfEffort, allocation, copying }
@@ -17,7 +21,6 @@ import ./plan { Plan, Unfolding }
 import ./query { FreshNames, Pattern, Term, variables_in }
 import ./rewriting { Scan, View }
 import ./search { Shape, find_mapping_within, may_merge_terms }
-import ./sharing { Room, fixed_variables, scans_apart }
 import ./unifier { Unifier }
 
 // If the search was cut short the plans are right, but they may not be the cheapest.
@@ -58,21 +61,27 @@ type Search {
   limit: Size?,
 }
 
-// What a search supposes about folds. With the first two, no plan is missed. The first holds the
-// draft of all the pieces.
-type Outlook = no_folds(Draft) | any_fold | estimate
+// What a search supposes about folds. Only the estimate can miss a plan, and it's there to fill the
+// list soon, in case the effort runs out.
+type Outlook = no_folds | estimate | any_fold
+
+// A cover that may fold has very many ways to be joined. So once it's been tidied, it waits with
+// this delay until the others of its bound have been too.
+const after_tidying = i128.max_value()
 
 fn Search.run_all(self, edit found: List<Found>, edit effort: Effort) {
   claim if (old found).all(each => each.plan.reads_only(@views)) {
     found.all(each => each.plan.reads_only(@views))
   }
 
-  // Each cover's patterns are among those of all the pieces together. So if those lose no rows then
-  // no cover does, and if the query can't be folded into them then no cover folds.
+  // Each cover's patterns are among those of all the pieces together. So if the query can't be
+  // folded into them then no cover folds, and if they lose no rows then only joining them can.
+  // That takes a self-join, since otherwise a view maps into the query in just one way.
   if @all_pieces(edit effort) is some(all) {
-    if find_mapping_within(all.unfolding.shape(), @query, edit effort) is not none { return }
-    if not may_merge_terms(@query, all.unfolding.shape(), edit effort) {
-      return @run(edit found, :no_folds(all), edit effort)
+    is_lossless = find_mapping_within(all.unfolding.shape(), @query, edit effort) is not none
+    if is_lossless and not has_self_join(@query.body) { return }
+    if is_lossless or not may_merge_terms(@query, all.unfolding.shape(), edit effort) {
+      return @run(edit found, :no_folds, edit effort)
     }
   }
 
@@ -85,7 +94,7 @@ fn Search.all_pieces(self, edit effort: Effort) -> Draft? {
   if @pieces.any(piece => not piece.equalities.is_empty()) { return none }
 
   names = FreshNames { taken: variables_in(@query.body) }
-  Draft.of(@query, @views, @pieces, names, edit effort)
+  Draft.of(@query, @views, copy @pieces, names, edit effort)
     else panic("pieces with no equalities clash")
 }
 
@@ -96,16 +105,14 @@ fn Search.run(self, edit found: List<Found>, outlook: Outlook, edit effort: Effo
   }
 
   names = FreshNames { taken: variables_in(@query.body) }
-  var covers = Covers.new(@query.body.size, @options(outlook, edit effort), edit effort)
+  options = @options(outlook, edit effort)
+  var covers =
+    Covers.new(@query.body.size, options, edit effort, may_pay_again: outlook != :any_fold)
   var postponed = List<Cover>()
   while covers.next(edit effort, @ceiling(found)) is some(cover) {
-    chosen = cover.chosen.map(index => @pieces[index])
-    draft = Draft.of(@query, @views, chosen, copy names, edit effort) else continue
-    if found.any(
-      each => outdoes(each.unfolding, each.cost, draft.unfolding, cover.bound, edit effort)
-    ) {
-      continue
-    }
+    draft =
+      Draft.of(@query, @views, @pieces_of(cover, outlook), copy names, edit effort) else continue
+    if is_outdone(draft.unfolding, cover.bound, found, edit effort) { continue }
 
     best = found.first_items(@limit else found.size)
     is_full = best.size == @limit and best.all(each => each.cost <= cover.bound)
@@ -116,31 +123,58 @@ fn Search.run(self, edit found: List<Found>, outlook: Outlook, edit effort: Effo
       // There's no room for another plan of this cost, unless it could replace one.
       postponed.push(cover)
     } else if not covers.is_complete(cover) {
-      covers.extend(cover, edit effort)
-    } else if @closer_bound(draft, outlook, edit effort) is some(bound) and bound > cover.bound {
-      // Tidying is slow, and a cover that's this dear may never need it.
-      covers.offer(Cover { ..cover, bound }, edit effort)
+      delay = if outlook is :any_fold { draft.likely_cost() } else { 0 }
+      covers.extend(Cover { ..cover, delay }, edit effort)
     } else {
-      candidate = draft.tidied(names, edit effort)
-
-      // Keeping a plan that's cheaper than its bound would make the list depend on where the search
-      // ends. Another cover gives it or a wider one in good time. The estimate keeps just what the
-      // search after it would.
-      least = if outlook is :estimate {
-        draft.views.sum(view => i128(view.cost))
-      } else {
-        cover.bound
+      has_added = match outlook {
+        :no_folds => @add(edit found, draft.pruned(names, edit effort), cover.bound, edit effort)
+        :estimate =>
+          @add(edit found, draft.pruned(names, edit effort), draft.least_cost(), edit effort)
+        :any_fold if cover.delay == after_tidying =>
+          @add_each_joining(edit found, draft, names, edit effort)
+        :any_fold => {
+          covers.offer(Cover { ..cover, delay: after_tidying }, edit effort)
+          @add(edit found, draft.tidied(names, edit effort), cover.bound, edit effort)
+        }
       }
 
-      if candidate.cost < least { continue }
+      // A new plan may have replaced several, which makes room again.
+      while has_added and postponed.pop() is some(waiting) { covers.offer(waiting, edit effort) }
+    }
+  }
+}
 
-      if is_cheaper(candidate.cost, @exact_cost)
-          and add_unless_outdone(edit found, candidate, edit effort) {
-        // It may have replaced several, which makes room again.
-        while postponed.pop() is some(waiting) { covers.offer(waiting, edit effort) }
+// Tries each way to join the pieces of a complete cover, and returns whether any plan was added.
+fn Search.add_each_joining(
+  self,
+  edit found: List<Found>,
+  whole: Draft,
+  names: FreshNames,
+  edit effort: Effort,
+) -> Bool {
+  // The pieces before `settled` won't be joined to an earlier one, so each way is made just once.
+  var pending: List<(List<Piece>, Size)> = [(whole.pieces, 1)], has_added = false
+  least = whole.least_cost()
+  while pending.pop() is some((pieces, settled)) {
+    draft = Draft.of(@query, @views, pieces, copy names, edit effort)
+      else panic("joining made pieces clash")
+    if is_outdone(draft.unfolding, least, found, edit effort) { continue }
+    if @add(edit found, draft.pruned(names, edit effort), least, edit effort) { has_added = true }
+
+    for later in settled..pieces.size {
+      for earlier in 0..later {
+        if not pieces[earlier].can_join(pieces[later], whole.unifier) { continue }
+
+        effort.spend(copying(@query.body))
+        var fewer = copy pieces
+        fewer[earlier].join(pieces[later])
+        _ = fewer.remove(later)
+        pending.push((fewer, later))
       }
     }
   }
+
+  has_added
 }
 
 // Only a plan that costs less than this could still be listed. One that ties with the last of a
@@ -151,14 +185,20 @@ fn Search.ceiling(self, found: [Found]) -> i128? {
   best.last().map(dearest => dearest.cost + 1) else 0
 }
 
-// The bound of a complete cover, without the merges that would lose rows. There's none where a
-// cover may well fold, since putting it off could then lose a cheap plan.
-fn Search.closer_bound(self, draft: Draft, outlook: Outlook, edit effort: Effort) -> i128? {
-  if outlook is :any_fold or has_self_join(@query.body) { return none }
+// A piece for each of the cover's scans, in the query's order. Where it was only supposed that
+// pieces share a scan, they're left apart.
+fn Search.pieces_of(self, cover: Cover, outlook: Outlook) -> List<Piece> {
+  var pieces = List<Piece>()
+  for scan in cover.scans {
+    var piece = copy @pieces[scan[0]]
+    for index in scan[1..] {
+      if outlook is :any_fold { pieces.push(@pieces[index]) } else { piece.join(@pieces[index]) }
+    }
 
-  unfolding = draft.unfolding
-  scans_apart(draft.scans, Set.of(unfolding.head), unfolding.body, edit effort)
-    .sum(scan => i128(scan.view.cost))
+    pieces.push(piece)
+  }
+
+  pieces.sorted_by(piece => piece.patterns[0])
 }
 
 fn has_self_join(body: [Pattern]) -> Bool {
@@ -180,74 +220,77 @@ fn outdoes(
   cost <= other_cost and find_mapping_within(first.shape(), other.shape(), edit effort) is not none
 }
 
+fn is_outdone(unfolding: Unfolding, cost: i128, found: [Found], edit effort: Effort) -> Bool {
+  found.any(each => outdoes(each.unfolding, each.cost, unfolding, cost, edit effort))
+}
+
 // Keeps `found` in order of cost, and drops the plans that the new one outdoes.
-fn add_unless_outdone(edit found: List<Found>, take new: Found, edit effort: Effort) -> Bool {
-  if found.any(each => outdoes(each.unfolding, each.cost, new.unfolding, new.cost, edit effort)) {
-    return false
-  }
+//
+// `least` is the bound that a search that misses nothing has for the plan's cover. Keeping a plan
+// that's cheaper than that would make the list depend on where the search ends. Another cover gives
+// it or a wider one in good time, unless it makes variables equal just to save a scan.
+fn Search.add(
+  self,
+  edit found: List<Found>,
+  take new: Found,
+  least: i128,
+  edit effort: Effort,
+) -> Bool {
+  if new.cost < least or not is_cheaper(new.cost, @exact_cost) { return false }
+  if is_outdone(new.unfolding, new.cost, found, edit effort) { return false }
 
   found.retain(each => not outdoes(new.unfolding, new.cost, each.unfolding, each.cost, edit effort))
   found.insert(found.partition_point(each => each.cost <= new.cost), new)
   true
 }
 
-// Whether two pieces really end up in one scan is only known once the plan is tidied. Supposing
-// that they do keeps the search's bound from being too high.
 fn Search.options(self, outlook: Outlook, edit effort: Effort) -> List<Option> {
   var by_view = List.filled(@views.size, List<Size>())
   for index, piece in @pieces { by_view[piece.view].push(index) }
 
   effort.spend(@pieces.sum(piece => by_view[piece.view].size * (piece.columns.size + 1)))
-  var options = @pieces.map(piece => Option {
-    patterns: piece.patterns,
-    cost: @views[piece.view].cost,
-    sharers: by_view[piece.view].filter(other => may_share_a_scan(piece, @pieces[other], outlook)),
+  @pieces.map(piece => {
+    view = @views[piece.view]
+    own = by_view[piece.view]
+    may_fold = outlook is :any_fold or own.any(each => not @pieces[each].equalities.is_empty())
+    Option {
+      patterns: piece.patterns,
+      cost: view.cost,
+      sharers: own.filter(other => may_share_a_scan(piece, @pieces[other], outlook)),
+      // It takes a fold for one of the view's patterns to answer two of the query's.
+      capacity: if may_fold { none } else { view.definition.body.size },
+    }
   })
-
-  if outlook is :no_folds(all) { drop_distant_sharers(edit options, @query, all, edit effort) }
-  options
-}
-
-// A view that joins a relation to itself has pieces all over the query, and most pairs of them have
-// no column in common to disagree on. Other views aren't worth the time that this takes.
-fn drop_distant_sharers(edit options: List<Option>, query: Shape, all: Draft, edit effort: Effort) {
-  fixed = fixed_variables(query, all.unfolding.body, edit effort)
-  for index, scan in all.scans {
-    if not has_self_join(scan.view.definition.body) { continue }
-
-    room = Room.of(scan, fixed, all.unfolding.body, edit effort)
-    options[index].sharers.retain(other => room.may_take(all.scans[other]))
-  }
 }
 
 fn may_share_a_scan(first: Piece, second: Piece, outlook: Outlook) -> Bool {
-  if first.patterns.any(pattern => second.patterns.has(pattern)) { return false }
-  if outlook is :any_fold { return true }
-
-  for i, column in first.columns {
-    if column is some(term) and second.columns[i] is some(other) and term != other { return false }
-  }
-
-  true
+  not first.patterns.any(pattern => second.patterns.has(pattern))
+    and (outlook is :any_fold or first.can_join(second))
 }
 
 // Some pieces, each with a scan of its own. The unfolding also has the query's patterns that aren't
 // covered yet, so it gives every row that any plan with these pieces could.
-type Draft { views: List<Frozen<View>>, scans: List<Scan>, unfolding: Unfolding }
+type Draft {
+  pieces: List<Piece>,
+  unifier: Unifier,
+  views: List<Frozen<View>>,
+  scans: List<Scan>,
+  unfolding: Unfolding,
+}
 
 // Returns none if the pieces need one variable to equal two constants.
 fn Draft.of(
   query: Shape,
   views: [Frozen<View>],
-  pieces: [Piece],
+  take pieces: List<Piece>,
   take names: FreshNames,
   edit effort: Effort,
 ) -> Draft? {
   claim if succeeds and result is some(draft) { draft.views.all(view => views.has(view)) }
 
-  effort.spend(
-    3 * (copying(query.body) + pieces.sum(piece => copying(views[piece.view].definition.body)))
-  )
+  unfolded = pieces.sum(piece => copying(views[piece.view].definition.body))
+  effort.spend(3 * (copying(query.body) + unfolded))
+
   var unifier = Unifier {}
   for (first, second) in pieces.flat_map(piece => piece.equalities) {
     if not unifier.unify(first, second) { return none }
@@ -268,6 +311,8 @@ fn Draft.of(
     views: Set.of(pieces.map(piece => piece.view)).map(index => views[index]),
     scans,
     unfolding,
+    unifier,
+    pieces,
   }
 }
 
@@ -282,6 +327,35 @@ fn filled(piece: Piece, head: [Term], edit names: FreshNames) -> List<Term> {
   terms
 }
 
+// What it costs to read each of the views once.
+fn Draft.least_cost(self) -> i128 { @views.sum(view => i128(view.cost)) }
+
+// What it costs if each piece joins the first scan that it can. Covers that keep this low are the
+// likeliest to fold into a cheap plan.
+fn Draft.likely_cost(self) -> i128 {
+  var joined = List<Piece>(), cost: i128 = 0
+  for i, piece in @pieces {
+    if edit joined.first_where(other => other.can_join(piece, @unifier)) is some(other) {
+      other.join(piece)
+    } else {
+      joined.push(piece)
+      cost += @scans[i].view.cost
+    }
+  }
+
+  cost
+}
+
+// The plan of a complete cover, without its needless scans.
+fn Draft.pruned(self, names: FreshNames, edit effort: Effort) -> Found {
+  var plan = Plan { head: @unfolding.head, scans: @scans }
+  while plan.needless_scan(@unfolding.shape(), edit effort) is some(position) {
+    _ = plan.scans.remove(position)
+  }
+
+  Found.of(plan, names)
+}
+
 // The cheapest plan that gives the same rows from the same views. That merges the scans that can be
 // merged, and drops any that's needless.
 fn Draft.tidied(self, names: FreshNames, edit effort: Effort) -> Found {
@@ -294,6 +368,10 @@ fn Draft.tidied(self, names: FreshNames, edit effort: Effort) -> Found {
 
   [plan] = exact_plans_within(minimal, @views, 1, edit effort)
     else panic("a plan doesn't answer its own unfolding")
+  Found.of(plan, names)
+}
+
+fn Found.of(plan: Plan, names: FreshNames) -> Found {
   Found {
     plan: renumbered(plan, names),
     cost: plan.scans.sum(scan => i128(scan.view.cost)),

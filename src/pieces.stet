@@ -20,6 +20,35 @@ internal data Piece {
   columns: List<Term?>,
   // The query's terms that have to be equal for the view to apply. Each pair loses some rows.
   equalities: List<(Term, Term)>,
+  // The view's hidden variables that stand for some of the query's, in order.
+  hidden: List<Text>,
+}
+
+// Whether one scan can serve both, without making two of the query's variables equal or fixing one,
+// beyond what the unifier already does.
+internal fn Piece.can_join(self, other: Piece, unifier: Unifier = Unifier {}) -> Bool {
+  if @view != other.view or @hidden.any(name => other.hidden.has(name)) { return false }
+
+  for i, column in @columns {
+    if column is some(term)
+        and other.columns[i] is some(wanted)
+        and unifier.resolve(term) != unifier.resolve(wanted) {
+      return false
+    }
+  }
+
+  true
+}
+
+// Has this piece's scan serve the other too. That gives up the rows that only two scans could
+// match.
+internal fn Piece.join(edit self, other: Piece) {
+  @patterns = (@patterns + other.patterns).sorted()
+  @hidden = (@hidden + other.hidden).sorted()
+  @equalities.extend(other.equalities)
+  for i, column in other.columns {
+    if @columns[i] is none { @columns[i] = column }
+  }
 }
 
 // Returns the pieces in the order of their first patterns. Those with equalities can far outnumber
@@ -149,5 +178,12 @@ fn Draft.piece(self, index: Size, view: Query) -> Piece {
     :constant(_) => term
   })
 
-  Piece { view: index, patterns: @patterns.list(), columns, equalities: @unifier.equalities() }
+  hidden = @places.filter_map((_, place) => if place is :hidden(name) { Text(name) } else { none })
+  Piece {
+    view: index,
+    patterns: @patterns.list(),
+    columns,
+    equalities: @unifier.equalities(),
+    hidden: hidden.sorted(),
+  }
 }

@@ -1,9 +1,10 @@
 // A rewriting that a search has proposed, and how it gets its evidence.
 
+import ./effort { Effort, copying }
 import ./mapping { mapped }
 import ./query { FreshNames, Pattern, Query, Term, variables_of }
 import ./rewriting { Evidence, Match, Rewriting, Scan, Source, View, view_source }
-import ./search { Shape, find_mapping, shape_of }
+import ./search { Shape, find_mapping, find_mapping_within, shape_of }
 
 pub data Plan { head: List<Term>, scans: List<Scan> }
 
@@ -52,6 +53,18 @@ internal fn Plan.unfold(self, take names: FreshNames = FreshNames {}) -> Unfoldi
   }
 
   unfolding
+}
+
+// The position of a scan that the others answer the query without, if there is one.
+internal fn Plan.needless_scan(self, query: Shape, edit effort: Effort) -> Size? {
+  unfolding = @unfold()
+  for position in reverse 0..@scans.size {
+    effort.spend(copying(unfolding.body))
+    rest = Shape { head: @head, body: unfolding.body_without(position) }
+    if find_mapping_within(query, rest, edit effort) is not none { return position }
+  }
+
+  none
 }
 
 // Finds the evidence for a plan, and checks it. The searches only propose plans that have some, so

@@ -75,25 +75,6 @@ internal fn may_merge_terms(source: Shape, target: Shape, edit effort: Effort) -
   false
 }
 
-// For each of the source's variables, every term that such a mapping could send it to. This doesn't
-// search either, so it may list others too.
-internal fn possible_terms(
-  source: Shape,
-  target: Shape,
-  edit effort: Effort,
-) -> Map<Text, Set<Term>>? {
-  puzzle = try Puzzle.of(source, target, edit effort)
-  choices = try puzzle.first_choices(edit effort)
-  terms = puzzle.terms.keys()
-
-  var possible = Map<Text, Set<Term>>()
-  for name, variable in puzzle.variables {
-    possible[name] = Set.of(choices[variable].list().map(term => terms[term]))
-  }
-
-  possible
-}
-
 // The source's variables and the target's terms are known here by their positions in these maps.
 type Puzzle {
   variables: Map<Text, Size> = Map(),
@@ -110,12 +91,12 @@ type Constraint { variables: List<Size>, rows: List<Size> }
 type Choices = List<BitSet>
 
 fn Puzzle.of(source: Shape, target: Shape, edit effort: Effort) -> Puzzle? {
-  effort.spend(source.head.size * source.head.size + source.body.size * target.body.size)
-
   // Most searches that fail do so here, before anything is allocated.
+  effort.spend(source.head.size * source.head.size)
   if not fits(source.head, target.head) { return none }
-  if not source.body.all(pattern => target.body.any(other => fits_pattern(pattern, other))) {
-    return none
+  for pattern in source.body {
+    effort.spend(target.body.size)
+    if not target.body.any(other => fits_pattern(pattern, other)) { return none }
   }
 
   var puzzle = Puzzle {}

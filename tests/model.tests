@@ -205,3 +205,59 @@ fn with_random_term(edit rng: Rng, take pattern: Pattern) -> Pattern {
   pattern.terms[column] = random_term(edit rng)
   pattern
 }
+
+// Half of the time, adds a filter on two of the view's columns. Reading it once for two patterns
+// then often gives fewer rows than reading it twice.
+pub fn with_random_filter(edit rng: Rng, view: View) -> View {
+  if rng.chance(0.5) { return view }
+
+  plain = view.definition
+  filter = Pattern { relation: "filter", terms: random_head(edit rng, plain.body, 2) }
+  View { ..view, definition: Query.new(plain.name, plain.head, plain.body + [filter]) }
+}
+
+// One reading of a view, and the query's term for each of its variables that has been given one.
+type Reading { view: Query, terms: Map<Term, Term> = Map() }
+
+// Matches each of the query's patterns with one in a reading of a view, often one that has others
+// already, and returns the rows that those readings ask of the views. It returns none if that would
+// make two of the query's variables equal, fix one, or use a hidden column from outside.
+pub fn random_readings(edit rng: Rng, query: Query, views: [View]) -> List<Fact>? {
+  var readings = List<Reading>()
+  for pattern in query.body {
+    if readings.is_empty() or rng.chance(0.4) {
+      readings.push(Reading { view: views[rng.below(views.size)].definition })
+    }
+
+    position = rng.below(readings.size)
+    edit reading = readings[position]
+    matches = reading.view.body.filter(each => each.relation == pattern.relation)
+    for i, inner in (try rng.choice(matches)).terms {
+      given = if inner is :constant(_) {
+        inner
+      } else {
+        reading.terms.get_or_insert(inner, pattern.terms[i])
+      }
+
+      if given != pattern.terms[i] { return none }
+    }
+  }
+
+  used = query.head + readings.flat_map(reading => reading.terms.values())
+  var rows = List<Fact>()
+  for number, reading in readings {
+    for inner, term in reading.terms {
+      is_private = term is :variable(_) and used.count(each => each == term) == 1
+      if not reading.view.head.has(inner) and not is_private { return none }
+    }
+
+    terms = reading.view.head.map(inner => match inner {
+      :variable(name) => reading.terms.get(inner) else :variable("{number} {name}")
+      :constant(_) => inner
+    })
+
+    rows.push(Fact { relation: reading.view.name, values: frozen_row(terms) })
+  }
+
+  rows
+}

@@ -68,10 +68,66 @@ test "a view that has the whole join is read once, and its spare columns get new
     == ["partial 5: q(x, _1) :- v(x, y, _1, _2)"]
 }
 
-test "a view is read twice if reading it once would lose rows" {
-  views: List<(Str, Size)> = [("v(a, b, c) :- r(a, b), s(b, c), t(a, c)", 5)]
-  expect rewritings("q(x, z) :- r(x, y), s(y, z)", views)
-    == ["partial 10: q(x, z) :- v(x, y, _1), v(_2, y, z)"]
+test "a view is offered read once, and also twice if that gives more rows" {
+  query = Query.parse("q(x, z) :- r(x, y), s(y, z)")
+  views = views_of([("v(a, b, c) :- r(a, b), s(b, c), t(a, c)", 5)])
+  alone = rewriter.rewrite(query, views)
+  expect alone.rewritings.map(summary)
+    == ["partial 5: q(x, z) :- v(x, y, z)", "partial 10: q(x, z) :- v(x, y, _1), v(_2, y, z)"]
+  expect alone.cheapest_exact is none and not alone.is_cut_short
+
+  beside = rewriter.rewrite(query, views + views_of([("w(a, c) :- r(a, b), s(b, c)", 8)]))
+  expect beside.rewritings.map(summary)
+    == ["partial 5: q(x, z) :- v(x, y, z)", "exact 8: q(x, z) :- w(x, z)"]
+  expect not beside.is_cut_short
+}
+
+test "no variables are made equal or fixed just to save a reading" {
+  expect rewritings("q(x, z) :- e(x, y), e(y, z)", [("v(a, b) :- e(a, b)", 1)])
+    == ["exact 2: q(x, z) :- v(x, y), v(y, z)"]
+  expect rewritings("q(x) :- r(x), s(1)", [("v(a) :- r(a), s(a)", 1)])
+    == ["partial 2: q(x) :- v(x), v(1)"]
+
+  // One reading would make y and w equal, though the view hides them.
+  expect rewritings("q(x, z) :- r(x, y), s(z, w)", [("v(a, b) :- r(a, h), s(b, h)", 1)])
+    == ["partial 2: q(x, z) :- v(x, _1), v(_2, z)"]
+}
+
+test "readings are made one where another view has already made the variables equal" {
+  views: List<(Str, Size)> = [
+    ("v(a, b, c) :- r(a, b), s(b, c), t(a, c)", 5),
+    ("w(a) :- e(a, a)", 1),
+  ]
+  expect rewritings("q(x, u) :- r(x, y), s(z, u), e(y, z)", views) == [
+    "partial 6: q(x, u) :- v(x, y, u), w(y)",
+    "partial 11: q(x, u) :- v(x, y, _1), v(_2, y, u), w(y)",
+  ]
+}
+
+test "readings are made one beside two that fold" {
+  views: List<(Str, Size)> = [
+    ("v(a, b, c) :- r(a, b), s(b, c), t(a, c)", 5),
+    ("both(a, b) :- e(a, b), e(b, a)", 1),
+  ]
+  query = "q(x, z) :- r(x, y), s(y, z), e(z, u), e(u, w)"
+  expect rewritings(query, views, limit: 1) == ["partial 6: q(x, z) :- v(x, y, z), both(z, u)"]
+}
+
+test "three readings are made two in each way, and one" {
+  views: List<(Str, Size)> = [("v(a, b, c) :- r(a), s(b), t(c), f(a, b, c)", 1)]
+  found = rewritings("q(x, y, z) :- r(x), s(y), t(z)", views)
+  expect found.sorted() == [
+    "partial 1: q(x, y, z) :- v(x, y, z)",
+    "partial 2: q(x, y, z) :- v(x, _1, _2), v(_3, y, z)",
+    "partial 2: q(x, y, z) :- v(x, _1, z), v(_2, y, _3)",
+    "partial 2: q(x, y, z) :- v(x, y, _1), v(_2, _3, z)",
+    "partial 3: q(x, y, z) :- v(x, _1, _2), v(_3, y, _4), v(_5, _6, z)",
+  ]
+}
+
+test "two readings that lose no rows can be made one that does" {
+  views: List<(Str, Size)> = [("v(a, b, c, d) :- e(a, b), e(b, c), e(c, d)", 1)]
+  expect rewritings("q(x, y) :- e(x, x), e(y, y)", views).has("partial 1: q(x, y) :- v(x, x, y, y)")
 }
 
 test "a view is read once if the column that a second reading would free isn't returned" {
@@ -80,7 +136,7 @@ test "a view is read once if the column that a second reading would free isn't r
     ("all(a, b, c) :- r(a, b), s(b, c)", 3),
   ]
   expect rewritings("q(x) :- r(x, y), s(y, z)", views)
-    == ["partial 2: q(x) :- v(x, y, _1)", "exact 3: q(x) :- all(x, y, z)"]
+    == ["partial 2: q(x) :- v(x, y, z)", "exact 3: q(x) :- all(x, y, z)"]
 }
 
 test "not even a partial rewriting joins on a hidden column" {
@@ -271,6 +327,27 @@ fn is_matched(rewriting: Rewriting, cost: i128, found: [Rewriting], views: [View
   head = model.frozen_row(rewriting.head)
   scans = model.frozen_facts(patterns_of(rewriting))
   found.any(other => other.cost() <= cost and gives_all_of(other, head, scans, views))
+}
+
+test "any way to read the views that keeps the variables apart is listed or outdone" (seed: Int) {
+  var rng = random.new(seed)
+  for _ in 0..10 {
+    (asked, drawn) = model.random_problem(edit rng)
+    query = rewriter.minimize(asked).query
+    views = drawn.map(view => model.with_random_filter(edit rng, view))
+    found = rewriter.rewrite(query, views, effort: none).rewritings
+    head = model.frozen_row(query.head)
+    for _ in 0..30 {
+      scans = model.random_readings(edit rng, query, views) else continue
+
+      // One that has a needless scan isn't listed, and what's left may make variables equal.
+      others = List.filled_by(scans.size, i => scans[..i] + scans[i + 1..])
+      if others.any(rest => model.certain_answers(query, views, rest).has(head)) { continue }
+
+      cost = model.total_cost(views, scans)
+      expect found.any(each => each.cost() <= cost and gives_all_of(each, head, scans, views))
+    }
+  }
 }
 
 // Whether each limit gives the start of the whole list, apart from which of a tie comes first.
