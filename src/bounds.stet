@@ -33,23 +33,21 @@ type Known { least: i128?, is_final: Bool = false }
 // A way to cover one more pattern, and what that leaves.
 type Step { cost: i128, rest: Rest }
 
-fn Covers.rest_of(self, cover: Cover) -> Rest {
+fn Covers.rest_of(self, cover: Cover, edit effort: Effort) -> Rest {
   var rest = Rest { covered: cover.covered }
-  for scan in cover.scans { @free_sharers(edit rest, scan) }
+  for scan in cover.scans { @free_sharers(edit rest, scan, edit effort) }
   rest
 }
 
-fn Covers.free_sharers(self, edit rest: Rest, scan: [Size]) {
-  payer = @options[scan[0]]
-  spare = (payer.capacity else @options_for.size) - scan.sum(index => @options[index].patterns.size)
-  if spare <= 0 { return }
-
-  for sharer in payer.sharers {
-    if not @fits(rest.covered, sharer) { continue }
-    for pattern in @options[sharer].patterns { rest.free.add(pattern) }
+fn Covers.free_sharers(self, edit rest: Rest, scan: [Size], edit effort: Effort) {
+  effort.spend(@options[scan[0]].sharers.size * (scan.size + 1) + 2 * allocation)
+  var reach = Reach {}
+  for sharer in @options[scan[0]].sharers {
+    if @fits(rest.covered, sharer) and @can_join(sharer, scan[1..]) { reach.add(@options[sharer]) }
   }
 
-  rest.room = min(rest.room + spare, rest.free.count())
+  rest.free.add_all(reach.patterns)
+  rest.room = min(rest.room + reach.room(), rest.free.count())
 }
 
 // Never more than the rest will cost, and none for a dead end. It stops looking once it knows that
@@ -82,8 +80,8 @@ fn Covers.steps(self, rest: Rest, edit effort: Effort) -> List<Step> {
   patterns = if rest.free.is_empty() { @uncovered(rest.covered) } else { rest.free.list() }
   var cheapest = Map<RestKey, Step>()
   for index in @fewest_options(patterns, rest.covered, edit effort) {
-    effort.spend(@options[index].sharers.size + 8 * allocation)
-    for step in @steps_by(index, rest) {
+    effort.spend(8 * allocation)
+    for step in @steps_by(index, rest, edit effort) {
       edit kept = cheapest.get_or_insert(step.rest.key(), step)
       kept.cost = min(kept.cost, step.cost)
     }
@@ -96,7 +94,7 @@ fn Covers.steps(self, rest: Rest, edit effort: Effort) -> List<Step> {
 }
 
 // An option that's free is only worth paying for if the room that it takes could be missed.
-fn Covers.steps_by(self, index: Size, before: Rest) -> List<Step> {
+fn Covers.steps_by(self, index: Size, before: Rest, edit effort: Effort) -> List<Step> {
   option = @options[index]
   var steps = List<Step>()
   if option.patterns.size <= before.room and option.patterns.all(each => before.free.has(each)) {
@@ -108,7 +106,7 @@ fn Covers.steps_by(self, index: Size, before: Rest) -> List<Step> {
 
   var rest = copy before
   rest.cover(option.patterns)
-  @free_sharers(edit rest, [index])
+  @free_sharers(edit rest, [index], edit effort)
   steps.push(Step { cost: option.cost, rest })
   steps
 }

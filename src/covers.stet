@@ -9,14 +9,25 @@ import bitset { BitSet }
 import ./effort { Effort, allocation }
 
 // An option can join a scan of a view for nothing, if all the others there are among its `sharers`.
-// Any two that could end up in one scan have to list each other.
+// Any two that could end up in one scan have to list each other, and each list is in order.
 internal data Option {
   patterns: List<Size>,
   cost: Size,
   sharers: List<Size> = [],
-  // The most patterns that its scan could answer, if that's known.
-  capacity: Size? = none,
+  // Where it lies in its view, if each of those places can answer just one pattern in a scan.
+  slots: List<Size>? = none,
 }
+
+// The patterns that some options of one view answer, and the slots that they lie in.
+type Reach { patterns: BitSet = BitSet.new(), slots: BitSet = BitSet.new() }
+
+fn Reach.add(edit self, option: Option) {
+  for pattern in option.patterns { @patterns.add(pattern) }
+  for slot in option.slots else option.patterns { @slots.add(slot) }
+}
+
+// The most of those patterns that one scan could answer.
+fn Reach.room(self) -> Size { min(@patterns.count(), @slots.count()) }
 
 internal data Cover {
   // The options that each scan serves, by their positions. The first of them pays for it.
@@ -57,9 +68,10 @@ internal fn Covers.new(
 ) -> Covers {
   shares = options.map(option => {
     effort.spend((option.sharers.size + 1) * allocation)
-    var reach = BitSet.of(option.patterns)
-    for sharer in option.sharers { reach.add_all(BitSet.of(options[sharer].patterns)) }
-    i128(option.cost) * share_scale / min(reach.count(), option.capacity else pattern_count)
+    var reach = Reach {}
+    reach.add(option)
+    for sharer in option.sharers { reach.add(options[sharer]) }
+    i128(option.cost) * share_scale / reach.room()
   })
 
   var options_for = List.filled(pattern_count, List<Size>())
@@ -85,7 +97,8 @@ internal fn Covers.next(edit self, edit effort: Effort, ceiling: i128? = none) -
     // past its bound.
     spent = @spent(cover)
     horizon = cover.bound + cover.bound / 16 + 1
-    bound = spent + (@least_to_finish(@rest_of(cover), horizon - spent, edit effort) else continue)
+    bound = spent
+      + (@least_to_finish(@rest_of(cover, edit effort), horizon - spent, edit effort) else continue)
     if bound <= cover.bound { return cover }
 
     @offer(Cover { ..cover, bound }, edit effort)
@@ -96,14 +109,15 @@ internal fn Covers.is_complete(self, cover: Cover) -> Bool {
   cover.covered.count() == @options_for.size
 }
 
-// Queues each way to cover one more pattern.
+// Queues each way to cover one more pattern. Where paying for a new scan is a choice, it comes
+// last.
 internal fn Covers.extend(edit self, cover: Cover, edit effort: Effort) {
+  var with_new_scan = List<Cover>()
   for index in @fewest_options(@uncovered(cover.covered), cover.covered, edit effort) {
-    option = @options[index]
     var larger = copy cover, has_joined = false
-    for pattern in option.patterns { larger.covered.add(pattern) }
+    for pattern in @options[index].patterns { larger.covered.add(pattern) }
     for position, scan in cover.scans {
-      if not scan.all(other => option.sharers.has(other)) { continue }
+      if not @can_join(index, scan) { continue }
 
       var joined = copy larger
       joined.scans[position].push(index)
@@ -111,11 +125,20 @@ internal fn Covers.extend(edit self, cover: Cover, edit effort: Effort) {
       has_joined = true
     }
 
-    if @may_pay_again or not has_joined {
-      larger.scans.push([index])
+    larger.scans.push([index])
+    if @may_pay_again {
+      with_new_scan.push(larger)
+    } else if not has_joined {
       @offer(larger, edit effort)
     }
   }
+
+  for larger in take with_new_scan { @offer(larger, edit effort) }
+}
+
+fn Covers.can_join(self, index: Size, scan: [Size]) -> Bool {
+  sharers = @options[index].sharers
+  scan.all(other => sharers.get(sharers.partition_point(each => each < other)) == other)
 }
 
 // The options that are left for whichever of these patterns has the fewest.
@@ -144,10 +167,8 @@ fn Covers.spent(self, cover: Cover) -> i128 {
 
 // Queues a cover, unless some pattern has no option left.
 internal fn Covers.offer(edit self, take cover: Cover, edit effort: Effort) {
-  effort.spend(
-    cover.scans.sum(scan => @options[scan[0]].sharers.size + 2 * allocation) + 8 * allocation
-  )
-  rest = @estimate(@rest_of(cover), edit effort) else return
+  effort.spend((cover.scans.size + 8) * allocation)
+  rest = @estimate(@rest_of(cover, edit effort), edit effort) else return
   cover.bound = max(cover.bound, @spent(cover) + rest)
   @entry_count += 1
   @frontier.push(

@@ -143,7 +143,7 @@ fn slot_options(costs: [Size], picks: [(Size, Size, Size)]) -> List<Option> {
   picks.map(((pattern, view, slot)) => Option {
     patterns: [pattern],
     cost: costs[view],
-    capacity: 2,
+    slots: [slot],
     sharers: List
       .filled_by(picks.size, i => Size(i))
       .filter(i => picks[i].0 != pattern and picks[i].1 == view and picks[i].2 != slot),

@@ -58,9 +58,9 @@ fn Candidates.of(
 ) -> Candidates {
   claim if succeeds { result.scans.all(scan => views.has(scan.view)) }
 
-  // Which hidden variables a piece uses makes no difference to a scan that loses no rows.
+  // Where in its view a piece lies makes no difference to a scan that loses no rows.
   found = find_pieces(query, views, edit effort, allows_equalities: false)
-  pieces = Set.of(found.map(piece => Piece { ..piece, hidden: [] })).keys()
+  pieces = Set.of(found.map(piece => Piece { ..piece, hidden: [], slots: [] })).keys()
 
   var best_by_view = Map<Size, List<List<Term>>>()
   if limit is some(most) {

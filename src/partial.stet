@@ -250,15 +250,14 @@ fn Search.options(self, outlook: Outlook, edit effort: Effort) -> List<Option> {
 
   effort.spend(@pieces.sum(piece => by_view[piece.view].size * (piece.columns.size + 1)))
   @pieces.map(piece => {
-    view = @views[piece.view]
     own = by_view[piece.view]
     may_fold = outlook is :any_fold or own.any(each => not @pieces[each].equalities.is_empty())
     Option {
       patterns: piece.patterns,
-      cost: view.cost,
+      cost: @views[piece.view].cost,
       sharers: own.filter(other => may_share_a_scan(piece, @pieces[other], outlook)),
       // It takes a fold for one of the view's patterns to answer two of the query's.
-      capacity: if may_fold { none } else { view.definition.body.size },
+      slots: if may_fold { none } else { piece.slots },
     }
   })
 }

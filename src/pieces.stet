@@ -22,6 +22,8 @@ internal data Piece {
   equalities: List<(Term, Term)>,
   // The view's hidden variables that stand for some of the query's, in order.
   hidden: List<Text>,
+  // The positions of the view's patterns that the query's are matched with, in order.
+  slots: List<Size>,
 }
 
 // Whether one scan can serve both, without making two of the query's variables equal or fixing one,
@@ -45,6 +47,7 @@ internal fn Piece.can_join(self, other: Piece, unifier: Unifier = Unifier {}) ->
 internal fn Piece.join(edit self, other: Piece) {
   @patterns = (@patterns + other.patterns).sorted()
   @hidden = (@hidden + other.hidden).sorted()
+  @slots = (@slots + other.slots).sorted()
   @equalities.extend(other.equalities)
   for i, column in other.columns {
     if @columns[i] is none { @columns[i] = column }
@@ -80,6 +83,7 @@ type Place = shown | hidden(Text)
 type Draft {
   allows_equalities: Bool,
   patterns: BitSet = BitSet.new(),
+  slots: BitSet = BitSet.new(),
   places: Map<Text, Place> = Map(),
   // The query's term for each variable of the view's head that has been met so far.
   columns: Map<Text, Term> = Map(),
@@ -136,12 +140,13 @@ fn Draft.extensions(
   effort.spend(view.body.size)
   pattern = query.body[index]
   var drafts = List<Draft>()
-  for inner in view.body {
+  for slot, inner in view.body {
     if inner.relation != pattern.relation or inner.terms.size != pattern.terms.size { continue }
 
     effort.spend((@places.size + @columns.size + pattern.terms.size + 4) * 4 * allocation)
     var draft = copy self
     draft.patterns.add(index)
+    draft.slots.add(slot)
     if draft.match_pattern(pattern, inner, view) { drafts.push(draft) }
   }
 
@@ -185,5 +190,6 @@ fn Draft.piece(self, index: Size, view: Query) -> Piece {
     columns,
     equalities: @unifier.equalities(),
     hidden: hidden.sorted(),
+    slots: @slots.list(),
   }
 }

@@ -193,6 +193,14 @@ fn path_with_loop() {
   if not is_honest or answer.cheapest_exact?.cost() != 5 { fail WrongAnswer { workload } }
 }
 
+// Steps far apart can share a reading of the view, but then it has no room for a third.
+fn filtered_path() {
+  views = [view("three(a, b, c, d) :- e(a, b), e(b, c), e(c, d), k(a, d)")]
+  workload = "a path of 30 over three steps with a filter"
+  answer = answer_soon(workload, path(30), views, 10)
+  if answer.rewritings[0].cost() != 10 { fail WrongAnswer { workload } }
+}
+
 fn drawn_warehouses() {
   for seed in 0..5 {
     narrow = filtered_sales(seed, 12, 100, 3)
@@ -244,6 +252,7 @@ fn main() {
   filtered_warehouse()
   rush_orders()
   path_with_loop()
+  filtered_path()
   drawn_warehouses()
   hard_parts()
 }
