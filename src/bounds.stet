@@ -17,16 +17,6 @@ type RestKey = (List<u64>, List<u64>, Size)
 
 fn Rest.key(self) -> RestKey { (copy @covered.key(), copy @free.key(), @room) }
 
-fn Rest.cover(edit self, patterns: [Size]) {
-  for pattern in patterns {
-    @covered.add(pattern)
-    @free.remove(pattern)
-  }
-
-  @room = min(@room, @free.count())
-  if @room == 0 { @free.clear() }
-}
-
 // `least` is none for a dead end. Unless it's final, a longer search may raise it.
 type Known { least: i128?, is_final: Bool = false }
 
@@ -41,13 +31,19 @@ fn Covers.rest_of(self, cover: Cover, edit effort: Effort) -> Rest {
 
 fn Covers.free_sharers(self, edit rest: Rest, scan: [Size], edit effort: Effort) {
   effort.spend(@options[scan[0]].sharers.size * (scan.size + 1) + 2 * allocation)
-  var reach = Reach {}
+  var slots = BitSet.new()
   for sharer in @options[scan[0]].sharers {
-    if @fits(rest.covered, sharer) and @can_join(sharer, scan[1..]) { reach.add(@options[sharer]) }
+    if not @fits(rest.covered, sharer) or not @can_join(sharer, scan[1..]) { continue }
+    for pattern in @options[sharer].patterns { rest.free.add(pattern) }
+    for slot in @options[sharer].slots { slots.add(slot) }
   }
 
-  rest.free.add_all(reach.patterns)
-  rest.room = min(rest.room + reach.room(), rest.free.count())
+  free = rest.free.count()
+  rest.room = if @options[scan[0]].slots.is_empty() {
+    free
+  } else {
+    min(rest.room + slots.count(), free)
+  }
 }
 
 // Never more than the rest will cost, and none for a dead end. It stops looking once it knows that
@@ -78,12 +74,19 @@ fn Covers.least_to_finish(edit self, rest: Rest, horizon: i128, edit effort: Eff
 // covers that paid for different scans soon have the same rest.
 fn Covers.steps(self, rest: Rest, edit effort: Effort) -> List<Step> {
   patterns = if rest.free.is_empty() { @uncovered(rest.covered) } else { rest.free.list() }
+  is_short_of_room = rest.room < rest.free.count()
   var cheapest = Map<RestKey, Step>()
   for index in @fewest_options(patterns, rest.covered, edit effort) {
     effort.spend(8 * allocation)
-    for step in @steps_by(index, rest, edit effort) {
-      edit kept = cheapest.get_or_insert(step.rest.key(), step)
-      kept.cost = min(kept.cost, step.cost)
+    answered = @options[index].patterns
+    is_free = answered.size <= rest.room and answered.all(pattern => rest.free.has(pattern))
+    if is_free {
+      keep_cheapest(edit cheapest, @step(copy rest, index, is_free: true, edit effort))
+    }
+
+    // An option that's free may be worth paying for, to leave its room for another.
+    if not is_free or is_short_of_room {
+      keep_cheapest(edit cheapest, @step(copy rest, index, is_free: false, edit effort))
     }
   }
 
@@ -93,22 +96,26 @@ fn Covers.steps(self, rest: Rest, edit effort: Effort) -> List<Step> {
   ranked.map(((_, step)) => step)
 }
 
-// An option that's free is only worth paying for if the room that it takes could be missed.
-fn Covers.steps_by(self, index: Size, before: Rest, edit effort: Effort) -> List<Step> {
+fn keep_cheapest(edit steps: Map<RestKey, Step>, take step: Step) {
+  cost = step.cost
+  edit kept = steps.get_or_insert(step.rest.key(), step)
+  kept.cost = min(kept.cost, cost)
+}
+
+fn Covers.step(self, take rest: Rest, index: Size, is_free: Bool, edit effort: Effort) -> Step {
   option = @options[index]
-  var steps = List<Step>()
-  if option.patterns.size <= before.room and option.patterns.all(each => before.free.has(each)) {
-    var rest = Rest { ..before, room: before.room - option.patterns.size }
-    rest.cover(option.patterns)
-    steps.push(Step { cost: 0, rest })
-    if before.room == before.free.count() { return steps }
+  for pattern in option.patterns {
+    rest.covered.add(pattern)
+    rest.free.remove(pattern)
   }
 
-  var rest = copy before
-  rest.cover(option.patterns)
+  if is_free { rest.room -= option.patterns.size }
+  rest.room = min(rest.room, rest.free.count())
+  if rest.room == 0 { rest.free.clear() }
+  if is_free { return Step { cost: 0, rest } }
+
   @free_sharers(edit rest, [index], edit effort)
-  steps.push(Step { cost: option.cost, rest })
-  steps
+  Step { cost: option.cost, rest }
 }
 
 // A quick guess that's never more than the rest will cost. It's none if some pattern has no option

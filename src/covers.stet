@@ -14,20 +14,10 @@ internal data Option {
   patterns: List<Size>,
   cost: Size,
   sharers: List<Size> = [],
-  // Where it lies in its view, if each of those places can answer just one pattern in a scan.
-  slots: List<Size>? = none,
+  // The places in its view that it takes up, each of which answers one pattern in a scan. An option
+  // and its sharers all have some, or else their scan can answer any number of patterns.
+  slots: List<Size> = [],
 }
-
-// The patterns that some options of one view answer, and the slots that they lie in.
-type Reach { patterns: BitSet = BitSet.new(), slots: BitSet = BitSet.new() }
-
-fn Reach.add(edit self, option: Option) {
-  for pattern in option.patterns { @patterns.add(pattern) }
-  for slot in option.slots else option.patterns { @slots.add(slot) }
-}
-
-// The most of those patterns that one scan could answer.
-fn Reach.room(self) -> Size { min(@patterns.count(), @slots.count()) }
 
 internal data Cover {
   // The options that each scan serves, by their positions. The first of them pays for it.
@@ -68,10 +58,14 @@ internal fn Covers.new(
 ) -> Covers {
   shares = options.map(option => {
     effort.spend((option.sharers.size + 1) * allocation)
-    var reach = Reach {}
-    reach.add(option)
-    for sharer in option.sharers { reach.add(options[sharer]) }
-    i128(option.cost) * share_scale / reach.room()
+    var reach = BitSet.of(option.patterns), slots = BitSet.of(option.slots)
+    for sharer in option.sharers {
+      reach.add_all(BitSet.of(options[sharer].patterns))
+      for slot in options[sharer].slots { slots.add(slot) }
+    }
+
+    most = if slots.is_empty() { reach.count() } else { min(reach.count(), slots.count()) }
+    i128(option.cost) * share_scale / most
   })
 
   var options_for = List.filled(pattern_count, List<Size>())

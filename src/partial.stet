@@ -257,7 +257,7 @@ fn Search.options(self, outlook: Outlook, edit effort: Effort) -> List<Option> {
       cost: @views[piece.view].cost,
       sharers: own.filter(other => may_share_a_scan(piece, @pieces[other], outlook)),
       // It takes a fold for one of the view's patterns to answer two of the query's.
-      slots: if may_fold { none } else { piece.slots },
+      slots: if may_fold { [] } else { piece.slots },
     }
   })
 }
