@@ -151,6 +151,14 @@ pub fn rewrite(query: Query, views: [View], limit: Size? = none, effort: Size? =
     rewriting.is_exact and are_sound([rewriting], query) and rewriting.reads_only(views)
   }
 
+  claim if succeeds {
+    every listed in result.rewritings {
+      if listed.is_exact {
+        result.cheapest_exact is some(best) and best.cost() <= listed.cost()
+      }
+    }
+  }
+
   exact = rewrite_exactly(query, views, at_least_one(limit))
   exact_cost = exact.first().map(rewriting => rewriting.cost())
 
@@ -159,6 +167,8 @@ pub fn rewrite(query: Query, views: [View], limit: Size? = none, effort: Size? =
   partial =
     partial_plans(minimal, views.map(view => Frozen.of(view)), exact_cost, limit, edit effort_left)
   certified = partial.plans.map(plan => plan.certify(query, is_exact: false))
+  prove certified.all(rewriting => rewriting.reads_only(views) and not rewriting.is_exact)
+  prove every other in exact { exact[0].cost() <= other.cost() }
   Answer {
     cheapest_exact: exact.first(),
     rewritings: cheapest(certified + exact, limit),
@@ -188,6 +198,7 @@ pub fn rewrite_exactly(query: Query, views: [View], limit: Size? = none) -> List
 }
 
 fn cheapest(take found: List<Rewriting>, limit: Size?) -> List<Rewriting> {
+  claim result.all(rewriting => (old found).has(rewriting))
   claim every rewriting in old found { is_kept_or_outranked(rewriting, result, limit) }
 
   found.sort_by(rewriting => rewriting.cost())

@@ -21,6 +21,7 @@ fn Draft.of(
   edit effort: Effort,
 ) -> Draft? {
   claim if succeeds and result is some(draft) { draft.views.all(view => views.has(view)) }
+  claim if succeeds and result is some(draft) { draft.scans.all(scan => views.has(scan.view)) }
 
   unfolded = pieces.sum(piece => copying(views[piece.view].definition.body))
   effort.spend(3 * (copying(query.body) + unfolded))
@@ -82,6 +83,10 @@ fn Draft.likely_cost(self) -> i128 {
 
 // The plan of a complete cover, without its needless scans.
 fn Draft.pruned(self, names: FreshNames, edit effort: Effort) -> Found {
+  claim if succeeds {
+    result.plan.scans.all(kept => @scans.any(scan => scan.view == kept.view))
+  }
+
   var plan = Plan { head: @unfolding.head, scans: @scans }
   while plan.needless_scan(@unfolding.shape(), edit effort) is some(position) {
     _ = plan.scans.remove(position)

@@ -154,6 +154,10 @@ fn Search.add_each_joining(
   names: FreshNames,
   edit effort: Effort,
 ) -> Bool {
+  claim if (old found).all(each => each.plan.reads_only(@views)) {
+    found.all(each => each.plan.reads_only(@views))
+  }
+
   // The pieces before `settled` won't be joined to an earlier one, so each way is made just once.
   var pending: List<(List<Piece>, Size)> = [(whole.pieces, 1)], has_added = false
   least = whole.least_cost()
