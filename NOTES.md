@@ -20,12 +20,18 @@
 
 ## Other rules
 - Where readings of one view can be made one without making two of the query's variables equal or
-  fixing one, that's offered too. A rewriting that does either just to save a reading isn't looked for.
-- `effort` bounds the whole search for partial rewritings, and doesn't go by the clock. With
-  `effort: none` nothing gives up, and the search for exact ones never does.
+  fixing one, that's offered too. Variables on hidden columns count, but two that a view's own patterns
+  have already made equal may share a column.
+- A rewriting that makes variables equal or fixes one just to save a reading isn't looked for, though
+  one can turn up when a needless join is removed.
+- `effort` bounds the whole search for partial rewritings. It counts steps of work and not time, and
+  the search is cut short just when it needs a step that's over the bound. So an effort of 0 finds no
+  partial rewriting, but isn't cut short if the limit is 0 or no view is cheaper than an exact one.
+- With `effort: none` nothing gives up, and the search for exact rewritings never does.
+- If the search is cut short, a listed rewriting may be outdone by one that wasn't found.
 - The list is strictly the cheapest, so partial rewritings can fill the limit.
 - `true`, `false` and `null`, in any mix of capitals, are refused as bare terms. In backticks they're
-  variables, and they're printed so.
+  variables, and they're printed so. A relation or a query may still have one as its name.
 - An exact rewriting is listed even if another is cheaper. If the query is symmetric, two may differ
   only in their variables' names.
 - A view's cost is 1 unless it's given, and may be 0.

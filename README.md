@@ -19,10 +19,14 @@ fn main() {
   ]
 
   query = Query.parse("q(item, city) :- orders(_, who, item), customers(who, city)")
-  for rewriting in rewriter.rewrite(query, views, limit: 10).rewritings {
+  answer = rewriter.rewrite(query, views, limit: 10)
+  for rewriting in answer.rewritings {
     kind = if rewriting.is_exact { "exact" } else { "partial" }
     Console.print("{kind}, cost {rewriting.cost()}: {rewriting}")
   }
+
+  if answer.is_cut_short { Console.print("there may be cheaper ones") }
+  if answer.cheapest_exact is none { Console.print("the views can't give every row") }
 }
 ```
 ```text
@@ -44,64 +48,76 @@ are no nulls. The guarantees suppose that each view holds all of its query's cur
 
 | Call | What it returns |
 |-|-|
-| `rewrite(query, views, limit, effort)` | Exact and partial rewritings, cheapest first. The last two are optional. |
-| `rewrite_exactly(query, views, limit)` | Only the exact ones. The list is empty if there are none. |
+| `rewrite(query, views, limit, effort)` | An answer, as below. The last two are optional. |
+| `rewrite_exactly(query, views, limit)` | A list of just the exact rewritings, cheapest first. It's empty if there are none. |
 | `contained_in(inner, outer)` | A mapping from outer's variables to inner's terms, or none. |
 | `equivalent(first, second)` | A mapping each way, or none. |
 | `minimize(query)` | The query without its needless joins, and a mapping onto what's left. |
 | `rewriting.is_proved_for(query)` | Whether its evidence holds, as for one that you built or changed. |
 | `rewriting.reads_only(views)` | Whether each view that it reads is one of these. `is_proved_for` takes its views on trust. |
 
+| The answer's field | What it holds |
+|-|-|
+| `rewritings` | Exact and partial rewritings, cheapest first, up to the limit. |
+| `cheapest_exact` | A cheapest exact rewriting, whatever the limit and the effort. It's none only if there isn't one. |
+| `is_cut_short` | Whether the search for partial rewritings ran out of effort. |
+
 A rewriting has a `head`, the `scans` of views to join, `is_exact`, `cost()` and `evidence`. The
 evidence says where each of the query's variables and patterns is found in the views and, for an
 exact one, how each view maps back into the query.
 
 ## What the list can leave out
-Cheap partial rewritings can fill the limit, so if you need an exact one, call `rewrite_exactly`.
+The list is strictly the cheapest, so partial rewritings can fill the limit. If you need an exact one,
+look at `cheapest_exact`.
 
-**`rewrite` can miss a cheap partial rewriting, if its `effort` runs out.** Some rewritings only
-become cheap when two readings of a view fold into one, and those take a slower search to find.
-`effort` is how many combinations of views that search may try, and is 100 unless you give it. After
-that, one can be skipped in favor of a dearer one, with or without a limit, and you aren't told. What's
-returned is still right and in order, and the search for exact ones isn't affected. That happened in
-one in ten random queries of 6 to 11 patterns that were mostly self-joins. With `effort: none` those
-aren't missed, but a long chain of self-joins can take exponential time.
+**The search for partial rewritings gives up when its `effort` runs out,** and then `is_cut_short` is
+true. What's listed is still right and in order, but a cheaper rewriting may be missing, and the list
+may be shorter than it could be. If it's false, you have the list that `effort: none` would give.
 
-**No effort finds a partial rewriting that gives up rows just to read a view fewer times.** Take
-`q(x, z) :- r(x, y), s(y, z)` and `v(a, b, c) :- r(a, b), s(b, c), t(a, c)`. You get
-`v(x, y, _1), v(_2, y, z)`, and not `v(x, y, z)`, which gives fewer rows for half the cost. One of
-these can turn up by chance when the effort runs out, so more effort can also give a dearer list.
+The effort is 100 unless you give it, and that takes about half a second to use up. It counts work and
+not time, so the same call always gives the same answer. With `effort: none` nothing gives up, and the
+search can take exponential time. A search is most often cut short when a relation is joined to itself,
+when many views overlap and test for constants, or when the list runs to hundreds. It was in one in six
+random queries of 6 to 11 patterns that were mostly self-joins.
+
+A view may be read once for several joins, even if that gives fewer rows. For
+`q(x, z) :- r(x, y), s(y, z)` and `v(a, b, c) :- r(a, b), s(b, c), t(a, c)`, you get `v(x, y, z)`, and
+also `v(x, y, _1), v(_2, y, z)`, which gives more rows for twice the cost. But **no effort looks for a
+rewriting that makes the query's variables equal, or fixes one, just to save a reading.** So for
+`q(x, z) :- e(x, y), e(y, z)` and `v(a, b) :- e(a, b)`, you aren't offered `q(x, x) :- v(x, x)`.
 
 ## Speed
 The first 100 rewritings of a 20-pattern chain over 10,000 views take about 0.3 s. Pass a limit, since
-there can be millions: listing all 3,125 partial rewritings of one query took about 15 s.
+there can be millions. Listing all 3,125 partial rewritings of one query took about 10 s with
+`effort: none`, and the usual effort is cut short after about 460 of them.
 
-The problem is NP-hard, and **the search for partial rewritings can be slow even with a limit.** That
-happens when many views overlap and have filters, or when a relation is joined to itself. In each case
-below, `rewrite_exactly` finds its first 10 in under 0.05 s.
+These times are with the usual effort.
 
 | Query | Views | Limit | Time of `rewrite` |
 |-|-|-|-|
-| A fact table and 12 dimensions | 100, each with up to 3 dimensions, and half with a filter | 10 | 0.02 s to 44 s, by the draw |
-| A fact table and 16 dimensions | 40, each with up to 8, and half with a filter | 10 | stopped after 25 s |
-| A star of 8 arms | a star of 3 | 1 | 0.01 s |
-| The same | that, and one arm with a filter | 1 | 9 s |
-| A star of 4 arms | a star of 4 | none | stopped after 25 s |
+| A fact table and 12 dimensions | 100, each with up to 3 dimensions, and half with a filter | 10 | 0.02 s to 0.4 s, by the draw |
+| A fact table and 16 dimensions | 40, each with up to 8, and half with a filter | 10 | 0.02 s to 0.4 s, by the draw |
+| The same | 32, each with 3 in a row, and half with a filter | 10 | 0.5 s, cut short |
+| A star of 8 arms | a star of 3 | 1 | 0.003 s |
+| The same | that, and one arm with a filter | 1 | up to 0.05 s, by the costs |
+| A star of 4 arms | a star of 4 | none | stopped after 25 s, in the search for exact ones |
 | A path of 13 steps | a path of 3 | 1 | 0.002 s |
-| The same | that, and `loop(a) :- e(a, a)` | 1 | stopped after 25 s |
+| The same | that, and `loop(a) :- e(a, a)` | 1 | 0.5 s, cut short |
 
 A star here is `q(s, p0, v0, …) :- attr(s, p0, v0), …`, and a path is `e(x0, x1), e(x1, x2), …`.
 
-Some shapes are slow in other calls too. A star that hides its center, `q(y0, …) :- e(x, y0), …`, took
+The problem is NP-hard, and **the search for exact rewritings never gives up,** so it can be slow even
+with a limit. `rewrite` always waits for it. A star that hides its center, `q(y0, …) :- e(x, y0), …`, took
 about 1 s for eight arms and 8 s for nine, even for one exact rewriting from a view of the same query.
 Minimizing a query that joins every pair of eight variables took 6 s.
 
-Neither `limit` nor `effort` bounds the time or the memory. If you can't wait, or strangers write the
-queries or the views, call this inside `tasks.isolated`, with limits on both.
+`effort` doesn't bound that search, minimizing the query or checking each answer. If you can't wait, or
+strangers write the queries or the views, call this inside `tasks.isolated`, with limits on both.
 
 ## What's proved
 The searches aren't proved. Instead, **each answer is checked on every call,** and one that failed
-would be a panic. It's proved that every answer goes through its check, and that on any data:
+would be a panic. It's proved that every answer goes through its check, whether or not the search was
+cut short, and that on any data:
 - A rewriting marked exact gives the same rows as the query.
 - A rewriting marked partial gives no row that the query doesn't.
 - A column that a view hides is never returned, compared with a constant, or joined with anything
@@ -114,6 +130,8 @@ src/meaning.stet defines a query's rows. These are proved of the code itself, wi
 - The returned list is in order of cost, and no longer than the limit.
 - If `rewrite_exactly` finds a rewriting, `rewrite` lists it too, unless its limit is full of ones
   that cost no more.
+- `cheapest_exact` is the first rewriting that `rewrite_exactly` finds with the same limit, or with 1 in
+  place of 0, whatever the effort. No exact one in the list costs less.
 - A minimized query keeps its name and head, and has only patterns of the original.
 - `rewrite`, `rewrite_exactly`, `contained_in` and `equivalent` fail just if a relation has two
   numbers of columns, or two views have one name.
@@ -131,14 +149,21 @@ These are compared with a plain model, which runs small random queries on data:
 - Minimizing leaves no needless join.
 - The exact rewritings that are found are just those that there are.
 - Rewritings have no needless join, and aren't marked partial if they're exact.
-- With no limit, the rewritings together give every row that the views can vouch for.
+- `cheapest_exact` is there just when the views can answer the query, whatever the limit and the effort.
+- With no limit, and unless the search is cut short, the rewritings together give every row that the
+  views can vouch for.
+- Each way to read the views that keeps the query's variables apart, and has no needless join, is listed
+  or outdone.
 
 These are compared with the package's own answers to other calls:
 - A limit on the exact rewritings gives the cheapest of them.
 - With `effort: none`, a limit gives the cheapest of the whole list, and the list has a match for
   whatever one or two of the views would offer if they were free.
-- With the usual effort, a limit gives the cheapest in each of 1,000 fixed small problems. With an
-  effort of 0, it may miss in no more than 35 of them.
+- No exact rewriting costs less than `cheapest_exact`.
+- A search that isn't cut short gives the costs and marks that `effort: none` does, and one that's
+  stopped at any step says so. With `effort: none` it's never cut short.
+- With the usual effort, none of 1,000 fixed small problems is cut short, and a limit gives the cheapest.
 
 Reading and printing queries is only tested too, as are the order of a minimized query's patterns and
-the fact that the searches end without a panic. test/large.stet runs large cases under a time limit.
+the fact that the searches end without a panic. test/large.stet runs large cases under a time limit,
+which is 2 s for those that test the effort.

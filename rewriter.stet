@@ -117,7 +117,8 @@ pub fn minimize(query: Query) -> Minimized {
 }
 
 // Returns ways to answer the query from the views alone, cheapest first. None has a needless join.
-// A partial one is left out if another gives all of its rows and costs no more.
+// A partial one is left out if another gives all of its rows and costs no more. None is looked for
+// that makes the query's variables equal, or fixes one, just to read a view fewer times.
 //
 // There can be very many, so pass a `limit` unless you need them all. Partial ones come before the
 // exact ones and may fill it, so the answer holds a cheapest exact one beside the list.

@@ -38,7 +38,14 @@ fn main() {
   Console.print("asked:     {asked}")
   Console.print("minimized: {query}")
 
-  for rewriting in rewriter.rewrite(query, views, limit: 10).rewritings {
-    print_with_evidence(rewriting, query)
+  answer = rewriter.rewrite(query, views, limit: 10)
+  for rewriting in answer.rewritings { print_with_evidence(rewriting, query) }
+  if answer.is_cut_short {
+    Console.print("\nThe search was cut short, so there may be cheaper ones.")
   }
+
+  Console.print(match answer.cheapest_exact {
+    some(exact) => "\nFor every row, use {exact}"
+    none => "\nThese views can't give every row."
+  })
 }

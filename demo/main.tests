@@ -13,4 +13,6 @@ test "the demo finds one partial and two exact rewritings" {
   ]
 
   expect printed.contains("who -> customer, hidden in sales(item, city)")
+  expect printed.ends_with("For every row, use q(item, city) :- sales(item, city)\n")
+  expect not printed.contains("cut short")
 }

@@ -149,8 +149,8 @@ fn warehouse() {
   measure("16 dimensions with 3 views each, first 10", 10, () => listed(all_sales(16), views, 10))
 }
 
-// Half of the views keep only some of the facts. Reading one of those once for several dimensions
-// would lose rows, so most covers cost far more than they seem to.
+// Half of the views keep only some of the facts, so reading one of those once for several
+// dimensions gives fewer rows than reading it for each.
 fn filtered_sales(seed: Int, dimension_count: Size, view_count: Size, widest: Size) -> List<View> {
   var rng = random.new(seed)
   dimensions = List.filled_by(dimension_count, i => Int(i))

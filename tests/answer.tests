@@ -16,9 +16,10 @@ test "the exact rewriting is given beside a list that has no room for it" {
   two = rewriter.rewrite(query, views, limit: 2)
   expect two.rewritings.map(summary)
     == ["partial 1: q(o, 1) :- jan(o)", "partial 1: q(o, 2) :- feb(o)"]
+  expect not two.is_cut_short
 
   empty = rewriter.rewrite(query, views, limit: 0)
-  expect empty.rewritings.is_empty()
+  expect empty.rewritings.is_empty() and not empty.is_cut_short
 
   for answer in [two, empty, rewriter.rewrite(query, views, limit: 2, effort: 0)] {
     expect answer.cheapest_exact.map(summary) == "exact 50: q(o, m) :- every(o, m)"
