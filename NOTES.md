@@ -1,22 +1,29 @@
 # Notes
 
 ## Rules that must always hold
-1. A rewriting marked exact gives the same rows as my query, whatever the data.
+Where I pass declarations, "any data" means any data that obeys them, in every rule here.
+
+1. A rewriting marked exact gives the same rows as my query, on any data.
 2. A rewriting marked partial never gives me a row that my query wouldn't.
-3. A view is never joined on a column that it hides.
+3. A view is never joined on a column that it hides. Joining on a key that it shows may imply that
+   hidden columns agree.
 4. If I'm told that one query's answers lie within another's, they do on any data. If I'm told that
    they don't, there's data on which they don't.
 5. Removing needless joins never changes my query's answers, and leaves no needless join behind.
 6. Rewritings come cheapest first. If my views can answer the query exactly, `rewrite` tells me so and
    gives me a cheapest way, whatever the limit or the effort.
-7. The mappings that come with an answer really show it, so I can check it myself.
+7. The evidence that comes with an answer really shows it, with each use of a key or a reference, so I
+   can check it myself. The check fails if I leave out a declaration that the answer rests on.
 8. If I'm not told that the search was cut short, more effort wouldn't have found me a cheaper or
    longer list. Rules 1 to 3 hold whether it was or not.
 9. The same call always gives the same answer.
 10. A rewriting costs the sum of its readings, so a view that's read twice is paid for twice.
-11. No rewriting is listed that has a needless join, or that is partial and *outdone*: another gives
-    all of its rows and costs no more.
+11. No rewriting is listed that is always empty, has a needless join, or is partial and *outdone*:
+    another gives all of its rows and costs no more.
 12. A rewriting never reads the source. To allow that, offer a relation as a view of itself.
+13. Rules 1 and 2 hold on any data that obeys just the declarations that the answer rests on.
+14. A partial rewriting that I get with nothing declared is still offered with declarations, unless
+    rule 11 forbids it, it's now exact, or the limit or the effort leaves it out.
 
 ## Other rules
 - Where readings of one view can be made one without making two of the query's variables equal or
@@ -43,4 +50,14 @@
   whose heads differ in width are just not contained in each other.
 - Every pattern names a relation of the source, even if a view has the same name. So a view that's
   defined over another view isn't expanded.
-- Keys and other constraints on the data aren't known, so a join that only a key makes needless is kept.
+- Declarations are refused if a relation is declared twice, if a key or a reference has no columns, a
+  repeated one or one that isn't there, if a reference isn't to one whole declared key or its sides
+  differ in length, or if references form a cycle. The error names the culprit.
+- A query or a view is refused if it gives a declared relation another number of columns, or if the
+  declarations leave it always empty. Checking evidence refuses nothing: it gives true or false.
+- Declarations may come in any order, and a key or a reference may be declared twice.
+- Minimizing with declarations may repeat a variable in the head or put a constant there, and so may
+  an exact rewriting.
+- Two rewritings that read the same views, and differ only in equalities that the keys force, are listed
+  once.
+- What an answer rests on needn't be the fewest declarations that would do.
