@@ -10,6 +10,7 @@ import ./src/minimize { needed_patterns }
 import ./src/partial { partial_plans }
 import ./src/query as queries { agree_on_widths }
 import ./src/rewriting as rewritings { keeps_its_promise, relies_on_no_hidden_column }
+import ./src/schema as schemas
 import ./src/search { Shape, find_mapping, shape_of }
 
 pub type Value = queries.Value
@@ -27,6 +28,10 @@ pub type Scan = rewritings.Scan
 pub type Evidence = rewritings.Evidence
 pub type Source = rewritings.Source
 pub type Match = rewritings.Match
+pub type Declaration = schemas.Declaration
+pub type Schema = schemas.Schema
+pub type BadDeclaration = schemas.BadDeclaration
+pub type Flaw = schemas.Flaw
 
 // The evidence that two queries always give the same rows.
 pub data Equivalence { first_to_second: Mapping, second_to_first: Mapping }

@@ -53,7 +53,7 @@ internal fn pattern_text(name: Str, terms: [Term]) -> Text {
   "{name_text(name)}({terms.map(term => "{term}").join(", ")})"
 }
 
-fn name_text(name: Str) -> Text {
+internal fn name_text(name: Str) -> Text {
   is_plain =
     name.get(0) is some(first) and starts_name(first) and name.skip(0, name_characters) == name.size
 

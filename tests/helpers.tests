@@ -1,4 +1,4 @@
-import rewriter { Pattern, Query, Rewriting, View }
+import rewriter { Declaration, Pattern, Query, Rewriting, Schema, View }
 
 pub fn views_of(definitions: [(Str, Size)]) -> List<View> {
   definitions.map(((text, cost)) => View { definition: Query.parse(text), cost })
@@ -18,4 +18,37 @@ pub fn star(size: Size) -> Text {
   head = List.filled_by(size, i => "p{i}, v{i}")
   body = List.filled_by(size, i => "attr(s, p{i}, v{i})")
   "(s, {head.join(", ")}) :- {body.join(", ")}"
+}
+
+pub const customer_key: Declaration = :key("customers", [0])
+pub const order_key: Declaration = :key("orders", [0])
+pub const order_customer: Declaration = :reference("orders", [1], "customers", [0])
+pub const line_order: Declaration = :reference("lines", [1], "orders", [0])
+
+// customers(c, name, city), orders(o, c, day) and lines(l, o, item).
+pub fn shop(adding: [Declaration] = [], without: [Declaration] = []) -> Schema {
+  declarations: List<Declaration> = [
+    :relation("customers", 3),
+    :relation("orders", 3),
+    :relation("lines", 3),
+    customer_key,
+    order_key,
+    :key("lines", [0]),
+    order_customer,
+    line_order,
+  ]
+
+  Schema.new(declarations.filter(each => not without.has(each)) + adding)
+}
+
+// stock(store, item, count, price) and sales(id, item, store).
+pub fn stores(adding: [Declaration] = []) -> Schema {
+  declarations: List<Declaration> = [
+    :relation("stock", 4),
+    :relation("sales", 3),
+    :key("stock", [0, 1]),
+    :reference("sales", [2, 1], "stock", [0, 1]),
+  ]
+
+  Schema.new(declarations + adding)
 }
