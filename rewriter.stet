@@ -2,6 +2,7 @@
 
 pub module
 
+import ./src/containment as containments
 import ./src/effort { Effort }
 import ./src/exact { exact_plans }
 import ./src/mapping as mappings
@@ -32,6 +33,8 @@ pub type Declaration = schemas.Declaration
 pub type Schema = schemas.Schema
 pub type BadDeclaration = schemas.BadDeclaration
 pub type Flaw = schemas.Flaw
+pub type Containment = containments.Containment
+pub type Step = containments.Step
 
 // The evidence that two queries always give the same rows.
 pub data Equivalence { first_to_second: Mapping, second_to_first: Mapping }

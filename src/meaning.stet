@@ -2,6 +2,7 @@
 // built.
 
 import ./query { Pattern, Query, Term, Value }
+import ./schema { Declaration, Schema }
 
 // One row of one relation. A database is any list of these.
 pub data Fact { relation: Text, values: List<Value> }
@@ -39,4 +40,39 @@ pub spec fn gives(query: Query, facts: [Fact], row: [Value]) -> Bool {
   any assignment: Assignment {
     spells(query.head, assignment, row) and matches_all(query.body, assignment, facts)
   }
+}
+
+// Whether the database keeps to one declaration.
+pub spec fn obeys(facts: [Fact], declaration: Declaration) -> Bool {
+  match declaration {
+    :relation(name, width) => every fact in facts {
+      if fact.relation == name { fact.values.size == width }
+    }
+    :key(name, columns) => every one in facts {
+      every other in facts {
+        if one.relation == name and other.relation == name and agree(one, columns, other, columns) {
+          one.values == other.values
+        }
+      }
+    }
+    :reference(name, columns, target, key) => every fact in facts {
+      if fact.relation == name {
+        any other in facts { other.relation == target and agree(fact, columns, other, key) }
+      }
+    }
+  }
+}
+
+// Whether one fact has the same values in its columns as the other has in its own.
+pub spec fn agree(one: Fact, columns: [Size], other: Fact, other_columns: [Size]) -> Bool {
+  every i, column in columns {
+    i < other_columns.size and one.values.get(column) == other.values.get(other_columns[i])
+  }
+}
+
+// Whether each declared relation has its number of columns, and these keys and references hold. The
+// schema's other keys and references may be false.
+pub spec fn upholds(facts: [Fact], schema: Schema, relied_on: [Declaration]) -> Bool {
+  (every each in schema.declarations { if each is :relation(_, _) { obeys(facts, each) } })
+    and every each in relied_on { obeys(facts, each) }
 }
