@@ -2,15 +2,20 @@
 
 pub module
 
+part src/declared
+
+import ./src/chase { find_containment }
 import ./src/containment as containments
 import ./src/effort { Effort }
 import ./src/exact { exact_plans }
 import ./src/mapping as mappings
 import ./src/meaning { gives }
 import ./src/minimize { needed_patterns }
+import ./src/misfit as misfits { check_fit }
 import ./src/partial { partial_plans }
 import ./src/query as queries { agree_on_widths }
 import ./src/rewriting as rewritings { keeps_its_promise, relies_on_no_hidden_column }
+import ./src/rules { Rules }
 import ./src/schema as schemas
 import ./src/search { Shape, find_mapping, shape_of }
 
@@ -33,6 +38,8 @@ pub type Declaration = schemas.Declaration
 pub type Schema = schemas.Schema
 pub type BadDeclaration = schemas.BadDeclaration
 pub type Flaw = schemas.Flaw
+pub type Misfit = misfits.Misfit
+pub type MisfitReason = misfits.MisfitReason
 pub type Containment = containments.Containment
 pub type Step = containments.Step
 

@@ -57,7 +57,9 @@ pub spec fn obeys(facts: [Fact], declaration: Declaration) -> Bool {
     }
     :reference(name, columns, target, key) => every fact in facts {
       if fact.relation == name {
-        any other in facts { other.relation == target and agree(fact, columns, other, key) }
+        any other in facts {
+          other.relation == target and agree(fact, columns, other, key)
+        }
       }
     }
   }
@@ -73,6 +75,7 @@ pub spec fn agree(one: Fact, columns: [Size], other: Fact, other_columns: [Size]
 // Whether each declared relation has its number of columns, and these keys and references hold. The
 // schema's other keys and references may be false.
 pub spec fn upholds(facts: [Fact], schema: Schema, relied_on: [Declaration]) -> Bool {
-  (every each in schema.declarations { if each is :relation(_, _) { obeys(facts, each) } })
-    and every each in relied_on { obeys(facts, each) }
+  (every each in schema.declarations {
+    if each is :relation(_, _) { obeys(facts, each) }
+  }) and every each in relied_on { obeys(facts, each) }
 }

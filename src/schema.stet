@@ -1,7 +1,7 @@
 // What the caller declares about the source: its relations, and their keys and references.
 
 import graph
-import ./query { Widths, name_text }
+import ./query { name_text }
 
 // Columns are known by their positions, which start at 0.
 //
@@ -18,7 +18,8 @@ pub type Declaration =
 // Declarations that fit together.
 pub type Schema {
   pub readonly declarations: List<Declaration>,
-  internal readonly widths: Widths,
+  // How many columns each declared relation has.
+  internal readonly widths: Map<Text, Size>,
 }
 
 pub data BadDeclaration { culprit: Declaration, flaw: Flaw }
@@ -65,11 +66,11 @@ BadDeclaration is Shown {
 pub fn Schema.new(take declarations: List<Declaration>) -> Schema fails BadDeclaration {
   claim if succeeds { result.declarations == old declarations }
 
-  var widths = Widths {}
+  var widths = Map<Text, Size>()
   for culprit in declarations {
     :relation(name, width) = culprit else continue
-    if widths.by_relation.has(name) { fail BadDeclaration { culprit, flaw: :declared_twice } }
-    widths.by_relation[name] = width
+    if widths.has(name) { fail BadDeclaration { culprit, flaw: :declared_twice } }
+    widths[name] = width
   }
 
   for culprit in declarations {
@@ -78,11 +79,11 @@ pub fn Schema.new(take declarations: List<Declaration>) -> Schema fails BadDecla
     }
   }
 
-  check_for_cycles(declarations, widths.by_relation.keys())
+  check_for_cycles(declarations, widths.keys())
   Schema { declarations, widths }
 }
 
-fn flaw_in(declaration: Declaration, all: [Declaration], widths: Widths) -> Flaw? {
+fn flaw_in(declaration: Declaration, all: [Declaration], widths: Map<Text, Size>) -> Flaw? {
   match declaration {
     :relation(_, _) => none
     :key(name, columns) => flaw_in_columns(name, columns, widths)
@@ -98,8 +99,8 @@ fn flaw_in(declaration: Declaration, all: [Declaration], widths: Widths) -> Flaw
   }
 }
 
-fn flaw_in_columns(relation: Str, columns: [Size], widths: Widths) -> Flaw? {
-  width = widths.by_relation.get(relation) else return :undeclared_relation(relation)
+fn flaw_in_columns(relation: Str, columns: [Size], widths: Map<Text, Size>) -> Flaw? {
+  width = widths.get(relation) else return :undeclared_relation(relation)
   if columns.is_empty() { return :no_columns }
 
   for i, column in columns {
@@ -123,5 +124,6 @@ fn check_for_cycles(declarations: [Declaration], relations: [Text]) fails BadDec
       and names.find(name) is some(at)
       and names[(at + 1) % names.size] == target
   }) else panic("a cycle has no reference")
+
   fail BadDeclaration { culprit, flaw: :cycle(names) }
 }

@@ -1,6 +1,6 @@
 // Keeps track of terms that have to be equal.
 
-import ./query { Term }
+import ./query { Pattern, Term }
 
 // Each variable here stands for another term, and following those never leads in a circle.
 internal data Unifier { replacements: Map<Text, Term> = Map() }
@@ -14,6 +14,10 @@ internal fn Unifier.resolve(self, term: Term) -> Term {
 
 internal fn Unifier.resolve_all(self, terms: [Term]) -> List<Term> {
   terms.map(term => @resolve(term))
+}
+
+internal fn Unifier.resolve_pattern(self, pattern: Pattern) -> Pattern {
+  Pattern { relation: pattern.relation, terms: @resolve_all(pattern.terms) }
 }
 
 // Makes two terms equal, or returns false if they stand for different constants.

@@ -1,0 +1,41 @@
+// The calls that take declarations. In these, "any data" means any data that obeys the schema.
+
+part of rewriter
+
+// The evidence that two queries give the same rows, on data that obeys some declarations.
+pub data MutualContainment { first_in_second: Containment, second_in_first: Containment }
+
+pub fn MutualContainment.rests_on(self) -> List<Declaration> {
+  Set.of(@first_in_second.rests_on() + @second_in_first.rests_on()).keys()
+}
+
+pub fn MutualContainment.is_proved_under(
+  self,
+  schema: Schema,
+  first: Query,
+  second: Query,
+) -> Bool {
+  @first_in_second.is_proved_under(schema, first, second)
+    and @second_in_first.is_proved_under(schema, second, first)
+}
+
+// Like `contained_in`, but the evidence also has a step for each use of a key or a reference.
+pub fn contained_in_under(schema: Schema, inner: Query, outer: Query) -> Containment?
+    fails Misfit | ColumnMismatch {
+  check_fit(schema, [inner, outer])
+  var widths = queries.Widths {}
+  widths.check(inner.body + outer.body)
+
+  rules = Rules.of(schema, inner.body + outer.body)
+  evidence = try find_containment(shape_of(inner), shape_of(outer), rules)
+  if not evidence.is_proved_under(schema, inner, outer) { panic("wrong evidence was found") }
+  evidence
+}
+
+pub fn equivalent_under(schema: Schema, first: Query, second: Query) -> MutualContainment?
+    fails Misfit | ColumnMismatch {
+  MutualContainment {
+    first_in_second: try contained_in_under(schema, first, second),
+    second_in_first: try contained_in_under(schema, second, first),
+  }
+}

@@ -1,0 +1,84 @@
+// The keys and references that matter to one call, arranged to be looked up by relation.
+
+import graph
+import ./query { Pattern }
+import ./schema { Declaration, Schema }
+
+// With none of either, a search works as it does when nothing is declared.
+pub data Rules { keys: Map<Text, List<KeyRule>> = Map(), links: Map<Text, List<Link>> = Map() }
+
+// The columns are in order. The id is the same for a key and for each link that leads to it.
+pub data KeyRule { declaration: Declaration, id: Size, columns: List<Size> }
+
+// A reference, whose `columns` are in the order of its key's.
+pub data Link {
+  declaration: Declaration,
+  columns: List<Size>,
+  target: Text,
+  width: Size,
+  key: KeyRule,
+}
+
+pub fn Rules.is_empty(self) -> Bool { @keys.is_empty() and @links.is_empty() }
+
+pub fn Rules.keys_of(self, relation: Str) -> [KeyRule] { @keys.get(relation) else [] }
+
+pub fn Rules.links_from(self, relation: Str) -> [Link] { @links.get(relation) else [] }
+
+// The rules for searches that look only for these patterns' relations.
+//
+// A row has another row at the end of each route of references, and a schema can have very many
+// routes. So a reference is left out unless it leads to one of those relations, or to a row that
+// can make terms equal.
+pub fn Rules.of(schema: Schema, patterns: [Pattern]) -> Rules {
+  all = Rules.all_of(schema)
+  wanted = Set.of(patterns.map(pattern => pattern.relation))
+  links = all.links.values().flat_map(own => own)
+
+  useful = graph.reachable(
+    wanted.keys() + links.filter(link => all.can_make_terms_equal(link)).map(link => link.target),
+    name => all.links.filter_map((from, own) => {
+      if own.any(link => link.target == name) { Text(from) } else { none }
+    }),
+  )
+
+  var rules = all
+  for _, edit own in rules.links { own.retain(link => useful.has(link.target)) }
+  reached = graph.reachable(wanted.keys(), name => rules.links_from(name).map(link => link.target))
+  rules.keys.retain((name, _) => reached.has(name))
+  rules.links.retain((name, own) => reached.has(name) and not own.is_empty())
+  rules
+}
+
+// The row that a link implies has new variables outside its key. So it can only agree with a row
+// that it knows nothing of if part of that key is a key too.
+fn Rules.can_make_terms_equal(self, link: Link) -> Bool {
+  @keys_of(link.target).any(key => {
+    key.id != link.key.id and key.columns.all(column => link.key.columns.has(column))
+  })
+}
+
+fn Rules.all_of(schema: Schema) -> Rules {
+  var rules = Rules {}
+  for id, declaration in schema.declarations {
+    :key(name, columns) = declaration else continue
+    if rules.key_on(name, columns) is none {
+      rules.keys.get_or_insert(name, [])
+        .push(KeyRule { declaration, id, columns: columns.sorted() })
+    }
+  }
+
+  for declaration in schema.declarations {
+    :reference(name, from, target, to) = declaration else continue
+    key = rules.key_on(target, to) else panic("a reference leads to no key")
+    columns = key.columns.map(column => from[to.find(column) else panic("a key lost a column")])
+    link = Link { declaration, columns, target, width: schema.widths[target], key }
+    rules.links.get_or_insert(name, []).push(link)
+  }
+
+  rules
+}
+
+fn Rules.key_on(self, relation: Str, columns: [Size]) -> KeyRule? {
+  @keys_of(relation).first_where(key => key.columns == columns.sorted())
+}
