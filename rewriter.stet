@@ -10,7 +10,7 @@ import ./src/effort { Effort }
 import ./src/exact { exact_plans }
 import ./src/mapping as mappings
 import ./src/meaning { gives }
-import ./src/minimize { needed_patterns }
+import ./src/minimize { minimal_under, needed_patterns }
 import ./src/misfit as misfits { check_fit }
 import ./src/partial { partial_plans }
 import ./src/query as queries { agree_on_widths }

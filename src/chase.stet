@@ -40,7 +40,7 @@ internal fn chase_within(
   take names: FreshNames = FreshNames {},
 ) -> Chased? {
   effort.spend(3 * copying(query.body))
-  names.taken.add_all(variables_in(query.body))
+  names.taken.add_all(variables_in(query.body).union(variables_of(query.head)))
 
   var chased = Chased { head: query.head, rows: query.body }
   var live = List.filled_by(query.body.size, i => Size(i))

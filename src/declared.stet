@@ -19,6 +19,9 @@ pub fn MutualContainment.is_proved_under(
     and @second_in_first.is_proved_under(schema, second, first)
 }
 
+// A query without its needless joins. In the evidence, the original is first and this is second.
+pub data MinimizedUnder { query: Query, evidence: MutualContainment }
+
 // Like `contained_in`, but the evidence also has a step for each use of a key or a reference.
 pub fn contained_in_under(schema: Schema, inner: Query, outer: Query) -> Containment?
     fails Misfit | ColumnMismatch {
@@ -38,4 +41,21 @@ pub fn equivalent_under(schema: Schema, first: Query, second: Query) -> MutualCo
     first_in_second: try contained_in_under(schema, first, second),
     second_in_first: try contained_in_under(schema, second, first),
   }
+}
+
+// Like `minimize`, but also removes the joins that only the declarations make needless. Terms that
+// the keys make equal become one, so the head may repeat a variable or gain a constant.
+pub fn minimize_under(schema: Schema, query: Query) -> MinimizedUnder fails Misfit {
+  check_fit(schema, [query])
+  (head, body) = minimal_under(shape_of(query), Rules.of(schema, query.body))
+  smaller = Query.new(query.name, head, body) catch error {
+    panic("minimizing broke a query: {error}")
+  }
+
+  evidence = equivalent_under(schema, query, smaller) catch error {
+    panic("minimizing broke a query: {error}")
+  }
+
+  some(both_ways) = evidence else panic("minimizing changed a query's answers")
+  MinimizedUnder { query: smaller, evidence: both_ways }
 }

@@ -1,9 +1,11 @@
 // Finds the joins that a query can do without.
 
+import ./chase { chase }
 import ./effort { Effort, copying, without_limit }
 import ./mapping { mapped }
-import ./query { Pattern }
-import ./search { Shape, find_mapping_within }
+import ./query { Pattern, Term }
+import ./rules { Rules }
+import ./search { Shape, find_mapping, find_mapping_within }
 
 pub fn needed_patterns(query: Shape) -> List<Pattern> {
   without_limit((edit effort) => needed_patterns_within(query, edit effort))
@@ -29,4 +31,26 @@ pub fn needed_patterns_within(query: Shape, edit effort: Effort) -> List<Pattern
   }
 
   kept
+}
+
+// Returns a head and a body in which the terms that the keys make equal are one, and that has no
+// pattern that the rest imply. The query mustn't be always empty.
+pub fn minimal_under(query: Shape, rules: Rules) -> (List<Term>, List<Pattern>) {
+  if rules.is_empty() { return (query.head, needed_patterns(query)) }
+
+  whole = chase(query, rules) else panic("a query that's always empty wasn't refused")
+  merged = query.body.map(pattern => whole.unifier.resolve_pattern(pattern))
+  needed = needed_patterns(Shape { head: whole.head, body: merged })
+
+  var kept = copy needed
+  for pattern in reverse needed {
+    rest = kept.filter(other => other != pattern)
+    implied = chase(Shape { head: whole.head, body: rest }, rules)
+      else panic("part of a query is always empty")
+    if find_mapping(Shape { head: whole.head, body: kept }, implied.shape()) is not none {
+      kept = rest
+    }
+  }
+
+  (whole.head, kept)
 }
