@@ -32,6 +32,7 @@ pub type View = rewritings.View
 pub type Rewriting = rewritings.Rewriting
 pub type Scan = rewritings.Scan
 pub type Evidence = rewritings.Evidence
+pub type Unfolded = rewritings.Unfolded
 pub type Source = rewritings.Source
 pub type Match = rewritings.Match
 pub type Declaration = schemas.Declaration

@@ -1,9 +1,12 @@
 // A rewriting that a search has proposed, and how it gets its evidence.
 
+import ./chase { find_containment }
 import ./effort { Effort, copying }
 import ./mapping { mapped }
-import ./query { FreshNames, Pattern, Query, Term, variables_of }
-import ./rewriting { Evidence, Match, Rewriting, Scan, Source, View, view_source }
+import ./query { FreshNames, Pattern, Query, Term, variables_in, variables_of }
+import ./rewriting { Evidence, Match, Rewriting, Scan, Source, Unfolded, View, view_source }
+import ./rules { Rules }
+import ./schema { Schema }
 import ./search { Shape, find_mapping, find_mapping_within, shape_of }
 
 pub data Plan { head: List<Term>, scans: List<Scan> }
@@ -77,6 +80,41 @@ pub fn Plan.certify(self, query: Query, is_exact: Bool) -> Rewriting {
   rewriting = Rewriting { name: query.name, head: @head, scans: @scans, is_exact, evidence }
   if not rewriting.is_proved_for(query) { panic("a rewriting's evidence is wrong") }
   rewriting
+}
+
+// Like `certify`, but uses declarations if the mappings alone aren't enough.
+pub fn Plan.certify_under(
+  self,
+  schema: Schema,
+  rules: Rules,
+  query: Query,
+  is_exact: Bool,
+) -> Rewriting {
+  claim result.is_proved_under(schema, query)
+  claim result.name == query.name and result.is_exact == is_exact and result.scans == @scans
+
+  plain = if is_exact and @head != query.head { none } else { @evidence(query, is_exact) }
+  evidence =
+    plain else @evidence_under(rules, query, is_exact) else panic("a rewriting has no evidence")
+  rewriting = Rewriting { name: query.name, head: @head, scans: @scans, is_exact, evidence }
+  if not rewriting.is_proved_under(schema, query) { panic("a rewriting's evidence is wrong") }
+  rewriting
+}
+
+fn Plan.evidence_under(self, rules: Rules, asked: Query, is_exact: Bool) -> Evidence? {
+  unfolding = @unfold(FreshNames { taken: variables_in(asked.body) })
+  query = Query.new(asked.name, unfolding.head, unfolding.body) catch _ { return none }
+  unfolded = Unfolded {
+    query,
+    within_asked: try find_containment(shape_of(query), shape_of(asked), rules),
+    covers_asked: if is_exact {
+      try find_containment(shape_of(asked), shape_of(query), rules)
+    } else {
+      none
+    },
+  }
+
+  Evidence { ..try @evidence(query, is_exact), unfolded }
 }
 
 fn Plan.evidence(self, query: Query, is_exact: Bool) -> Evidence? {

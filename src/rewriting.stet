@@ -2,9 +2,11 @@
 
 part proofs/rewriting
 
+import ./containment { Containment }
 import ./mapping { Mapping, maps_into, match_is_pulled_back }
 import ./meaning { Assignment, Fact, gives, matches_all, spells, value_of, values_of }
 import ./query { Pattern, Query, Term, Value, pattern_text }
+import ./schema { Declaration, Schema }
 
 // A query whose answers have been saved. `cost` is what it takes to read them once, in any unit.
 pub data View { definition: Query, cost: Size = 1 }
@@ -31,7 +33,14 @@ pub data Evidence {
   // If the rewriting is exact, a mapping for each scan, from its view's variables into the query.
   // These show that the views filter out no row that the query wants.
   view_mappings: List<Mapping>,
+  // This is only there if the rewriting rests on declarations. The fields above are then about its
+  // query, in place of the one that was asked.
+  unfolded: Unfolded? = none,
 }
+
+// The rewriting with each scan replaced by its view's patterns, and how that compares with the
+// query that was asked. Only an exact rewriting covers it.
+pub data Unfolded { query: Query, within_asked: Containment, covers_asked: Containment? }
 
 // Either a term of the rewriting, or a variable that the view of the scan at this position hides.
 pub type Source = shown(Term) | hidden(Size, Text)
@@ -59,6 +68,34 @@ pub fn Rewriting.cost(self) -> i128 {
 // Whether the evidence shows that this is a rewriting of `query`, and an exact one if it says so.
 // It takes the scans' views on trust, so for a rewriting from elsewhere, ask `reads_only` too.
 pub fn Rewriting.is_proved_for(self, query: Query) -> Bool {
+  claim never panics
+  claim if result { keeps_its_promise(self, query) }
+  claim if result { relies_on_no_hidden_column(self, query) }
+
+  @evidence.unfolded is none and @maps_plainly(query)
+}
+
+// Like `is_proved_for`, but the evidence may use these declarations.
+pub fn Rewriting.is_proved_under(self, schema: Schema, query: Query) -> Bool {
+  unfolded = @evidence.unfolded else return @maps_plainly(query)
+  @maps_plainly(unfolded.query)
+    and unfolded.within_asked.is_proved_under(schema, unfolded.query, query)
+    and (not @is_exact
+      or (unfolded.covers_asked is some(covers)
+        and covers.is_proved_under(schema, query, unfolded.query)))
+}
+
+// The keys and references that the evidence uses, each once. On data that breaks one of them, the
+// rewriting may give wrong rows or miss some.
+pub fn Rewriting.rests_on(self) -> List<Declaration> {
+  unfolded = @evidence.unfolded else return []
+  var used = unfolded.within_asked.rests_on()
+  if @is_exact and unfolded.covers_asked is some(covers) { used.append(covers.rests_on()) }
+  Set.of(used).keys()
+}
+
+// Whether the mappings alone show that this is a rewriting of `query`.
+fn Rewriting.maps_plainly(self, query: Query) -> Bool {
   claim never panics
   claim if result { keeps_its_promise(self, query) } by { promise_follows(self, query) }
   claim if result { relies_on_no_hidden_column(self, query) }
