@@ -8,6 +8,7 @@ import ./src/chase { find_containment }
 import ./src/containment as containments
 import ./src/effort { Effort }
 import ./src/exact { exact_plans }
+import ./src/keyed_exact { exact_plans_under }
 import ./src/mapping as mappings
 import ./src/meaning { gives }
 import ./src/minimize { minimal_under, needed_patterns }

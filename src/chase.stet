@@ -7,9 +7,10 @@
 import ./containment { Containment, Step }
 import ./effort { Effort, allocation, copying, without_limit }
 import ./mapping { Mapping, mapped }
-import ./query { FreshNames, Pattern, Term, variables_in, variables_of }
+import ./query { FreshNames, Pattern, Query, Term, variables_in, variables_of }
+import ./rewriting { View }
 import ./rules { KeyRule, Link, Rules }
-import ./search { Shape, find_mapping }
+import ./search { Shape, find_mapping, shape_of }
 import ./unifier { Unifier }
 
 internal type Chased {
@@ -74,6 +75,16 @@ internal fn chase_within(
   chased.head = chased.unifier.resolve_all(query.head)
   chased.body = Set.of(live.map(row => chased.current(row))).into_list()
   chased
+}
+
+// A view that has the same rows, and says all that the rules imply of them.
+internal fn chased_view(view: View, rules: Rules) -> Frozen<View> {
+  chased = chase(shape_of(view.definition), rules) else panic("an empty view wasn't refused")
+  definition = Query.new(view.definition.name, chased.head, chased.body) catch error {
+    panic("chasing broke a view: {error}")
+  }
+
+  Frozen.of(View { ..view, definition })
 }
 
 // A row for each key's id and terms.

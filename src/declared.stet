@@ -59,3 +59,24 @@ pub fn minimize_under(schema: Schema, query: Query) -> MinimizedUnder fails Misf
   some(both_ways) = evidence else panic("minimizing changed a query's answers")
   MinimizedUnder { query: smaller, evidence: both_ways }
 }
+
+// Like `rewrite_exactly`. A rewriting may put a row together from several views that show its key,
+// or read a view with joins that the query lacks. Its head is that of the minimized query.
+pub fn rewrite_exactly_under(
+  schema: Schema,
+  query: Query,
+  views: [View],
+  limit: Size? = none,
+) -> List<Rewriting> fails Misfit | ColumnMismatch | DuplicateView {
+  check_fit(schema, [query] + views.map(view => view.definition))
+  check_views(query, views)
+
+  rules = rules_for(schema, query, views)
+  (head, body) = minimal_under(shape_of(query), rules)
+  plans = exact_plans_under(Shape { head, body }, views.map(view => Frozen.of(view)), rules, limit)
+  cheapest(plans.map(plan => plan.certify_under(schema, rules, query, is_exact: true)), limit)
+}
+
+fn rules_for(schema: Schema, query: Query, views: [View]) -> Rules {
+  Rules.of(schema, query.body + views.flat_map(view => view.definition.body))
+}

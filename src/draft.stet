@@ -112,25 +112,8 @@ fn Draft.tidied(self, names: FreshNames, edit effort: Effort) -> Found {
 
 fn Found.of(plan: Plan, names: FreshNames) -> Found {
   Found {
-    plan: renumbered(plan, names),
+    plan: plan.renumbered(names),
     cost: plan.scans.sum(scan => i128(scan.view.cost)),
     unfolding: plan.unfold(),
   }
-}
-
-// Names the made-up variables in order, without the gaps that tidying left.
-fn renumbered(take plan: Plan, take names: FreshNames) -> Plan {
-  claim result.scans.size == (old plan).scans.size
-  claim every i, scan in result.scans { scan.view == (old plan).scans[i].view }
-
-  var renamed = Map<Text, Term>()
-  for edit scan in plan.scans {
-    for edit term in scan.terms {
-      if term is :variable(name) and not names.taken.has(name) {
-        term = copy renamed.get_or_insert_by(name, () => names.next())
-      }
-    }
-  }
-
-  plan
 }

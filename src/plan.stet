@@ -3,7 +3,7 @@
 import ./chase { find_containment }
 import ./effort { Effort, copying }
 import ./mapping { mapped }
-import ./query { FreshNames, Pattern, Query, Term, variables_in, variables_of }
+import ./query { FreshNames, Pattern, Query, Term, variables_of }
 import ./rewriting { Evidence, Match, Rewriting, Scan, Source, Unfolded, View, view_source }
 import ./rules { Rules }
 import ./schema { Schema }
@@ -70,6 +70,23 @@ internal fn Plan.needless_scan(self, query: Shape, edit effort: Effort) -> Size?
   none
 }
 
+// Names the made-up variables in order, without the gaps that a search left.
+internal fn Plan.renumbered(take self, take names: FreshNames) -> Plan {
+  claim result.scans.size == (old self).scans.size
+  claim every i, scan in result.scans { scan.view == (old self).scans[i].view }
+
+  var renamed = Map<Text, Term>()
+  for edit scan in @scans {
+    for edit term in scan.terms {
+      if term is :variable(name) and not names.taken.has(name) {
+        term = copy renamed.get_or_insert_by(name, () => names.next())
+      }
+    }
+  }
+
+  self
+}
+
 // Finds the evidence for a plan, and checks it. The searches only propose plans that have some, so
 // a panic here means a bug in one of them.
 pub fn Plan.certify(self, query: Query, is_exact: Bool) -> Rewriting {
@@ -102,7 +119,7 @@ pub fn Plan.certify_under(
 }
 
 fn Plan.evidence_under(self, rules: Rules, asked: Query, is_exact: Bool) -> Evidence? {
-  unfolding = @unfold(FreshNames { taken: variables_in(asked.body) })
+  unfolding = @unfold(FreshNames.avoiding(asked.body))
   query = Query.new(asked.name, unfolding.head, unfolding.body) catch _ { return none }
   unfolded = Unfolded {
     query,

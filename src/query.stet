@@ -128,6 +128,10 @@ internal fn variables_in(patterns: [Pattern]) -> Set<Text> {
 // Makes up variables, named _1, _2 and so on, that differ from each other and from those taken.
 internal data FreshNames { taken: Set<Text> = Set(), count: Size = 0 }
 
+internal fn FreshNames.avoiding(patterns: [Pattern]) -> FreshNames {
+  FreshNames { taken: variables_in(patterns) }
+}
+
 internal fn FreshNames.next(edit self) -> Term {
   @count += 1
   while @taken.has("_{@count}") { @count += 1 }

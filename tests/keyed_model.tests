@@ -2,7 +2,7 @@
 // and uses none of the package's searches or checks.
 
 import random { Rng }
-import rewriter { Declaration, Fact, Pattern, Query, Schema, Term, Value }
+import rewriter { Declaration, Fact, Pattern, Query, Schema, Term, Value, View }
 import ./model { Row }
 
 // A frozen variable starts with ?, and a value that's hidden or made up starts with #.
@@ -40,14 +40,24 @@ fn missing_from(facts: [Fact], declarations: [Declaration]) -> Fact? {
         continue
       }
 
-      var values =
-        List.filled_by(width_of(target, declarations), i => Value.text("#{facts.size}.{i}"))
+      number = unused_number(facts)
+      var values = List.filled_by(width_of(target, declarations), i => Value.text("#{number}.{i}"))
       for i, column in key { values[column] = wanted[i] }
       return Fact { relation: target, values }
     }
   }
 
   none
+}
+
+// The data may already have values that were made up when other data was mended.
+fn unused_number(facts: [Fact]) -> Int {
+  var number = Int(facts.size)
+  while facts.any(fact => fact.values.any(value => starts_with(value, "#{number}."))) {
+    number += 1
+  }
+
+  number
 }
 
 fn width_of(relation: Str, declarations: [Declaration]) -> Size {
@@ -98,6 +108,17 @@ pub fn own_data(query: Query, schema: Schema) -> Witness? {
 pub fn is_within(inner: Query, outer: Query, schema: Schema) -> Bool {
   own = own_data(inner, schema) else return true
   model.answers(outer, own.facts).has(own.row)
+}
+
+// The least data on which the views have these rows, and what `row` is there.
+pub fn implied_data(row: Row, saved: [Fact], views: [View], schema: Schema) -> Witness? {
+  witness(row, model.implied_facts(views, saved), schema)
+}
+
+// Whether the query has `row` among its answers on any data on which the views have these rows.
+pub fn vouches_for(row: Row, query: Query, saved: [Fact], views: [View], schema: Schema) -> Bool {
+  own = implied_data(row, saved, views, schema) else return false
+  model.answers(query, own.facts).has(own.row)
 }
 
 // The last of these is never declared.
@@ -172,6 +193,48 @@ pub fn random_query(edit rng: Rng, schema: Schema, width: Size, most_patterns: S
     query = Query.new("q", model.random_head(edit rng, body, width), body)
     if own_data(query, schema) is not none { return query }
   }
+}
+
+// Views that are mostly cut from the query, and often show a key and hide other columns.
+pub fn random_views(edit rng: Rng, schema: Schema, query: Query) -> List<View> {
+  List.filled_by(2 + rng.below(4), index => {
+    definition = random_definition(edit rng, schema, query, "v{index}")
+    View { definition, cost: rng.below(6) }
+  })
+}
+
+fn random_definition(edit rng: Rng, schema: Schema, query: Query, name: Str) -> Query {
+  loop {
+    count = 1 + rng.below(min(2, query.body.size))
+    var body = rng.sample(query.body, count)
+    while rng.chance(0.35) {
+      pattern = random_pattern(edit rng, body, schema)
+      body.push(pattern)
+    }
+
+    if body.size > 1 and rng.chance(0.2) { _ = body.remove(0) }
+    for i, edit pattern in body {
+      for column, edit term in pattern.terms {
+        if rng.chance(0.15) { term = :variable("p{i}_{column}") }
+        if rng.chance(0.04) { term = random_term(edit rng) }
+      }
+    }
+
+    firsts = body.map(pattern => pattern.terms[0])
+    head = Set.of(body.flat_map(pattern => pattern.terms))
+      .keys()
+      .filter(term => rng.chance(if firsts.has(term) { 0.8 } else { 0.55 }))
+    definition = Query.new(name, head, body)
+    if own_data(definition, schema) is not none { return definition }
+  }
+}
+
+pub fn random_problem(edit rng: Rng) -> (Schema, Query, List<View>) {
+  schema = random_schema(edit rng)
+  width = rng.below(4)
+  query = random_query(edit rng, schema, width, 3)
+  views = random_views(edit rng, schema, query)
+  (schema, query, views)
 }
 
 // Data that obeys these keys and references, and needn't obey the schema's others.

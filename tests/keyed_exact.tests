@@ -1,0 +1,108 @@
+import random
+import rewriter { Fact, Misfit, Query, Rewriting, Schema, View }
+import ./helpers { patterns_of, shop, summary, views_of }
+import ./keyed_model
+import ./model { Row }
+
+fn found(query: Str, views: [(Str, Size)], schema: Schema = shop()) -> List<Rewriting> {
+  rewriter.rewrite_exactly_under(schema, Query.parse(query), views_of(views))
+}
+
+fn exact(query: Str, views: [(Str, Size)], schema: Schema = shop()) -> List<Text> {
+  found(query, views, schema).map(summary)
+}
+
+test "a row is put together through a chain of keys, some of which the query doesn't mention" {
+  views: List<(Str, Size)> = [
+    ("names(c, n) :- customers(c, n, _)", 1),
+    ("cards(n, card) :- customers(c, n, _), cards(c, card)", 2),
+    ("homes(card, city) :- customers(c, _, city), cards(c, card)", 4),
+  ]
+
+  schema = shop(adding: [
+    :key("customers", [1]),
+    :relation("cards", 2),
+    :key("cards", [1]),
+    :key("cards", [0]),
+    :reference("customers", [0], "cards", [0]),
+  ])
+
+  expect exact("q(c, city) :- customers(c, _, city)", views, schema)
+    == ["exact 7: q(c, city) :- names(c, _1), cards(_1, _2), homes(_2, city)"]
+}
+
+test "hidden columns agree if their views are joined on a key" {
+  views: List<(Str, Size)> = [
+    ("who(o, n) :- orders(o, c, _), customers(c, n, _)", 1),
+    ("ships(o, city) :- orders(o, c, _), customers(c, _, city)", 2),
+    ("homes(city) :- orders(_, c, _), customers(c, _, city)", 0),
+  ]
+
+  expect exact("q(n, city) :- orders(o, c, _), customers(c, n, city)", views)
+    == ["exact 3: q(n, city) :- who(o, n), ships(o, city)"]
+}
+
+test "two that differ only in what the keys make equal are listed once" {
+  views: List<(Str, Size)> = [
+    ("left(c, n, city) :- customers(c, n, city)", 1),
+    ("right(o, c, n) :- orders(o, c, _), customers(c, n, _)", 1),
+  ]
+
+  query = "q(o, a, b, city) :- orders(o, c, _), customers(c, a, _), customers(c, b, city)"
+  expect exact(query, views) == ["exact 2: q(o, a, a, city) :- left(c, a, city), right(o, c, a)"]
+}
+
+test "a view that doesn't fit the declarations is refused, even if it's of no use" {
+  view = each("v(c) :- customers(c, _)", "v(c) :- customers(c, _, 1), customers(c, _, 2)")
+  _ = found("q(x) :- r(x)", [(view, 1)]) catch Misfit(error) {
+    expect error.culprit == Query.parse(view)
+    expect found("q(x) :- r(x)", [(view, 1)], Schema.new([])).is_empty()
+    return
+  }
+
+  panic("it was accepted")
+}
+
+// Every set of the rows that vouches for this one, and has none to spare.
+fn smallest_sets(
+  row: Row,
+  query: Query,
+  rows: [Fact],
+  views: [View],
+  schema: Schema,
+) -> List<List<Fact>> {
+  var all: List<List<Fact>> = [[]], smallest = List<List<Fact>>()
+  for each in rows { all.append(all.map(set => set + [each])) }
+
+  for set in all {
+    if smallest.any(other => other.all(each => set.has(each))) { continue }
+    if keyed_model.vouches_for(row, query, set, views, schema) { smallest.push(set) }
+  }
+
+  smallest
+}
+
+test "it finds just what trying every set of scans does" (seed: Int) {
+  var rng = random.new(seed)
+  for _ in 0..10 {
+    (schema, query, views) = keyed_model.random_problem(edit rng)
+    all = rewriter.rewrite_exactly_under(schema, query, views)
+    costs = all.map(each => each.cost())
+    limit = rng.below(3)
+    expect rewriter.rewrite_exactly_under(schema, query, views, limit).map(each => each.cost())
+      == costs.first_items(limit)
+
+    own = try keyed_model.own_data(rewriter.minimize_under(schema, query).query, schema)
+    rows = model.saved_rows(views, own.facts)
+    expect all.is_empty() != keyed_model.vouches_for(own.row, query, rows, views, schema)
+    if rows.size > 8 { continue }  // The model tries 2^size sets.
+
+    expected = smallest_sets(own.row, query, rows, views, schema)
+    expect all
+        .map(each => (each.cost(), patterns_of(each).map(scan => scan.relation).sorted()))
+        .sorted()
+      == expected
+        .map(set => (i128(model.total_cost(views, set)), set.map(row => row.relation).sorted()))
+        .sorted()
+  }
+}
