@@ -13,7 +13,7 @@ import ./exact { exact_plans }
 import ./hitting { HittingSets }
 import ./mapping { mapped }
 import ./plan { Plan }
-import ./query { FreshNames, Pattern, Term, variables_in, variables_of }
+import ./query { FreshNames, Pattern, Query, Term, variables_in, variables_of }
 import ./rewriting { Scan, View }
 import ./rules { Rules }
 import ./search { Shape, find_mapping, find_mappings }
@@ -28,16 +28,29 @@ pub fn exact_plans_under(
 ) -> List<Plan> {
   claim result.all(plan => plan.reads_only(views))
 
-  if rules.is_empty() { return exact_plans(query, views, limit) }
+  if rules.links.is_empty() and views.all(view => gains_nothing(view.definition, rules)) {
+    return exact_plans(query, views, limit)
+  }
 
   implied = chase(query, rules) else panic("a query that's always empty wasn't refused")
   scans = lossless_scans(implied.body, views)
-  sets =
-    without_limit((edit effort) => Pool.of(query, scans, rules).smallest_sets(limit, edit effort))
+  sets = without_limit(
+    (edit effort) => Pool.of(query, scans, rules.toward(query.body))
+      .smallest_sets(limit, edit effort)
+  )
   names = FreshNames.avoiding(query.body)
   sets.map(
     set => Plan { head: query.head, scans: set.map(index => scans[index]) }.renumbered(names)
   )
+}
+
+// Keys say nothing new of a view that shows every column of its keyed rows. The plain search then
+// misses nothing, and doesn't have to make each of a self-join's scans.
+fn gains_nothing(view: Query, rules: Rules) -> Bool {
+  view.body.all(pattern => {
+    rules.keys_of(pattern.relation).is_empty()
+      or pattern.terms.all(term => term is :constant(_) or view.head.has(term))
+  })
 }
 
 fn lossless_scans(implied: [Pattern], views: [Frozen<View>]) -> List<Scan> {

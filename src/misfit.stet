@@ -23,7 +23,7 @@ Misfit is Shown {
 }
 
 pub fn check_fit(schema: Schema, culprits: [Query]) fails Misfit {
-  rules = Rules.of(schema, culprits.flat_map(culprit => culprit.body))
+  rules = Rules.of(schema, culprits.flat_map(culprit => culprit.body)).toward([])
   for culprit in culprits {
     for pattern in culprit.body {
       if schema.widths.get(pattern.relation) is some(width) and width != pattern.terms.size {

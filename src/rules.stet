@@ -25,29 +25,39 @@ pub fn Rules.keys_of(self, relation: Str) -> [KeyRule] { @keys.get(relation) els
 
 pub fn Rules.links_from(self, relation: Str) -> [Link] { @links.get(relation) else [] }
 
-// The rules for searches that look only for these patterns' relations.
-//
-// A row has another row at the end of each route of references, and a schema can have very many
-// routes. So a reference is left out unless it leads to one of those relations, or to a row that
-// can make terms equal.
+// The rules for a call whose queries and views have these patterns.
 pub fn Rules.of(schema: Schema, patterns: [Pattern]) -> Rules {
-  all = Rules.all_of(schema)
-  wanted = Set.of(patterns.map(pattern => pattern.relation))
-  links = all.links.values().flat_map(own => own)
-
-  useful = graph.reachable(
-    wanted.keys() + links.filter(link => all.can_make_terms_equal(link)).map(link => link.target),
-    name => all.links.filter_map((from, own) => {
-      if own.any(link => link.target == name) { Text(from) } else { none }
-    }),
-  )
-
-  var rules = all
-  for _, edit own in rules.links { own.retain(link => useful.has(link.target)) }
-  reached = graph.reachable(wanted.keys(), name => rules.links_from(name).map(link => link.target))
+  var rules = Rules.all_of(schema).toward(patterns)
+  reached =
+    graph.reachable(relations_in(patterns), name => rules.links_from(name).map(link => link.target))
   rules.keys.retain((name, _) => reached.has(name))
-  rules.links.retain((name, own) => reached.has(name) and not own.is_empty())
+  rules.links.retain((name, _) => reached.has(name))
   rules
+}
+
+// The rules that are needed to look for these patterns among what others imply.
+//
+// A row implies another at the end of each route of references, and a schema can have very many
+// routes. So a reference is left out unless it leads to one of these patterns' relations, or to a
+// row that can make terms equal.
+pub fn Rules.toward(self, patterns: [Pattern]) -> Rules {
+  var goals = relations_in(patterns), sources = Map<Text, List<Text>>()
+  for name, own in @links {
+    for link in own {
+      sources.get_or_insert(link.target, []).push(name)
+      if @can_make_terms_equal(link) { goals.push(link.target) }
+    }
+  }
+
+  useful = graph.reachable(goals, name => sources.get(name) else [])
+  var rules = copy self
+  for _, edit own in rules.links { own.retain(link => useful.has(link.target)) }
+  rules.links.retain((_, own) => not own.is_empty())
+  rules
+}
+
+fn relations_in(patterns: [Pattern]) -> List<Text> {
+  Set.of(patterns.map(pattern => pattern.relation)).into_list()
 }
 
 // The row that a link implies has new variables outside its key. So it can only agree with a row

@@ -52,3 +52,17 @@ pub fn stores(adding: [Declaration] = []) -> Schema {
 
   Schema.new(declarations + adding)
 }
+
+// Each of r0 to r39 refers twice to the next.
+pub fn ladder() -> Schema {
+  var declarations = List<Declaration>()
+  for i in 0..=40 {
+    declarations.extend([:relation("r{i}", 3), :key("r{i}", [0])])
+  }
+
+  for i in 0..80 {
+    declarations.push(:reference("r{i / 2}", [1 + i % 2], "r{i / 2 + 1}", [0]))
+  }
+
+  Schema.new(declarations)
+}

@@ -1,6 +1,6 @@
 import random
-import rewriter { ColumnMismatch, Containment, Declaration, Misfit, Query, Schema }
-import ./helpers { customer_key, line_order, order_customer, shop, stores }
+import rewriter { ColumnMismatch, Containment, Misfit, Query, Schema }
+import ./helpers { customer_key, ladder, line_order, order_customer, shop, stores }
 import ./keyed_model
 import ./model
 
@@ -82,17 +82,8 @@ test "a query that doesn't fit the declarations is refused and named, on either 
 }
 
 test "2^40 routes of references aren't followed to relations that no query has" {
-  var declarations = List<Declaration>()
-  for i in 0..=40 {
-    declarations.extend([:relation("r{i}", 3), :key("r{i}", [0])])
-  }
-
-  for i in 0..80 {
-    declarations.push(:reference("r{i / 2}", [1 + i % 2], "r{i / 2 + 1}", [0]))
-  }
-
   outer = "q(x) :- r0(x, _, y), r1(y, z, _), r2(z, _, _)"
-  expect (try within("q(x) :- r0(x, _, _)", outer, Schema.new(declarations))).steps.size == 2
+  expect (try within("q(x) :- r0(x, _, _)", outer, ladder())).steps.size == 2
 }
 
 test "it agrees with running the outer query on the inner one's mended data" (seed: Int) {

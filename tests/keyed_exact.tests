@@ -1,6 +1,6 @@
 import random
 import rewriter { Fact, Misfit, Query, Rewriting, Schema, View }
-import ./helpers { patterns_of, shop, summary, views_of }
+import ./helpers { ladder, patterns_of, shop, star, summary, views_of }
 import ./keyed_model
 import ./model { Row }
 
@@ -61,6 +61,17 @@ test "a view that doesn't fit the declarations is refused, even if it's of no us
   }
 
   panic("it was accepted")
+}
+
+test "a key doesn't have each of a star's 8^8 scans made" {
+  schema = Schema.new([:relation("attr", 3), :key("attr", [0, 1])])
+  views = views_of([("v{star(8)}", 1)])
+  expect rewriter.rewrite_exactly_under(schema, Query.parse("q{star(8)}"), views, 1).size == 1
+}
+
+test "2^40 routes of references aren't followed to relations that no view has" {
+  views: List<(Str, Size)> = [("top(x) :- r0(x, y, _), r1(y, _, _)", 1)]
+  expect exact("q(x) :- r0(x, _, _)", views, ladder()) == ["exact 1: q(x) :- top(x)"]
 }
 
 // Every set of the rows that vouches for this one, and has none to spare.
