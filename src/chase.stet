@@ -78,8 +78,10 @@ internal fn chase_within(
 }
 
 // A view that has the same rows, and says all that the rules imply of them.
-internal fn chased_view(view: View, rules: Rules) -> Frozen<View> {
-  chased = chase(shape_of(view.definition), rules) else panic("an empty view wasn't refused")
+internal fn chased_view(view: View, rules: Rules, edit effort: Effort) -> Frozen<View> {
+  chased = chase_within(shape_of(view.definition), rules, edit effort)
+    else panic("an empty view wasn't refused")
+  effort.spend(3 * copying(chased.body))
   definition = Query.new(view.definition.name, chased.head, chased.body) catch error {
     panic("chasing broke a view: {error}")
   }

@@ -60,6 +60,37 @@ pub fn minimize_under(schema: Schema, query: Query) -> MinimizedUnder fails Misf
   MinimizedUnder { query: smaller, evidence: both_ways }
 }
 
+// Like `rewrite`. The declarations also decide what's exact, needless or outdone, and no rewriting
+// is listed that they leave always empty. README.md says which partial ones are looked for.
+pub fn rewrite_under(
+  schema: Schema,
+  query: Query,
+  views: [View],
+  limit: Size? = none,
+  effort: Size? = 100,
+) -> Answer fails Misfit | ColumnMismatch | DuplicateView {
+  exact = rewrite_exactly_under(schema, query, views, at_least_one(limit))
+  exact_cost = exact.first().map(rewriting => rewriting.cost())
+
+  rules = rules_for(schema, query, views)
+  asked = Shape { head: query.head, body: needed_patterns(shape_of(query)) }
+  var effort_left = Effort.of_units(effort)
+  partial = partial_plans(
+    asked,
+    views.map(view => Frozen.of(view)),
+    exact_cost,
+    limit,
+    edit effort_left,
+    rules,
+  )
+  certified = partial.plans.map(plan => plan.certify_under(schema, rules, query, is_exact: false))
+  Answer {
+    cheapest_exact: exact.first(),
+    rewritings: cheapest(certified + exact, limit),
+    is_cut_short: partial.is_cut_short,
+  }
+}
+
 // Like `rewrite_exactly`. A rewriting may put a row together from several views that show its key,
 // or read a view with joins that the query lacks. Its head is that of the minimized query.
 pub fn rewrite_exactly_under(

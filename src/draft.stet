@@ -12,12 +12,13 @@ type Draft {
   unfolding: Unfolding,
 }
 
-// Returns none if the pieces need one variable to equal two constants.
+// Returns none if the pieces need one variable to equal two constants, or a key makes it so.
 fn Draft.of(
   query: Shape,
   views: [Frozen<View>],
   take pieces: List<Piece>,
   take names: FreshNames,
+  rules: Rules,
   edit effort: Effort,
 ) -> Draft? {
   claim if succeeds and result is some(draft) { draft.views.all(view => views.has(view)) }
@@ -45,7 +46,7 @@ fn Draft.of(
   Draft {
     views: Set.of(pieces.map(piece => piece.view)).map(index => views[index]),
     scans,
-    unfolding,
+    unfolding: try unfolding.under(rules, edit effort),
     unifier,
     pieces,
   }
@@ -82,7 +83,7 @@ fn Draft.likely_cost(self) -> i128 {
 }
 
 // The plan of a complete cover, without its needless scans.
-fn Draft.pruned(self, names: FreshNames, edit effort: Effort) -> Found {
+fn Draft.pruned(self, names: FreshNames, rules: Rules, edit effort: Effort) -> Found {
   claim if succeeds {
     result.plan.scans.all(kept => @scans.any(scan => scan.view == kept.view))
   }
@@ -92,12 +93,12 @@ fn Draft.pruned(self, names: FreshNames, edit effort: Effort) -> Found {
     _ = plan.scans.remove(position)
   }
 
-  Found.of(plan, names)
+  Found.of(plan, names, rules, edit effort)
 }
 
 // The cheapest plan that gives the same rows from the same views. That merges the scans that can be
 // merged, and drops any that's needless.
-fn Draft.tidied(self, names: FreshNames, edit effort: Effort) -> Found {
+fn Draft.tidied(self, names: FreshNames, rules: Rules, edit effort: Effort) -> Found {
   claim if succeeds { result.plan.reads_only(@views) }
 
   minimal = Shape {
@@ -107,13 +108,14 @@ fn Draft.tidied(self, names: FreshNames, edit effort: Effort) -> Found {
 
   [plan] = exact_plans_within(minimal, @views, 1, edit effort)
     else panic("a plan doesn't answer its own unfolding")
-  Found.of(plan, names)
+  Found.of(plan, names, rules, edit effort)
 }
 
-fn Found.of(plan: Plan, names: FreshNames) -> Found {
+fn Found.of(take proposed: Plan, names: FreshNames, rules: Rules, edit effort: Effort) -> Found {
+  plan = proposed.simplified(rules, names, edit effort)
   Found {
     plan: plan.renumbered(names),
     cost: plan.scans.sum(scan => i128(scan.view.cost)),
-    unfolding: plan.unfold(),
+    unfolding: plan.unfold().under(rules, edit effort) else panic("a plan is always empty"),
   }
 }

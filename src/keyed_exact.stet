@@ -34,14 +34,15 @@ pub fn exact_plans_under(
 
   implied = chase(query, rules) else panic("a query that's always empty wasn't refused")
   scans = lossless_scans(implied.body, views)
-  sets = without_limit(
-    (edit effort) => Pool.of(query, scans, rules.toward(query.body))
-      .smallest_sets(limit, edit effort)
-  )
+  toward_query = rules.toward(query.body)
+  sets = without_limit((edit effort) => {
+    Pool.of(query, scans, toward_query, edit effort).smallest_sets(limit, edit effort)
+  })
+
   names = FreshNames.avoiding(query.body)
-  sets.map(
-    set => Plan { head: query.head, scans: set.map(index => scans[index]) }.renumbered(names)
-  )
+  sets.map(set => {
+    Plan { head: query.head, scans: set.map(index => scans[index]) }.renumbered(names)
+  })
 }
 
 // Keys say nothing new of a view that shows every column of its keyed rows. The plain search then
@@ -82,8 +83,8 @@ type Pool {
   shown: List<Term>,
 }
 
-fn Pool.of(query: Shape, scans: [Scan], rules: Rules) -> Pool {
-  chased = scans.map(scan => Scan { ..scan, view: chased_view(scan.view, rules) })
+fn Pool.of(query: Shape, scans: [Scan], rules: Rules, edit effort: Effort) -> Pool {
+  chased = scans.map(scan => Scan { ..scan, view: chased_view(scan.view, rules, edit effort) })
   unfolding = Plan { head: query.head, scans: chased }.unfold()
   var patterns = List.filled(scans.size, List<Pattern>())
   for i, pattern in unfolding.body { patterns[unfolding.origins[i].scan].push(pattern) }

@@ -11,17 +11,21 @@
 // and two scans become one. So where that can happen, a second search supposes that each view is
 // read just once. That misses nothing, but tells covers apart so poorly that it often uses up the
 // effort.
+//
+// With declarations, all of that is done for each of several forms of the query, into one list.
 
 part draft
 
 import ./covers { Cover, Covers, Option }
 import ./effort { Effort, OutOfEffort, allocation, copying }
 import ./exact { exact_plans_within }
+import ./forms { Form, Forms }
 import ./minimize { needed_patterns_within }
-import ./pieces { Piece, find_pieces }
+import ./pieces { Piece }
 import ./plan { Plan, Unfolding }
-import ./query { FreshNames, Pattern, Term, variables_in }
+import ./query { FreshNames, Pattern, Term }
 import ./rewriting { Scan, View }
+import ./rules { Rules }
 import ./search { Shape, find_mapping_within, may_merge_terms }
 import ./unifier { Unifier }
 
@@ -38,6 +42,7 @@ pub fn partial_plans(
   exact_cost: i128?,
   limit: Size?,
   edit effort: Effort,
+  rules: Rules = Rules {},
 ) -> PartialPlans {
   claim result.plans.all(plan => plan.reads_only(views))
 
@@ -46,8 +51,7 @@ pub fn partial_plans(
 
   var found = List<Found>(), is_cut_short = false
   {
-    pieces = find_pieces(query, affordable, edit effort)
-    Search { query, views: affordable, pieces, exact_cost, limit }.run_all(edit found, edit effort)
+    Goal { query, views: affordable, rules, exact_cost, limit }.search(edit found, edit effort)
   } catch OutOfEffort(_) {
     is_cut_short = true
   }
@@ -55,13 +59,16 @@ pub fn partial_plans(
   PartialPlans { plans: found.map(each => each.plan), is_cut_short }
 }
 
-type Search {
+// What's the same for each form of the query.
+type Goal {
   query: Shape,
   views: [Frozen<View>],
-  pieces: [Piece],
+  rules: read Rules,
   exact_cost: i128?,
   limit: Size?,
 }
+
+type Search { goal: read Goal, form: read Form }
 
 // What a search supposes about folds. Only the estimate can miss a plan, and it's there to fill the
 // list soon, in case the effort runs out.
@@ -71,53 +78,91 @@ type Outlook = no_folds | estimate | any_fold
 // this delay until the others of its bound have been too.
 const after_tidying = i128.max_value()
 
-fn Search.run_all(self, edit found: List<Found>, edit effort: Effort) {
+// Each form has its first search before any has its second, since one of those may well use up the
+// effort.
+fn Goal.search(self, edit found: List<Found>, edit effort: Effort) {
   claim if (old found).all(each => each.plan.reads_only(@views)) {
     found.all(each => each.plan.reads_only(@views))
   }
 
+  var source = Forms.new(@query, @views, @rules), forms = List<Form>()
+  var pending = Deque<(Size, Outlook)>(), finished = List<(Size, Outlook)>()
+  loop {
+    if source.next(edit effort) is some(form) {
+      outlook = Search { goal: self, form }.first_outlook(edit effort) else continue
+      pending.push_front((forms.size, outlook))
+      forms.push(form)
+    }
+
+    (index, outlook) = pending.pop_front() else return
+    before = found.map(each => each.plan)
+    Search { goal: self, form: forms[index] }.run(edit found, outlook, edit effort)
+
+    // A plan that was replaced may have left room for one that another form stopped short of.
+    if @limit is not none and not before.all(plan => found.any(each => each.plan == plan)) {
+      while finished.pop() is some(again) { pending.push_back(again) }
+    }
+
+    if outlook is :estimate {
+      pending.push_back((index, :any_fold))
+    } else {
+      finished.push((index, outlook))
+    }
+  }
+}
+
+// Returns none if no cover of this form could be partial.
+fn Search.first_outlook(self, edit effort: Effort) -> Outlook? {
   // Each cover's patterns are among those of all the pieces together. So if the query can't be
   // folded into them then no cover folds, and if they lose no rows then only joining them can.
   // That takes a self-join, since otherwise a view maps into the query in just one way.
-  if @all_pieces(edit effort) is some(all) {
-    is_lossless = find_mapping_within(all.unfolding.shape(), @query, edit effort) is not none
-    if is_lossless and not has_self_join(@query.body) { return }
-    if is_lossless or not may_merge_terms(@query, all.unfolding.shape(), edit effort) {
-      return @run(edit found, :no_folds, edit effort)
-    }
-  }
+  all = @all_pieces(edit effort) else return :estimate
+  asked = Unfolding { head: @goal.query.head, body: @goal.query.body }.under(
+    @goal.rules,
+    edit effort,
+  ) else panic("a query that's always empty wasn't refused")
+  is_lossless = find_mapping_within(all.unfolding.shape(), asked.implied(), edit effort) is not none
+  if is_lossless and not has_self_join(asked.implied().body) { return none }
 
-  @run(edit found, :estimate, edit effort)
-  @run(edit found, :any_fold, edit effort)
+  is_plainly_lossless = is_lossless
+    and (@goal.rules.is_empty()
+      or find_mapping_within(all.unfolding.shape(), @goal.query, edit effort) is not none)
+  if is_plainly_lossless
+      or not may_merge_terms(@form.shape(), all.unfolding.implied(), edit effort) {
+    :no_folds
+  } else {
+    :estimate
+  }
 }
 
-// A draft with every piece at once, or none if any has equalities.
+// A draft with every piece at once, or none if any has equalities or they clash.
 fn Search.all_pieces(self, edit effort: Effort) -> Draft? {
-  if @pieces.any(piece => not piece.equalities.is_empty()) { return none }
+  if @form.pieces.any(piece => not piece.equalities.is_empty()) { return none }
+  @draft(copy @form.pieces, edit effort)
+}
 
-  names = FreshNames { taken: variables_in(@query.body) }
-  Draft.of(@query, @views, copy @pieces, names, edit effort)
-    else panic("pieces with no equalities clash")
+fn Search.draft(self, take pieces: List<Piece>, edit effort: Effort) -> Draft? {
+  Draft.of(@form.shape(), @goal.views, pieces, copy @form.names, @goal.rules, edit effort)
 }
 
 // Adds to `found` as it goes, so that what's there is kept if the effort runs out.
 fn Search.run(self, edit found: List<Found>, outlook: Outlook, edit effort: Effort) {
-  claim if (old found).all(each => each.plan.reads_only(@views)) {
-    found.all(each => each.plan.reads_only(@views))
+  claim if (old found).all(each => each.plan.reads_only(@goal.views)) {
+    found.all(each => each.plan.reads_only(@goal.views))
   }
 
-  names = FreshNames { taken: variables_in(@query.body) }
+  names = @form.names
+  rules = @goal.rules
   options = @options(outlook, edit effort)
   var covers =
-    Covers.new(@query.body.size, options, edit effort, may_pay_again: outlook != :any_fold)
+    Covers.new(@form.body.size, options, edit effort, may_pay_again: outlook != :any_fold)
   var postponed = List<Cover>()
   while covers.next(edit effort, @ceiling(found)) is some(cover) {
-    draft =
-      Draft.of(@query, @views, @pieces_of(cover, outlook), copy names, edit effort) else continue
+    draft = @draft(@pieces_of(cover, outlook), edit effort) else continue
     if is_outdone(draft.unfolding, cover.bound, found, edit effort) { continue }
 
-    best = found.first_items(@limit else found.size)
-    is_full = best.size == @limit and best.all(each => each.cost <= cover.bound)
+    best = found.first_items(@goal.limit else found.size)
+    is_full = best.size == @goal.limit and best.all(each => each.cost <= cover.bound)
     if is_full
         and not best.any(
           each => outdoes(draft.unfolding, cover.bound, each.unfolding, each.cost, edit effort)
@@ -129,14 +174,15 @@ fn Search.run(self, edit found: List<Found>, outlook: Outlook, edit effort: Effo
       covers.extend(Cover { ..cover, delay }, edit effort)
     } else {
       has_added = match outlook {
-        :no_folds => @add(edit found, draft.pruned(names, edit effort), cover.bound, edit effort)
+        :no_folds =>
+          @add(edit found, draft.pruned(names, rules, edit effort), cover.bound, edit effort)
         :estimate =>
-          @add(edit found, draft.pruned(names, edit effort), draft.least_cost(), edit effort)
+          @add(edit found, draft.pruned(names, rules, edit effort), draft.least_cost(), edit effort)
         :any_fold if cover.delay == after_tidying =>
-          @add_each_joining(edit found, draft, names, edit effort)
+          @add_each_joining(edit found, draft, edit effort)
         :any_fold => {
           covers.offer(Cover { ..cover, delay: after_tidying }, edit effort)
-          @add(edit found, draft.tidied(names, edit effort), cover.bound, edit effort)
+          @add(edit found, draft.tidied(names, rules, edit effort), cover.bound, edit effort)
         }
       }
 
@@ -151,27 +197,26 @@ fn Search.add_each_joining(
   self,
   edit found: List<Found>,
   whole: Draft,
-  names: FreshNames,
   edit effort: Effort,
 ) -> Bool {
-  claim if (old found).all(each => each.plan.reads_only(@views)) {
-    found.all(each => each.plan.reads_only(@views))
+  claim if (old found).all(each => each.plan.reads_only(@goal.views)) {
+    found.all(each => each.plan.reads_only(@goal.views))
   }
 
   // The pieces before `settled` won't be joined to an earlier one, so each way is made just once.
   var pending: List<(List<Piece>, Size)> = [(whole.pieces, 1)], has_added = false
   least = whole.least_cost()
   while pending.pop() is some((pieces, settled)) {
-    draft = Draft.of(@query, @views, pieces, copy names, edit effort)
-      else panic("joining made pieces clash")
+    draft = @draft(copy pieces, edit effort) else continue
     if is_outdone(draft.unfolding, least, found, edit effort) { continue }
-    if @add(edit found, draft.pruned(names, edit effort), least, edit effort) { has_added = true }
+    new = draft.pruned(@form.names, @goal.rules, edit effort)
+    if @add(edit found, new, least, edit effort) { has_added = true }
 
     for later in settled..pieces.size {
       for earlier in 0..later {
         if not pieces[earlier].can_join(pieces[later], whole.unifier) { continue }
 
-        effort.spend(copying(@query.body))
+        effort.spend(copying(@form.body))
         var fewer = copy pieces
         fewer[earlier].join(pieces[later])
         _ = fewer.remove(later)
@@ -186,8 +231,8 @@ fn Search.add_each_joining(
 // Only a plan that costs less than this could still be listed. One that ties with the last of a
 // full list could, since it may replace that one.
 fn Search.ceiling(self, found: [Found]) -> i128? {
-  best = found.first_items(@limit else found.size)
-  if best.size != @limit { return @exact_cost }
+  best = found.first_items(@goal.limit else found.size)
+  if best.size != @goal.limit { return @goal.exact_cost }
   best.last().map(dearest => dearest.cost + 1) else 0
 }
 
@@ -196,9 +241,13 @@ fn Search.ceiling(self, found: [Found]) -> i128? {
 fn Search.pieces_of(self, cover: Cover, outlook: Outlook) -> List<Piece> {
   var pieces = List<Piece>()
   for scan in cover.scans {
-    var piece = copy @pieces[scan[0]]
+    var piece = copy @form.pieces[scan[0]]
     for index in scan[1..] {
-      if outlook is :any_fold { pieces.push(@pieces[index]) } else { piece.join(@pieces[index]) }
+      if outlook is :any_fold {
+        pieces.push(@form.pieces[index])
+      } else {
+        piece.join(@form.pieces[index])
+      }
     }
 
     pieces.push(piece)
@@ -223,7 +272,8 @@ fn outdoes(
   other_cost: i128,
   edit effort: Effort,
 ) -> Bool {
-  cost <= other_cost and find_mapping_within(first.shape(), other.shape(), edit effort) is not none
+  cost <= other_cost
+    and find_mapping_within(first.shape(), other.implied(), edit effort) is not none
 }
 
 fn is_outdone(unfolding: Unfolding, cost: i128, found: [Found], edit effort: Effort) -> Bool {
@@ -242,7 +292,7 @@ fn Search.add(
   least: i128,
   edit effort: Effort,
 ) -> Bool {
-  if new.cost < least or not is_cheaper(new.cost, @exact_cost) { return false }
+  if new.cost < least or not is_cheaper(new.cost, @goal.exact_cost) { return false }
   if is_outdone(new.unfolding, new.cost, found, edit effort) { return false }
 
   found.retain(each => not outdoes(new.unfolding, new.cost, each.unfolding, each.cost, edit effort))
@@ -251,17 +301,17 @@ fn Search.add(
 }
 
 fn Search.options(self, outlook: Outlook, edit effort: Effort) -> List<Option> {
-  var by_view = List.filled(@views.size, List<Size>())
-  for index, piece in @pieces { by_view[piece.view].push(index) }
+  var by_view = List.filled(@goal.views.size, List<Size>())
+  for index, piece in @form.pieces { by_view[piece.view].push(index) }
 
-  effort.spend(@pieces.sum(piece => by_view[piece.view].size * (piece.columns.size + 1)))
-  @pieces.map(piece => {
+  effort.spend(@form.pieces.sum(piece => by_view[piece.view].size * (piece.columns.size + 1)))
+  @form.pieces.map(piece => {
     own = by_view[piece.view]
-    may_fold = outlook is :any_fold or own.any(each => not @pieces[each].equalities.is_empty())
+    may_fold = outlook is :any_fold or own.any(each => not @form.pieces[each].equalities.is_empty())
     Option {
       patterns: piece.patterns,
-      cost: @views[piece.view].cost,
-      sharers: own.filter(other => may_share_a_scan(piece, @pieces[other], outlook)),
+      cost: @goal.views[piece.view].cost,
+      sharers: own.filter(other => may_share_a_scan(piece, @form.pieces[other], outlook)),
       // It takes a fold for one of the view's patterns to answer two of the query's.
       slots: if may_fold { [] } else { piece.slots },
     }

@@ -1,6 +1,6 @@
 // A rewriting that a search has proposed, and how it gets its evidence.
 
-import ./chase { find_containment }
+import ./chase { Chased, chase_within, find_containment }
 import ./effort { Effort, copying }
 import ./mapping { mapped }
 import ./query { FreshNames, Pattern, Query, Term, variables_of }
@@ -23,9 +23,22 @@ internal data Unfolding {
   origins: List<Match> = [],
   // The variable that was made up for each one that a scan hides.
   hidden: Map<Source, Term> = Map(),
+  // What that implies, once it's been chased.
+  chased: Chased? = none,
 }
 
 internal fn Unfolding.shape(self) -> Shape { Shape { head: @head, body: @body } }
+
+// Another query gives all of these rows just if it maps into this.
+internal fn Unfolding.implied(self) -> Shape {
+  if @chased is some(chased) { chased.shape() } else { @shape() }
+}
+
+// Returns none if the rules leave it always empty.
+internal fn Unfolding.under(take self, rules: Rules, edit effort: Effort) -> Unfolding? {
+  if not rules.is_empty() { @chased = try chase_within(@shape(), rules, edit effort) }
+  self
+}
 
 // The patterns of all the scans but the one at this position.
 internal fn Unfolding.body_without(self, position: Size) -> List<Pattern> {
@@ -59,15 +72,52 @@ internal fn Plan.unfold(self, take names: FreshNames = FreshNames {}) -> Unfoldi
 }
 
 // The position of a scan that the others answer the query without, if there is one.
-internal fn Plan.needless_scan(self, query: Shape, edit effort: Effort) -> Size? {
+internal fn Plan.needless_scan(
+  self,
+  query: Shape,
+  edit effort: Effort,
+  rules: Rules = Rules {},
+) -> Size? {
   unfolding = @unfold()
   for position in reverse 0..@scans.size {
     effort.spend(copying(unfolding.body))
-    rest = Shape { head: @head, body: unfolding.body_without(position) }
-    if find_mapping_within(query, rest, edit effort) is not none { return position }
+    rest = Unfolding { head: @head, body: unfolding.body_without(position) }.under(
+      rules,
+      edit effort,
+    ) else panic("part of a plan is always empty")
+    if find_mapping_within(query, rest.implied(), edit effort) is not none { return position }
   }
 
   none
+}
+
+// Makes the terms that the keys make equal one, and drops the scans that the rules make needless.
+// The plan mustn't be always empty.
+internal fn Plan.simplified(
+  take self,
+  rules: Rules,
+  names: FreshNames,
+  edit effort: Effort,
+) -> Plan {
+  claim if succeeds {
+    result.scans.all(kept => (old self).scans.any(scan => scan.view == kept.view))
+  }
+
+  if rules.is_empty() { return self }
+
+  chased = chase_within(@unfold(copy names).shape(), rules, edit effort)
+    else panic("a plan is always empty")
+  var plan = Plan {
+    head: chased.head,
+    scans: @scans.map(scan => Scan { ..scan, terms: chased.unifier.resolve_all(scan.terms) }),
+  }
+
+  whole = plan.unfold()
+  while plan.needless_scan(whole.shape(), edit effort, rules) is some(position) {
+    _ = plan.scans.remove(position)
+  }
+
+  plan
 }
 
 // Names the made-up variables in order, without the gaps that a search left.
