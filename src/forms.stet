@@ -1,13 +1,20 @@
 // The forms of a query that the search for partial rewritings looks for covers of.
+//
+// If nothing is declared there's just the query as it was asked. Otherwise there's also the minimal
+// query, first whole and then split along each choice of routes. Those are matched with the chased
+// views, so a view also answers for the rows that it only refers to.
 
+import bitset { BitSet }
 import ./chase { chased_view }
-import ./effort { Effort }
+import ./effort { Effort, allocation, copying }
 import ./minimize { minimal_under }
 import ./pieces { Piece, find_pieces }
 import ./query { FreshNames, Pattern, Term }
 import ./rewriting { View }
+import ./routes { Routes, hidden_sources }
 import ./rules { Rules }
-import ./search { Shape }
+import ./search { Shape, find_mapping_within }
+import ./unifier { Unifier }
 
 // Any cover of the body by these pieces gives only right rows, on data that obeys the rules.
 internal data Form { head: List<Term>, body: List<Pattern>, pieces: List<Piece>, names: FreshNames }
@@ -21,38 +28,76 @@ internal type Forms {
   rules: read Rules,
   // The last of these comes next.
   pending: List<Recipe>,
+  // These are filled in with the minimal form, which comes first.
+  head: List<Term> = [],
+  chased_views: List<Frozen<View>> = [],
+  // The bodies that have been matched with the chased views.
+  matched: List<List<Pattern>> = [],
   made: List<Form> = [],
 }
 
-// The form that's asked, with the views as they're written, is the only one if nothing is declared.
-// The minimal one is matched with the chased views, so a view also answers what it only refers to.
-type Recipe = as_asked | minimal
+type Recipe = as_asked | minimal | split(Routes)
 
 internal fn Forms.new(asked: Shape, views: [Frozen<View>], rules: Rules) -> Forms {
-  Forms {
-    asked,
-    views,
-    rules,
-    pending: if rules.is_empty() { [:as_asked] } else { [:as_asked, :minimal] },
-  }
+  Forms { asked, views, rules, pending: [if rules.is_empty() { :as_asked } else { :minimal }] }
 }
 
 internal fn Forms.next(edit self, edit effort: Effort) -> Form? {
   loop {
     form = match try @pending.pop() {
       :as_asked => Form.whole(@asked, @views, edit effort)
-      :minimal => {
-        (head, body) = minimal_under(@asked, @rules)
-        rules = @rules.toward(body)
-        chased = @views.map(view => chased_view(view, rules, edit effort))
-        Form.whole(Shape { head, body }, chased, edit effort)
-      }
+      :minimal => @minimal(edit effort)
+      :split(routes) => @split(routes, edit effort) else continue
     }
 
     if @made.has(form) { continue }
     @made.push(form)
     return form
   }
+}
+
+fn Forms.minimal(edit self, edit effort: Effort) -> Form {
+  (head, body) = minimal_under(@asked, @rules)
+  rules = @rules.toward(body)
+  @chased_views = @views.map(view => chased_view(view, rules, edit effort))
+  @pending.extend([:split(Routes { rows: body }), :as_asked])
+  @matched.push(body)
+  @head = head
+  Form.whole(Shape { head, body }, @chased_views, edit effort)
+}
+
+// Returns none if there are choices left to make, or if an earlier form has all of this one's
+// covers.
+fn Forms.split(edit self, routes: Routes, edit effort: Effort) -> Form? {
+  effort.spend(copying(routes.rows) * (routes.rows.size + 4))
+  branches = routes.branches(@rules)
+  for branch in reverse branches { @pending.push(:split(branch)) }
+  if not branches.is_empty() { return none }
+
+  split = routes.split(@head, @rules)
+  effort.spend(4 * copying(split.body))
+  shape = Shape { head: @head, body: split.body }
+  if @matched.any(
+    body => find_mapping_within(Shape { ..shape, body }, shape, edit effort) is not none
+  ) {
+    return none
+  }
+
+  @matched.push(split.body)
+  pieces = find_pieces(shape, @chased_views, edit effort).filter_map(piece => {
+    view = @chased_views[piece.view].definition
+    effort.spend(2 * copying(view.body))
+    restored(piece, split.originals, hidden_sources(view, @rules).keys())
+  })
+
+  form = Form {
+    head: @head,
+    body: split.body.map(pattern => split.originals.resolve_pattern(pattern)),
+    pieces: Set.of(pieces).into_list(),
+    names: FreshNames.avoiding(routes.rows),
+  }
+
+  form.without_implied_patterns(edit effort)
 }
 
 fn Form.whole(query: Shape, views: [Frozen<View>], edit effort: Effort) -> Form {
@@ -62,4 +107,52 @@ fn Form.whole(query: Shape, views: [Frozen<View>], edit effort: Effort) -> Form 
     pieces: find_pieces(query, views, edit effort),
     names: FreshNames.avoiding(query.body),
   }
+}
+
+// Puts a piece of a split query back in the query's own terms, unless two constants then clash.
+// Pieces can share the hidden terms that the view's keys fix, and any number can share a slot.
+fn restored(piece: Piece, originals: Unifier, fixed: [Term]) -> Piece? {
+  var unifier = Unifier {}
+  for (first, second) in piece.equalities {
+    if not unifier.unify(originals.resolve(first), originals.resolve(second)) { return none }
+  }
+
+  Piece {
+    ..piece,
+    columns: piece.columns.map(column => column.map(term => originals.resolve(term))),
+    equalities: unifier.equalities(),
+    hidden: piece.hidden.filter(name => not fixed.has(:variable(name))),
+    slots: [],
+  }
+}
+
+// Leaves out each pattern that's answered, alone, by every scan that answers some other pattern.
+// Otherwise each way to share out a row's columns among the same scans would be a cover of its own.
+fn Form.without_implied_patterns(take self, edit effort: Effort) -> Form {
+  var scans = Set<Piece>()
+  var answering = List.filled(@body.size, BitSet.new()), is_alone = List.filled(@body.size, true)
+  for piece in @pieces {
+    effort.spend((piece.columns.size + 8) * 2 * allocation)
+    scan = Piece { ..piece, patterns: [], hidden: [], slots: [] }
+    scans.add(scan)
+    for pattern in piece.patterns {
+      answering[pattern].add(scans.position(scan) else panic("a scan was lost"))
+      if piece.patterns.size > 1 { is_alone[pattern] = false }
+    }
+  }
+
+  effort.spend(@body.size * @body.size * (scans.size / 64 + 1))
+  var kept = List.filled_by(@body.size, i => Size(i))
+  for pattern in reverse 0..@body.size {
+    if is_alone[pattern]
+        and kept.any(other => other != pattern and answering[pattern].has_all(answering[other])) {
+      kept.retain(other => other != pattern)
+    }
+  }
+
+  pieces = @pieces.filter(piece => kept.has(piece.patterns[0])).map(piece => {
+    Piece { ..piece, patterns: piece.patterns.filter_map(pattern => kept.find(pattern)) }
+  })
+
+  Form { ..self, body: kept.map(pattern => @body[pattern]), pieces }
 }

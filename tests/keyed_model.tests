@@ -121,6 +121,11 @@ pub fn vouches_for(row: Row, query: Query, saved: [Fact], views: [View], schema:
   model.answers(query, own.facts).has(own.row)
 }
 
+// The query's answers that have no hidden value.
+pub fn vouched_rows(query: Query, facts: [Fact]) -> Set<Row> {
+  model.answers(query, facts).filter(row => not row.any(value => starts_with(value, "#")))
+}
+
 // The last of these is never declared.
 const relations: List<(Text, Size)> = [("a", 3), ("b", 3), ("c", 3), ("d", 2), ("e", 2)]
 
@@ -235,6 +240,32 @@ pub fn random_problem(edit rng: Rng) -> (Schema, Query, List<View>) {
   query = random_query(edit rng, schema, width, 3)
   views = random_views(edit rng, schema, query)
   (schema, query, views)
+}
+
+// A row from each of some views, which agree on one key of the relation and on nothing else. It's
+// none if the relation has no key.
+pub fn random_parts(edit rng: Rng, relation: Str, views: [View], schema: Schema) -> List<Fact>? {
+  keys = schema.declarations.filter_map(
+    each => if each is :key(name, columns) and name == relation { columns } else { none }
+  )
+  key = try rng.choice(keys)
+  var saved = List<Fact>()
+  for number, view in rng.sample(views, min(views.size, 3)) {
+    own = view.definition
+    pattern = rng.choice(own.body.filter(each => each.relation == relation)) else continue
+    shown = key.map(column => pattern.terms[column])
+    if not shown.all(term => term is :variable(_) and own.head.has(term)) { continue }
+
+    values = own.head.map(term => match term {
+      :variable(name) =>
+        Value.text(if shown.find(term) is some(i) { "?key {i}" } else { "?{number} {name}" })
+      :constant(value) => value
+    })
+
+    saved.push(Fact { relation: own.name, values })
+  }
+
+  saved
 }
 
 // Data that obeys these keys and references, and needn't obey the schema's others.

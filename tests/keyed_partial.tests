@@ -1,6 +1,8 @@
 import random
 import rewriter { Answer, Query, Rewriting, Schema, View }
-import ./helpers { line_order, order_customer, patterns_of, shop, summary, views_of }
+import ./helpers {
+  customer_key, line_order, order_customer, patterns_of, shop, stores, summary, views_of,
+}
 import ./keyed_model { Witness }
 import ./model
 
@@ -54,6 +56,92 @@ test "a rewriting that a key leaves always empty isn't listed" {
   query = "q(c) :- red(c), big(c)"
   expect rewritings(query, views, Schema.new([])).size == 2
   expect rewritings(query, views) == ["partial 6: q(c) :- north(c), paid(c)"]
+}
+
+const names: (Str, Size) = ("names(c, n) :- customers(c, n, _)", 10)
+
+test "two views that show a key answer for the whole row" {
+  query = "q(n, city) :- customers(c, n, city)"
+  views = [names, ("cities(c, city) :- customers(c, _, city)", 20)]
+  found = answer(query, views).rewritings
+  expect found.map(summary) == ["exact 30: q(n, city) :- names(c, n), cities(c, city)"]
+  expect found[0].rests_on() == [customer_key]
+  expect not found[0].is_proved_for(Query.parse(query))
+  expect not found[0].is_proved_under(Schema.new([]), Query.parse(query))
+  expect rewritings(query, views, Schema.new([])).is_empty()
+}
+
+test "views aren't put together by a column that isn't a key" {
+  query = "q(c, city) :- customers(c, n, city)"
+  views = [names, ("homes(n, city) :- customers(_, n, city)", 3)]
+  expect rewritings(query, views).is_empty()
+  expect rewritings(query, views, shop(adding: [:key("customers", [1])]))
+    == ["exact 13: q(c, city) :- names(c, n), homes(n, city)"]
+}
+
+test "a key says nothing of a column that no view shows" {
+  views = [
+    ("days(o, day) :- orders(o, _, day)", 5),
+    ("ships(o, city) :- orders(o, c, _), customers(c, _, city)", 7),
+    names,
+  ]
+
+  expect rewritings("q(day, city) :- orders(o, c, day), customers(c, _, city)", views)
+    == ["exact 12: q(day, city) :- days(o, day), ships(o, city)"]
+  expect rewritings("q(day, n) :- orders(o, c, day), customers(c, n, _)", views).is_empty()
+}
+
+test "a key of two columns needs both" {
+  views: List<(Str, Size)> = [
+    ("counts(s, i, n) :- stock(s, i, n, _)", 4),
+    ("prices(s, i, p) :- stock(s, i, _, p)", 6),
+    ("offers(i, p) :- stock(_, i, _, p)", 1),
+  ]
+
+  expect rewritings("q(n, p) :- stock(s, i, n, p)", views, stores())
+    == ["exact 10: q(n, p) :- counts(s, i, n), prices(s, i, p)"]
+}
+
+test "a view that fixes a column gives that part of the row" {
+  found = answer("q(n, city) :- customers(c, n, city)", [
+    names,
+    ("oslo(c) :- customers(c, _, 'Oslo')", 1),
+    ("bergen(c) :- customers(c, _, 'Bergen')", 2),
+  ])
+
+  expect found.rewritings.map(summary) == [
+    "partial 11: q(n, 'Oslo') :- names(c, n), oslo(c)",
+    "partial 12: q(n, 'Bergen') :- names(c, n), bergen(c)",
+  ]
+  expect found.cheapest_exact is none
+}
+
+test "part of a row can come by a second key, or by a key further up" {
+  oslo = ("oslo(n) :- customers(_, n, 'Oslo')", 1)
+  expect rewritings("q(c, city) :- customers(c, _, city)", [names, oslo], shop(adding: [
+    :key("customers", [1]),
+  ])) == ["partial 11: q(c, 'Oslo') :- names(c, _1), oslo(_1)"]
+
+  views: List<(Str, Size)> = [
+    ("who(o, n) :- orders(o, c, _), customers(c, n, _)", 1),
+    ("rush(o, city) :- orders(o, c, _), customers(c, _, city), rush(o)", 2),
+  ]
+  expect rewritings("q(o, n, city) :- orders(o, c, _), customers(c, n, city)", views)
+    == ["partial 3: q(o, n, city) :- who(o, n), rush(o, city)"]
+}
+
+test "a plan that replaces several leaves room for those that an earlier form stopped short of" {
+  views = views_of([
+    ("red(c, n, t) :- customers(c, n, t), vip(c), red(c)", 2),
+    ("big(c, n, t) :- customers(c, n, t), vip(c), big(c)", 2),
+    ("old(c, n, t) :- customers(c, n, t), old(c)", 3),
+    ("names(c, n) :- customers(c, n, _), vip(c)", 1),
+    ("cities(c, t) :- customers(c, _, t), vip(c)", 1),
+  ])
+
+  query = Query.parse("q(n, t) :- customers(c, n, t)")
+  expect rewriter.rewrite_under(shop(), query, views, limit: 2).rewritings.map(summary)
+    == ["partial 2: q(n, t) :- names(c, n), cities(c, t)", "partial 3: q(n, t) :- old(c, n, t)"]
 }
 
 // The least data on which the rewriting gives a row, or none if it's always empty.
@@ -147,6 +235,29 @@ test "unless the search is cut short, a limit gives the cheapest of the whole li
       few = rewriter.rewrite_under(schema, query, views, limit, effort: rng.below(3))
       expect few.is_cut_short or costs(few.rewritings) == costs(whole.rewritings).first_items(limit)
       expect few.cheapest_exact?.cost() == whole.cheapest_exact?.cost()
+    }
+  }
+}
+
+test "a row that views with the same key vouch for is given, for no more than they cost" (
+  seed: Int,
+) {
+  var rng = random.new(seed)
+  for _ in 0..10 {
+    (schema, query, views) = keyed_model.random_problem(edit rng)
+    if query.body.size > 1 { continue }
+
+    found = rewriter.rewrite_under(schema, query, views, effort: none).rewritings
+    for _ in 0..10 {
+      saved =
+        keyed_model.random_parts(edit rng, query.body[0].relation, views, schema) else continue
+      data = keyed_model.implied_data([], saved, views, schema) else continue
+      for row in keyed_model.vouched_rows(query, data.facts) {
+        cost = model.total_cost(views, saved)
+        expect found.any(
+          each => each.cost() <= cost and gives_row(each, Witness { ..data, row }, views)
+        )
+      }
     }
   }
 }

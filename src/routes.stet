@@ -1,0 +1,233 @@
+// Splits a query's rows along their keys, so that different views can answer different columns.
+//
+// With a key on c, `customers(c, n, city)` says the same as `customers(c, n, _), customers(c, _,
+// city)`. Each column that matters gets a pattern of its own. If the key is itself a column of
+// another keyed row, the column also gets its own copy of the *route* that leads to it, so a view
+// may hide the key if it shows one that's further up.
+
+import graph
+import ./query { FreshNames, Pattern, Query, Term }
+import ./rules { Rules }
+import ./unifier { Unifier }
+
+internal data Cell { row: Size, column: Size }
+
+// Some or all of the choices that fix one route to each term.
+internal data Routes {
+  rows: List<Pattern>,
+  // The columns of the key by which each row is reached. With no key, that's all of its columns.
+  entries: List<List<Size>> = [],
+  // The cell that gives each term, or none if routes start from it.
+  sources: Map<Term, Cell?> = Map(),
+}
+
+// Each way to make the next choice. There are none once all are made.
+internal fn Routes.branches(self, rules: Rules) -> List<Routes> {
+  if @entries.size < @rows.size {
+    return @entry_choices(@entries.size, rules)
+      .map(key => Routes { ..self, entries: @entries + [key] })
+  }
+
+  var routes = copy self
+  for term in @rows.flat_map(row => row.terms) {
+    if routes.sources.has(term) { continue }
+
+    cells = routes.source_choices(term)
+    if cells.size > 1 { return cells.map(cell => routes.with_source(term, cell)) }
+    routes.sources[term] = cells.first()
+  }
+
+  if routes.sources.size == @sources.size { [] } else { [routes] }
+}
+
+fn Routes.with_source(take self, term: Term, cell: Cell) -> Routes {
+  @sources[term] = cell
+  self
+}
+
+// A route goes on through the row's other keys. So among keys of one column it only matters to
+// start from one that another row gives.
+fn Routes.entry_choices(self, index: Size, rules: Rules) -> List<List<Size>> {
+  row = @rows[index]
+  keys = rules.keys_of(row.relation).map(key => key.columns)
+  first = keys.first() else return [List.filled_by(row.terms.size, i => Size(i))]
+  if keys.any(key => key.size > 1) { return keys }
+  [keys.first_where(key => is_given(row.terms[key[0]], @rows, index, rules)) else first]
+}
+
+// Whether a key of some row other than this one fixes the term.
+internal fn is_given(term: Term, rows: [Pattern], except: Size, rules: Rules) -> Bool {
+  any index, row in rows {
+    index != except
+      and row.terms.has(term)
+      and rules.keys_of(row.relation)
+        .any(key => key.columns.all(column => row.terms[column] != term))
+  }
+}
+
+fn Routes.source_choices(self, term: Term) -> List<Cell> {
+  // A constant needs a route only if it's the way to another row.
+  is_entry = any row in 0..@rows.size { @entry_terms(row).has(term) }
+  if term is :constant(_) and not is_entry { return [] }
+
+  var cells = List<Cell>()
+  for row, pattern in @rows {
+    for column, each in pattern.terms {
+      if each == term and not @leads_to(term, row) { cells.push(Cell { row, column }) }
+    }
+  }
+
+  cells
+}
+
+fn Routes.entry_terms(self, row: Size) -> List<Term> {
+  @entries[row].map(column => @rows[row].terms[column])
+}
+
+// Whether the route to this row goes through the term.
+fn Routes.leads_to(self, term: Term, row: Size) -> Bool {
+  above =
+    graph.reachable([row], each => @entry_terms(each).filter_map(key => (try @source_of(key)).row))
+  above.any(each => @entry_terms(each).has(term))
+}
+
+fn Routes.source_of(self, term: Term) -> Cell? { try @sources.get(term) }
+
+// Patterns that say the same as the rows, on data that obeys the keys.
+internal data Split {
+  body: List<Pattern> = [],
+  // Leads from each variable that was made up to the term that it has to equal.
+  originals: Unifier = Unifier {},
+  names: FreshNames,
+}
+
+// All of the choices have to be made.
+internal fn Routes.split(self, head: [Term], rules: Rules) -> Split {
+  terms = head + @rows.flat_map(row => row.terms)
+  var split = Split { names: FreshNames.avoiding(@rows) }
+  for row, pattern in @rows {
+    var matters = false
+    for column, term in pattern.terms {
+      if @entries[row].has(column) { continue }
+      if term is :variable(_) and terms.count(each => each == term) == 1 { continue }
+
+      matters = true
+      cell = Cell { row, column }
+      is_source = @source_of(term) == cell
+      var copies = Map<Term, Term>()
+      if term is :constant(_) or (is_source and head.has(term)) {
+        split.add_cell(cell, term, self, rules, edit copies)
+      } else if not is_source {
+        value = split.reach(term, self, rules, edit copies)
+        split.add_cell(cell, value, self, rules, edit copies)
+      }
+    }
+
+    if not matters {
+      var copies = Map<Term, Term>()
+      entry = split.enter(row, self, rules, edit copies)
+      split.add_pattern(pattern, entry)
+    }
+  }
+
+  split
+}
+
+// Returns this route's copy of a term, and adds the patterns that lead to it if they're not there.
+fn Split.reach(
+  edit self,
+  term: Term,
+  routes: Routes,
+  rules: Rules,
+  edit copies: Map<Term, Term>,
+) -> Term {
+  cell = routes.source_of(term) else return term
+  if copies.get(term) is some(known) { return known }
+
+  value = @copy_of(term)
+  copies[term] = value
+
+  // allow(may-not-terminate): No route goes through the term that it leads to.
+  @add_cell(cell, value, routes, rules, edit copies)
+  value
+}
+
+// The terms of the key by which the row is reached, by their columns.
+fn Split.enter(
+  edit self,
+  row: Size,
+  routes: Routes,
+  rules: Rules,
+  edit copies: Map<Term, Term>,
+) -> Map<Size, Term> {
+  var entry = Map<Size, Term>()
+  for column in routes.entries[row] {
+    entry[column] = @reach(routes.rows[row].terms[column], routes, rules, edit copies)
+  }
+
+  entry
+}
+
+// Goes through each of the row's other keys on the way, since views may show any of them.
+fn Split.add_cell(
+  edit self,
+  cell: Cell,
+  value: Term,
+  routes: Routes,
+  rules: Rules,
+  edit copies: Map<Term, Term>,
+) {
+  row = routes.rows[cell.row]
+  var known = @enter(cell.row, routes, rules, edit copies)
+  for key in rules.keys_of(row.relation) {
+    if key.columns == routes.entries[cell.row] or key.columns.has(cell.column) { continue }
+
+    for column in key.columns {
+      if not known.has(column) { known[column] = @copy_of(row.terms[column]) }
+    }
+
+    @add_pattern(row, known)
+    known.retain((column, _) => key.columns.has(column))
+  }
+
+  known[cell.column] = value
+  @add_pattern(row, known)
+}
+
+fn Split.add_pattern(edit self, row: Pattern, known: Map<Size, Term>) {
+  var terms = List<Term>()
+  for column, term in row.terms { terms.push(known.get(column) else @copy_of(term)) }
+  @body.push(Pattern { relation: row.relation, terms })
+}
+
+fn Split.copy_of(edit self, term: Term) -> Term {
+  made_up = @names.next()
+  if made_up is :variable(name) { @originals.replacements[name] = term }
+  made_up
+}
+
+// The cell that gives each term that a view hides, but that follows from the keys that it shows,
+// and the columns of the key that fixes it.
+internal fn hidden_sources(view: Query, rules: Rules) -> Map<Term, (Cell, List<Size>)> {
+  var sources = Map<Term, (Cell, List<Size>)>()
+  loop {
+    count = sources.size
+    for row, pattern in view.body {
+      key = rules.keys_of(pattern.relation).first_where(key => {
+        key.columns.all(
+          column => is_shown(pattern.terms[column], view) or sources.has(pattern.terms[column])
+        )
+      }) else continue
+
+      for column, term in pattern.terms {
+        if not is_shown(term, view) and not sources.has(term) {
+          sources[term] = (Cell { row, column }, key.columns)
+        }
+      }
+    }
+
+    if sources.size == count { return sources }
+  }
+}
+
+fn is_shown(term: Term, view: Query) -> Bool { term is :constant(_) or view.head.has(term) }
