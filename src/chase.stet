@@ -7,7 +7,7 @@
 import ./containment { Containment, Step }
 import ./effort { Effort, allocation, copying, without_limit }
 import ./mapping { Mapping, mapped }
-import ./query { FreshNames, Pattern, Query, Term, variables_in, variables_of }
+import ./query { FreshNames, Pattern, Query, Term, is_made_up, variables_in, variables_of }
 import ./rewriting { View }
 import ./rules { KeyRule, Link, Rules }
 import ./search { Shape, find_mapping, shape_of }
@@ -146,8 +146,8 @@ fn Chased.merge(edit self, first: Size, second: Size, key: KeyRule, edit effort:
 
 // Of two terms that are equal, the one with the lower rank is kept.
 fn Chased.rank(self, term: Term) -> Int {
-  :variable(name) = term else return 0
-  if @head.has(term) { 1 } else if not name.starts_with("_") { 2 } else { 3 }
+  if term is :constant(_) { return 0 }
+  if @head.has(term) { 1 } else if not is_made_up(term) { 2 } else { 3 }
 }
 
 // Adds the row that this one refers to and returns its position, unless it's already there.

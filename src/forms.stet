@@ -1,17 +1,18 @@
 // The forms of a query that the search for partial rewritings looks for covers of.
 //
 // If nothing is declared there's just the query as it was asked. Otherwise there's also the minimal
-// query, first whole and then split along each choice of routes. Those are matched with the chased
-// views, so a view also answers for the rows that it only refers to.
+// query, first whole, then split along each choice of routes, and then with each detour. Those are
+// matched with the chased views, so a view also answers for the rows that it only refers to.
 
 import bitset { BitSet }
 import ./chase { chased_view }
+import ./detours { detours, hidden_sources }
 import ./effort { Effort, allocation, copying }
 import ./minimize { minimal_under }
 import ./pieces { Piece, find_pieces }
-import ./query { FreshNames, Pattern, Term }
+import ./query { FreshNames, Pattern, Term, is_made_up }
 import ./rewriting { View }
-import ./routes { Routes, hidden_sources }
+import ./routes { Routes }
 import ./rules { Rules }
 import ./search { Shape, find_mapping_within }
 import ./unifier { Unifier }
@@ -36,7 +37,7 @@ internal type Forms {
   made: List<Form> = [],
 }
 
-type Recipe = as_asked | minimal | split(Routes)
+type Recipe = as_asked | minimal | split(Routes) | detours(List<Pattern>)
 
 internal fn Forms.new(asked: Shape, views: [Frozen<View>], rules: Rules) -> Forms {
   Forms { asked, views, rules, pending: [if rules.is_empty() { :as_asked } else { :minimal }] }
@@ -48,6 +49,13 @@ internal fn Forms.next(edit self, edit effort: Effort) -> Form? {
       :as_asked => Form.whole(@asked, @views, edit effort)
       :minimal => @minimal(edit effort)
       :split(routes) => @split(routes, edit effort) else continue
+      :detours(rows) => {
+        for routes in reverse detours(rows, @chased_views, @rules, edit effort) {
+          @pending.push(:split(routes))
+        }
+
+        continue
+      }
     }
 
     if @made.has(form) { continue }
@@ -60,7 +68,7 @@ fn Forms.minimal(edit self, edit effort: Effort) -> Form {
   (head, body) = minimal_under(@asked, @rules)
   rules = @rules.toward(body)
   @chased_views = @views.map(view => chased_view(view, rules, edit effort))
-  @pending.extend([:split(Routes { rows: body }), :as_asked])
+  @pending.extend([:detours(body), :split(Routes { rows: body }), :as_asked])
   @matched.push(body)
   @head = head
   Form.whole(Shape { head, body }, @chased_views, edit effort)
@@ -69,8 +77,7 @@ fn Forms.minimal(edit self, edit effort: Effort) -> Form {
 // Returns none if there are choices left to make, or if an earlier form has all of this one's
 // covers.
 fn Forms.split(edit self, routes: Routes, edit effort: Effort) -> Form? {
-  effort.spend(copying(routes.rows) * (routes.rows.size + 4))
-  branches = routes.branches(@rules)
+  branches = routes.branches(@rules, edit effort)
   for branch in reverse branches { @pending.push(:split(branch)) }
   if not branches.is_empty() { return none }
 
@@ -114,7 +121,9 @@ fn Form.whole(query: Shape, views: [Frozen<View>], edit effort: Effort) -> Form 
 fn restored(piece: Piece, originals: Unifier, fixed: [Term]) -> Piece? {
   var unifier = Unifier {}
   for (first, second) in piece.equalities {
-    if not unifier.unify(originals.resolve(first), originals.resolve(second)) { return none }
+    // The first is kept, and a name that the caller chose is better than one from a detour.
+    terms = originals.resolve_all([first, second]).sorted_by(term => is_made_up(term))
+    if not unifier.unify(terms[0], terms[1]) { return none }
   }
 
   Piece {
@@ -133,7 +142,7 @@ fn Form.without_implied_patterns(take self, edit effort: Effort) -> Form {
   var answering = List.filled(@body.size, BitSet.new()), is_alone = List.filled(@body.size, true)
   for piece in @pieces {
     effort.spend((piece.columns.size + 8) * 2 * allocation)
-    scan = Piece { ..piece, patterns: [], hidden: [], slots: [] }
+    scan = Piece { ..copy piece, patterns: [], hidden: [] }
     scans.add(scan)
     for pattern in piece.patterns {
       answering[pattern].add(scans.position(scan) else panic("a scan was lost"))

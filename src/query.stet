@@ -138,6 +138,9 @@ internal fn FreshNames.next(edit self) -> Term {
   :variable("_{@count}")
 }
 
+// A caller may use such a name too, so this is only for choosing between names.
+internal fn is_made_up(term: Term) -> Bool { term is :variable(name) and name.starts_with("_") }
+
 // Puts a new variable in each gap.
 internal fn FreshNames.fill(edit self, terms: [Term?]) -> List<Term> {
   terms.map(term => term else @next())

@@ -6,7 +6,8 @@
 // may hide the key if it shows one that's further up.
 
 import graph
-import ./query { FreshNames, Pattern, Query, Term }
+import ./effort { Effort, copying }
+import ./query { FreshNames, Pattern, Term }
 import ./rules { Rules }
 import ./unifier { Unifier }
 
@@ -22,7 +23,8 @@ internal data Routes {
 }
 
 // Each way to make the next choice. There are none once all are made.
-internal fn Routes.branches(self, rules: Rules) -> List<Routes> {
+internal fn Routes.branches(self, rules: Rules, edit effort: Effort) -> List<Routes> {
+  effort.spend(4 * copying(@rows))
   if @entries.size < @rows.size {
     return @entry_choices(@entries.size, rules)
       .map(key => Routes { ..self, entries: @entries + [key] })
@@ -32,15 +34,15 @@ internal fn Routes.branches(self, rules: Rules) -> List<Routes> {
   for term in @rows.flat_map(row => row.terms) {
     if routes.sources.has(term) { continue }
 
-    cells = routes.source_choices(term)
-    if cells.size > 1 { return cells.map(cell => routes.with_source(term, cell)) }
-    routes.sources[term] = cells.first()
+    cells = routes.source_choices(term, edit effort)
+    [cell] = cells else return cells.map(each => routes.with_source(term, each))
+    routes.sources[term] = cell
   }
 
   if routes.sources.size == @sources.size { [] } else { [routes] }
 }
 
-fn Routes.with_source(take self, term: Term, cell: Cell) -> Routes {
+fn Routes.with_source(take self, term: Term, cell: Cell?) -> Routes {
   @sources[term] = cell
   self
 }
@@ -65,15 +67,32 @@ internal fn is_given(term: Term, rows: [Pattern], except: Size, rules: Rules) ->
   }
 }
 
-fn Routes.source_choices(self, term: Term) -> List<Cell> {
+// No route may go through the term that it leads to. So where rows lead to each other in a circle,
+// each of its terms is also tried as the start.
+fn Routes.source_choices(self, term: Term, edit effort: Effort) -> List<Cell?> {
+  effort.spend(copying(@rows))
+
   // A constant needs a route only if it's the way to another row.
   is_entry = any row in 0..@rows.size { @entry_terms(row).has(term) }
-  if term is :constant(_) and not is_entry { return [] }
+  if term is :constant(_) and not is_entry { return [none] }
 
+  cells =
+    @cells_of(term).filter(cell => not @leads_to(term, cell.row, is_settled: true, edit effort))
+  var choices: List<Cell?> = cells.map(cell => some(cell))
+  if cells.is_empty()
+      or cells.any(cell => @leads_to(term, cell.row, is_settled: false, edit effort)) {
+    choices.push(none)
+  }
+
+  choices
+}
+
+// Where the term is, outside the rows' entries.
+fn Routes.cells_of(self, term: Term) -> List<Cell> {
   var cells = List<Cell>()
   for row, pattern in @rows {
     for column, each in pattern.terms {
-      if each == term and not @leads_to(term, row) { cells.push(Cell { row, column }) }
+      if each == term and not @entries[row].has(column) { cells.push(Cell { row, column }) }
     }
   }
 
@@ -84,10 +103,14 @@ fn Routes.entry_terms(self, row: Size) -> List<Term> {
   @entries[row].map(column => @rows[row].terms[column])
 }
 
-// Whether the route to this row goes through the term.
-fn Routes.leads_to(self, term: Term, row: Size) -> Bool {
-  above =
-    graph.reachable([row], each => @entry_terms(each).filter_map(key => (try @source_of(key)).row))
+// Whether the route to this row goes through the term, either by the choices that are settled or by
+// any at all.
+fn Routes.leads_to(self, term: Term, row: Size, is_settled: Bool, edit effort: Effort) -> Bool {
+  above = graph.reachable([row], each => @entry_terms(each).flat_map(key => {
+    @cells_of(key).filter(cell => not is_settled or @source_of(key) == cell).map(cell => cell.row)
+  }))
+
+  effort.spend(above.size * copying(@rows) / 2)
   above.any(each => @entry_terms(each).has(term))
 }
 
@@ -113,13 +136,12 @@ internal fn Routes.split(self, head: [Term], rules: Rules) -> Split {
 
       matters = true
       cell = Cell { row, column }
-      is_source = @source_of(term) == cell
       var copies = Map<Term, Term>()
-      if term is :constant(_) or (is_source and head.has(term)) {
-        split.add_cell(cell, term, self, rules, edit copies)
-      } else if not is_source {
+      if @source_of(term) != cell {
         value = split.reach(term, self, rules, edit copies)
         split.add_cell(cell, value, self, rules, edit copies)
+      } else if term is :constant(_) or head.has(term) {
+        split.add_cell(cell, term, self, rules, edit copies)
       }
     }
 
@@ -205,29 +227,3 @@ fn Split.copy_of(edit self, term: Term) -> Term {
   if made_up is :variable(name) { @originals.replacements[name] = term }
   made_up
 }
-
-// The cell that gives each term that a view hides, but that follows from the keys that it shows,
-// and the columns of the key that fixes it.
-internal fn hidden_sources(view: Query, rules: Rules) -> Map<Term, (Cell, List<Size>)> {
-  var sources = Map<Term, (Cell, List<Size>)>()
-  loop {
-    count = sources.size
-    for row, pattern in view.body {
-      key = rules.keys_of(pattern.relation).first_where(key => {
-        key.columns.all(
-          column => is_shown(pattern.terms[column], view) or sources.has(pattern.terms[column])
-        )
-      }) else continue
-
-      for column, term in pattern.terms {
-        if not is_shown(term, view) and not sources.has(term) {
-          sources[term] = (Cell { row, column }, key.columns)
-        }
-      }
-    }
-
-    if sources.size == count { return sources }
-  }
-}
-
-fn is_shown(term: Term, view: Query) -> Bool { term is :constant(_) or view.head.has(term) }

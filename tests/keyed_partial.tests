@@ -130,6 +130,42 @@ test "part of a row can come by a second key, or by a key further up" {
     == ["partial 3: q(o, n, city) :- who(o, n), rush(o, city)"]
 }
 
+test "views may be joined on the key of a row that the query doesn't have" {
+  views: List<(Str, Size)> = [
+    ("who(l, n) :- lines(l, o, _), orders(o, c, _), customers(c, n, _)", 1),
+    ("ships(l, city) :- lines(l, o, _), orders(o, c, _), customers(c, _, city)", 2),
+  ]
+  expect rewritings("q(n, city) :- customers(_, n, city)", views)
+    == ["partial 3: q(n, city) :- who(_3, n), ships(_3, city)"]
+
+  sold: List<(Str, Size)> = [
+    ("counts(id, n) :- sales(id, i, s), stock(s, i, n, _)", 1),
+    ("prices(id, p) :- sales(id, i, s), stock(s, i, _, p)", 2),
+  ]
+  expect rewritings("q(n, p) :- stock(s, i, n, p)", sold, stores(adding: [:key("sales", [0])]))
+    == ["partial 3: q(n, p) :- counts(_1, n), prices(_1, p)"]
+  expect rewritings("q(n, p) :- stock(s, i, n, p)", sold, stores()).is_empty()
+}
+
+test "a column that a view says is equal to another comes from a view that shows the other" {
+  views = [names, ("namesakes(c) :- customers(c, n, n)", 1)]
+  expect rewritings("q(c, city) :- customers(c, _, city)", views)
+    == ["partial 11: q(c, city) :- names(c, city), namesakes(c)"]
+}
+
+test "rows that lead to each other in a circle are reached from either one" {
+  schema = Schema.new([:relation("a", 3), :relation("b", 3), :key("a", [0]), :key("b", [0])])
+  start = each("x", "y")
+  circle = "a(x, y, m), b(y, x, n)"
+  views: List<(Str, Size)> = [
+    ("v({start}, m) :- {circle}", 1),
+    ("w({start}, n) :- {circle}, red(n)", 1),
+  ]
+  [found] =
+    answer("q(m, n) :- {circle}", views, schema).rewritings else panic("there isn't just one")
+  expect found.scans.map(scan => "{scan}").sorted() == ["v({start}, m)", "w({start}, n)"]
+}
+
 test "a plan that replaces several leaves room for those that an earlier form stopped short of" {
   views = views_of([
     ("red(c, n, t) :- customers(c, n, t), vip(c), red(c)", 2),
