@@ -17,6 +17,8 @@ internal data Option {
   // The places in its view that it takes up, each of which answers one pattern in a scan. An option
   // and its sharers all have some, or else their scan can answer any number of patterns.
   slots: List<Size> = [],
+  // Options with the same number here ask for just the same rows, so one adds nothing to another.
+  reading: Size? = none,
 }
 
 internal data Cover {
@@ -107,9 +109,19 @@ internal fn Covers.is_complete(self, cover: Cover) -> Bool {
 // last.
 internal fn Covers.extend(edit self, cover: Cover, edit effort: Effort) {
   var with_new_scan = List<Cover>()
-  for index in @fewest_options(@uncovered(cover.covered), cover.covered, edit effort) {
+  choices = @fewest_options(@uncovered(cover.covered), cover.covered, edit effort)
+  given = @already_read(choices, cover)
+  for index in choices {
     var larger = copy cover, has_joined = false
     for pattern in @options[index].patterns { larger.covered.add(pattern) }
+
+    // Any other way to answer those patterns could only lose rows or cost more.
+    if given.get(@options[index].patterns) is some((best, position)) {
+      larger.scans[position].push(index)
+      if index == best { @offer(larger, edit effort) }
+      continue
+    }
+
     for position, scan in cover.scans {
       if not @can_join(index, scan) { continue }
 
@@ -128,6 +140,22 @@ internal fn Covers.extend(edit self, cover: Cover, edit effort: Effort) {
   }
 
   for larger in take with_new_scan { @offer(larger, edit effort) }
+}
+
+// For each list of patterns that one of these options answers from rows that the cover already
+// reads, that option and the position of the scan.
+fn Covers.already_read(self, choices: [Size], cover: Cover) -> Map<List<Size>, (Size, Size)> {
+  var given = Map<List<Size>, (Size, Size)>()
+  for index in choices {
+    reading = @options[index].reading else continue
+    position = cover.scans.find_where(scan => {
+      scan.any(other => @options[other].reading == reading) and @can_join(index, scan)
+    }) else continue
+
+    given[@options[index].patterns] = (index, position)
+  }
+
+  given
 }
 
 fn Covers.can_join(self, index: Size, scan: [Size]) -> Bool {

@@ -100,7 +100,7 @@ fn Forms.split(edit self, routes: Routes, edit effort: Effort) -> Form? {
   form = Form {
     head: @head,
     body: split.body.map(pattern => split.originals.resolve_pattern(pattern)),
-    pieces: Set.of(pieces).into_list(),
+    pieces: with_readings(Set.of(pieces).into_list(), edit effort),
     names: FreshNames.avoiding(routes.rows),
   }
 
@@ -135,22 +135,29 @@ fn restored(piece: Piece, originals: Unifier, fixed: [Term]) -> Piece? {
   }
 }
 
-// Leaves out each pattern that's answered, alone, by every scan that answers some other pattern.
-// Otherwise each way to share out a row's columns among the same scans would be a cover of its own.
+fn with_readings(take pieces: List<Piece>, edit effort: Effort) -> List<Piece> {
+  var readings = Map<Piece, Size>()
+  for edit piece in pieces {
+    effort.spend((piece.columns.size + 8) * 4 * allocation)
+    piece.reading =
+      readings.get_or_insert(Piece { ..copy piece, patterns: [], hidden: [] }, readings.size)
+  }
+
+  pieces
+}
+
+// Leaves out each pattern that's answered, alone, by every reading that answers some other pattern.
+// Where views show all of a row, that undoes its splitting.
 fn Form.without_implied_patterns(take self, edit effort: Effort) -> Form {
-  var scans = Set<Piece>()
+  effort.spend(@pieces.size * (@body.size + allocation) + @body.size * @body.size * allocation)
   var answering = List.filled(@body.size, BitSet.new()), is_alone = List.filled(@body.size, true)
   for piece in @pieces {
-    effort.spend((piece.columns.size + 8) * 2 * allocation)
-    scan = Piece { ..copy piece, patterns: [], hidden: [] }
-    scans.add(scan)
     for pattern in piece.patterns {
-      answering[pattern].add(scans.position(scan) else panic("a scan was lost"))
+      answering[pattern].add(piece.reading else panic("a piece has no reading"))
       if piece.patterns.size > 1 { is_alone[pattern] = false }
     }
   }
 
-  effort.spend(@body.size * @body.size * (scans.size / 64 + 1))
   var kept = List.filled_by(@body.size, i => Size(i))
   for pattern in reverse 0..@body.size {
     if is_alone[pattern]

@@ -243,10 +243,13 @@ fn Search.pieces_of(self, cover: Cover, outlook: Outlook) -> List<Piece> {
   for scan in cover.scans {
     var piece = copy @form.pieces[scan[0]]
     for index in scan[1..] {
-      if outlook is :any_fold {
-        pieces.push(@form.pieces[index])
+      other = @form.pieces[index]
+      if outlook is not :any_fold or piece.reads_the_same_as(other) {
+        piece.join(other)
+      } else if edit pieces.first_where(each => each.reads_the_same_as(other)) is some(twin) {
+        twin.join(other)
       } else {
-        piece.join(@form.pieces[index])
+        pieces.push(other)
       }
     }
 
@@ -314,6 +317,7 @@ fn Search.options(self, outlook: Outlook, edit effort: Effort) -> List<Option> {
       sharers: own.filter(other => may_share_a_scan(piece, @form.pieces[other], outlook)),
       // It takes a fold for one of the view's patterns to answer two of the query's.
       slots: if may_fold { [] } else { piece.slots },
+      reading: piece.reading,
     }
   })
 }

@@ -24,6 +24,9 @@ internal data Piece {
   hidden: List<Text>,
   // The positions of the view's patterns that the query's are matched with, in order.
   slots: List<Size>,
+  // Pieces of a split query have the same number here if their view, columns and equalities are the
+  // same.
+  reading: Size? = none,
 }
 
 // Whether one scan can serve both, without making two of the query's variables equal or fixing one,
@@ -40,6 +43,10 @@ internal fn Piece.can_join(self, other: Piece, unifier: Unifier = Unifier {}) ->
   }
 
   true
+}
+
+internal fn Piece.reads_the_same_as(self, other: Piece) -> Bool {
+  @reading is not none and @reading == other.reading
 }
 
 // Has this piece's scan serve the other too. That gives up the rows that only two scans could

@@ -166,6 +166,24 @@ test "rows that lead to each other in a circle are reached from either one" {
   expect found.scans.map(scan => "{scan}").sorted() == ["v({start}, m)", "w({start}, n)"]
 }
 
+test "the ways to share out a row's columns among the same scans aren't each tried" {
+  columns = List.filled_by(12, i => "a{i}")
+  row = "wide(id, {columns.join(", ")})"
+  views = List.filled_by(6, i => {
+    shown = columns.filter(name => name != "a{i}" and name != "a{i + 6}").join(", ")
+    View { definition: Query.parse("v{i}(id, {shown}) :- {row}, red{i}(id)") }
+  })
+
+  schema = Schema.new([:relation("wide", 13), :key("wide", [0])])
+  found = rewriter.rewrite_under(
+    schema,
+    Query.parse("q({columns.join(", ")}) :- {row}"),
+    views,
+    effort: 10,
+  )
+  expect not found.is_cut_short and found.rewritings.map(each => each.cost()) == List.filled(15, 2)
+}
+
 test "a plan that replaces several leaves room for those that an earlier form stopped short of" {
   views = views_of([
     ("red(c, n, t) :- customers(c, n, t), vip(c), red(c)", 2),
