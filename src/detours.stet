@@ -81,7 +81,7 @@ fn detour(
 // Each column alone, and those of each key together. A row with no key is its own.
 fn column_groups(row: Pattern, rules: Rules) -> List<List<Size>> {
   all = List.filled_by(row.terms.size, i => Size(i))
-  var groups = Set.of(rules.keys_of(row.relation).map(key => key.columns))
+  var groups = Set.of(rules.smallest_keys_of(row.relation))
   if groups.is_empty() { groups.add(all) }
   for column in all { groups.add([column]) }
   groups.into_list()
@@ -99,13 +99,13 @@ internal fn hidden_sources(view: Query, rules: Rules, avoided: [Cell] = []) -> M
     count = sources.size
     for row, pattern in view.body {
       is_known = pattern.terms.map(term => is_shown(term, view) or sources.has(term))
-      key = rules.keys_of(pattern.relation)
-          .first_where(key => key.columns.all(column => is_known[column]))
+      key = rules.smallest_keys_of(pattern.relation)
+          .first_where(key => key.all(column => is_known[column]))
         else continue
       for column, term in pattern.terms {
         cell = Cell { row, column }
         if not is_known[column] and not sources.has(term) and not avoided.has(cell) {
-          sources[term] = Source { cell, key: key.columns }
+          sources[term] = Source { cell, key }
         }
       }
     }

@@ -51,7 +51,7 @@ fn Routes.with_source(take self, term: Term, cell: Cell?) -> Routes {
 // start from one that another row gives.
 fn Routes.entry_choices(self, index: Size, rules: Rules) -> List<List<Size>> {
   row = @rows[index]
-  keys = rules.keys_of(row.relation).map(key => key.columns)
+  keys = rules.smallest_keys_of(row.relation)
   first = keys.first() else return [List.filled_by(row.terms.size, i => Size(i))]
   if keys.any(key => key.size > 1) { return keys }
   [keys.first_where(key => is_given(row.terms[key[0]], @rows, index, rules)) else first]
@@ -201,15 +201,15 @@ fn Split.add_cell(
 ) {
   row = routes.rows[cell.row]
   var known = @enter(cell.row, routes, rules, edit copies)
-  for key in rules.keys_of(row.relation) {
-    if key.columns == routes.entries[cell.row] or key.columns.has(cell.column) { continue }
+  for key in rules.smallest_keys_of(row.relation) {
+    if key == routes.entries[cell.row] or key.has(cell.column) { continue }
 
-    for column in key.columns {
+    for column in key {
       if not known.has(column) { known[column] = @copy_of(row.terms[column]) }
     }
 
     @add_pattern(row, known)
-    known.retain((column, _) => key.columns.has(column))
+    known.retain((column, _) => key.has(column))
   }
 
   known[cell.column] = value

@@ -23,6 +23,16 @@ pub fn Rules.is_empty(self) -> Bool { @keys.is_empty() and @links.is_empty() }
 
 pub fn Rules.keys_of(self, relation: Str) -> [KeyRule] { @keys.get(relation) else [] }
 
+// The columns of each key that has no other within it.
+pub fn Rules.smallest_keys_of(self, relation: Str) -> List<List<Size>> {
+  keys = @keys_of(relation)
+  keys.filter(key => not keys.any(other => other.lies_within(key))).map(key => key.columns)
+}
+
+fn KeyRule.lies_within(self, other: KeyRule) -> Bool {
+  @id != other.id and @columns.all(column => other.columns.has(column))
+}
+
 pub fn Rules.links_from(self, relation: Str) -> [Link] { @links.get(relation) else [] }
 
 // The rules for a call whose queries and views have these patterns.
@@ -63,9 +73,7 @@ fn relations_in(patterns: [Pattern]) -> List<Text> {
 // The row that a link implies has new variables outside its key. So it can only agree with a row
 // that it knows nothing of if part of that key is a key too.
 fn Rules.can_make_terms_equal(self, link: Link) -> Bool {
-  @keys_of(link.target).any(key => {
-    key.id != link.key.id and key.columns.all(column => link.key.columns.has(column))
-  })
+  @keys_of(link.target).any(key => key.lies_within(link.key))
 }
 
 fn Rules.all_of(schema: Schema) -> Rules {
