@@ -10,7 +10,7 @@ import ./src/effort { Effort }
 import ./src/exact { exact_plans }
 import ./src/keyed_exact { exact_plans_under }
 import ./src/mapping as mappings
-import ./src/meaning { gives }
+import ./src/meaning { gives, upholds }
 import ./src/minimize { minimal_under, needed_patterns }
 import ./src/misfit as misfits { check_fit }
 import ./src/partial { partial_plans }
@@ -216,6 +216,7 @@ pub fn rewrite_exactly(query: Query, views: [View], limit: Size? = none) -> List
 }
 
 fn cheapest(take found: List<Rewriting>, limit: Size?) -> List<Rewriting> {
+  claim are_cheapest_first(result)
   claim result.all(rewriting => (old found).has(rewriting))
   claim every rewriting in old found { is_kept_or_outranked(rewriting, result, limit) }
 

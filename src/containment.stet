@@ -1,7 +1,12 @@
 // Evidence that one query's answers lie within another's, on data that obeys some declarations.
 
-import ./mapping { Mapping, maps_into }
-import ./query { Pattern, Query, Term }
+part proofs/containment
+
+import ./mapping { Mapping, maps_into, match_is_pulled_back }
+import ./meaning {
+  Assignment, Fact, agree, gives, matches, matches_all, obeys, spells, upholds, value_of,
+}
+import ./query { Pattern, Query, Term, Value }
 import ./schema { Declaration, Schema }
 
 // Start with the inner query, and take the steps in order. The mapping then turns the outer query's
@@ -34,17 +39,61 @@ Step is Shown {
 
 // The keys and references that the steps use, each once.
 pub fn Containment.rests_on(self) -> List<Declaration> {
+  claim never panics
+  claim every step in @steps { result.has(step.declaration) }
+  claim every each in result {
+    any step in @steps { step.declaration == each }
+  }
+
   Set.of(@steps.map(step => step.declaration)).keys()
 }
 
+pub spec fn Containment.used(self) -> [Declaration] { @steps.map(step => step.declaration) }
+
 // Whether this shows that each answer of `inner` is one of `outer`, from just these declarations.
 pub fn Containment.is_proved_under(self, schema: Schema, inner: Query, outer: Query) -> Bool {
+  claim never panics
+  claim if result {
+    every each in @used() { schema.declarations.has(each) }
+  }
+
+  claim if result { is_within(inner, outer, schema, @used()) }
+
   var known = Known { head: inner.head, body: inner.body }
-  for step in @steps {
+  for at, step in @steps {
+    invariant every each in @steps[..at] { schema.declarations.has(each.declaration) }
+    invariant every facts: List<Fact> {
+      every row: List<Value> {
+        if upholds(facts, schema, @used()) and gives(inner, facts, row) { known.holds(facts, row) }
+      }
+    }
+
+    prove @used().has(step.declaration)
+    prove every facts: List<Fact> {
+      if upholds(facts, schema, @used()) {
+        upholds(facts, schema, []) and obeys(facts, step.declaration)
+      }
+    }
+
     if not known.take_step(step, schema) { return false }
   }
 
+  proof mapping_finishes(@mapping, known, outer)
   maps_into(@mapping, outer, known.head, known.body)
+}
+
+// Each answer of `inner` is one of `outer`, on any data that keeps to these declarations.
+pub spec fn is_within(
+  inner: Query,
+  outer: Query,
+  schema: Schema,
+  relied_on: [Declaration],
+) -> Bool {
+  every facts: List<Fact> {
+    every row: List<Value> {
+      if upholds(facts, schema, relied_on) and gives(inner, facts, row) { gives(outer, facts, row) }
+    }
+  }
 }
 
 // The inner query, after some of the steps.
@@ -52,6 +101,20 @@ type Known { head: List<Term>, body: List<Pattern> }
 
 // Returns false if the step doesn't follow.
 fn Known.take_step(edit self, step: Step, schema: Schema) -> Bool {
+  claim never panics
+  claim if result { schema.declarations.has(step.declaration) }
+  claim every facts: List<Fact> {
+    every row: List<Value> {
+      if result
+          and upholds(facts, schema, [])
+          and obeys(facts, step.declaration)
+          and (old self).holds(facts, row) {
+        @holds(facts, row)
+      }
+    }
+  }
+
+  spec before = self
   if not schema.declarations.has(step.declaration) or not @body.has(step.pattern) { return false }
 
   match step.declaration {
@@ -60,12 +123,14 @@ fn Known.take_step(edit self, step: Step, schema: Schema) -> Bool {
       if not @body.has(step.other) or not is_same_row(step, name, columns) { return false }
       @head = replacing(@head, step.replaced)
       @body = @body.map(each => Pattern { ..each, terms: replacing(each.terms, step.replaced) })
+      proof key_step_follows(before, self, step, name, columns)
     }
     :reference(name, columns, target, key) => {
       if step.pattern.relation != name or step.other.relation != target { return false }
       if not schema.declarations.has(:relation(target, step.other.terms.size)) { return false }
       if not @says_no_more(step, columns, key) { return false }
       @body.push(step.other)
+      proof reference_step_follows(before, self, step, columns, key)
     }
   }
 

@@ -4,7 +4,9 @@ import ./chase { Chased, chase_within, find_containment }
 import ./effort { Effort, copying }
 import ./mapping { mapped }
 import ./query { FreshNames, Pattern, Query, Term, variables_of }
-import ./rewriting { Evidence, Match, Rewriting, Scan, Source, Unfolded, View, view_source }
+import ./rewriting {
+  Evidence, Match, Rewriting, Scan, Source, Unfolded, View, is_sound_under, view_source,
+}
 import ./rules { Rules }
 import ./schema { Schema }
 import ./search { Shape, find_mapping, find_mapping_within, shape_of }
@@ -157,8 +159,8 @@ pub fn Plan.certify_under(
   query: Query,
   is_exact: Bool,
 ) -> Rewriting {
-  claim result.is_proved_under(schema, query)
-  claim result.name == query.name and result.is_exact == is_exact and result.scans == @scans
+  claim is_sound_under(result, query, schema)
+  claim result.is_exact == is_exact and result.scans == @scans
 
   plain = if is_exact and @head != query.head { none } else { @evidence(query, is_exact) }
   evidence =

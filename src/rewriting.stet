@@ -4,7 +4,7 @@ part proofs/rewriting
 
 import ./containment { Containment }
 import ./mapping { Mapping, maps_into, match_is_pulled_back }
-import ./meaning { Assignment, Fact, gives, matches_all, spells, value_of, values_of }
+import ./meaning { Assignment, Fact, gives, matches_all, spells, upholds, value_of, values_of }
 import ./query { Pattern, Query, Term, Value, pattern_text }
 import ./schema { Declaration, Schema }
 
@@ -77,6 +77,14 @@ pub fn Rewriting.is_proved_for(self, query: Query) -> Bool {
 
 // Like `is_proved_for`, but the evidence may use these declarations.
 pub fn Rewriting.is_proved_under(self, schema: Schema, query: Query) -> Bool {
+  claim never panics
+  claim if result { keeps_its_promise_under(self, query, schema, @used()) }
+  claim if result {
+    every each in @used() { schema.declarations.has(each) }
+  }
+
+  claim if result { joins_only_on_shown_columns(self, query) }
+
   unfolded = @evidence.unfolded else return @maps_plainly(query)
   @maps_plainly(unfolded.query)
     and unfolded.within_asked.is_proved_under(schema, unfolded.query, query)
@@ -88,10 +96,22 @@ pub fn Rewriting.is_proved_under(self, schema: Schema, query: Query) -> Bool {
 // The keys and references that the evidence uses, each once. On data that breaks one of them, the
 // rewriting may give wrong rows or miss some.
 pub fn Rewriting.rests_on(self) -> List<Declaration> {
+  claim never panics
+  claim every each: Declaration { result.has(each) == @used().has(each) }
+
   unfolded = @evidence.unfolded else return []
-  var used = unfolded.within_asked.rests_on()
-  if @is_exact and unfolded.covers_asked is some(covers) { used.append(covers.rests_on()) }
-  Set.of(used).keys()
+  var all = unfolded.within_asked.rests_on()
+  if @is_exact and unfolded.covers_asked is some(covers) { all.append(covers.rests_on()) }
+  Set.of(all).keys()
+}
+
+pub spec fn Rewriting.used(self) -> [Declaration] {
+  unfolded = @evidence.unfolded else return []
+  if @is_exact and unfolded.covers_asked is some(covers) {
+    unfolded.within_asked.used() + covers.used()
+  } else {
+    unfolded.within_asked.used()
+  }
 }
 
 // Whether the mappings alone show that this is a rewriting of `query`.
@@ -135,6 +155,45 @@ pub spec fn keeps_its_promise(rewriting: Rewriting, query: Query) -> Bool {
         not rewriting_gives(rewriting, facts, row) or gives(query, facts, row)
       }
     }
+  }
+}
+
+// The same, on any data that keeps to these declarations.
+pub spec fn keeps_its_promise_under(
+  rewriting: Rewriting,
+  query: Query,
+  schema: Schema,
+  relied_on: [Declaration],
+) -> Bool {
+  every facts: List<Fact> {
+    every row: List<Value> {
+      if upholds(facts, schema, relied_on) {
+        if rewriting.is_exact {
+          rewriting_gives(rewriting, facts, row) == gives(query, facts, row)
+        } else {
+          not rewriting_gives(rewriting, facts, row) or gives(query, facts, row)
+        }
+      }
+    }
+  }
+}
+
+// It has the query's name and evidence that passes the check, rests only on what's declared, keeps
+// its promise on any data that obeys just that, and joins on no hidden column.
+pub spec fn is_sound_under(rewriting: Rewriting, query: Query, schema: Schema) -> Bool {
+  opaque
+  rewriting.name == query.name
+    and rewriting.is_proved_under(schema, query)
+    and keeps_its_promise_under(rewriting, query, schema, rewriting.used())
+    and joins_only_on_shown_columns(rewriting, query)
+    and every each in rewriting.used() { schema.declarations.has(each) }
+}
+
+// Where there's an unfolded query, only a key's step can make a hidden column equal to another.
+pub spec fn joins_only_on_shown_columns(rewriting: Rewriting, query: Query) -> Bool {
+  match rewriting.evidence.unfolded {
+    some(unfolded) => relies_on_no_hidden_column(rewriting, unfolded.query)
+    none => relies_on_no_hidden_column(rewriting, query)
   }
 }
 
