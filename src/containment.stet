@@ -68,13 +68,6 @@ pub fn Containment.is_proved_under(self, schema: Schema, inner: Query, outer: Qu
       }
     }
 
-    prove @used().has(step.declaration)
-    prove every facts: List<Fact> {
-      if upholds(facts, schema, @used()) {
-        upholds(facts, schema, []) and obeys(facts, step.declaration)
-      }
-    }
-
     if not known.take_step(step, schema) { return false }
   }
 

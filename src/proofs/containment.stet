@@ -63,8 +63,7 @@ proof fn same_row_changes_no_value(
   require other.relation == name, spells(step.other.terms, assignment, other.values)
   claim changes_no_value(step.replaced, assignment)
 
-  prove agree(one, columns, other, columns)
-  prove one.values == other.values
+  prove one.values == other.values  // This is where the key is used.
 }
 
 proof fn replacing_keeps_a_match(
@@ -78,19 +77,6 @@ proof fn replacing_keeps_a_match(
   require before.is_replaced_in(replaced, after), changes_no_value(replaced, assignment)
   require before.is_met_by(assignment, facts, row)
   claim after.is_met_by(assignment, facts, row)
-
-  prove spells(after.head, assignment, row)
-  prove every i, pattern in before.body {
-    every fact in facts {
-      if spells(pattern.terms, assignment, fact.values) {
-        spells(after.body[i].terms, assignment, fact.values)
-      }
-    }
-  }
-
-  prove every i, pattern in after.body {
-    matches(before.body[i], assignment, facts) and matches(pattern, assignment, facts)
-  }
 }
 
 proof fn key_step_follows(
@@ -112,7 +98,6 @@ proof fn key_step_follows(
       }
     }
   } by {
-    prove matches(step.pattern, assignment, facts) and matches(step.other, assignment, facts)
     prove every one in facts {
       every other in facts {
         if one.relation == name
@@ -187,20 +172,7 @@ proof fn referred_row_is_matched(
   claim after.holds(facts, row)
 
   wider = extended(assignment, before, step.other.terms, referred.values)
-  prove spells(after.head, wider, row)
-  prove every pattern in before.body {
-    every each in facts {
-      if spells(pattern.terms, assignment, each.values) {
-        spells(pattern.terms, wider, each.values)
-      }
-    }
-  }
-
-  prove matches_all(before.body, wider, facts)
-  prove spells(step.pattern.terms, wider, fact.values)
   prove spells(step.other.terms, wider, referred.values)
-  prove matches(step.other, wider, facts)
-  prove after.is_met_by(wider, facts, row)
 }
 
 proof fn reference_step_follows(
@@ -224,7 +196,6 @@ proof fn reference_step_follows(
       }
     }
   } by {
-    prove matches(step.pattern, assignment, facts)
     prove every fact in facts {
       every referred in facts {
         if spells(step.pattern.terms, assignment, fact.values)
