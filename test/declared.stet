@@ -127,6 +127,24 @@ fn chain_of_references() {
   if answer.rewritings.size != 10 or answer.cheapest_exact is none { fail WrongAnswer { workload } }
 }
 
+// Each row can be reached by either of two keys, so the query can be split in 2^20 ways.
+fn many_routes() {
+  declarations = below(20).flat_map(i => {
+    [Declaration.relation("r{i}", 6), :key("r{i}", [0, 1]), :key("r{i}", [2, 3])]
+  })
+
+  views = below(20).flat_map(i => [
+    view("v{i}(a, b, x) :- r{i}(a, b, _, _, x, _), red(a)", 1),
+    view("w{i}(a, b, y) :- r{i}(a, b, _, _, _, y)", 1),
+  ])
+
+  workload = "20 rows with two keys each"
+  body = joined(below(20), i => "r{i}(a{i}, a{i + 1}, _, _, x{i}, y{i})")
+  query = "q({joined(below(20), i => "x{i}, y{i}")}) :- {body}"
+  answer = first_ten(workload, Schema.new(declarations), query, views, longest_wait)
+  if costs(answer) != [40] { fail WrongAnswer { workload } }
+}
+
 const shop_rows: List<(Text, List<Text>)> = [
   ("lines", ["l", "o", "item"]),
   ("orders", ["o", "c", "day"]),
@@ -185,5 +203,6 @@ fn main() {
   hidden_keys(16, 15, time_limit)
   hidden_keys_with_filters()
   chain_of_references()
+  many_routes()
   drawn_shop_reports()
 }

@@ -1,5 +1,5 @@
 import random
-import rewriter { Answer, Query, Rewriting, Schema, View }
+import rewriter { Answer, Misfit, Query, Rewriting, Schema, View }
 import ./helpers {
   customer_key, line_order, order_customer, patterns_of, shop, stores, summary, views_of,
 }
@@ -164,6 +164,28 @@ test "rows that lead to each other in a circle are reached from either one" {
   [found] =
     answer("q(m, n) :- {circle}", views, schema).rewritings else panic("there isn't just one")
   expect found.scans.map(scan => "{scan}").sorted() == ["v({start}, m)", "w({start}, n)"]
+}
+
+test "a search with no bound ends, though views could be chained for ever" {
+  views = views_of([
+    ("who(o, n) :- orders(o, c, _), customers(c, n, _), red(o)", 1),
+    ("same(o, p) :- orders(o, c, _), orders(p, c, _), next(o, p)", 1),
+    ("ships(o, city) :- orders(o, c, _), customers(c, _, city), big(o)", 1),
+  ])
+
+  query = Query.parse("q(n, city) :- customers(_, n, city)")
+  found = rewriter.rewrite_under(shop(), query, views, effort: none)
+  expect found.rewritings.map(summary) == ["partial 2: q(n, city) :- who(_2, n), ships(_2, city)"]
+  expect not found.is_cut_short
+}
+
+test "what doesn't fit the declarations is refused, as the query or as a view" {
+  misfit =
+    each("q(c) :- customers(c, _)", "q(c) :- customers(c, _, 'Oslo'), customers(c, _, 'Bergen')")
+
+  (query, view) = each((misfit, "v(c) :- r(c)"), ("q(c) :- r(c)", misfit))
+  expect answer(query, [(view, 1)]) fails Misfit { .. }
+  expect rewritings(query, [(view, 1)], Schema.new([])).is_empty()
 }
 
 test "the ways to share out a row's columns among the same scans aren't each tried" {
