@@ -60,4 +60,6 @@ Where I pass declarations, "any data" means any data that obeys them, in every r
   an exact rewriting.
 - Two rewritings that read the same views, and differ only in equalities that the keys force, are listed
   once.
-- What an answer rests on needn't be the fewest declarations that would do.
+- What an answer rests on needn't be the fewest declarations that would do. It's nothing if the mappings
+  alone show it. It lists keys and references as I wrote them, and the check looks for them with their
+  columns in that order.

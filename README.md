@@ -1,7 +1,8 @@
 # rewriter
 Finds ways to answer a join query from saved views, without touching the source. It also decides
 whether one query's answers always lie within another's, and removes needless joins. Each answer
-comes with the variable mappings that prove it. It works on the queries alone, and never sees data.
+comes with the variable mappings that prove it. It works on the queries alone, and never sees data,
+but it can use the keys and references that you declare.
 
 Add it to a project with `stet add PATH/TO/THIS/FOLDER local/rewriter`, and then:
 
@@ -34,7 +35,7 @@ partial, cost 7: q(item, 'Oslo') :- oslo(item)
 exact, cost 980: q(item, city) :- bought(who, item), homes(who, city)
 ```
 
-demo/main.stet is a longer example, which prints the evidence too.
+demo/main.stet is a longer example, which prints the evidence too, with and without declarations.
 
 ## Queries
 A query is a head, `:-`, and the patterns to join. A view is a query with a cost, and it hides each
@@ -66,6 +67,69 @@ A rewriting has a `head`, the `scans` of views to join, `is_exact`, `cost()` and
 evidence says where each of the query's variables and patterns is found in the views and, for an
 exact one, how each view maps back into the query.
 
+## Keys and references
+Declare what you know of your data, and more queries can be answered. Columns count from 0.
+
+```stet
+import local/rewriter { Query, Schema, View }
+
+fn main() {
+  shop = Schema.new([
+    :relation("customers", 3),
+    :key("customers", [0]),
+    :relation("orders", 3),
+    :reference("orders", [1], "customers", [0]),
+  ])
+
+  views = [
+    View { definition: Query.parse("names(c, name) :- customers(c, name, _)"), cost: 10 },
+    View { definition: Query.parse("cities(c, city) :- customers(c, _, city)"), cost: 20 },
+  ]
+
+  query = Query.parse("q(name, city) :- customers(c, name, city)")
+  for rewriting in rewriter.rewrite_under(shop, query, views).rewritings {
+    Console.print("{rewriting}")
+    for declaration in rewriting.rests_on() { Console.print("  rests on {declaration}") }
+  }
+}
+```
+```text
+q(name, city) :- names(c, name), cities(c, city)
+  rests on the key customers[0]
+```
+
+A key is one or more columns, and rows that agree on them agree on every column. A reference says that
+each row's values in some columns appear together in one whole declared key of another relation. Its two
+lists of columns are paired off by position. References may not form a cycle. Relations that you don't
+declare stay usable.
+
+In these calls, "any data" means any data that obeys the schema. That goes for what's exact, needless
+or outdone too.
+
+| Call | What it returns |
+|-|-|
+| `Schema.new(declarations)` | A schema. It fails with a `BadDeclaration`, which has the culprit and its flaw. |
+| `rewrite_under(schema, query, views, limit, effort)` | An answer, as from `rewrite`. |
+| `rewrite_exactly_under(schema, query, views, limit)` | A list of just the exact rewritings. |
+| `contained_in_under(schema, inner, outer)` | A containment, which has `steps` and a `mapping`, or none. |
+| `equivalent_under(schema, first, second)` | A containment each way, or none. |
+| `minimize_under(schema, query)` | The smaller `query`, and as `evidence` a containment each way. Its head may repeat a variable or gain a constant. |
+| `rewriting.is_proved_under(schema, query)` | Whether its evidence holds with just these declarations. |
+| `containment.is_proved_under(schema, inner, outer)` | The same, for one containment or for one each way. |
+| `rests_on()`, of a rewriting or a containment | The keys and references that its evidence uses. If one is false, so may the answer be. |
+
+The calls that search fail with a `Misfit`, which has the culprit, if a query or a view gives a declared
+relation another number of columns, or if the declarations leave it always empty.
+
+To follow a containment by hand, start with the inner query and take its steps in order. A key's step
+names two patterns that have to be the same row, and the variables to replace. A reference's step adds
+the row that's referred to. The mapping then takes the outer query into the result. Steps can be
+printed.
+
+If a rewriting rests on declarations, its evidence has an `unfolded` part. That holds the rewriting
+with its views written out, as a `query`. It's contained in yours by `within_asked` and, if it's exact,
+contains yours by `covers_asked`. The rest of the evidence is then about that query, and not yours.
+
 ## What the list can leave out
 The list is strictly the cheapest, so partial rewritings can fill the limit. If you need an exact one,
 look at `cheapest_exact`.
@@ -85,6 +149,21 @@ A view may be read once for several joins, even if that gives fewer rows. For
 also `v(x, y, _1), v(_2, y, z)`, which gives more rows for twice the cost. But **no effort looks for a
 rewriting that makes the query's variables equal, or fixes one, just to save a reading.** So for
 `q(x, z) :- e(x, y), e(y, z)` and `v(a, b) :- e(a, b)`, you aren't offered `q(x, x) :- v(x, x)`.
+
+With declarations, every exact rewriting is looked for, however many keys it goes through. Partial ones
+could be chained for ever, so **each of the query's variables is reached by just one route.** That
+covers:
+- What's looked for with nothing declared, where a view also answers for the rows that it refers to.
+- A row whose columns come from different views, which are joined on a key of that row.
+- The same where a view hides that key, but shows one that leads to it through the query's other rows,
+  as an order's leads to its customer's.
+- One *detour* for each rewriting. That's a view's own route from a key that it shows to a column or a
+  key that it hides, as when two views of orders, joined on the order, answer a query on customers. A
+  detour leads only to what none of the query's other rows gives, or to a column that the view says is
+  equal to another in the same row.
+
+Longer chains aren't looked for, such as one that joins two views of orders through a third, of pairs of
+orders by the same customer. The effort bounds all of this.
 
 ## Speed
 The first 100 rewritings of a 20-pattern chain over 10,000 views take about 0.3 s. Pass a limit, since
@@ -106,13 +185,28 @@ These times are with the usual effort.
 
 A star here is `q(s, p0, v0, …) :- attr(s, p0, v0), …`, and a path is `e(x0, x1), e(x1, x2), …`.
 
-The problem is NP-hard, and **the search for exact rewritings never gives up,** so it can be slow even
-with a limit. `rewrite` always waits for it. A star that hides its center, `q(y0, …) :- e(x, y0), …`, took
-about 1 s for eight arms and 8 s for nine, even for one exact rewriting from a view of the same query.
-Minimizing a query that joins every pair of eight variables took 6 s.
+These are the times of `rewrite_under`, with a limit of 10.
 
-`effort` doesn't bound that search, minimizing the query or checking each answer. If you can't wait, or
-strangers write the queries or the views, call this inside `tasks.isolated`, with limits on both.
+| Query | Views | Time |
+|-|-|-|
+| A keyed row of 20 columns | 39, each with the key and one or two columns | 0.02 s |
+| The same with 100 columns, or 200 | 199, or 399 | 1.5 s, or 20 s |
+| A fact table and 8 of its 12 dimensions | 66, each with the id and two attributes | 0.02 s |
+| A fact table and 12 dimensions | 112, which hide keys at random, and some with a filter | 0.5 s to 1.4 s, some cut short |
+| A chain of 20 references | 2,000 | about 1 s |
+
+Where a query or a view has a relation, a row is worked out for every route of references that leads to
+it. So two references at each of 30 levels are too many, if a call mentions both the top and the
+bottom.
+
+The problem is NP-hard, and **the search for exact rewritings never gives up,** so it can be slow even
+with a limit. `rewrite` always waits for it. A star that hides its center, `q(y0, …) :- e(x, y0), …`,
+took about 1 s for eight arms and 8 s for nine, even for one exact rewriting from a view of the same
+query. Minimizing a query that joins every pair of eight variables took 6 s.
+
+`effort` doesn't bound that search, minimizing the query, looking for a misfit or checking each answer.
+If you can't wait, or strangers write the queries or the views, call this inside `tasks.isolated`, with
+limits on both.
 
 ## What's proved
 The searches aren't proved. Instead, **each answer is checked on every call,** and one that failed
@@ -140,8 +234,19 @@ src/meaning.stet defines a query's rows. These are proved of the code itself, wi
   that it would accept.
 - `is_proved_for` never panics, however the rewriting was damaged.
 
+With declarations, answers are checked on every call in the same way. It's proved that:
+- The promises above about rows hold on any data that obeys just the keys and references that the answer
+  rests on, and gives each declared relation its number of columns. The other declarations may be false.
+- `is_proved_under` is true only if that's so, and if the schema has all that the evidence rests on. It
+  never panics, however the evidence was damaged.
+- The promise about hidden columns holds of the unfolded query, if there is one. So only a key's step
+  can make a hidden column agree with anything outside its reading.
+- What's said above of the views that are read, the order, the limit, the exact rewritings that are
+  listed and `cheapest_exact` holds of `rewrite_under` and `rewrite_exactly_under` too.
+
 The proofs stop short of saying that anything is found: a search that always gave an empty list or
-none would keep them all. They're also only about calls that return, apart from the last one above.
+none would keep them all. They're also only about calls that return, apart from those that say that a
+check never panics.
 
 ## What's only tested
 These are compared with a plain model, which runs small random queries on data:
@@ -155,6 +260,16 @@ These are compared with a plain model, which runs small random queries on data:
 - Each way to read the views that keeps the query's variables apart, and has no needless join, is listed
   or outdone.
 
+With declarations, the model mends its data until it obeys them, on random schemas:
+- Containment is found whenever it holds, and minimizing leaves no needless join.
+- The exact rewritings that are found have the views and the costs of all those that there are.
+- No rewriting is always empty, wrongly marked or outdone by another in the list, or has a needless
+  join.
+- What's offered with nothing declared is listed or outdone, unless it's always empty or has a needless
+  join.
+- For a query of one pattern, each row that views with the same key vouch for is given. Longer routes
+  and detours are tested only by examples.
+
 These are compared with the package's own answers to other calls:
 - A limit on the exact rewritings gives the cheapest of them.
 - With `effort: none`, a limit gives the cheapest of the whole list, and the list has a match for
@@ -162,8 +277,13 @@ These are compared with the package's own answers to other calls:
 - No exact rewriting costs less than `cheapest_exact`.
 - A search that isn't cut short gives the costs and marks that `effort: none` does, and one that's
   stopped at any step says so. With `effort: none` it's never cut short.
-- With the usual effort, none of 1,000 fixed small problems is cut short, and a limit gives the cheapest.
+- With the usual effort, none of 1,000 fixed small problems is cut short, and a limit gives the
+  cheapest.
+- With declarations, a limit gives the cheapest of the whole list unless the search is cut short. With
+  an empty schema, `rewrite_under` gives just what `rewrite` does.
+
+Which declarations, queries and views are refused as flawed or as misfits is only tested.
 
 Reading and printing queries is only tested too, as are the order of a minimized query's patterns and
-the fact that the searches end without a panic. test/large.stet runs large cases under a time limit,
-which is 2 s for those that test the effort.
+the fact that the searches end without a panic. test/large.stet and test/declared.stet run large cases
+under a time limit, which is 2 s for those that test the effort.

@@ -1,6 +1,6 @@
 // A shop has saved some results, and wants to know which items were ordered from which cities.
 
-import rewriter { Query, Rewriting, View }
+import rewriter { Containment, Query, Rewriting, Schema, View }
 
 // Each view's cost is its number of rows.
 const saved: List<(Text, Size)> = [
@@ -29,6 +29,48 @@ fn print_with_evidence(rewriting: Rewriting, query: Query) {
   }
 }
 
+fn print_steps(title: Str, evidence: Containment) {
+  Console.print("  {title}:")
+  for step in evidence.steps { Console.print("    {step}") }
+  Console.print("    {evidence.mapping.map((name, term) => "{name} -> {term}").join(", ")}")
+}
+
+// No view shows both columns, and the one with the customer has a join that the query lacks.
+fn answer_with_declarations() {
+  shop = Schema.new([
+    :relation("orders", 3),
+    :key("orders", [0]),
+    :relation("customers", 3),
+    :key("customers", [0]),
+    :reference("orders", [1], "customers", [0]),
+  ])
+
+  views = [
+    View { definition: Query.parse("items(id, item) :- orders(id, _, item)"), cost: 30_000 },
+    View {
+      definition: Query.parse(
+        "buyers(id, who, name) :- orders(id, who, _), customers(who, name, _)"
+      ),
+      cost: 50_000,
+    },
+  ]
+
+  query = Query.parse("q(who, item) :- orders(id, who, item)")
+  Console.print("\nasked: {query}")
+  Console.print(
+    "With nothing declared, {rewriter.rewrite(query, views).rewritings.size} rewritings."
+  )
+
+  exact = rewriter.rewrite_under(shop, query, views).cheapest_exact else return
+  Console.print("With keys and references, use {exact}")
+  for declaration in exact.rests_on() { Console.print("  It rests on {declaration}.") }
+
+  unfolded = exact.evidence.unfolded else return
+  Console.print("  written out: {unfolded.query}")
+  print_steps("it gives no wrong row", unfolded.within_asked)
+  if unfolded.covers_asked is some(covers) { print_steps("it misses no row", covers) }
+}
+
 fn main() {
   views = saved.map(((text, cost)) => View { definition: Query.parse(text), cost })
   asked = Query.parse(
@@ -48,4 +90,6 @@ fn main() {
     some(exact) => "\nFor every row, use {exact}"
     none => "\nThese views can't give every row."
   })
+
+  answer_with_declarations()
 }

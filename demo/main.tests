@@ -13,6 +13,19 @@ test "the demo finds one partial and two exact rewritings" {
   ]
 
   expect printed.contains("who -> customer, hidden in sales(item, city)")
-  expect printed.ends_with("For every row, use q(item, city) :- sales(item, city)\n")
+  expect printed.contains("For every row, use q(item, city) :- sales(item, city)\n\nasked: ")
   expect not printed.contains("cut short")
+}
+
+test "the demo answers a query that takes a key and a reference" {
+  var stdout = FakeStdout.new()
+  _ = with Console = edit stdout, Log = FakeLog.new() { main() }
+
+  printed = stdout.out.utf8_lossy()
+  expect printed.contains("With nothing declared, 0 rewritings.")
+  expect printed.contains("use q(who, item) :- items(id, item), buyers(id, who, _1)")
+  expect printed.lines().filter(line => line.contains("rests on")) == [
+    "  It rests on the key orders[0].",
+    "  It rests on the reference from orders[1] to customers[0].",
+  ]
 }
