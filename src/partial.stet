@@ -233,7 +233,7 @@ fn Search.add_each_joining(
 fn Search.ceiling(self, found: [Found]) -> i128? {
   best = found.first_items(@goal.limit else found.size)
   if best.size != @goal.limit { return @goal.exact_cost }
-  best.last().map(dearest => dearest.cost + 1) else 0
+  if best.last() is some(dearest) { dearest.cost + 1 } else { 0 }
 }
 
 // A piece for each of the cover's scans, in the query's order. Where it was only supposed that
