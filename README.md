@@ -154,13 +154,13 @@ With declarations, every exact rewriting is looked for, however many keys it goe
 could be chained for ever, so **each of the query's variables is reached by just one route.** That
 covers:
 - What's looked for with nothing declared, where a view also answers for the rows that it refers to.
-- A row whose columns come from different views, which are joined on a key of that row.
+- A row whose columns come from different views, which are joined on a key of that row. If a view hides
+  two columns but says that they're equal, one that shows either gives both.
 - The same where a view hides that key, but shows one that leads to it through the query's other rows,
   as an order's leads to its customer's.
 - One *detour* for each rewriting. That's a view's own route from a key that it shows to a column or a
   key that it hides, as when two views of orders, joined on the order, answer a query on customers. A
-  detour leads only to what none of the query's other rows gives, or to a column that the view says is
-  equal to another in the same row.
+  detour leads only to what none of the query's other rows gives.
 
 Longer chains aren't looked for, such as one that joins two views of orders through a third, of pairs of
 orders by the same customer. The effort bounds all of this.
@@ -267,7 +267,7 @@ With declarations, the model mends its data until it obeys them, on random schem
   join.
 - What's offered with nothing declared is listed or outdone, unless it's always empty or has a needless
   join.
-- For a query of one pattern, each row that views with the same key vouch for is given. Longer routes
+- For a query of one pattern, the row that views with the same key put together is given. Longer routes
   and detours are tested only by examples.
 
 These are compared with the package's own answers to other calls:

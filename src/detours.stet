@@ -3,14 +3,14 @@
 // Two views of orders that hide the customer agree on one if they're joined on the order. So they
 // can answer a query on customers in part, as if it had asked for those with an order.
 
-import ./effort { Effort, copying }
+import ./effort { Effort, allocation, copying }
 import ./query { FreshNames, Pattern, Query, Term }
 import ./rewriting { View }
-import ./routes { Cell, Routes, is_given }
+import ./routes { Cell, Routes, Twins, is_given }
 import ./rules { Rules }
 
 // Each of these has the query's rows, and before them one view's route to a column or a key of one
-// of those rows.
+// of those rows. Where another of the query's rows gives the term, that's route enough.
 internal fn detours(
   rows: [Pattern],
   views: [Frozen<View>],
@@ -30,7 +30,9 @@ internal fn detours(
         effort.spend(groups.size * copying(view.definition.body) / 4)
         for columns in groups {
           cells = columns
-            .filter(column => may_detour(view.definition, inner, column, is_open[column]))
+            .filter(
+              column => is_open[column] and is_hidden_join(inner.terms[column], view.definition)
+            )
             .map(column => Cell { row: slot, column })
           if detour(rows, row, view.definition, cells, rules, edit effort) is some(routes) {
             found[routes.rows] = routes
@@ -43,14 +45,33 @@ internal fn detours(
   found.values()
 }
 
-// The view has to hide the column and join on it. If another of the query's rows gives the term,
-// that's route enough, unless the view says that two columns of this one row are equal.
-fn may_detour(view: Query, inner: Pattern, column: Size, is_open: Bool) -> Bool {
-  term = inner.terms[column]
-  if is_shown(term, view) { return false }
+fn is_hidden_join(term: Term, view: Query) -> Bool {
+  not is_shown(term, view) and view.body.count(pattern => pattern.terms.has(term)) > 1
+}
 
-  inner.terms.count(each => each == term) > 1
-    or (is_open and view.body.count(pattern => pattern.terms.has(term)) > 1)
+// The columns of one row that a view hides, but that it says are equal and that its keys fix.
+internal fn twins_in(views: [Frozen<View>], rules: Rules, edit effort: Effort) -> Twins {
+  var twins = Twins()
+  for view in views {
+    effort.spend(
+      view.definition.body.sum(
+        pattern => pattern.terms.size * (pattern.terms.size + 4 * allocation)
+      )
+    )
+    fixed = hidden_sources(view.definition, rules)
+    for pattern in view.definition.body {
+      for column, term in pattern.terms {
+        if not fixed.has(term) { continue }
+        for other, each in pattern.terms {
+          if other != column and each == term {
+            twins.get_or_insert((copy pattern.relation, column), Set()).add(other)
+          }
+        }
+      }
+    }
+  }
+
+  twins
 }
 
 // Reaches these columns of the query's row by the view's other routes to them, if it has any.

@@ -6,13 +6,13 @@
 
 import bitset { BitSet }
 import ./chase { chased_view }
-import ./detours { detours, hidden_sources }
+import ./detours { detours, hidden_sources, twins_in }
 import ./effort { Effort, allocation, copying }
 import ./minimize { minimal_under }
 import ./pieces { Piece, find_pieces }
 import ./query { FreshNames, Pattern, Term, is_made_up }
 import ./rewriting { View }
-import ./routes { Routes }
+import ./routes { Routes, Twins }
 import ./rules { Rules }
 import ./search { Shape, find_mapping_within }
 import ./unifier { Unifier }
@@ -32,6 +32,7 @@ internal type Forms {
   // These are filled in with the minimal form, which comes first.
   head: List<Term> = [],
   chased_views: List<Frozen<View>> = [],
+  twins: Twins = Map(),
   // The bodies that have been matched with the chased views.
   matched: List<List<Pattern>> = [],
   made: List<Form> = [],
@@ -68,6 +69,7 @@ fn Forms.minimal(edit self, edit effort: Effort) -> Form {
   (head, body) = minimal_under(@asked, @rules)
   rules = @rules.toward(body)
   @chased_views = @views.map(view => chased_view(view, rules, edit effort))
+  @twins = twins_in(@chased_views, rules, edit effort)
   @pending.extend([:detours(body), :split(Routes { rows: body }), :as_asked])
   @matched.push(body)
   @head = head
@@ -77,7 +79,7 @@ fn Forms.minimal(edit self, edit effort: Effort) -> Form {
 // Returns none if there are choices left to make, or if an earlier form has all of this one's
 // covers.
 fn Forms.split(edit self, routes: Routes, edit effort: Effort) -> Form? {
-  branches = routes.branches(@rules, edit effort)
+  branches = routes.branches(@head, @rules, @twins, edit effort)
   for branch in reverse branches { @pending.push(:split(branch)) }
   if not branches.is_empty() { return none }
 

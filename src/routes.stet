@@ -18,16 +18,31 @@ internal data Routes {
   rows: List<Pattern>,
   // The columns of the key by which each row is reached. With no key, that's all of its columns.
   entries: List<List<Size>> = [],
+  // Where a cell's value is read from another column of its row, which a view says is equal to it.
+  stand_ins: Map<Cell, Size?> = Map(),
   // The cell that gives each term, or none if routes start from it.
   sources: Map<Term, Cell?> = Map(),
 }
 
+// For a relation and a column, the other columns that some view hides but says are equal to it.
+internal type Twins = Map<(Text, Size), Set<Size>>
+
 // Each way to make the next choice. There are none once all are made.
-internal fn Routes.branches(self, rules: Rules, edit effort: Effort) -> List<Routes> {
+internal fn Routes.branches(
+  self,
+  head: [Term],
+  rules: Rules,
+  twins: Twins,
+  edit effort: Effort,
+) -> List<Routes> {
   effort.spend(4 * copying(@rows))
   if @entries.size < @rows.size {
-    return @entry_choices(@entries.size, rules)
+    return @entry_choices(@entries.size, rules, twins)
       .map(key => Routes { ..self, entries: @entries + [key] })
+  }
+
+  if @undecided_cell(head, twins) is some((cell, columns)) {
+    return columns.map(column => @with_stand_in(cell, column))
   }
 
   var routes = copy self
@@ -42,18 +57,65 @@ internal fn Routes.branches(self, rules: Rules, edit effort: Effort) -> List<Rou
   if routes.sources.size == @sources.size { [] } else { [routes] }
 }
 
+// The next cell that could be read from another column, and its choices. The first is not to.
+fn Routes.undecided_cell(self, head: [Term], twins: Twins) -> (Cell, List<Size?>)? {
+  for row, pattern in @rows {
+    for column, term in pattern.terms {
+      others = twins.get((copy pattern.relation, column)) else continue
+      cell = Cell { row, column }
+      if @stand_ins.has(cell) or @entries[row].has(column) { continue }
+
+      is_standing_in = @stand_ins.any((other, chosen) => other.row == row and chosen == column)
+      if not is_standing_in and not @matters(term, head) { continue }
+
+      var choices: List<Size?> = [none]
+      for other in others {
+        is_circular = @columns_for(Cell { row, column: other }).has(column)
+        if not is_circular and not @entries[row].has(other) { choices.push(other) }
+      }
+
+      return (cell, choices)
+    }
+  }
+
+  none
+}
+
+// The cell's own column, and then each that stands in for the one before.
+fn Routes.columns_for(self, cell: Cell) -> List<Size> {
+  var columns: List<Size> = [cell.column], current = cell
+  while @stand_ins.get(current) is some(some(column)) {
+    columns.push(column)
+    current.column = column
+  }
+
+  columns
+}
+
+// Whether the query returns the term, tests for it or joins on it.
+fn Routes.matters(self, term: Term, head: [Term]) -> Bool {
+  term is :constant(_)
+    or head.has(term)
+    or @rows.sum(row => row.terms.count(each => each == term)) > 1
+}
+
+fn Routes.with_stand_in(take self, cell: Cell, column: Size?) -> Routes {
+  @stand_ins[cell] = column
+  self
+}
+
 fn Routes.with_source(take self, term: Term, cell: Cell?) -> Routes {
   @sources[term] = cell
   self
 }
 
 // A route goes on through the row's other keys. So among keys of one column it only matters to
-// start from one that another row gives.
-fn Routes.entry_choices(self, index: Size, rules: Rules) -> List<List<Size>> {
+// start from one that another row gives, unless another column may stand in for one.
+fn Routes.entry_choices(self, index: Size, rules: Rules, twins: Twins) -> List<List<Size>> {
   row = @rows[index]
   keys = rules.smallest_keys_of(row.relation)
   first = keys.first() else return [List.filled_by(row.terms.size, i => Size(i))]
-  if keys.any(key => key.size > 1) { return keys }
+  if keys.any(key => key.size > 1 or twins.has((copy row.relation, key[0]))) { return keys }
   [keys.first_where(key => is_given(row.terms[key[0]], @rows, index, rules)) else first]
 }
 
@@ -116,7 +178,8 @@ fn Routes.leads_to(self, term: Term, row: Size, is_settled: Bool, edit effort: E
 
 fn Routes.source_of(self, term: Term) -> Cell? { try @sources.get(term) }
 
-// Patterns that say the same as the rows, on data that obeys the keys.
+// Patterns that say the same as the rows, on data that obeys the keys. With a stand-in, they say
+// more.
 internal data Split {
   body: List<Pattern> = [],
   // Leads from each variable that was made up to the term that it has to equal.
@@ -126,15 +189,13 @@ internal data Split {
 
 // All of the choices have to be made.
 internal fn Routes.split(self, head: [Term], rules: Rules) -> Split {
-  terms = head + @rows.flat_map(row => row.terms)
   var split = Split { names: FreshNames.avoiding(@rows) }
   for row, pattern in @rows {
-    var matters = false
+    var is_used = false
     for column, term in pattern.terms {
-      if @entries[row].has(column) { continue }
-      if term is :variable(_) and terms.count(each => each == term) == 1 { continue }
+      if @entries[row].has(column) or not @matters(term, head) { continue }
 
-      matters = true
+      is_used = true
       cell = Cell { row, column }
       var copies = Map<Term, Term>()
       if @source_of(term) != cell {
@@ -145,7 +206,7 @@ internal fn Routes.split(self, head: [Term], rules: Rules) -> Split {
       }
     }
 
-    if not matters {
+    if not is_used {
       var copies = Map<Term, Term>()
       entry = split.enter(row, self, rules, edit copies)
       split.add_pattern(pattern, entry)
@@ -200,9 +261,10 @@ fn Split.add_cell(
   edit copies: Map<Term, Term>,
 ) {
   row = routes.rows[cell.row]
+  columns = routes.columns_for(cell)
   var known = @enter(cell.row, routes, rules, edit copies)
   for key in rules.smallest_keys_of(row.relation) {
-    if key == routes.entries[cell.row] or key.has(cell.column) { continue }
+    if key == routes.entries[cell.row] or key.any(column => columns.has(column)) { continue }
 
     for column in key {
       if not known.has(column) { known[column] = @copy_of(row.terms[column]) }
@@ -212,7 +274,14 @@ fn Split.add_cell(
     known.retain((column, _) => key.has(column))
   }
 
-  known[cell.column] = value
+  for i in 1..columns.size {
+    var equal = copy known
+    shared = @copy_of(row.terms[cell.column])
+    for column in columns[i - 1..=i] { equal[column] = shared }
+    @add_pattern(row, equal)
+  }
+
+  known[columns[columns.size - 1]] = value
   @add_pattern(row, known)
 }
 

@@ -242,9 +242,12 @@ pub fn random_problem(edit rng: Rng) -> (Schema, Query, List<View>) {
   (schema, query, views)
 }
 
+// Some views' rows, the least data that has them, and the one row there that they're all about.
+pub data Parts { saved: List<Fact>, facts: List<Fact>, whole: Fact }
+
 // A row from each of some views, which agree on one key of the relation and on nothing else. It's
-// none if the relation has no key.
-pub fn random_parts(edit rng: Rng, relation: Str, views: [View], schema: Schema) -> List<Fact>? {
+// none if no view shows that key, or if they clash.
+pub fn random_parts(edit rng: Rng, relation: Str, views: [View], schema: Schema) -> Parts? {
   keys = schema.declarations.filter_map(
     each => if each is :key(name, columns) and name == relation { columns } else { none }
   )
@@ -265,7 +268,12 @@ pub fn random_parts(edit rng: Rng, relation: Str, views: [View], schema: Schema)
     saved.push(Fact { relation: own.name, values })
   }
 
-  saved
+  data =
+    try implied_data(List.filled_by(key.size, i => Value.text("?key {i}")), saved, views, schema)
+  whole = try data.facts.first_where(
+    fact => fact.relation == relation and values_at(fact, key) == data.row
+  )
+  Parts { saved, facts: data.facts, whole }
 }
 
 // Data that obeys these keys and references, and needn't obey the schema's others.

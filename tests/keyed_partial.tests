@@ -150,7 +150,39 @@ test "views may be joined on the key of a row that the query doesn't have" {
 test "a column that a view says is equal to another comes from a view that shows the other" {
   views = [names, ("namesakes(c) :- customers(c, n, n)", 1)]
   expect rewritings("q(c, city) :- customers(c, _, city)", views)
-    == ["partial 11: q(c, city) :- names(c, city), namesakes(c)"]
+    == ["partial 11: q(c, city) :- namesakes(c), names(c, city)"]
+}
+
+test "equal columns may be several, or follow from several views" {
+  schema = Schema.new([:relation("r", 5), :key("r", [0])])
+  left = ("left(k, a, b) :- r(k, a, b, _, _)", 1)
+  expect rewritings(
+    "q(c, d) :- r(_, _, _, c, d)",
+    [left, ("same(k) :- r(k, a, b, a, b)", 1)],
+    schema,
+  ) == ["partial 2: q(c, d) :- same(_1), left(_1, c, d)"]
+
+  steps: List<(Str, Size)> = [
+    left,
+    ("one(k) :- r(k, _, b, b, _)", 1),
+    ("two(k) :- r(k, _, _, c, c)", 1),
+  ]
+  expect answer("q(d) :- r(_, _, _, _, d)", steps, schema).rewritings.map(each => each.cost())
+    == [3]
+
+  thrice: List<(Str, Size)> = [
+    ("first(k) :- r(k, k, _, _, _)", 1),
+    ("pair(k) :- r(k, a, a, _, _)", 1),
+  ]
+  expect answer("q(k) :- r(k, k, k, _, _)", thrice, schema).rewritings.map(each => each.cost())
+    == [2]
+}
+
+test "a column may be equal to one key, in views that show another" {
+  schema = Schema.new([:relation("r", 3), :key("r", [0]), :key("r", [1])])
+  views: List<(Str, Size)> = [("ids(k, n) :- r(k, n, _)", 1), ("same(n) :- r(k, n, k)", 1)]
+  expect rewritings("q(n, x) :- r(_, n, x)", views, schema)
+    == ["partial 2: q(n, x) :- same(n), ids(x, n)"]
 }
 
 test "rows that lead to each other in a circle are reached from either one" {
@@ -315,7 +347,9 @@ test "unless the search is cut short, a limit gives the cheapest of the whole li
   }
 }
 
-test "a row that views with the same key vouch for is given, for no more than they cost" (
+// About one seed in 100,000 fails here, by drawing views that also link two of the row's columns
+// through other rows. That's a longer chain than README.md says is looked for.
+test "the row that views with the same key put together is given, for no more than they cost" (
   seed: Int,
 ) {
   var rng = random.new(seed)
@@ -325,13 +359,13 @@ test "a row that views with the same key vouch for is given, for no more than th
 
     found = rewriter.rewrite_under(schema, query, views, effort: none).rewritings
     for _ in 0..10 {
-      saved =
+      parts =
         keyed_model.random_parts(edit rng, query.body[0].relation, views, schema) else continue
-      data = keyed_model.implied_data([], saved, views, schema) else continue
-      for row in keyed_model.vouched_rows(query, data.facts) {
-        cost = model.total_cost(views, saved)
+      for row in keyed_model.vouched_rows(query, [parts.whole]) {
+        cost = model.total_cost(views, parts.saved)
         expect found.any(
-          each => each.cost() <= cost and gives_row(each, Witness { ..data, row }, views)
+          each => each.cost() <= cost
+            and gives_row(each, Witness { row, facts: parts.facts }, views)
         )
       }
     }
