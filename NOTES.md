@@ -1,5 +1,10 @@
 # Notes
 
+## Open question
+- Should a kept view lose the joins that only my declarations make needless? For now it keeps them. A
+  view has nowhere to say what it rests on, and may be offered to any call, so a later answer would
+  rest on those declarations without saying so. That would break rules 7 and 13.
+
 ## Rules that must always hold
 Where I pass declarations, "any data" means any data that obeys them, in every rule here.
 
@@ -24,6 +29,9 @@ Where I pass declarations, "any data" means any data that obeys them, in every r
 13. Rules 1 and 2 hold on any data that obeys just the declarations that the answer rests on.
 14. A partial rewriting that I get with nothing declared is still offered with declarations, unless
     rule 11 forbids it, it's now exact, or the limit or the effort leaves it out.
+15. A kept view's definition gives just the rows of the rewriting that I kept, even a partial one, and
+    even on data that breaks my declarations. It has no join that's needless with nothing declared.
+16. A kept view stands alone, so I can drop the views that it was made from.
 
 ## Other rules
 - Where readings of one view can be made one without making two of the query's variables equal or
@@ -63,3 +71,6 @@ Where I pass declarations, "any data" means any data that obeys them, in every r
 - What an answer rests on needn't be the fewest declarations that would do. It's nothing if the mappings
   alone show it. It lists keys and references as I wrote them, and the check looks for them with their
   columns in that order.
+- Keeping a rewriting looks only at its head and its scans, so one that I built or changed is kept as
+  it reads, whatever its evidence says. It's refused if a scan has the wrong number of terms, or lacks a
+  constant or a repeat that's in its view's head, or if its views written out aren't a query.
