@@ -2,7 +2,7 @@
 
 pub module
 
-part src/declared
+part src/declared, src/keep
 
 import ./src/chase { find_containment }
 import ./src/containment as containments
@@ -14,11 +14,12 @@ import ./src/meaning { gives, upholds }
 import ./src/minimize { minimal_under, needed_patterns }
 import ./src/misfit as misfits { check_fit }
 import ./src/partial { partial_plans }
+import ./src/plan { Plan }
 import ./src/query as queries { agree_on_widths }
 import ./src/rewriting as rewritings { keeps_its_promise, relies_on_no_hidden_column }
 import ./src/rules { Rules }
 import ./src/schema as schemas
-import ./src/search { Shape, find_mapping, shape_of }
+import ./src/search { Shape, find_mapping, fits, shape_of }
 
 pub type Value = queries.Value
 pub type Term = queries.Term

@@ -3,7 +3,7 @@
 import ./chase { Chased, chase_within, find_containment }
 import ./effort { Effort, copying }
 import ./mapping { mapped }
-import ./query { FreshNames, Pattern, Query, Term, variables_of }
+import ./query { ColumnMismatch, FreshNames, Pattern, Query, QueryError, Term, variables_of }
 import ./rewriting {
   Evidence, Match, Rewriting, Scan, Source, Unfolded, View, is_sound_under, view_source,
 }
@@ -71,6 +71,13 @@ internal fn Plan.unfold(self, take names: FreshNames = FreshNames {}) -> Unfoldi
   }
 
   unfolding
+}
+
+// The unfolding, as a query. Each scan has to have a term for each column of its view.
+pub fn Plan.written_out(self, name: Str) -> Query fails QueryError | ColumnMismatch {
+  claim if succeeds { result.name == name and result.head == @head }
+
+  Query.new(name, @head, @unfold().body)
 }
 
 // The position of a scan that the others answer the query without, if there is one.

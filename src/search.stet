@@ -120,7 +120,7 @@ fn fits_pattern(pattern: Pattern, target: Pattern) -> Bool {
 }
 
 // Whether these terms could map to the targets, if nothing else had to.
-fn fits(terms: [Term], targets: [Term]) -> Bool {
+pub fn fits(terms: [Term], targets: [Term]) -> Bool {
   if terms.size != targets.size { return false }
   for i, term in terms {
     if term is :constant(_) and term != targets[i] { return false }
