@@ -1,5 +1,5 @@
 import rewriter { BadScan, ColumnMismatch, DuplicateView, Query, QueryError, Rewriting, Scan, View }
-import ./helpers { summary, views_of }
+import ./helpers { customer_key, order_customer, shop, summary, views_of }
 
 const sales = "q(item, city) :- orders(_, who, item), customers(who, city)"
 const oslo_sales = "q(item) :- orders(_, who, item), customers(who, 'Oslo')"
@@ -102,6 +102,28 @@ test "what each reading hides stays apart, from the other's and from the rewriti
   query = "q(_1, b) :- e(_1, x), e(x, _2), e(_2, y), e(y, b)"
   views = views_of([("skip(a, c) :- e(a, b), e(b, c)", 1)])
   expect is_equivalent(rewriter.keep_as_view(only_rewriting(query, views), "far"), query)
+}
+
+test "an answer from a kept view rests on the declarations that its rewriting did" {
+  views = views_of([
+    ("names(c, n) :- customers(c, n, _)", 1),
+    ("cities(c, city) :- customers(c, _, city)", 1),
+    ("known(o) :- orders(o, c, _), customers(c, _, _)", 1),
+  ])
+
+  (text, relied_on) = each(
+    ("q(n, city) :- customers(c, n, city)", customer_key),
+    ("q(o) :- orders(o, _, _)", order_customer),
+  )
+
+  query = Query.parse(text)
+  rewriting = try rewriter.rewrite_under(shop(), query, views).cheapest_exact
+  kept = rewriter.keep_as_view(rewriting, "kept")
+  expect kept.definition.body.size == 2
+
+  later = try rewriter.rewrite_under(shop(), query, [kept]).cheapest_exact
+  expect later.rests_on() == [relied_on]
+  expect rewriter.rewrite(query, [kept]).cheapest_exact is none
 }
 
 // A rewriting with these views and terms, and another's evidence. The text names each view.

@@ -3,6 +3,7 @@
 import random { Rng }
 import rewriter { Fact, Query, Rewriting, Scan, Term, View }
 import ./helpers { patterns_of }
+import ./keyed_model
 import ./model { Row }
 
 fn rows_of(rewriting: Rewriting, views: [View], facts: [Fact]) -> Set<Row> {
@@ -39,6 +40,25 @@ test "a kept view has its rewriting's rows and no needless join, and can be buil
       all = views + [kept]
       for later in rewriter.rewrite(query, all, limit: 2).rewritings {
         expect_true_to(rewriter.keep_as_view(later, "again"), later, all, facts)
+      }
+    }
+  }
+}
+
+test "a view that's kept under declarations is true on data that breaks them" (seed: Int) {
+  var rng = random.new(seed)
+  for _ in 0..5 {
+    (schema, query, views) = keyed_model.random_problem(edit rng)
+    facts = keyed_model.random_facts(edit rng, schema, [])
+    for rewriting in rewriter.rewrite_under(schema, query, views, limit: 3).rewritings {
+      kept = rewriter.keep_as_view(rewriting, "kept", cost: 0)
+      expect_true_to(kept, rewriting, views, facts)
+
+      later = rewriter.rewrite_under(schema, query, [kept], limit: 2)
+      expect later.cheapest_exact is not none or not rewriting.is_exact
+      expect not later.rewritings.is_empty()
+      for again in later.rewritings {
+        expect_true_to(rewriter.keep_as_view(again, "again"), again, [kept], facts)
       }
     }
   }
