@@ -54,6 +54,7 @@ are no nulls. The guarantees suppose that each view holds all of its query's cur
 | `contained_in(inner, outer)` | A mapping from outer's variables to inner's terms, or none. |
 | `equivalent(first, second)` | A mapping each way, or none. |
 | `minimize(query)` | The query without its needless joins, and a mapping onto what's left. |
+| `keep_as_view(rewriting, name, cost)` | A view of the rewriting's rows. The cost is 1 unless it's given. |
 | `rewriting.is_proved_for(query)` | Whether its evidence holds, as for one that you built or changed. |
 | `rewriting.reads_only(views)` | Whether each view that it reads is one of these. `is_proved_for` takes its views on trust. |
 
@@ -66,6 +67,46 @@ are no nulls. The guarantees suppose that each view holds all of its query's cur
 A rewriting has a `head`, the `scans` of views to join, `is_exact`, `cost()` and `evidence`. The
 evidence says where each of the query's variables and patterns is found in the views and, for an
 exact one, how each view maps back into the query.
+
+## Keeping an answer
+If you save the rows of a rewriting that you ran, `keep_as_view` describes them for later calls.
+
+```stet
+import local/rewriter { Query, View }
+
+fn main() {
+  views = [
+    View { definition: Query.parse("bought(who, item) :- orders(_, who, item)"), cost: 900 },
+    View { definition: Query.parse("homes(who, city) :- customers(who, city)"), cost: 80 },
+  ]
+
+  query = Query.parse("q(item, city) :- orders(_, who, item), customers(who, city)")
+  ran = rewriter.rewrite(query, views).cheapest_exact else return
+  sold = rewriter.keep_as_view(ran, "sold", cost: 25)
+  stored = "{sold.definition}"
+  Console.print(stored)
+
+  // Later, with or without the other views.
+  saved = [View { definition: Query.parse(stored), cost: 25 }]
+  next = Query.parse("q(item) :- orders(_, who, item), customers(who, 'Oslo')")
+  for rewriting in rewriter.rewrite(next, saved).rewritings { Console.print("{rewriting}") }
+}
+```
+```text
+sold(item, city) :- orders(_1, who, item), customers(who, city)
+q(item) :- sold(item, 'Oslo')
+```
+
+The view's columns are the rewriting's head. It's defined over the source's relations, with no needless
+join, so you can drop the views that it was made from.
+
+- **It describes the rewriting's rows, and not your query's.** So if you keep a partial rewriting, the
+  view has its filters too.
+- **It doesn't rest on your declarations,** so it's safe to offer to any call. It keeps a join that only
+  a key or a reference makes needless. Pass them to the later call too, which then says what it rests on.
+- A rewriting that you built or changed is kept as its head and scans read, whatever its evidence says.
+  It's refused with a `BadScan` if a scan's terms don't follow its view's head. If its views, written
+  out, aren't a query, it fails as `Query.new` does.
 
 ## Keys and references
 Declare what you know of your data, and more queries can be answered. Columns count from 0.
@@ -204,9 +245,18 @@ with a limit. `rewrite` always waits for it. A star that hides its center, `q(y0
 took about 1 s for eight arms and 8 s for nine, even for one exact rewriting from a view of the same
 query. Minimizing a query that joins every pair of eight variables took 6 s.
 
-`effort` doesn't bound that search, minimizing the query, looking for a misfit or checking each answer.
-If you can't wait, or strangers write the queries or the views, call this inside `tasks.isolated`, with
-limits on both.
+Keeping a rewriting takes about as long as minimizing it with its views written out. That's a few
+milliseconds for 40 narrow patterns. For a keyed row that's put together two columns at a time, it took
+0.2 s for 60 columns, 2 s for 100 and 50 s for 200.
+
+**One cheap view of a whole wide query makes the next cheapest rewritings slow to find,** and a kept
+view is often such a one. Beside the 39 views of the keyed row of 20 columns, a limit of 10 took 0.6 s.
+It took 5 s for 24 columns, and ran out of memory for 60. A query of that many patterns, with nothing
+declared, is slower still. With a limit of 1, or without the smaller views, 60 took under 0.1 s.
+
+`effort` doesn't bound the search for exact rewritings, minimizing the query, looking for a misfit or
+checking each answer. If you can't wait, or strangers write the queries or the views, call this inside
+`tasks.isolated`, with limits on both.
 
 ## What's proved
 The searches aren't proved. Instead, **each answer is checked on every call,** and one that failed
@@ -218,6 +268,8 @@ cut short, and that on any data:
   outside that one reading of the view.
 - If `contained_in` or `equivalent` returns evidence, the answers are contained or equal.
 - A minimized query gives the same rows as the original.
+- A kept view's definition gives the same rows as its rewriting, even one that's partial, that you built,
+  or that rests on declarations which the data breaks.
 
 src/meaning.stet defines a query's rows. These are proved of the code itself, with no check:
 - Every view that a rewriting reads is one that you gave, with the same definition and cost.
@@ -227,6 +279,7 @@ src/meaning.stet defines a query's rows. These are proved of the code itself, wi
 - `cheapest_exact` is the first rewriting that `rewrite_exactly` finds with the same limit, or with 1 in
   place of 0, whatever the effort. No exact one in the list costs less.
 - A minimized query keeps its name and head, and has only patterns of the original.
+- A kept view has the name and the cost that you gave, and the rewriting's head.
 - `rewrite`, `rewrite_exactly`, `contained_in` and `equivalent` fail just if a relation has two
   numbers of columns, or two views have one name.
 - `Query.new` accepts just the queries that have a pattern, give each relation one number of columns
@@ -245,8 +298,8 @@ With declarations, answers are checked on every call in the same way. It's prove
   listed and `cheapest_exact` holds of `rewrite_under` and `rewrite_exactly_under` too.
 
 The proofs stop short of saying that anything is found: a search that always gave an empty list or
-none would keep them all. They're also only about calls that return, apart from those that say that a
-check never panics.
+none would keep them all, as would refusing to keep any rewriting. They're also only about calls that
+return, apart from those that say that a check never panics.
 
 ## What's only tested
 These are compared with a plain model, which runs small random queries on data:
@@ -259,6 +312,9 @@ These are compared with a plain model, which runs small random queries on data:
   views can vouch for.
 - Each way to read the views that keeps the query's variables apart, and has no needless join, is listed
   or outdone.
+- Any rewriting that's returned, with or without declarations, can be kept. The view has no needless
+  join, and if the rewriting was exact, the view answers the same query exactly.
+- A damaged rewriting is kept or refused, and never causes a panic.
 
 With declarations, the model mends its data until it obeys them, on random schemas:
 - Containment is found whenever it holds, and minimizing leaves no needless join.
@@ -285,5 +341,5 @@ These are compared with the package's own answers to other calls:
 Which declarations, queries and views are refused as flawed or as misfits is only tested.
 
 Reading and printing queries is only tested too, as are the order of a minimized query's patterns and
-the fact that the searches end without a panic. test/large.stet and test/declared.stet run large cases
+the fact that the searches end without a panic. The scripts in test/ run large cases
 under a time limit, which is 2 s for those that test the effort.
