@@ -259,9 +259,9 @@ checking each answer. If you can't wait, or strangers write the queries or the v
 `tasks.isolated`, with limits on both.
 
 ## What's proved
-The searches aren't proved. Instead, **each answer is checked on every call,** and one that failed
-would be a panic. It's proved that every answer goes through its check, whether or not the search was
-cut short, and that on any data:
+The searches aren't proved. Instead, **whatever they find is checked on every call,** even if the search
+was cut short, and a result that failed its check would be a panic. It's proved that nothing skips the
+check, and that these then hold on any data, so long as each view holds just its current answers:
 - A rewriting marked exact gives the same rows as the query.
 - A rewriting marked partial gives no row that the query doesn't.
 - A column that a view hides is never returned, compared with a constant, or joined with anything
@@ -274,32 +274,35 @@ cut short, and that on any data:
 src/meaning.stet defines a query's rows. These are proved of the code itself, with no check:
 - Every view that a rewriting reads is one that you gave, with the same definition and cost.
 - The returned list is in order of cost, and no longer than the limit.
-- If `rewrite_exactly` finds a rewriting, `rewrite` lists it too, unless its limit is full of ones
-  that cost no more.
-- `cheapest_exact` is the first rewriting that `rewrite_exactly` finds with the same limit, or with 1 in
-  place of 0, whatever the effort. No exact one in the list costs less.
-- A minimized query keeps its name and head, and has only patterns of the original.
+- `rewrite` lists whatever `rewrite_exactly` finds with the same limit, unless the list is full of
+  rewritings that cost no more.
+- `cheapest_exact` is the first rewriting that `rewrite_exactly` finds with the same limit (or 1, if
+  that's 0), whatever the effort. No exact one in the list costs less.
+- `minimize` keeps the query's name and head, and adds no pattern.
 - A kept view has the name and the cost that you gave, and the rewriting's head.
 - `rewrite`, `rewrite_exactly`, `contained_in` and `equivalent` fail just if a relation has two
   numbers of columns, or two views have one name.
 - `Query.new` accepts just the queries that have a pattern, give each relation one number of columns
   and have each variable of the head in a pattern. It keeps what it's given, and every Query is one
   that it would accept.
-- `is_proved_for` never panics, however the rewriting was damaged.
 
-With declarations, answers are checked on every call in the same way. It's proved that:
-- The promises above about rows hold on any data that obeys just the keys and references that the answer
-  rests on, and gives each declared relation its number of columns. The other declarations may be false.
-- `is_proved_under` is true only if that's so, and if the schema has all that the evidence rests on. It
-  never panics, however the evidence was damaged.
-- The promise about hidden columns holds of the unfolded query, if there is one. So only a key's step
-  can make a hidden column agree with anything outside its reading.
-- What's said above of the views that are read, the order, the limit, the exact rewritings that are
-  listed and `cheapest_exact` holds of `rewrite_under` and `rewrite_exactly_under` too.
+With declarations, whatever is found is checked on every call in the same way. It's proved that:
+- The promises above about rows hold on any data that obeys the keys and references that the answer
+  rests on, and gives each declared relation its number of columns. Your other declarations may be false.
+- A view is still never joined on a column that it hides, though a key may imply that such a column
+  equals another column or a constant.
+- The first four promises about the code itself, from the views that are read to `cheapest_exact`, hold of
+  `rewrite_under` and `rewrite_exactly_under` too.
 
-The proofs stop short of saying that anything is found: a search that always gave an empty list or
-none would keep them all, as would refusing to keep any rewriting. They're also only about calls that
-return, apart from those that say that a check never panics.
+You can run the checks yourself, by `is_proved_for` and `is_proved_under`. It's proved that:
+- They're true only if the promise about rows holds, and the schema has all that the evidence rests on.
+  Both take a rewriting's views on trust, so ask `reads_only` too if it came from elsewhere.
+- They never panic, however the evidence was damaged.
+
+**Nothing is proved or checked about what isn't found.** A search that always gave an empty list or none,
+or a call that refused every schema or every rewriting to keep, would meet all of these promises. So
+these are only tested: that a "no" is right, that no cheaper rewriting exists, that no join is needless,
+and that `is_cut_short` is right. Nor is it proved that a search ends, or ends without a panic.
 
 ## What's only tested
 These are compared with a plain model, which runs small random queries on data:
