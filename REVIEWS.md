@@ -67,3 +67,96 @@ q(id) :- issues(_, id, _, _)
   for 18 and over 20 s for 20. Without the key `[1]` they take no time.
 - **A text with its quotes left off is a variable.** `v(u) :- users(u, Bergen)` is called exact for
   `q(u) :- users(u, Oslo)`. That's as README.md says, but it's the slip that bare flags are refused for.
+
+## 2027-01-09, at e6dbf12
+I found four more bugs: two of speed, one missed rewriting and one in the evidence. I saw no wrong row,
+wrong mark or panic. The code is the same as in the review above, so its two bugs are still there.
+
+### What I tried
+I called the package from a program of my own, and mostly changed one argument to compare answers and times.
+- 55,000 small random problems on seven schemas, with composite keys, second keys and references from key
+  to key. I asked each again with changes such as fewer keys, references or views, an unrelated view, another
+  order, or variables named like `_1`. A separate model compared the lists.
+- 1,000 timed reports on three wide schemas, with up to 300 views each. The slowest took 4 s.
+- Costs in other units, rows of up to 1,000 columns, tables of attributes, and columns that refer to a user
+  in every table.
+- Text that's nearly a query, such as dates, decimals, backslashes, comments and two rules. None was misread.
+
+### Bugs
+**1. Giving costs in another unit turns a tenth of a second into minutes.**
+
+Nothing is declared, the limit is 1, and there's just one view. The query reads 20 attributes of a thing.
+```text
+three(s, p, a, q, b, r, c) :- attr(s, p, a), attr(s, q, b), attr(s, r, c)
+
+q(s, v0, …, v19) :- attr(s, 0, v0), …, attr(s, 19, v19)
+```
+- **Right:** `rewrite` gives seven readings of `three` in about the same time, whatever the view costs. A
+  cost may be "in any unit", and with one view it can't change which rewriting is cheapest. README.md allows
+  for a slow exact search, but here the same problem is quick at a cost of 1.
+- **It did:** 0.06 s at a cost of 1, and 53 s at a cost of 10. With 22 attributes it took 0.09 s at 1, and I
+  stopped it after 3 minutes at 10. With 21 it's quick at 10 too.
+- It needs no self-join. Take `q(x, y0, …, y28) :- r0(x, y0), …, r28(x, y28)`, and a view of each two of
+  those patterns that shows all three variables. It took 0.008 s if each costs 1, and I stopped it after
+  20 s if each costs 100.
+
+**2. With a key declared, one unrelated view makes a quick call run out of memory.**
+
+Declare only `customers`, with 2 columns and the key `[0]`. The limit is 1, and each view costs 1.
+```text
+v(s, p0, v0, …, p7, v7) :- attr(s, p0, v0), …, attr(s, p7, v7)
+ids(c) :- customers(c, _)
+
+q(s, p0, v0, …, p7, v7) :- attr(s, p0, v0), …, attr(s, p7, v7)
+```
+- **Right:** `rewrite_under` gives one reading of `v` at once. That's the query itself, and neither the key
+  nor `ids` has anything to do with it. It takes 0.001 s without `ids`, as does `rewrite` with both views.
+  Either of those takes under 0.01 s for 20 arms.
+- **It did:** I stopped it after 10 s, at 8 GB. Six arms took 1 s, and seven took 23 s and over 4 GB.
+
+**3. Declaring a true reference loses a partial rewriting, without warning.**
+
+Declare `customers(id, tenant)` with the keys `[0]` and `[0, 1]`, and `orders(id, customer, tenant)` and
+`tickets(id, customer, tenant)`, each with the key `[0]`. Each view costs 1.
+```text
+sales(o, c) :- orders(o, c, t), customers(c, t)
+asked(k, c) :- tickets(k, c, t), customers(c, t)
+vips(c, t) :- customers(c, t), vip(c)
+
+q(o, k, t) :- orders(o, c, t), tickets(k, c, t), customers(c, t)
+```
+`rewrite_under` lists the partial `q(o, k, t) :- sales(o, c), asked(k, c), vips(c, t)` at 3. Now also declare
+references to `customers[0, 1]` from `orders[1, 2]` and from `tickets[1, 2]`.
+- **Right:** the same list. Those rows are still right, and nothing outdoes them. The views are joined on
+  the key of the query's own `customers` row, which README.md says is looked for.
+- **It did:** the list is empty and `is_cut_short` is false, with no limit and `effort: none`.
+
+**4. A rewriting that rests on nothing can fail `is_proved_for`.**
+
+Declare `customers` with 2 columns and the key `[0]`, and `orders` with 2 and a reference to it from `[1]`.
+```text
+sales(o, c, name) :- orders(o, c), customers(c, name)
+
+q(o) :- orders(o, c), customers(c, name)
+```
+`rewrite_under` lists the exact `q(o) :- sales(o, c, _1)`, and its `rests_on()` is empty.
+- **Right:** `is_proved_for(query)` is true, since README.md says that it tells whether the evidence holds,
+  and this uses no declaration. The comment on `Evidence` says that `unfolded` is only there if the rewriting
+  rests on some. Both are so if the query has `_` in place of `name`.
+- **It did:** the evidence has an `unfolded` part and `is_proved_for` is false, so a caller who checks it
+  throws a good answer away. `is_proved_under` with an empty schema is true.
+
+### More on the first review's bug 1
+It depends on the order of the declarations, though NOTES.md says that they may come in any order. Declare
+the key `[1]` before the key `[0]`, and the missing rewriting is listed. So a test of the cure needs both
+orders.
+
+### Known gaps, for the owner to decide
+- **A kept view can get a later call refused,** though README.md calls it "safe to offer to any call". Offer
+  `oslo(c) :- customers(c, 'Oslo')` and `bergen(o, c) :- orders(o, c), customers(c, 'Bergen')` to `rewrite`,
+  for `q(o, city) :- orders(o, c), customers(c, city)`. Keep the partial rewriting that joins the two. With the
+  key `customers[0]`, a `rewrite_under` that's offered it fails as a whole with a `Misfit`, since that view is
+  always empty. NOTES.md asks for that of any view, and the error names it.
+- **The order of the views or of patterns can change which partial rewritings are listed,** with
+  declarations and `is_cut_short` false. I saw it in 6 of 15,000 problems, all with a relation joined to
+  itself and routes that README.md doesn't clearly promise.
