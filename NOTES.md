@@ -1,10 +1,5 @@
 # Notes
 
-## Open question
-- Should a kept view lose the joins that only my declarations make needless? For now it keeps them. A
-  view has nowhere to say what it rests on, and may be offered to any call, so a later answer would
-  rest on those declarations without saying so. That would break rules 7 and 13.
-
 ## Rules that must always hold
 Where I pass declarations, "any data" means any data that obeys them, in every rule here.
 
