@@ -45,6 +45,7 @@ Where I pass declarations, "any data" means any data that obeys them, in every r
 - An exact rewriting is listed even if another is cheaper. If the query is symmetric, two may differ
   only in their variables' names.
 - A view's cost is 1 unless it's given, and may be 0.
+- Multiplying every cost by the same whole number above 0 changes only the costs in the answer.
 - A variable that the package makes up is named _1, _2 and so on. `_` is a wildcard only in text: to
   `Query.new` it's an ordinary name.
 - A head may be empty, repeat a variable or hold a constant. Each of its variables has to be in a

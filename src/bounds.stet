@@ -128,5 +128,5 @@ fn Covers.estimate(self, rest: Rest, edit effort: Effort) -> i128? {
     total += @shares[try @options_for[pattern].first_where(index => @fits(rest.covered, index))]
   }
 
-  (total + share_scale - 1) / share_scale  // Costs are whole numbers, so this can round up.
+  (total + share_scale - 1) / share_scale * @unit  // Costs are whole units, so this can round up.
 }

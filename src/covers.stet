@@ -41,7 +41,9 @@ fn comes_first(a: Entry, b: Entry) -> Bool { a.rank < b.rank }
 
 internal type Covers {
   options: List<Option>,
-  // What each option costs for each pattern, if its scan serves as many patterns as it could.
+  // Every option costs a multiple of this. Bounds are rounded to it, and not to the caller's unit.
+  unit: Int,
+  // How many units each option costs for each pattern, if its scan serves as many as it could.
   shares: List<i128>,
   // For each pattern, the options that cover it, with the lowest share first.
   options_for: List<List<Size>>,
@@ -58,6 +60,10 @@ internal fn Covers.new(
   edit effort: Effort,
   may_pay_again: Bool = false,
 ) -> Covers {
+  var unit = 0
+  for option in options { unit = unit.gcd(option.cost) }
+  unit = max(unit, 1)
+
   shares = options.map(option => {
     effort.spend((option.sharers.size + 1) * allocation)
     var reach = BitSet.of(option.patterns), slots = BitSet.of(option.slots)
@@ -67,7 +73,7 @@ internal fn Covers.new(
     }
 
     most = if slots.is_empty() { reach.count() } else { min(reach.count(), slots.count()) }
-    i128(option.cost) * share_scale / most
+    i128(option.cost / unit) * share_scale / most
   })
 
   var options_for = List.filled(pattern_count, List<Size>())
@@ -77,7 +83,7 @@ internal fn Covers.new(
 
   for edit indexes in options_for { indexes.sort_by(index => shares[index]) }
 
-  var covers = Covers { options, shares, options_for, may_pay_again }
+  var covers = Covers { options, unit, shares, options_for, may_pay_again }
   covers.offer(Cover {}, edit effort)
   covers
 }
@@ -92,7 +98,7 @@ internal fn Covers.next(edit self, edit effort: Effort, ceiling: i128? = none) -
     // A cover that's far dearer than it seemed may never be needed, so this only looks a little way
     // past its bound.
     spent = @spent(cover)
-    horizon = cover.bound + cover.bound / 16 + 1
+    horizon = cover.bound + (cover.bound / @unit / 16 + 1) * @unit
     bound = spent
       + (@least_to_finish(@rest_of(cover, edit effort), horizon - spent, edit effort) else continue)
     if bound <= cover.bound { return cover }
