@@ -122,11 +122,39 @@ fn Covers.step(self, take rest: Rest, index: Size, is_free: Bool, edit effort: E
 // left.
 fn Covers.estimate(self, rest: Rest, edit effort: Effort) -> i128? {
   effort.spend(@options_for.size + allocation)
-  var total: i128 = 0
+  var total: i128 = 0, divisor = 0
   for pattern in @uncovered(rest.covered) {
     if rest.free.has(pattern) { continue }
-    total += @shares[try @options_for[pattern].first_where(index => @fits(rest.covered, index))]
+    best = try @options_for[pattern].first_where(index => @fits(rest.covered, index))
+    total += @shares[best]
+    if divisor != 1 { divisor = divisor.gcd(@options[best].cost / @unit) }
   }
 
-  (total + share_scale - 1) / share_scale * @unit  // Costs are whole units, so this can round up.
+  if total == 0 { return 0 }
+  @rounded_up(multiple_from(total, share_scale) / share_scale, divisor, rest, edit effort) * @unit
 }
+
+// Raises a number of units past those that the prices of the options that are left can't add up to.
+// `known` divides some of those prices. One odd price mustn't spoil this if it's too high to be
+// paid, or its options are of no use.
+fn Covers.rounded_up(self, least: i128, known: Int, rest: Rest, edit effort: Effort) -> i128 {
+  var divisor = known
+  for (price, indexes) in @prices {
+    if divisor == 1 or price >= multiple_from(least, divisor) { break }
+    effort.spend(1)
+    if price % divisor == 0 { continue }
+
+    effort.spend(indexes.size)
+    is_on_offer = indexes.any(index => {
+      @fits(rest.covered, index) and not @options[index].patterns.all(each => rest.free.has(each))
+    })
+
+    if not is_on_offer { continue }
+    if price >= least { return price }
+    divisor = divisor.gcd(price)
+  }
+
+  multiple_from(least, divisor)
+}
+
+fn multiple_from(least: i128, divisor: i128) -> i128 { (least + divisor - 1) / divisor * divisor }

@@ -45,6 +45,8 @@ internal type Covers {
   unit: Int,
   // How many units each option costs for each pattern, if its scan serves as many as it could.
   shares: List<i128>,
+  // Each cost in units, lowest first, and the options that have it.
+  prices: List<(Int, List<Size>)>,
   // For each pattern, the options that cover it, with the lowest share first.
   options_for: List<List<Size>>,
   // Whether an option that could join a scan is also tried in a scan of its own.
@@ -83,7 +85,13 @@ internal fn Covers.new(
 
   for edit indexes in options_for { indexes.sort_by(index => shares[index]) }
 
-  var covers = Covers { options, unit, shares, options_for, may_pay_again }
+  prices = List
+    .filled_by(options.size, i => Size(i))
+    .group_by(index => Int(options[index].cost / unit))
+    .map((price, indexes) => (price, indexes))
+    .sorted_by(((price, _)) => price)
+
+  var covers = Covers { options, unit, shares, prices, options_for, may_pay_again }
   covers.offer(Cover {}, edit effort)
   covers
 }

@@ -53,6 +53,9 @@ fn other_units() {
   check("the same beside a view at 7", plain, attributes(20), [view(three, 10), view(ids, 7)], [70])
   check("22 attributes in threes at 1,000", plain, attributes(22), [view(three, 1_000)], [8_000])
   check("29 arms in twos at 100", plain, arms(29), each_two_arms(29, 100), [1_500])
+
+  source = [view(three, 10), view("source(s, p, v) :- attr(s, p, v)", 1_001)]
+  check("20 attributes in threes at 10, or singly at 1,001", plain, attributes(20), source, [70])
 }
 
 fn main() { other_units() }
