@@ -58,4 +58,46 @@ fn other_units() {
   check("20 attributes in threes at 10, or singly at 1,001", plain, attributes(20), source, [70])
 }
 
-fn main() { other_units() }
+// A view of each part at 10, and of each two neighbors at 15.
+fn ones_and_twos(count: Size, definition: fn(Str, Size, Size) -> Text) -> List<View> {
+  List.filled_by(count, i => view(definition("one{i}", i, 1), 10))
+    + List.filled_by(count - 1, i => view(definition("two{i}", i, 2), 15))
+}
+
+fn columns(name: Str, width: Size, first: Size, count: Size) -> Text {
+  "{name}(id, {joined(count, i => "a{first + i}")}) :- people(id, {joined(width, i => "a{i}")})"
+}
+
+fn row_beside_a_cheap_view(width: Size, shown: Size, costs: [i128]) {
+  schema = Schema.new([:relation("people", width + 1), :key("people", [0])])
+  query = Query.parse(columns("q", width, 0, width))
+  small = ones_and_twos(width, (name, first, count) => columns(name, width, first, count))
+  cheap = view(columns("cheap", width, 0, shown), 5)
+  check("{width} columns beside a view of {shown}", schema, query, small + [cheap], costs)
+}
+
+fn steps(name: Str, first: Size, count: Size) -> Text {
+  body = joined(count, i => "r{first + i}(x{first + i}, x{first + i + 1})")
+  "{name}({joined(count + 1, i => "x{first + i}")}) :- {body}"
+}
+
+fn cheap_views() {
+  row_beside_a_cheap_view(30, 30, [5, 225])
+  row_beside_a_cheap_view(30, 30, [5, 225, 230, 230, 230, 230, 230, 230, 230, 230])
+  row_beside_a_cheap_view(30, 28, [20, 25, 30, 225, 230, 230, 230, 230, 230, 230])
+  row_beside_a_cheap_view(60, 60, [5, 450, 455, 455, 455, 455, 455, 455, 455, 455])
+
+  plain = Schema.new([])
+  chain = Query.parse(steps("q", 0, 30))
+  views = ones_and_twos(30, steps) + [view(steps("cheap", 0, 30), 5)]
+  costs: List<i128> = [5, 225, 230, 230, 230, 230, 230, 230, 230, 230]
+  check("a chain of 30 beside a view of it", plain, chain, views, costs)
+
+  kept = [view(three, 10), View { definition: attributes(20), cost: 7 }]
+  check("20 attributes in threes beside a view of them", plain, attributes(20), kept, [7, 70])
+}
+
+fn main() {
+  other_units()
+  cheap_views()
+}
