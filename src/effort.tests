@@ -2,6 +2,7 @@ import random
 import /tests/keyed_model
 import /tests/model
 import ./exact { exact_plans_within }
+import ./hitting { HittingSets }
 import ./minimize { needed_patterns }
 import ./partial { PartialPlans, partial_plans }
 import ./query { Query }
@@ -67,4 +68,81 @@ test "the unit of cost changes neither what's found nor the steps that it takes"
     dear = views.map(view => View { ..view, cost: view.cost * factor })
     expect work(query, dear, rules, limit) == work(query, views, rules, limit)
   }
+}
+
+// Whether the second search ends within ten times the steps that the first one takes.
+fn is_about_as_quick(search: fn(Bool, edit Effort) fails OutOfEffort) -> Bool {
+  var effort = Effort { steps_left: 1 << 60 }
+  search(false, edit effort) catch _ { panic("the first search never ended") }
+
+  effort.steps_left = effort.steps_left.map(left => 10 * ((1 << 60) - left))
+  search(true, edit effort) catch _ { return false }
+  true
+}
+
+const part_count = 24
+
+// Each part of a query at 10, and each two neighbors at 15.
+fn small_views() -> List<(List<Int>, Size)> {
+  List.filled_by(part_count, i => ([Int(i)], Size(10)))
+    + List.filled_by(part_count - 1, i => ([Int(i), i + 1], Size(15)))
+}
+
+// One or two views that have all of the parts, or most, for much less.
+fn cheap_views(edit rng: random.Rng) -> List<(List<Int>, Size)> {
+  List.filled_by(1 + rng.below(2), _ => {
+    count = part_count - rng.below(5)
+    parts = rng.sample(List.filled_by(part_count, i => Int(i)), count)
+    (parts.sorted(), Size(rng.below(60)))
+  })
+}
+
+// These steps of a chain. It hides the variables between two of them, unless they're `shown`.
+fn chain_of(name: Str, steps: [Int], shown: [Int]) -> Query {
+  ends = steps.flat_map(i => [i, i + 1])
+  head = Set.of(ends).keys().filter(i => shown.has(i) or ends.count(each => each == i) == 1)
+  body = steps.map(i => "r{i}(x{i}, x{i + 1})")
+  Query.parse("{name}({head.map(i => "x{i}").join(", ")}) :- {body.join(", ")}") catch error {
+    panic("{error}")
+  }
+}
+
+test "cheap views of most of a chain leave the search about as quick, whatever they hide" (
+  seed: Int,
+) {
+  var rng = random.new(seed)
+  all = List.filled_by(part_count, i => Int(i))
+  chance = rng.float()
+  shown = all.filter(_ => rng.chance(chance))
+  query = chain_of("q", all, shown)
+
+  var views = List<Frozen<View>>()
+  for (steps, cost) in small_views() {
+    views.push(Frozen.of(View { definition: chain_of("v{views.size}", steps, all), cost }))
+  }
+
+  small_count = views.size
+  for (steps, cost) in cheap_views(edit rng) {
+    views.push(Frozen.of(View { definition: chain_of("v{views.size}", steps, shown), cost }))
+  }
+
+  expect is_about_as_quick((has_cheap, edit effort) => {
+    offered = if has_cheap { views[..] } else { views[..small_count] }
+    _ = exact_plans_within(shape_of(query), offered, 10, edit effort)
+  })
+}
+
+test "cheap views of most of a row's columns leave the search about as quick" (seed: Int) {
+  var rng = random.new(seed)
+  cheap = cheap_views(edit rng)
+  expect is_about_as_quick((has_cheap, edit effort) => {
+    views = if has_cheap { small_views() + cheap } else { small_views() }
+    var groups = List.filled(part_count, List<Size>())
+    for index, (columns, _) in views {
+      for column in columns { groups[column].push(index) }
+    }
+
+    var sets = HittingSets.new(groups, views.map(view => view.1), edit effort)
+    for _ in 0..10 { _ = sets.next(edit effort) }
+  })
 }
