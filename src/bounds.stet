@@ -11,11 +11,13 @@ const share_scale = 1 << 16
 // What's left to do. The free patterns are those that a scan that's been paid for could still
 // answer, and `room` is how many of them those scans could take between them. Which scan isn't
 // kept, which can only make the rest seem cheaper.
-type Rest { covered: BitSet, free: BitSet = BitSet.new(), room: Size = 0 }
+type Rest { covered: BitSet, ruled_out: BitSet, free: BitSet = BitSet.new(), room: Size = 0 }
 
-type RestKey = (List<u64>, List<u64>, Size)
+type RestKey = (List<u64>, List<u64>, List<u64>, Size)
 
-fn Rest.key(self) -> RestKey { (copy @covered.key(), copy @free.key(), @room) }
+fn Rest.key(self) -> RestKey {
+  (copy @covered.key(), copy @ruled_out.key(), copy @free.key(), @room)
+}
 
 // `least` is none for a dead end. Unless it's final, a longer search may raise it.
 type Known { least: i128?, is_final: Bool = false }
@@ -24,7 +26,7 @@ type Known { least: i128?, is_final: Bool = false }
 type Step { cost: i128, rest: Rest }
 
 fn Covers.rest_of(self, cover: Cover, edit effort: Effort) -> Rest {
-  var rest = Rest { covered: cover.covered }
+  var rest = Rest { covered: cover.covered, ruled_out: cover.ruled_out }
   for scan in cover.scans { @free_sharers(edit rest, scan, edit effort) }
   rest
 }
@@ -33,7 +35,7 @@ fn Covers.free_sharers(self, edit rest: Rest, scan: [Size], edit effort: Effort)
   effort.spend(@options[scan[0]].sharers.size * (scan.size + 1) + 2 * allocation)
   var slots = BitSet.new()
   for sharer in @options[scan[0]].sharers {
-    if not @fits(rest.covered, sharer) or not @can_join(sharer, scan[1..]) { continue }
+    if not @fits(rest, sharer) or not @can_join(sharer, scan[1..]) { continue }
     for pattern in @options[sharer].patterns { rest.free.add(pattern) }
     for slot in @options[sharer].slots { slots.add(slot) }
   }
@@ -76,7 +78,7 @@ fn Covers.steps(self, rest: Rest, edit effort: Effort) -> List<Step> {
   patterns = if rest.free.is_empty() { @uncovered(rest.covered) } else { rest.free.list() }
   is_short_of_room = rest.room < rest.free.count()
   var cheapest = Map<RestKey, Step>()
-  for index in @fewest_options(patterns, rest.covered, edit effort) {
+  for index in @fewest_options(patterns, rest, edit effort) {
     effort.spend(8 * allocation)
     answered = @options[index].patterns
     is_free = answered.size <= rest.room and answered.all(pattern => rest.free.has(pattern))
@@ -104,10 +106,8 @@ fn keep_cheapest(edit steps: Map<RestKey, Step>, take step: Step) {
 
 fn Covers.step(self, take rest: Rest, index: Size, is_free: Bool, edit effort: Effort) -> Step {
   option = @options[index]
-  for pattern in option.patterns {
-    rest.covered.add(pattern)
-    rest.free.remove(pattern)
-  }
+  @mark_covered(index, edit rest.covered, edit rest.ruled_out)
+  for pattern in option.patterns { rest.free.remove(pattern) }
 
   if is_free { rest.room -= option.patterns.size }
   rest.room = min(rest.room, rest.free.count())
@@ -125,7 +125,7 @@ fn Covers.estimate(self, rest: Rest, edit effort: Effort) -> i128? {
   var total: i128 = 0, divisor = 0
   for pattern in @uncovered(rest.covered) {
     if rest.free.has(pattern) { continue }
-    best = try @options_for[pattern].first_where(index => @fits(rest.covered, index))
+    best = try @options_for[pattern].first_where(index => @fits(rest, index))
     total += @shares[best]
     if divisor != 1 { divisor = divisor.gcd(@options[best].cost / @unit) }
   }
@@ -145,16 +145,17 @@ fn Covers.rounded_up(self, least: i128, known: Int, rest: Rest, edit effort: Eff
     if price % divisor == 0 { continue }
 
     effort.spend(indexes.size)
-    is_on_offer = indexes.any(index => {
-      @fits(rest.covered, index) and not @options[index].patterns.all(each => rest.free.has(each))
-    })
-
-    if not is_on_offer { continue }
+    if not indexes.any(index => @is_on_offer(rest, index)) { continue }
     if price >= least { return price }
     divisor = divisor.gcd(price)
   }
 
   multiple_from(least, divisor)
+}
+
+// Whether the option could be worth paying for.
+fn Covers.is_on_offer(self, rest: Rest, index: Size) -> Bool {
+  @fits(rest, index) and not @options[index].patterns.all(pattern => rest.free.has(pattern))
 }
 
 fn multiple_from(least: i128, divisor: i128) -> i128 { (least + divisor - 1) / divisor * divisor }

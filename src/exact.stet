@@ -29,17 +29,27 @@ pub fn exact_plans_within(
   claim if succeeds { result.all(plan => plan.reads_only(views)) }
 
   Candidates { scans, options, scan_of } = Candidates.of(query, views, limit, edit effort)
-  var covers = Covers.new(query.body.size, options, edit effort)
-  var found = List<Plan>(), seen = Set<(List<Size>, List<Size>)>()
-  while found.size != limit and covers.next(edit effort) is some(cover) {
-    // Where two scans can answer the same pattern, it makes no difference which of them does.
-    used = cover.scans.map(scan => scan_of[scan[0]]).sorted()
-    if not seen.add((copy used, cover.covered.list())) { continue }
+  var covers = Covers.new(query.body.size, options, edit effort, :fixed)
 
+  // Beside a scan that answers the whole query, any other is needless.
+  var found = List<Plan>(), enough_alone = Set<Size>()
+  while found.size != limit and covers.next(edit effort) is some(cover) {
+    used = cover.scans.map(scan => scan_of[scan[0]]).sorted()
     plan = Plan { head: query.head, scans: used.map(index => scans[index]) }
-    if covers.is_complete(cover) {
-      if plan.needless_scan(query, edit effort) is none { found.push(plan) }
-    } else if not has_implied_scan(plan, edit effort) {
+    is_complete = covers.is_complete(cover)
+    is_wasteful = used.any(index => enough_alone.has(index))
+      or if is_complete {
+        plan.needless_scan(query, edit effort) is not none
+      } else {
+        has_implied_scan(plan, edit effort)
+      }
+
+    if is_wasteful {
+      covers.drop(cover, edit effort)
+    } else if is_complete {
+      found.push(plan)
+      if used is [only] { enough_alone.add(only) }
+    } else {
       covers.extend(cover, edit effort)
     }
   }

@@ -5,12 +5,7 @@ import ./effort { Effort }
 
 // This is a search for covers, in which each group is a pattern, and an item that's been paid for
 // answers the rest of its groups for nothing.
-internal type HittingSets {
-  groups: List<List<Size>>,
-  covers: Covers,
-  item_of: List<Size>,
-  seen: Set<(List<Size>, List<Size>)> = Set(),
-}
+internal type HittingSets { groups: List<List<Size>>, covers: Covers, item_of: List<Size> }
 
 // An item is a position in `costs`.
 internal fn HittingSets.new(
@@ -33,7 +28,7 @@ internal fn HittingSets.new(
     }
   }
 
-  HittingSets { covers: Covers.new(groups.size, options, edit effort), groups, item_of }
+  HittingSets { covers: Covers.new(groups.size, options, edit effort, :fixed), groups, item_of }
 }
 
 // Returns the next set that has no item to spare, in order.
@@ -41,9 +36,13 @@ internal fn HittingSets.next(edit self, edit effort: Effort) -> List<Size>? {
   loop {
     cover = try @covers.next(edit effort)
     items = cover.scans.map(scan => @item_of[scan[0]]).sorted()
-    if not @seen.add((copy items, cover.covered.list())) or @has_spare(items) { continue }
-    if @covers.is_complete(cover) { return items }
-    @covers.extend(cover, edit effort)
+    if @has_spare(items) {
+      @covers.drop(cover, edit effort)
+    } else if @covers.is_complete(cover) {
+      return items
+    } else {
+      @covers.extend(cover, edit effort)
+    }
   }
 }
 

@@ -16,7 +16,7 @@
 
 part draft
 
-import ./covers { Cover, Covers, Option }
+import ./covers { Cover, Covers, Option, Sharing }
 import ./effort { Effort, OutOfEffort, allocation, copying }
 import ./exact { exact_plans_within }
 import ./forms { Form, Forms }
@@ -154,8 +154,8 @@ fn Search.run(self, edit found: List<Found>, outlook: Outlook, edit effort: Effo
   names = @form.names
   rules = @goal.rules
   options = @options(outlook, edit effort)
-  var covers =
-    Covers.new(@form.body.size, options, edit effort, may_pay_again: outlook != :any_fold)
+  sharing: Sharing = if outlook is :any_fold { :always } else { :optional }
+  var covers = Covers.new(@form.body.size, options, edit effort, sharing)
   var postponed = List<Cover>()
   while covers.next(edit effort, @ceiling(found)) is some(cover) {
     draft = @draft(@pieces_of(cover, outlook), edit effort) else continue

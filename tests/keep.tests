@@ -1,4 +1,6 @@
-import rewriter { BadScan, ColumnMismatch, DuplicateView, Query, QueryError, Rewriting, Scan, View }
+import rewriter {
+  BadScan, ColumnMismatch, DuplicateView, Query, QueryError, Rewriting, Scan, Schema, View,
+}
 import ./helpers { customer_key, order_customer, shop, summary, views_of }
 
 const sales = "q(item, city) :- orders(_, who, item), customers(who, city)"
@@ -173,4 +175,18 @@ test "a rewriting is refused if its views, written out, aren't a query" {
     Rewriting { ..rewriting, head: [:variable(hidden)] },
     "v",
   ) fails QueryError.unbound_variable(hidden)
+}
+
+test "a partial answer that's kept doesn't get the same query cut short" {
+  columns = List.filled_by(16, i => "a{i}")
+  head = "(id, {columns.join(", ")})"
+  schema = Schema.new([:relation("people", 17), :key("people", [0])])
+  var views = views_of([("kept{head} :- people{head}, red(id)", 5)])
+  for i in 0..32 {
+    definition = Query.parse("v{i}(id, a{i / 2}) :- people{head}")
+    views.push(View { definition, cost: 10 })
+  }
+
+  answer = rewriter.rewrite_under(schema, Query.parse("q{head} :- people{head}"), views, 2, 10)
+  expect answer.rewritings.map(each => each.cost()) == [5, 160] and not answer.is_cut_short
 }
