@@ -97,7 +97,22 @@ fn cheap_views() {
   check("20 attributes in threes beside a view of them", plain, attributes(20), kept, [7, 70])
 }
 
+fn star(name: Str, count: Size) -> Text {
+  "{name}(s, {joined(count, i => "p{i}, v{i}")}) :- {joined(count, i => "attr(s, p{i}, v{i})")}"
+}
+
+fn unrelated_views() {
+  keyed = Schema.new([:relation("customers", 2), :key("customers", [0])])
+  for count in [8, 20] {
+    views = [view(star("v", count)), view(ids)]
+    check("a star of {count} beside customers", keyed, Query.parse(star("q", count)), views, [1])
+  }
+
+  check("20 attributes beside customers", keyed, attributes(20), [view(three), view(ids)], [7])
+}
+
 fn main() {
   other_units()
   cheap_views()
+  unrelated_views()
 }
