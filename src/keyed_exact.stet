@@ -7,6 +7,7 @@
 // Instead this collects *needs*: groups of scans, from each of which any rewriting has to read one.
 // It tries the cheapest set that meets the needs so far. If that isn't enough, it shows a new need.
 
+import ./catalog { rules_among, views_with }
 import ./chase { Chased, chase, chased_view }
 import ./effort { Effort, without_limit }
 import ./exact { exact_plans }
@@ -15,7 +16,7 @@ import ./mapping { mapped }
 import ./plan { Plan }
 import ./query { FreshNames, Pattern, Query, Term, variables_in, variables_of }
 import ./rewriting { Scan, View }
-import ./rules { Rules }
+import ./rules { Rules, relations_in }
 import ./search { Shape, find_mapping, find_mappings }
 
 // Returns the plans that have no needless scan, cheapest first. The query has to be minimal under
@@ -28,11 +29,17 @@ pub fn exact_plans_under(
 ) -> List<Plan> {
   claim result.all(plan => plan.reads_only(views))
 
-  if rules.links.is_empty() and views.all(view => gains_nothing(view.definition, rules)) {
-    return exact_plans(query, views, limit)
+  // Any other view could only be of use by making these ones' hidden columns equal, through keys.
+  implied = chase(query, rules) else panic("a query that's always empty wasn't refused")
+  answering = views_with(relations_in(query.body), views, rules).filter(view => {
+    rules.is_empty() or loses_no_rows(view.definition, implied.body)
+  })
+
+  own = rules_among(query.body, answering, rules)
+  if own.links.is_empty() and answering.all(view => gains_nothing(view.definition, own)) {
+    return exact_plans(query, answering, limit)
   }
 
-  implied = chase(query, rules) else panic("a query that's always empty wasn't refused")
   scans = lossless_scans(implied.body, views)
   toward_query = rules.toward(query.body)
   sets = without_limit((edit effort) => {
@@ -43,6 +50,10 @@ pub fn exact_plans_under(
   sets.map(set => {
     Plan { head: query.head, scans: set.map(index => scans[index]) }.renumbered(names)
   })
+}
+
+fn loses_no_rows(view: Query, implied: [Pattern]) -> Bool {
+  find_mapping(Shape { head: [], body: view.body }, Shape { head: [], body: implied }) is not none
 }
 
 // Keys say nothing new of a view that shows every column of its keyed rows. The plain search then

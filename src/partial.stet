@@ -16,6 +16,7 @@
 
 part draft
 
+import ./catalog { rules_among, views_with }
 import ./covers { Cover, Covers, Option, Sharing }
 import ./effort { Effort, OutOfEffort, allocation, copying }
 import ./exact { exact_plans_within }
@@ -25,7 +26,7 @@ import ./pieces { Piece }
 import ./plan { Plan, Unfolding }
 import ./query { FreshNames, Pattern, Term }
 import ./rewriting { Scan, View }
-import ./rules { Rules }
+import ./rules { Rules, relations_in }
 import ./search { Shape, find_mapping_within, may_merge_terms }
 import ./unifier { Unifier }
 
@@ -49,9 +50,15 @@ pub fn partial_plans(
   affordable = views.filter(view => is_cheaper(view.cost, exact_cost))
   if limit == 0 or affordable.is_empty() { return PartialPlans {} }
 
+  // A detour goes through the keyed rows of a view that has one of the query's.
+  asked = relations_in(query.body)
+  keyed = rules_among(query.body, views_with(asked, affordable, rules), rules).keys.keys()
+  related = views_with(asked + keyed, affordable, rules)
+  own = rules_among(query.body, related, rules)
+
   var found = List<Found>(), is_cut_short = false
   {
-    Goal { query, views: affordable, rules, exact_cost, limit }.search(edit found, edit effort)
+    Goal { query, views: related, rules: own, exact_cost, limit }.search(edit found, edit effort)
   } catch OutOfEffort(_) {
     is_cut_short = true
   }

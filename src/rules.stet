@@ -37,7 +37,12 @@ pub fn Rules.links_from(self, relation: Str) -> [Link] { @links.get(relation) el
 
 // The rules for a call whose queries and views have these patterns.
 pub fn Rules.of(schema: Schema, patterns: [Pattern]) -> Rules {
-  var rules = Rules.all_of(schema).toward(patterns)
+  Rules.all_of(schema).among(patterns)
+}
+
+// The rules that matter if these are the only patterns.
+pub fn Rules.among(self, patterns: [Pattern]) -> Rules {
+  var rules = @toward(patterns)
   reached =
     graph.reachable(relations_in(patterns), name => rules.links_from(name).map(link => link.target))
   rules.keys.retain((name, _) => reached.has(name))
@@ -51,22 +56,31 @@ pub fn Rules.of(schema: Schema, patterns: [Pattern]) -> Rules {
 // routes. So a reference is left out unless it leads to one of these patterns' relations, or to a
 // row that can make terms equal.
 pub fn Rules.toward(self, patterns: [Pattern]) -> Rules {
-  var goals = relations_in(patterns), sources = Map<Text, List<Text>>()
-  for name, own in @links {
+  var goals = relations_in(patterns)
+  for _, own in @links {
     for link in own {
-      sources.get_or_insert(link.target, []).push(name)
       if @can_make_terms_equal(link) { goals.push(link.target) }
     }
   }
 
-  useful = graph.reachable(goals, name => sources.get(name) else [])
+  useful = @leading_to(goals)
   var rules = copy self
   for _, edit own in rules.links { own.retain(link => useful.has(link.target)) }
   rules.links.retain((_, own) => not own.is_empty())
   rules
 }
 
-fn relations_in(patterns: [Pattern]) -> List<Text> {
+// These relations, and those whose rows imply one of theirs.
+pub fn Rules.leading_to(self, relations: [Text]) -> Set<Text> {
+  var sources = Map<Text, List<Text>>()
+  for name, own in @links {
+    for link in own { sources.get_or_insert(link.target, []).push(name) }
+  }
+
+  graph.reachable(relations, name => sources.get(name) else [])
+}
+
+pub fn relations_in(patterns: [Pattern]) -> List<Text> {
   Set.of(patterns.map(pattern => pattern.relation)).into_list()
 }
 

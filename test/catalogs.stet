@@ -109,6 +109,24 @@ fn unrelated_views() {
   }
 
   check("20 attributes beside customers", keyed, attributes(20), [view(three), view(ids)], [7])
+
+  // Every attribute is a customer's, and the other views hide keyed columns or need a reference.
+  shop = Schema.new(
+    keyed.declarations + [
+      :relation("attr", 3),
+      :relation("orders", 2),
+      :reference("attr", [0], "customers", [0]),
+      :reference("orders", [1], "customers", [0]),
+    ]
+  )
+
+  catalog = [
+    view(star("v", 8)),
+    view(ids),
+    view("sales(o) :- orders(o, c), customers(c, _)"),
+    view("local(s, p) :- attr(s, p, _), orders(_, s), customers(s, _)"),
+  ]
+  check("a star of 8 in a shop", shop, Query.parse(star("q", 8)), catalog, [1])
 }
 
 fn main() {
