@@ -1,5 +1,5 @@
 import random
-import rewriter { Fact, Misfit, Query, Rewriting, Schema, View }
+import rewriter { Declaration, Fact, Misfit, Query, Rewriting, Schema, View }
 import ./helpers { ladder, patterns_of, shop, star, summary, views_of }
 import ./keyed_model
 import ./model { Row }
@@ -50,6 +50,33 @@ test "two that differ only in what the keys make equal are listed once" {
 
   query = "q(o, a, b, city) :- orders(o, c, _), customers(c, a, _), customers(c, b, city)"
   expect exact(query, views) == ["exact 2: q(o, a, a, city) :- left(c, a, city), right(o, c, a)"]
+}
+
+test "a view is listed once, however many references lead to the row that it reads" {
+  count = each(2, 3)
+  var declarations: List<Declaration> = [
+    :relation("users", 3),
+    :key("users", [0, 1]),
+    :relation("issues", 2 + count),
+  ]
+  for i in 0..count {
+    declarations.push(:reference("issues", [0, 2 + i], "users", [0, 1]))
+  }
+
+  people = ", _".repeat(count)
+  query = Query.parse("q(id) :- issues(_, id{people})")
+  views = views_of([
+    ("staffed(id, name) :- issues(t, id{people}), users(t, _, name)", 1),
+    ("ids(id) :- issues(_, id{people})", 5),
+  ])
+
+  limits: List<Size?> = [2, none]
+  limit = each(limits)
+  schema = Schema.new(declarations)
+  listed = rewriter.rewrite_under(schema, query, views, limit).rewritings
+  expect listed.map(summary)
+    == ["exact 1: q(id) :- staffed(id, _{count + 2})", "exact 5: q(id) :- ids(id)"]
+  expect rewriter.rewrite_exactly_under(schema, query, views, limit) == listed
 }
 
 test "a view that doesn't fit the declarations is refused, even if it's of no use" {
