@@ -1,8 +1,10 @@
 // Tests that an answer depends on no more than it should.
 
 import random
-import rewriter { Declaration, Pattern, Query, Schema, View }
+import rewriter { Declaration, Pattern, Query, Rewriting, Schema, Term, View }
+import ./helpers { patterns_of }
 import ./keyed_model
+import ./model
 
 fn renamed(declaration: Declaration) -> Declaration {
   match declaration {
@@ -47,4 +49,39 @@ test "views of other relations use up none of the effort" {
   red = View { definition: Query.parse("red(x) :- r(x), red(x)") }
   answer = rewriter.rewrite_under(schema, Query.parse("q(x) :- r(x)"), others + [red], effort: 1)
   expect answer.rewritings.size == 1 and not answer.is_cut_short
+}
+
+// Gives each variable that isn't returned a name like those that the package makes up.
+fn unnamed(terms: [Term], head: [Term]) -> List<Term> {
+  terms.map(term => if term is :variable(name) and not head.has(term) {
+    :variable("_{name}")
+  } else {
+    term
+  })
+}
+
+fn outline_of(rewriting: Rewriting) -> Text {
+  scans = patterns_of(rewriting)
+    .map(scan => Pattern { ..scan, terms: unnamed(scan.terms, rewriting.head) })
+  model.outline(model.frozen_facts(scans), model.frozen_row(rewriting.head))
+}
+
+test "each rewriting is listed once, however its made-up variables are numbered" (seed: Int) {
+  var rng = random.new(seed)
+  for _ in 0..10 {
+    (drawn, named, views) = keyed_model.random_problem(edit rng)
+    schema = if rng.chance(0.5) { drawn } else { Schema.new([]) }
+    body =
+      named.body.map(pattern => Pattern { ..pattern, terms: unnamed(pattern.terms, named.head) })
+    query = Query.new("q", named.head, body)
+
+    limit = 1 + rng.below(5)
+    listed = rewriter.rewrite_under(schema, query, views, limit).rewritings.map(outline_of)
+    expect Set.of(listed).size == listed.size
+
+    all = Set.of(rewriter.rewrite_exactly_under(schema, named, views).map(outline_of))
+    exact = rewriter.rewrite_exactly_under(schema, query, views).map(outline_of)
+    expect exact.size == all.size
+    expect rewriter.rewrite_exactly_under(schema, query, views, limit).size == min(limit, all.size)
+  }
 }

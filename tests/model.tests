@@ -99,6 +99,36 @@ pub fn total_cost(views: [View], saved: [Fact]) -> Int {
   }))
 }
 
+// The same for two lists of rows just if they differ only in their order, and in which values stand
+// for the variables that were made up. It tries every order.
+pub fn outline(rows: [Fact], head: Row) -> Text {
+  var orders: List<List<Fact>> = [[]]
+  for row in rows {
+    orders =
+      orders.flat_map(order => List.filled_by(order.size + 1, i => order[..i] + [row] + order[i..]))
+  }
+
+  texts = orders.map(order => {
+    var numbers = Map<Value, Int>()
+    order
+      .map(row => {
+        values = row.values.map(value => {
+          is_made_up = value is :text(text) and (text.starts_with("?_") or text.starts_with("#"))
+          if is_made_up and not head.has(value) {
+            "_{numbers.get_or_insert(value, numbers.size)}"
+          } else {
+            "{value}"
+          }
+        })
+
+        "{row.relation}{values}"
+      })
+      .join(" ")
+  })
+
+  "{head} {texts.min() else panic("there's no order")}"
+}
+
 // There are few relations, variables and constants, so that random queries often overlap. One
 // variable has a name like those that the package makes up, and each text could be mistaken for a
 // number or a variable.
