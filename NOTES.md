@@ -1,5 +1,11 @@
 # Notes
 
+## Open question
+- Should two exact rewritings be listed once if they differ only in variables that I named, but don't
+  return? For `q(id) :- issues(t, id, author, assignee)`, a view that shows any user of the tenant is
+  listed with `author` and again with `assignee`, but just once if both are `_`. For now both are
+  listed, as they always have been.
+
 ## Rules that must always hold
 Where I pass declarations, "any data" means any data that obeys them, in every rule here.
 
@@ -27,6 +33,7 @@ Where I pass declarations, "any data" means any data that obeys them, in every r
 15. A kept view's definition gives just the rows of the rewriting that I kept, even a partial one, and
     even on data that breaks my declarations. It has no join that's needless with nothing declared.
 16. A kept view stands alone, so I can drop the views that it was made from.
+17. No list has the same rewriting twice, even with its made-up variables numbered differently.
 
 ## Other rules
 - Where readings of one view can be made one without making two of the query's variables equal or
@@ -42,12 +49,13 @@ Where I pass declarations, "any data" means any data that obeys them, in every r
 - The list is strictly the cheapest, so partial rewritings can fill the limit.
 - `true`, `false` and `null`, in any mix of capitals, are refused as bare terms. In backticks they're
   variables, and they're printed so. A relation or a query may still have one as its name.
-- An exact rewriting is listed even if another is cheaper. If the query is symmetric, two may differ
-  only in their variables' names.
+- An exact rewriting is listed even if another is cheaper. Two may differ only in which of the query's
+  named variables they use, as when the query is symmetric.
 - A view's cost is 1 unless it's given, and may be 0.
 - Multiplying every cost by the same whole number above 0 changes only the costs in the answer.
 - A variable that the package makes up is named _1, _2 and so on. `_` is a wildcard only in text: to
-  `Query.new` it's an ordinary name.
+  `Query.new` it's an ordinary name. For rule 17, any variable that starts with `_` and isn't in the
+  head counts as made up.
 - A head may be empty, repeat a variable or hold a constant. Each of its variables has to be in a
   pattern, and a query needs at least one pattern.
 - It's an error to give one relation two different numbers of columns, or two views one name. Queries

@@ -4,6 +4,7 @@
 // out rows. So this fills in each piece's columns in every way that does, and looks for covers.
 
 import ./covers { Cover, Covers, Option }
+import ./distinct { Distinct }
 import ./effort { Effort, allocation, copying, without_limit }
 import ./mapping { mapped }
 import ./pieces { Piece, find_pieces }
@@ -31,8 +32,10 @@ pub fn exact_plans_within(
   Candidates { scans, options, scan_of } = Candidates.of(query, views, limit, edit effort)
   var covers = Covers.new(query.body.size, options, edit effort, :fixed)
 
+  var found = List<Plan>(), distinct = Distinct {}
+
   // Beside a scan that answers the whole query, any other is needless.
-  var found = List<Plan>(), enough_alone = Set<Size>()
+  var enough_alone = Set<Size>()
   while found.size != limit and covers.next(edit effort) is some(cover) {
     used = cover.scans.map(scan => scan_of[scan[0]]).sorted()
     plan = Plan { head: query.head, scans: used.map(index => scans[index]) }
@@ -47,7 +50,7 @@ pub fn exact_plans_within(
     if is_wasteful {
       covers.drop(cover, edit effort)
     } else if is_complete {
-      found.push(plan)
+      if distinct.add(plan, edit effort) { found.push(plan) }
       if used is [only] { enough_alone.add(only) }
     } else {
       covers.extend(cover, edit effort)

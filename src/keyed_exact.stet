@@ -9,6 +9,7 @@
 
 import ./catalog { rules_among, views_with }
 import ./chase { Chased, chase, chased_view }
+import ./distinct { Distinct }
 import ./effort { Effort, without_limit }
 import ./exact { exact_plans }
 import ./hitting { HittingSets }
@@ -107,20 +108,23 @@ fn Pool.of(query: Shape, scans: [Scan], rules: Rules, edit effort: Effort) -> Po
 // A set that's enough and has no scan to spare for the needs has none to spare at all.
 fn Pool.smallest_sets(self, limit: Size?, edit effort: Effort) -> List<List<Size>> {
   costs = @scans.map(scan => scan.view.cost)
-  var needs = @plain_needs(), found = Set<List<Size>>()
+  var needs = @plain_needs(), found = List<List<Size>>()
+  var enough = Set<List<Size>>(), distinct = Distinct {}
   var candidates = HittingSets.new(copy needs, costs, edit effort)
   while found.size != limit and candidates.next(edit effort) is some(set) {
-    if found.has(set) { continue }
+    if enough.has(set) { continue }
 
     if @short_of_enough([], set) is some(known) {
       needs.push(@need_beyond(set, known))
       candidates = HittingSets.new(copy needs, costs, edit effort)
     } else {
-      found.add(set)
+      plan = Plan { head: @query.head, scans: set.map(index => @scans[index]) }
+      if distinct.add(plan, edit effort) { found.push(set) }
+      enough.add(set)
     }
   }
 
-  found.into_list()
+  found
 }
 
 // Some scan has to show each variable of the head, and some scan has to imply each relation.

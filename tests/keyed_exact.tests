@@ -135,7 +135,9 @@ test "it finds just what trying every set of scans does" (seed: Int) {
     expect all.is_empty() != keyed_model.vouches_for(own.row, query, rows, views, schema)
     if rows.size > 8 { continue }  // The model tries 2^size sets.
 
-    expected = smallest_sets(own.row, query, rows, views, schema)
+    // Sets that differ only in their made-up values are one rewriting.
+    sets = smallest_sets(own.row, query, rows, views, schema)
+    expected = Map.of(sets, set => (model.outline(set, own.row), set)).values()
     expect all
         .map(each => (each.cost(), patterns_of(each).map(scan => scan.relation).sorted()))
         .sorted()
