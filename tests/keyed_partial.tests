@@ -1,7 +1,7 @@
 import random
-import rewriter { Answer, Misfit, Query, Rewriting, Schema, View }
+import rewriter { Answer, Declaration, Misfit, Query, Rewriting, Schema, View }
 import ./helpers {
-  customer_key, line_order, order_customer, patterns_of, shop, stores, summary, views_of,
+  customer_key, line_order, order_customer, order_key, patterns_of, shop, stores, summary, views_of,
 }
 import ./keyed_model { Witness }
 import ./model
@@ -128,6 +128,38 @@ test "part of a row can come by a second key, or by a key further up" {
   ]
   expect rewritings("q(o, n, city) :- orders(o, c, _), customers(c, n, city)", views)
     == ["partial 3: q(o, n, city) :- who(o, n), rush(o, city)"]
+}
+
+test "views are joined on a row's second key, however the keys are ordered or numbered" {
+  (number, email) = each((Size(0), Size(1)), (Size(1), Size(0)))
+  var declarations: List<Declaration> = [
+    :key("customers", [number]),
+    :key("customers", [email]),
+    :relation("customers", 3),
+  ]
+  if each(false, true) { declarations.reverse() }
+  if each(false, true) {
+    declarations.extend([
+      :relation("orders", 2),
+      order_key,
+      :reference("orders", [1], "customers", [number]),
+    ])
+  }
+
+  keys = if number == 0 { "c, email" } else { "email, c" }
+  views: List<(Text, Size)> = [
+    ("sales(o, email, name) :- orders(o, c), customers({keys}, name)", 1),
+    ("vips(c, email) :- customers({keys}, _), vip(c)", 1),
+  ]
+
+  query = "q(o, c, name) :- orders(o, c), customers({keys}, name)"
+  [found] = answer(
+    query,
+    views.map(((text, cost)) => (text[..], cost)),
+    Schema.new(declarations),
+  ).rewritings else panic("there isn't just one")
+  expect not found.is_exact and found.head == Query.parse(query).head
+  expect found.scans.map(scan => "{scan}").sorted() == ["sales(o, email, name)", "vips(c, email)"]
 }
 
 test "views may be joined on the key of a row that the query doesn't have" {
