@@ -2,7 +2,7 @@
 
 import random
 import rewriter { Declaration, Pattern, Query, Rewriting, Schema, Term, View }
-import ./helpers { patterns_of }
+import ./helpers { patterns_of, summary }
 import ./keyed_model
 import ./model
 
@@ -83,5 +83,16 @@ test "each rewriting is listed once, however its made-up variables are numbered"
     exact = rewriter.rewrite_exactly_under(schema, query, views).map(outline_of)
     expect exact.size == all.size
     expect rewriter.rewrite_exactly_under(schema, query, views, limit).size == min(limit, all.size)
+  }
+}
+
+test "the order of the declarations doesn't change what's offered" (seed: Int) {
+  var rng = random.new(seed)
+  for _ in 0..5 {
+    (schema, query, views) = keyed_model.random_problem(edit rng)
+    var shuffled = copy schema.declarations
+    rng.shuffle(edit shuffled)
+    expect rewriter.rewrite_under(Schema.new(shuffled), query, views).rewritings.map(summary)
+      == rewriter.rewrite_under(schema, query, views).rewritings.map(summary)
   }
 }

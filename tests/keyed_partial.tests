@@ -1,5 +1,5 @@
 import random
-import rewriter { Answer, Declaration, Misfit, Query, Rewriting, Schema, View }
+import rewriter { Answer, Declaration, Fact, Misfit, Query, Rewriting, Schema, View }
 import ./helpers {
   customer_key, line_order, order_customer, order_key, patterns_of, shop, stores, summary, views_of,
 }
@@ -401,5 +401,49 @@ test "the row that views with the same key put together is given, for no more th
         )
       }
     }
+  }
+}
+
+// Some of a customer's columns, and maybe an order of theirs.
+fn random_report(edit rng: random.Rng, name: Str, columns: [Text], has_order: Bool) -> Text {
+  shown = (if has_order { columns + ["o"] } else { columns }).filter(_ => rng.chance(0.5))
+  order = if has_order { "orders(o, c), " } else { "" }
+  "{name}({shown.join(", ")}) :- {order}customers({columns.join(", ")})"
+}
+
+test "views of one row are put together by whichever of its keys they show" (seed: Int) {
+  var rng = random.new(seed)
+  for _ in 0..5 {
+    var columns: List<Text> = ["c", "email", "card", "name", "city"]
+    rng.shuffle(edit columns)
+    keys: List<Text> = ["c", "email", "card"]
+    var declarations: List<Declaration> = [:relation("customers", 5), :relation("orders", 2)]
+    for key in keys[..2 + rng.below(2)] {
+      declarations.push(:key("customers", [try columns.find(key)]))
+    }
+
+    if rng.chance(0.5) { declarations.push(order_key) }
+    rng.shuffle(edit declarations)
+    schema = Schema.new(declarations)
+
+    has_order = rng.chance(0.7)
+    query = Query.parse(random_report(edit rng, "q", columns, has_order))
+    views = List.filled_by(3, i => {
+      is_joined = has_order and rng.chance(0.5)
+      View {
+        definition: Query.parse(random_report(edit rng, "v{i}", columns, is_joined) + ", f{i}(c)"),
+      }
+    })
+
+    // Each view has a row, and they're all about the same customer and order.
+    saved = views.map(view => Fact {
+      relation: view.definition.name,
+      values: model.frozen_row(view.definition.head),
+    })
+
+    own = try keyed_model.implied_data(model.frozen_row(query.head), saved, views, schema)
+    found = rewriter.rewrite_under(schema, query, views, effort: none).rewritings
+    expect found.any(each => each.cost() <= 3 and gives_row(each, own, views))
+      == model.answers(query, own.facts).has(own.row)
   }
 }
