@@ -90,6 +90,7 @@ fn Rules.can_make_terms_equal(self, link: Link) -> Bool {
   @keys_of(link.target).any(key => key.lies_within(link.key))
 }
 
+// They're sorted, so that no search depends on the order of the declarations.
 fn Rules.all_of(schema: Schema) -> Rules {
   var rules = Rules {}
   for id, declaration in schema.declarations {
@@ -106,6 +107,11 @@ fn Rules.all_of(schema: Schema) -> Rules {
     columns = key.columns.map(column => from[to.find(column) else panic("a key lost a column")])
     link = Link { declaration, columns, target, width: schema.widths[target], key }
     rules.links.get_or_insert(name, []).push(link)
+  }
+
+  for _, edit own in rules.keys { own.sort_by(key => key.columns) }
+  for _, edit own in rules.links {
+    own.sort_by(link => (link.target, link.key.columns, link.columns))
   }
 
   rules
