@@ -8,6 +8,7 @@ import bitset { BitSet }
 import ./chase { chased_view }
 import ./detours { detours, hidden_sources, twins_in }
 import ./effort { Effort, allocation, copying }
+import ./junctions { ShownKeys }
 import ./minimize { minimal_under }
 import ./pieces { Piece, find_pieces }
 import ./query { FreshNames, Pattern, Term, is_made_up }
@@ -32,6 +33,7 @@ internal type Forms {
   // These are filled in with the minimal form, which comes first.
   head: List<Term> = [],
   chased_views: List<Frozen<View>> = [],
+  keys: ShownKeys = ShownKeys {},
   twins: Twins = Map(),
   // The bodies that have been matched with the chased views.
   matched: List<List<Pattern>> = [],
@@ -69,6 +71,7 @@ fn Forms.minimal(edit self, edit effort: Effort) -> Form {
   (head, body) = minimal_under(@asked, @rules)
   rules = @rules.toward(body)
   @chased_views = @views.map(view => chased_view(view, rules, edit effort))
+  @keys = ShownKeys.of(@chased_views, rules, edit effort)
   @twins = twins_in(@chased_views, rules, edit effort)
   @pending.extend([:detours(body), :split(Routes { rows: body }), :as_asked])
   @matched.push(body)
@@ -79,11 +82,11 @@ fn Forms.minimal(edit self, edit effort: Effort) -> Form {
 // Returns none if there are choices left to make, or if an earlier form has all of this one's
 // covers.
 fn Forms.split(edit self, routes: Routes, edit effort: Effort) -> Form? {
-  branches = routes.branches(@head, @rules, @twins, edit effort)
+  branches = routes.branches(@head, @rules, @keys, @twins, edit effort)
   for branch in reverse branches { @pending.push(:split(branch)) }
   if not branches.is_empty() { return none }
 
-  split = routes.split(@head, @rules)
+  split = routes.split(@head, @keys)
   effort.spend(4 * copying(split.body))
   shape = Shape { head: @head, body: split.body }
   if @matched.any(

@@ -118,7 +118,7 @@ fn Pool.smallest_sets(self, limit: Size?, edit effort: Effort) -> List<List<Size
       needs.push(@need_beyond(set, known))
       candidates = HittingSets.new(copy needs, costs, edit effort)
     } else {
-      plan = Plan { head: @query.head, scans: set.map(index => @scans[index]) }
+      plan = Plan { head: copy @query.head, scans: set.map(index => @scans[index]) }
       if distinct.add(plan, edit effort) { found.push(set) }
       enough.add(set)
     }

@@ -7,6 +7,7 @@
 
 import graph
 import ./effort { Effort, copying }
+import ./junctions { ShownKeys }
 import ./query { FreshNames, Pattern, Term }
 import ./rules { Rules }
 import ./unifier { Unifier }
@@ -18,6 +19,8 @@ internal data Routes {
   rows: List<Pattern>,
   // The columns of the key by which each row is reached. With no key, that's all of its columns.
   entries: List<List<Size>> = [],
+  // The entries whose values are read back from their own rows, by way of the other keys.
+  round_trips: List<Cell> = [],
   // Where a cell's value is read from another column of its row, which a view says is equal to it.
   stand_ins: Map<Cell, Size?> = Map(),
   // The cell that gives each term, or none if routes start from it.
@@ -32,14 +35,12 @@ internal fn Routes.branches(
   self,
   head: [Term],
   rules: Rules,
+  keys: ShownKeys,
   twins: Twins,
   edit effort: Effort,
 ) -> List<Routes> {
   effort.spend(4 * copying(@rows))
-  if @entries.size < @rows.size {
-    return @entry_choices(@entries.size, rules, twins)
-      .map(key => Routes { ..self, entries: @entries + [key] })
-  }
+  if @entries.size < @rows.size { return @entry_choices(head, rules, keys, twins) }
 
   if @undecided_cell(head, twins) is some((cell, columns)) {
     return columns.map(column => @with_stand_in(cell, column))
@@ -94,9 +95,11 @@ fn Routes.columns_for(self, cell: Cell) -> List<Size> {
 
 // Whether the query returns the term, tests for it or joins on it.
 fn Routes.matters(self, term: Term, head: [Term]) -> Bool {
-  term is :constant(_)
-    or head.has(term)
-    or @rows.sum(row => row.terms.count(each => each == term)) > 1
+  term is :constant(_) or head.has(term) or @uses_of(term) > 1
+}
+
+fn Routes.uses_of(self, term: Term) -> Int {
+  @rows.sum(row => row.terms.count(each => each == term))
 }
 
 fn Routes.with_stand_in(take self, cell: Cell, column: Size?) -> Routes {
@@ -109,14 +112,56 @@ fn Routes.with_source(take self, term: Term, cell: Cell?) -> Routes {
   self
 }
 
-// A route goes on through the row's other keys. So among keys of one column it only matters to
-// start from one that another row gives, unless another column may stand in for one.
-fn Routes.entry_choices(self, index: Size, rules: Rules, twins: Twins) -> List<List<Size>> {
+// Each way to enter the next row.
+//
+// Some view has to show the entry, or else another row has to give it. A route goes on through the
+// row's other keys. So among keys of one column, it's needless to enter by one that another can
+// replace, unless another column may stand in for one.
+fn Routes.entry_choices(
+  self,
+  head: [Term],
+  rules: Rules,
+  shown: ShownKeys,
+  twins: Twins,
+) -> List<Routes> {
+  index = @entries.size
   row = @rows[index]
-  keys = rules.smallest_keys_of(row.relation)
-  first = keys.first() else return [List.filled_by(row.terms.size, i => Size(i))]
-  if keys.any(key => key.size > 1 or twins.has((copy row.relation, key[0]))) { return keys }
-  [keys.first_where(key => is_given(row.terms[key[0]], @rows, index, rules)) else first]
+  keys = shown.keys_of(row.relation)
+  if keys.is_empty() {
+    return [@with_entry(List.filled_by(row.terms.size, i => Size(i)))]
+  }
+
+  // A key that's given is also enough if it only joins two rows, and no view needs it to be joined.
+  given =
+    keys.filter(key => key.columns is [column] and is_given(row.terms[column], @rows, index, rules))
+  others = shown.junctions_of(row.relation).filter(junction => not given.any(key => {
+    key.can_replace(junction)
+      or (junction.can_replace(key) and @only_joins(row.terms[key.columns[0]], head))
+  }))
+
+  needs_each =
+    keys.any(key => key.columns.size > 1 or twins.has((copy row.relation, key.columns[0])))
+  var choices =
+    (if needs_each { keys } else { given + others }).map(key => @with_entry(key.columns))
+  if others.is_empty() { return choices }
+
+  // The views of the row that gives a key may hide it, and show another that leads back to it.
+  for key in given {
+    var choice = @with_entry(key.columns)
+    choice.round_trips.push(Cell { row: index, column: key.columns[0] })
+    choices.push(choice)
+  }
+
+  choices
+}
+
+fn Routes.with_entry(take self, columns: [Size]) -> Routes {
+  @entries.push(copy columns)
+  self
+}
+
+fn Routes.only_joins(self, term: Term, head: [Term]) -> Bool {
+  term is :variable(_) and not head.has(term) and @uses_of(term) == 2
 }
 
 // Whether a key of some row other than this one fixes the term.
@@ -176,6 +221,8 @@ fn Routes.leads_to(self, term: Term, row: Size, is_settled: Bool, edit effort: E
   above.any(each => @entry_terms(each).has(term))
 }
 
+fn Routes.term_at(self, cell: Cell) -> Term { @rows[cell.row].terms[cell.column] }
+
 fn Routes.source_of(self, term: Term) -> Cell? { try @sources.get(term) }
 
 // Patterns that say the same as the rows, on data that obeys the keys. With a stand-in, they say
@@ -188,7 +235,7 @@ internal data Split {
 }
 
 // All of the choices have to be made.
-internal fn Routes.split(self, head: [Term], rules: Rules) -> Split {
+internal fn Routes.split(self, head: [Term], keys: ShownKeys) -> Split {
   var split = Split { names: FreshNames.avoiding(@rows) }
   for row, pattern in @rows {
     var is_used = false
@@ -199,16 +246,16 @@ internal fn Routes.split(self, head: [Term], rules: Rules) -> Split {
       cell = Cell { row, column }
       var copies = Map<Term, Term>()
       if @source_of(term) != cell {
-        value = split.reach(term, self, rules, edit copies)
-        split.add_cell(cell, value, self, rules, edit copies)
+        value = split.reach(term, self, keys, edit copies)
+        split.add_cell(cell, value, self, keys, edit copies)
       } else if term is :constant(_) or head.has(term) {
-        split.add_cell(cell, term, self, rules, edit copies)
+        split.add_route(cell, term, self, keys, edit copies)
       }
     }
 
     if not is_used {
       var copies = Map<Term, Term>()
-      entry = split.enter(row, self, rules, edit copies)
+      entry = split.enter(row, self, keys, edit copies)
       split.add_pattern(pattern, entry)
     }
   }
@@ -221,7 +268,7 @@ fn Split.reach(
   edit self,
   term: Term,
   routes: Routes,
-  rules: Rules,
+  keys: ShownKeys,
   edit copies: Map<Term, Term>,
 ) -> Term {
   cell = routes.source_of(term) else return term
@@ -231,8 +278,28 @@ fn Split.reach(
   copies[term] = value
 
   // allow(may-not-terminate): No route goes through the term that it leads to.
-  @add_cell(cell, value, routes, rules, edit copies)
+  @add_route(cell, value, routes, keys, edit copies)
   value
+}
+
+// Adds the patterns that lead from a term's source to this value for it.
+fn Split.add_route(
+  edit self,
+  source: Cell,
+  value: Term,
+  routes: Routes,
+  keys: ShownKeys,
+  edit copies: Map<Term, Term>,
+) {
+  term = routes.term_at(source)
+  entry = routes.round_trips.first_where(cell => routes.term_at(cell) == term) else {
+    @add_cell(source, value, routes, keys, edit copies)
+    return
+  }
+
+  outward = @copy_of(term)
+  @add_cell(source, outward, routes, keys, edit copies)
+  @cross_row(Map.of_pairs([(entry.column, outward)]), entry, value, routes, keys)
 }
 
 // The terms of the key by which the row is reached, by their columns.
@@ -240,32 +307,46 @@ fn Split.enter(
   edit self,
   row: Size,
   routes: Routes,
-  rules: Rules,
+  keys: ShownKeys,
   edit copies: Map<Term, Term>,
 ) -> Map<Size, Term> {
   var entry = Map<Size, Term>()
   for column in routes.entries[row] {
-    entry[column] = @reach(routes.rows[row].terms[column], routes, rules, edit copies)
+    entry[column] = @reach(routes.rows[row].terms[column], routes, keys, edit copies)
   }
 
   entry
 }
 
-// Goes through each of the row's other keys on the way, since views may show any of them.
 fn Split.add_cell(
   edit self,
   cell: Cell,
   value: Term,
   routes: Routes,
-  rules: Rules,
+  keys: ShownKeys,
   edit copies: Map<Term, Term>,
+) {
+  entry = @enter(cell.row, routes, keys, edit copies)
+  @cross_row(entry, cell, value, routes, keys)
+}
+
+// Leads from the known terms of the row's entry to one of its cells. It goes through each of the
+// row's other keys on the way, since views may show any of them.
+fn Split.cross_row(
+  edit self,
+  take known: Map<Size, Term>,
+  cell: Cell,
+  value: Term,
+  routes: Routes,
+  keys: ShownKeys,
 ) {
   row = routes.rows[cell.row]
   columns = routes.columns_for(cell)
-  var known = @enter(cell.row, routes, rules, edit copies)
-  for key in rules.smallest_keys_of(row.relation) {
-    if key == routes.entries[cell.row] or key.any(column => columns.has(column)) { continue }
+  stops = keys.stops(row.relation, key => {
+    key == routes.entries[cell.row] or key.any(column => columns.has(column))
+  })
 
+  for key in stops {
     for column in key {
       if not known.has(column) { known[column] = @copy_of(row.terms[column]) }
     }

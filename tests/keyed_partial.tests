@@ -162,6 +162,19 @@ test "views are joined on a row's second key, however the keys are ordered or nu
   expect found.scans.map(scan => "{scan}").sorted() == ["sales(o, email, name)", "vips(c, email)"]
 }
 
+test "a key that the views of an order hide is read back through the customer's other key" {
+  views: List<(Str, Size)> = [
+    ("cities(o, city) :- orders(o, c, _), customers(c, _, city)", 1),
+    ("who(o, n) :- orders(o, c, _), customers(c, n, _)", 1),
+    ("vips(c, n) :- customers(c, n, _), vip(c)", 1),
+  ]
+
+  query = "q(c, city) :- orders(_, c, _), customers(c, _, city)"
+  [found] = answer(query, views, shop(adding: [:key("customers", [1])])).rewritings
+    else panic("there isn't just one")
+  expect found.scans.map(scan => scan.view.definition.name).sorted() == ["cities", "vips", "who"]
+}
+
 test "views may be joined on the key of a row that the query doesn't have" {
   views: List<(Str, Size)> = [
     ("who(l, n) :- lines(l, o, _), orders(o, c, _), customers(c, n, _)", 1),
@@ -446,4 +459,23 @@ test "views of one row are put together by whichever of its keys they show" (see
     expect found.any(each => each.cost() <= 3 and gives_row(each, own, views))
       == model.answers(query, own.facts).has(own.row)
   }
+}
+
+test "20 rows with two keys aren't each entered by both, if that can't help" {
+  var declarations: List<Declaration> = [:relation("facts", 21), :key("facts", [0])]
+  for i in 0..20 {
+    declarations.extend([:relation("d{i}", 3), :key("d{i}", [0]), :key("d{i}", [1])])
+  }
+
+  facts = "facts(id, {List.filled_by(20, i => "k{i}").join(", ")})"
+  shown = each("k", "code")
+  views = List.filled_by(20, i => {
+    body = "{facts}, d{i}(k{i}, code{i}, a), red(id)"
+    View { definition: Query.parse("v{i}(id, {shown}{i}, a) :- {body}") }
+  })
+
+  joins = List.filled_by(20, i => "d{i}(k{i}, _, a{i})").join(", ")
+  query = Query.parse("q({List.filled_by(20, i => "a{i}").join(", ")}) :- {facts}, {joins}")
+  found = rewriter.rewrite_under(Schema.new(declarations), query, views)
+  expect not found.is_cut_short and found.rewritings.map(each => each.cost()) == [20]
 }
