@@ -317,6 +317,43 @@ fn has_needless_scan(rewriting: Rewriting, views: [View], schema: Schema) -> Boo
   }
 }
 
+// Whether a partial rewriting at this cost or less gives every row of the plain one.
+fn is_offered(plain: Str, cost: i128, found: [Rewriting], views: [View], schema: Schema) -> Bool {
+  scans = Query.parse(plain)
+  own = keyed_model.implied_data(
+    model.frozen_row(scans.head),
+    model.frozen_facts(scans.body),
+    views,
+    schema,
+  ) else panic("it's always empty")
+  found.any(each => not each.is_exact and each.cost() <= cost and gives_row(each, own, views))
+}
+
+const lost_to_a_key: List<(Str, Size)> = [
+  ("v0(x) :- a('1', _, x)", 1),
+  ("v1(u, w, x) :- a(w, _, _), free(u, w), a(x, w, u)", 5),
+]
+
+test "a partial rewriting is still offered if a key makes one of its views needless" {
+  schema = Schema.new([:relation("a", 3), :key("a", [0])])
+  found = answer("q(w, s) :- free(u, w), a('1', w, x), a(w, _, s)", lost_to_a_key, schema)
+  plain = "q('1', s) :- v1(x, '1', '1'), v0(s)"
+  expect is_offered(plain, 6, found.rewritings, views_of(lost_to_a_key), schema)
+}
+
+test "the same holds beside an exact rewriting" {
+  schema = Schema.new([:relation("a", 4), :key("a", [3])])
+  views: List<(Str, Size)> = [
+    ("v0(w, s, z) :- a(y, z, z, w), a(s, _, y, y)", 5),
+    ("v1(y, w, k) :- a(y, k, k, w)", 5),
+  ]
+
+  found = answer("q(y, w) :- a(y, z, z, w), a(s, w, w, '1'), a(s, _, y, y)", views, schema)
+  plain = "q('1', '1') :- v1('1', '1', z), v0('1', _1, '1')"
+  expect is_offered(plain, 10, found.rewritings, views_of(views), schema)
+  expect found.rewritings.any(each => each.is_exact and each.cost() == 15)
+}
+
 test "each keeps its promise on data that obeys just what it rests on" (seed: Int) {
   var rng = random.new(seed)
   for _ in 0..5 {
