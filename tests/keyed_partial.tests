@@ -1,5 +1,5 @@
 import random
-import rewriter { Answer, Declaration, Fact, Misfit, Query, Rewriting, Schema, View }
+import rewriter { Answer, Declaration, Fact, Misfit, Pattern, Query, Rewriting, Schema, View }
 import ./helpers {
   customer_key, line_order, order_customer, order_key, patterns_of, shop, stores, summary, views_of,
 }
@@ -394,20 +394,47 @@ test "none is always empty, wrongly marked, has a needless scan or is outdone" (
   }
 }
 
-test "what's offered with nothing declared is still offered, unless the rules forbid it" (
+// Keys seldom make a whole view needless in a random problem. So half of these start from one where
+// they do, and change its costs and a few of its terms.
+fn random_or_folding_problem(edit rng: random.Rng) -> (Schema, Query, List<View>) {
+  if rng.chance(0.5) { return keyed_model.random_problem(edit rng) }
+
+  schema = Schema.new([:relation("a", 3), :key("a", [0])])
+  query = Query.parse("q(w, s) :- free(u, w), a('1', w, x), a(w, _, s)")
+  rival: (Str, Size) = ("v2(w, s) :- free(u, w), a('1', w, x), a(w, _, s), red(s)", 1)
+  views = views_of(lost_to_a_key + [rival]).map(view => {
+    own = view.definition
+    body = own.body.map(pattern => {
+      terms = pattern.terms.map(term => if rng.chance(0.05) {
+        rng.choice(own.head) else term
+      } else {
+        term
+      })
+
+      Pattern { ..pattern, terms }
+    })
+
+    changed = Query.new(own.name, own.head, body) catch _ { own }
+    is_empty = keyed_model.own_data(changed, schema) is none
+    View { definition: if is_empty { own } else { changed }, cost: view.cost + rng.below(8) }
+  })
+
+  (schema, query, views)
+}
+
+test "what's offered with nothing declared is still offered, or a form that's no dearer" (
   seed: Int,
 ) {
   var rng = random.new(seed)
   for _ in 0..5 {
-    (schema, query, views) = keyed_model.random_problem(edit rng)
+    (schema, query, views) = random_or_folding_problem(edit rng)
     plain = rewriter.rewrite(query, views)
     expect rewriter.rewrite_under(Schema.new([]), query, views) == plain
 
     found = rewriter.rewrite_under(schema, query, views, effort: none).rewritings
     for earlier in plain.rewritings {
       own = own_data(earlier, views, schema) else continue
-      expect has_needless_scan(earlier, views, schema)
-        or found.any(each => each.cost() <= earlier.cost() and gives_row(each, own, views))
+      expect found.any(each => each.cost() <= earlier.cost() and gives_row(each, own, views))
     }
   }
 }
@@ -417,7 +444,7 @@ fn costs(found: [Rewriting]) -> List<i128> { found.map(each => each.cost()) }
 test "unless the search is cut short, a limit gives the cheapest of the whole list" (seed: Int) {
   var rng = random.new(seed)
   for _ in 0..5 {
-    (schema, query, views) = keyed_model.random_problem(edit rng)
+    (schema, query, views) = random_or_folding_problem(edit rng)
     whole = rewriter.rewrite_under(schema, query, views, effort: none)
     expect not whole.is_cut_short
 
