@@ -28,12 +28,15 @@ Where I pass declarations, "any data" means any data that obeys them, in every r
     another gives all of its rows and costs no more.
 12. A rewriting never reads the source. To allow that, offer a relation as a view of itself.
 13. Rules 1 and 2 hold on any data that obeys just the declarations that the answer rests on.
-14. A partial rewriting that I get with nothing declared is still offered with declarations, unless
-    rule 11 forbids it, it's now exact, or the limit or the effort leaves it out.
+14. A partial rewriting that I get with nothing declared is still offered with declarations, without
+    the joins that they make needless, unless it's always empty, outdone or now exact, or the limit or
+    the effort leaves it out.
 15. A kept view's definition gives just the rows of the rewriting that I kept, even a partial one, and
     even on data that breaks my declarations. It has no join that's needless with nothing declared.
 16. A kept view stands alone, so I can drop the views that it was made from.
 17. No list has the same rewriting twice, even with its made-up variables numbered differently.
+18. With no limit, and unless the search is cut short, the order of my declarations doesn't change
+    which rows I'm offered at which cost.
 
 ## Other rules
 - Where readings of one view can be made one without making two of the query's variables equal or

@@ -112,10 +112,12 @@ fn Draft.tidied(self, names: FreshNames, rules: Rules, edit effort: Effort) -> F
 }
 
 fn Found.of(take proposed: Plan, names: FreshNames, rules: Rules, edit effort: Effort) -> Found {
+  plain_cost = proposed.scans.sum(scan => i128(scan.view.cost))
   plan = proposed.simplified(rules, names, edit effort)
   Found {
     plan: plan.renumbered(names),
     cost: plan.scans.sum(scan => i128(scan.view.cost)),
+    plain_cost,
     unfolding: plan.unfold().under(rules, edit effort) else panic("a plan is always empty"),
   }
 }

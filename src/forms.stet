@@ -19,7 +19,13 @@ import ./search { Shape, find_mapping_within }
 import ./unifier { Unifier }
 
 // Any cover of the body by these pieces gives only right rows, on data that obeys the rules.
-internal data Form { head: List<Term>, body: List<Pattern>, pieces: List<Piece>, names: FreshNames }
+internal data Form {
+  head: List<Term>,
+  body: List<Pattern>,
+  pieces: List<Piece>,
+  names: FreshNames,
+  is_split: Bool = false,
+}
 
 internal fn Form.shape(self) -> Shape { Shape { head: @head, body: @body } }
 
@@ -107,6 +113,7 @@ fn Forms.split(edit self, routes: Routes, edit effort: Effort) -> Form? {
     body: split.body.map(pattern => split.originals.resolve_pattern(pattern)),
     pieces: with_readings(Set.of(pieces).into_list(), edit effort),
     names: FreshNames.avoiding(routes.rows),
+    is_split: true,
   }
 
   form.without_implied_patterns(edit effort)

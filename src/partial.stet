@@ -14,7 +14,7 @@
 //
 // With declarations, all of that is done for each of several forms of the query, into one list.
 
-part draft
+part draft, shorten
 
 import ./catalog { rules_among, views_with }
 import ./covers { Cover, Covers, Option, Sharing }
@@ -33,7 +33,8 @@ import ./unifier { Unifier }
 // If the search was cut short the plans are right, but they may not be the cheapest.
 pub data PartialPlans { plans: List<Plan> = [], is_cut_short: Bool = false }
 
-type Found { plan: Plan, cost: i128, unfolding: Unfolding }
+// `plain_cost` is what the plan cost before the rules made any of its scans needless.
+type Found { plan: Plan, cost: i128, plain_cost: i128, unfolding: Unfolding }
 
 // `exact_cost` is the cost of the cheapest exact rewriting, if there is one. That one gives every
 // row, so only plans that cost less are returned, which also means that none of them is exact.
@@ -58,7 +59,13 @@ pub fn partial_plans(
 
   var found = List<Found>(), is_cut_short = false
   {
-    Goal { query, views: related, rules: own, exact_cost, limit }.search(edit found, edit effort)
+    goal = Goal { query, views: related, rules: own, exact_cost, limit }
+    forms = goal.search(edit found, edit effort)
+    if goal.may_miss_a_shorter_plan(found, forms, edit effort) {
+      var all = List<Found>()
+      _ = Goal { ..goal, limit: none }.search(edit all, edit effort)
+      found = all
+    }
   } catch OutOfEffort(_) {
     is_cut_short = true
   }
@@ -86,8 +93,8 @@ type Outlook = no_folds | estimate | any_fold
 const after_tidying = i128.max_value()
 
 // Each form has its first search before any has its second, since one of those may well use up the
-// effort.
-fn Goal.search(self, edit found: List<Found>, edit effort: Effort) {
+// effort. Returns the forms that were searched.
+fn Goal.search(self, edit found: List<Found>, edit effort: Effort) -> List<Form> {
   claim if (old found).all(each => each.plan.reads_only(@views)) {
     found.all(each => each.plan.reads_only(@views))
   }
@@ -101,7 +108,7 @@ fn Goal.search(self, edit found: List<Found>, edit effort: Effort) {
       forms.push(form)
     }
 
-    (index, outlook) = pending.pop_front() else return
+    (index, outlook) = pending.pop_front() else return forms
     before = found.map(each => each.plan)
     Search { goal: self, form: forms[index] }.run(edit found, outlook, edit effort)
 
@@ -295,6 +302,9 @@ fn is_outdone(unfolding: Unfolding, cost: i128, found: [Found], edit effort: Eff
 // `least` is the bound that a search that misses nothing has for the plan's cover. Keeping a plan
 // that's cheaper than that would make the list depend on where the search ends. Another cover gives
 // it or a wider one in good time, unless it makes variables equal just to save a scan.
+//
+// But a plan that would be listed with nothing declared mustn't be lost because the rules shorten
+// it. So that's kept, and `may_miss_a_shorter_plan` says when a search then can't end early.
 fn Search.add(
   self,
   edit found: List<Found>,
@@ -302,7 +312,8 @@ fn Search.add(
   least: i128,
   edit effort: Effort,
 ) -> Bool {
-  if new.cost < least or not is_cheaper(new.cost, @goal.exact_cost) { return false }
+  cost = if @form.is_split { new.cost } else { new.plain_cost }
+  if cost < least or not is_cheaper(new.cost, @goal.exact_cost) { return false }
   if is_outdone(new.unfolding, new.cost, found, edit effort) { return false }
 
   found.retain(each => not outdoes(new.unfolding, new.cost, each.unfolding, each.cost, edit effort))

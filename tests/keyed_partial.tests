@@ -341,6 +341,28 @@ test "a partial rewriting is still offered if a key makes one of its views needl
   expect is_offered(plain, 6, found.rewritings, views_of(lost_to_a_key), schema)
 }
 
+test "a limit doesn't leave out its shorter form for a rewriting that costs more" {
+  schema = Schema.new([:relation("a", 3), :key("a", [0])])
+  body = "free(u, w), a('1', w, x), a(w, _, s)"
+  var views = views_of(lost_to_a_key + [("red(w, s) :- {body}, red(s)", 6)])
+  views[0].cost = 3
+
+  found = rewriter.rewrite_under(schema, Query.parse("q(w, s) :- {body}"), views, limit: 1)
+  expect found.rewritings.map(summary) == ["partial 5: q('1', s) :- v1(s, '1', '1')"]
+  expect not found.is_cut_short
+}
+
+test "a limit still ends the search of 6^4 covers, if none of them could be shortened" {
+  schema = Schema.new([:relation("legs", 4), :key("legs", [0])])
+  legs = List.filled_by(4, i => "legs(_, x{i}, x{i + 1}, _)").join(", ")
+  views = List.filled_by(6, i => {
+    View { definition: Query.parse("v{i}(a, b) :- legs(_, a, b, 'line {i}')"), cost: 10 + i }
+  })
+
+  found = rewriter.rewrite_under(schema, Query.parse("q(x0, x4) :- {legs}"), views, limit: 1)
+  expect costs(found.rewritings) == [40] and not found.is_cut_short
+}
+
 test "the same holds beside an exact rewriting" {
   schema = Schema.new([:relation("a", 4), :key("a", [3])])
   views: List<(Str, Size)> = [
