@@ -173,7 +173,8 @@ contains yours by `covers_asked`. The rest of the evidence is then about that qu
 
 ## What the list can leave out
 The list is strictly the cheapest, so partial rewritings can fill the limit. If you need an exact one,
-look at `cheapest_exact`.
+look at `cheapest_exact`. No rewriting is listed twice, even with its made-up variables numbered
+differently.
 
 **The search for partial rewritings gives up when its `effort` runs out,** and then `is_cut_short` is
 true. What's listed is still right and in order, but a cheaper rewriting may be missing, and the list
@@ -194,9 +195,10 @@ rewriting that makes the query's variables equal, or fixes one, just to save a r
 With declarations, every exact rewriting is looked for, however many keys it goes through. Partial ones
 could be chained for ever, so **each of the query's variables is reached by just one route.** That
 covers:
-- What's looked for with nothing declared, where a view also answers for the rows that it refers to.
-- A row whose columns come from different views, which are joined on a key of that row. If a view hides
-  two columns but says that they're equal, one that shows either gives both.
+- What's looked for with nothing declared, where a view also answers for the rows that it refers to. If
+  your declarations make one of its joins needless, you get it without that join, which costs less.
+- A row whose columns come from different views, which are joined on any keys of that row. If a view
+  hides two columns but says that they're equal, one that shows either gives both.
 - The same where a view hides that key, but shows one that leads to it through the query's other rows,
   as an order's leads to its customer's.
 - One *detour* for each rewriting. That's a view's own route from a key that it shows to a column or a
@@ -204,12 +206,22 @@ covers:
   detour leads only to what none of the query's other rows gives.
 
 Longer chains aren't looked for, such as one that joins two views of orders through a third, of pairs of
-orders by the same customer. The effort bounds all of this.
+orders by the same customer. The effort bounds all of this, and the order of your declarations makes no
+difference.
+
+A dear rewriting can become the cheapest by losing a join. So if partial ones fill the limit, and the
+views' filters could make two readings of a view one, the search goes on as if there were no limit. That
+mostly takes a self-join, and can use up the effort. It did for one in four random trips of two to four
+flights, over views that mostly fix an airport or an airline, or have a filter. A limit can still leave
+out a rewriting that only loses its join through one of those longer chains.
 
 ## Speed
 The first 100 rewritings of a 20-pattern chain over 10,000 views take about 0.3 s. Pass a limit, since
 there can be millions. Listing all 3,125 partial rewritings of one query took about 10 s with
 `effort: none`, and the usual effort is cut short after about 460 of them.
+
+The unit of cost makes no difference to the search. Nor do views and declarations that have nothing to do
+with the query, apart from the time to check them, which was under 0.1 s for 10,000 views.
 
 These times are with the usual effort.
 
@@ -218,6 +230,8 @@ These times are with the usual effort.
 | A fact table and 12 dimensions | 100, each with up to 3 dimensions, and half with a filter | 10 | 0.02 s to 0.4 s, by the draw |
 | A fact table and 16 dimensions | 40, each with up to 8, and half with a filter | 10 | 0.02 s to 0.4 s, by the draw |
 | The same | 32, each with 3 in a row, and half with a filter | 10 | 0.5 s, cut short |
+| A chain of 60 patterns | 119 of one or two, and a cheap one of all or most | 10 | 0.02 s |
+| 22 attributes of one subject | one of any 3 | 1 | 0.07 s |
 | A star of 8 arms | a star of 3 | 1 | 0.003 s |
 | The same | that, and one arm with a filter | 1 | up to 0.05 s, by the costs |
 | A star of 4 arms | a star of 4 | none | stopped after 25 s, in the search for exact ones |
@@ -231,7 +245,8 @@ These are the times of `rewrite_under`, with a limit of 10.
 | Query | Views | Time |
 |-|-|-|
 | A keyed row of 20 columns | 39, each with the key and one or two columns | 0.02 s |
-| The same with 100 columns, or 200 | 199, or 399 | 1.5 s, or 20 s |
+| The same with 60 columns, 100 or 200 | 119, 199 or 399 | 0.3 s, 1.5 s or 15 s |
+| Any of those | the same, and a cheap one of the whole row | no longer |
 | A fact table and 8 of its 12 dimensions | 66, each with the id and two attributes | 0.02 s |
 | A fact table and 12 dimensions | 112, which hide keys at random, and some with a filter | 0.5 s to 1.4 s, some cut short |
 | A chain of 20 references | 2,000 | about 1 s |
@@ -243,16 +258,16 @@ bottom.
 The problem is NP-hard, and **the search for exact rewritings never gives up,** so it can be slow even
 with a limit. `rewrite` always waits for it. A star that hides its center, `q(y0, …) :- e(x, y0), …`,
 took about 1 s for eight arms and 8 s for nine, even for one exact rewriting from a view of the same
-query. Minimizing a query that joins every pair of eight variables took 6 s.
+query. A keyed row of 28 columns, with a view of each two of them at the same cost, was stopped after
+10 s. Minimizing a query that joins every pair of eight variables took 6 s.
 
 Keeping a rewriting takes about as long as minimizing it with its views written out. That's a few
 milliseconds for 40 narrow patterns. For a keyed row that's put together two columns at a time, it took
 0.2 s for 60 columns, 2 s for 100 and 50 s for 200.
 
-**One cheap view of a whole wide query makes the next cheapest rewritings slow to find,** and a kept
-view is often such a one. Beside the 39 views of the keyed row of 20 columns, a limit of 10 took 0.6 s.
-It took 5 s for 24 columns, and ran out of memory for 60. A query of that many patterns, with nothing
-declared, is slower still. With a limit of 1, or without the smaller views, 60 took under 0.1 s.
+One more cheap view, such as a kept one, leaves the search for exact rewritings about as quick as it was.
+If it's a kept partial answer, reading it several times may give many more partial ones, and the search
+for those can use up the effort.
 
 `effort` doesn't bound the search for exact rewritings, minimizing the query, looking for a misfit or
 checking each answer. If you can't wait, or strangers write the queries or the views, call this inside
@@ -322,11 +337,12 @@ These are compared with a plain model, which runs small random queries on data:
 With declarations, the model mends its data until it obeys them, on random schemas:
 - Containment is found whenever it holds, and minimizing leaves no needless join.
 - The exact rewritings that are found have the views and the costs of all those that there are.
+- No rewriting is listed twice, with or without declarations.
 - No rewriting is always empty, wrongly marked or outdone by another in the list, or has a needless
   join.
-- What's offered with nothing declared is listed or outdone, unless it's always empty or has a needless
-  join.
-- For a query of one pattern, the row that views with the same key put together is given. Longer routes
+- What's offered with nothing declared has its rows given for no more, unless it's always empty.
+- For a query of one pattern, the row that views with the same key put together is given. So is one that
+  three views put together by two or three keys, alone or joined to a row that leads to it. Longer routes
   and detours are tested only by examples.
 
 These are compared with the package's own answers to other calls:
@@ -340,9 +356,14 @@ These are compared with the package's own answers to other calls:
   cheapest.
 - With declarations, a limit gives the cheapest of the whole list unless the search is cut short. With
   an empty schema, `rewrite_under` gives just what `rewrite` does.
+- The order of the declarations doesn't change the list, and nor do views and declarations of other
+  relations.
+- Multiplying every cost changes neither what's found nor the work of finding it. One or two cheap views
+  of most of a chain or a row leave the search for exact rewritings under ten times the work.
 
 Which declarations, queries and views are refused as flawed or as misfits is only tested.
 
 Reading and printing queries is only tested too, as are the order of a minimized query's patterns and
 the fact that the searches end without a panic. The scripts in test/ run large cases
-under a time limit, which is 2 s for those that test the effort.
+under a time limit, which is 2 s for those that test the effort, and 5 s and 1 GB for those that change the
+catalog.
