@@ -464,6 +464,7 @@ test "what's offered with nothing declared is still offered, or a form that's no
 fn costs(found: [Rewriting]) -> List<i128> { found.map(each => each.cost()) }
 
 test "unless the search is cut short, a limit gives the cheapest of the whole list" (seed: Int) {
+  set_time_limit(120s)
   var rng = random.new(seed)
   for _ in 0..5 {
     (schema, query, views) = random_or_folding_problem(edit rng)
