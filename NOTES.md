@@ -1,11 +1,5 @@
 # Notes
 
-## Open question
-- Should two exact rewritings be listed once if they differ only in variables that I named, but don't
-  return? For `q(id) :- issues(t, id, author, assignee)`, a view that shows any user of the tenant is
-  listed with `author` and again with `assignee`, but just once if both are `_`. For now both are
-  listed, as they always have been.
-
 ## Rules that must always hold
 Where I pass declarations, "any data" means any data that obeys them, in every rule here.
 
@@ -52,8 +46,8 @@ Where I pass declarations, "any data" means any data that obeys them, in every r
 - The list is strictly the cheapest, so partial rewritings can fill the limit.
 - `true`, `false` and `null`, in any mix of capitals, are refused as bare terms. In backticks they're
   variables, and they're printed so. A relation or a query may still have one as its name.
-- An exact rewriting is listed even if another is cheaper. Two may differ only in which of the query's
-  named variables they use, as when the query is symmetric.
+- An exact rewriting is listed even if another is cheaper. Two that differ only in which of my named
+  variables they use are both listed, even if I don't return those variables.
 - A view's cost is 1 unless it's given, and may be 0.
 - Multiplying every cost by the same whole number above 0 changes only the costs in the answer.
 - A variable that the package makes up is named _1, _2 and so on. `_` is a wildcard only in text: to
