@@ -1,7 +1,7 @@
 // Tests of what `rewrite` says beside its list.
 
 import random
-import rewriter { Answer, Query, View }
+import rewriter { Answer, Query }
 import ./helpers { patterns_of, summary, views_of }
 import ./model
 
@@ -47,6 +47,14 @@ test "whatever the limit and the effort, there's a cheapest exact rewriting if a
     expect model.run(rewriting.head, patterns_of(rewriting), own_rows).has(head)
     expect rewriter.rewrite_exactly(query, views).all(other => rewriting.cost() <= other.cost())
   }
+}
+
+test "an effort of 0 is cut short only if some view is cheaper than the exact rewriting" {
+  (cost, is_cut_short) = each((4, true), (5, false))
+  views = views_of([("all(x) :- r(x)", 5), ("red(x) :- r(x), red(x)", cost)])
+  answer = rewriter.rewrite(Query.parse("q(x) :- r(x)"), views, effort: 0)
+  expect answer.rewritings.map(summary) == ["exact 5: q(x) :- all(x)"]
+  expect answer.is_cut_short == is_cut_short
 }
 
 fn costs_and_marks(answer: Answer) -> List<(i128, Bool)> {

@@ -1,6 +1,6 @@
 import random
 import rewriter { ColumnMismatch, DuplicateView, Fact, Query, Rewriting, View }
-import ./helpers { patterns_of, star, summary, views_of }
+import ./helpers { listed, patterns_of, star, summary, views_of }
 import ./model
 
 fn exact(query: Str, views: [(Str, Size)], limit: Size? = none) -> List<Text> {
@@ -61,6 +61,26 @@ test "a constant filters a view's column, or matches the view's own" {
 
   expect exact("q(x) :- r(x, 1)", views)
     == ["exact 2: q(x) :- ones(x)", "exact 3: q(x) :- all(x, 1)"]
+}
+
+test "a symmetric query has a rewriting for each named variable, but one for all made-up ones" {
+  views = views_of([("mutual(a) :- follows(a, b), follows(b, a)", 3)])
+  expect listed("q() :- follows(x, y), follows(y, x)", views)
+    == ["exact 3: q() :- mutual(x)", "exact 3: q() :- mutual(y)"]
+  expect listed("q() :- follows(_1, _2), follows(_2, _1)", views) == ["exact 3: q() :- mutual(_1)"]
+}
+
+test "a view that's defined over another view isn't expanded" {
+  views = views_of([("every(o, c) :- orders(o, c)", 9), ("sevens(o) :- every(o, 7)", 1)])
+  expect listed("q(o) :- orders(o, 7)", views) == ["exact 9: q(o) :- every(o, 7)"]
+}
+
+test "the source is only read if it's offered as a view of itself" {
+  query = "q(o, city) :- orders(o, c), customers(c, city)"
+  homes = views_of([("homes(c, city) :- customers(c, city)", 8)])
+  expect listed(query, homes).is_empty()
+  expect listed(query, homes + views_of([("orders(o, c) :- orders(o, c)", 1_000)]))
+    == ["exact 1008: q(o, city) :- orders(o, c), homes(c, city)"]
 }
 
 test "the views need names of their own, and the query's columns" {

@@ -13,6 +13,10 @@ pub fn summary(rewriting: Rewriting) -> Text {
   "{if rewriting.is_exact { "exact" } else { "partial" }} {rewriting.cost()}: {rewriting}"
 }
 
+pub fn listed(query: Str, views: [View]) -> List<Text> {
+  rewriter.rewrite(Query.parse(query), views).rewritings.map(summary)
+}
+
 // A head and a body that return this many attributes of one subject.
 pub fn star(size: Size) -> Text {
   head = List.filled_by(size, i => "p{i}, v{i}")
@@ -39,6 +43,11 @@ pub fn shop(adding: [Declaration] = [], without: [Declaration] = []) -> Schema {
   ]
 
   Schema.new(declarations.filter(each => not without.has(each)) + adding)
+}
+
+// customers(c, city) and orders(o, c).
+pub fn small_shop() -> Schema {
+  Schema.new([:relation("customers", 2), :relation("orders", 2), customer_key, order_customer])
 }
 
 // stock(store, item, count, price) and sales(id, item, store).

@@ -1,7 +1,7 @@
 import rewriter {
-  BadScan, ColumnMismatch, DuplicateView, Query, QueryError, Rewriting, Scan, Schema, View,
+  BadScan, ColumnMismatch, DuplicateView, Misfit, Query, QueryError, Rewriting, Scan, Schema, View,
 }
-import ./helpers { customer_key, order_customer, shop, summary, views_of }
+import ./helpers { customer_key, listed, order_customer, shop, small_shop, summary, views_of }
 
 const sales = "q(item, city) :- orders(_, who, item), customers(who, city)"
 const oslo_sales = "q(item) :- orders(_, who, item), customers(who, 'Oslo')"
@@ -11,10 +11,6 @@ fn bought_and_homes() -> List<View> {
     ("bought(who, item) :- orders(_, who, item)", 900),
     ("homes(who, city) :- customers(who, city)", 80),
   ])
-}
-
-fn listed(query: Str, views: [View]) -> List<Text> {
-  rewriter.rewrite(Query.parse(query), views).rewritings.map(summary)
 }
 
 fn only_rewriting(query: Str, views: [View]) -> Rewriting {
@@ -126,6 +122,31 @@ test "an answer from a kept view rests on the declarations that its rewriting di
   later = try rewriter.rewrite_under(shop(), query, [kept]).cheapest_exact
   expect later.rests_on() == [relied_on]
   expect rewriter.rewrite(query, [kept]).cheapest_exact is none
+}
+
+test "a kept view gets a later call refused, if that call's declarations leave it always empty" {
+  query = Query.parse("q(o, city) :- orders(o, c), customers(c, city)")
+  views = views_of([
+    ("oslo(c) :- customers(c, 'Oslo')", 1),
+    ("bergen(o, c) :- orders(o, c), customers(c, 'Bergen')", 1),
+  ])
+
+  found = rewriter.rewrite(query, views).rewritings
+  expect found.map(summary) == [
+    "partial 1: q(o, 'Bergen') :- bergen(o, c)",
+    "partial 2: q(o, 'Oslo') :- bergen(o, c), oslo(c)",
+  ]
+
+  both = rewriter.keep_as_view(found[1], "both")
+  expect rewriter.rewrite(query, [both]).rewritings.map(each => (each.is_exact, each.cost()))
+    == [(false, 1), (false, 1)]
+
+  _ = rewriter.rewrite_under(small_shop(), query, [both]) catch Misfit(error) {
+    expect error.culprit.name == "both" and error.reason == :always_empty
+    return
+  }
+
+  panic("it was accepted")
 }
 
 // A rewriting with these views and terms, and another's evidence. The text names each view.

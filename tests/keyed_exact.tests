@@ -1,6 +1,6 @@
 import random
 import rewriter { Declaration, Fact, Misfit, Query, Rewriting, Schema, View }
-import ./helpers { ladder, patterns_of, shop, star, summary, views_of }
+import ./helpers { ladder, patterns_of, shop, small_shop, star, summary, views_of }
 import ./keyed_model
 import ./model { Row }
 
@@ -77,6 +77,50 @@ test "a view is listed once, however many references lead to the row that it rea
   expect listed.map(summary)
     == ["exact 1: q(id) :- staffed(id, _{count + 2})", "exact 5: q(id) :- ids(id)"]
   expect rewriter.rewrite_exactly_under(schema, query, views, limit) == listed
+}
+
+test "two that differ only in variables that the query names are both listed" {
+  schema = Schema.new([
+    :relation("users", 3),
+    :key("users", [0, 1]),
+    :relation("issues", 4),
+    :reference("issues", [0, 2], "users", [0, 1]),
+    :reference("issues", [0, 3], "users", [0, 1]),
+  ])
+
+  views = views_of([("staffed(id, u) :- issues(t, id, _, _), users(t, u, _)", 1)])
+  named = Query.parse("q(id) :- issues(t, id, author, assignee)")
+  expect rewriter.rewrite_under(schema, named, views).rewritings.map(summary)
+    == ["exact 1: q(id) :- staffed(id, author)", "exact 1: q(id) :- staffed(id, assignee)"]
+
+  unnamed = Query.parse("q(id) :- issues(t, id, _, _)")
+  expect rewriter.rewrite_under(schema, unnamed, views).rewritings.map(summary)
+    == ["exact 1: q(id) :- staffed(id, _1)"]
+}
+
+test "a rewriting rests on a key as it was written, and the check wants its columns in that order" {
+  schema = Schema.new([:relation("stock", 4), :key("stock", [1, 0])])
+  query = Query.parse("q(n, p) :- stock(s, i, n, p)")
+  views = views_of([
+    ("counts(s, i, n) :- stock(s, i, n, _)", 4),
+    ("prices(s, i, p) :- stock(s, i, _, p)", 6),
+  ])
+
+  [only] =
+    rewriter.rewrite_under(schema, query, views).rewritings else panic("there isn't just one")
+  expect only.is_exact and only.cost() == 10
+  expect only.rests_on().map(each => "{each}") == ["the key stock[1, 0]"]
+  expect only.is_proved_under(schema, query)
+  expect not only.is_proved_under(Schema.new([:relation("stock", 4), :key("stock", [0, 1])]), query)
+}
+
+test "evidence can have an unfolded part, though the rewriting rests on nothing" {
+  query = Query.parse("q(o) :- orders(o, c), customers(c, name)")
+  views = views_of([("sales(o, c, name) :- orders(o, c), customers(c, name)", 1)])
+  listed = rewriter.rewrite_under(small_shop(), query, views).rewritings
+  expect listed.map(summary) == ["exact 1: q(o) :- sales(o, c, _1)"]
+  expect listed[0].rests_on().is_empty() and listed[0].evidence.unfolded is not none
+  expect listed[0].is_proved_under(Schema.new([]), query) and not listed[0].is_proved_for(query)
 }
 
 test "a view that doesn't fit the declarations is refused, even if it's of no use" {
