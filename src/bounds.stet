@@ -3,7 +3,7 @@
 // Very many covers leave the same patterns to be covered, so the answer is found once and kept.
 // Otherwise a dead end, or a dear one, would be found again for each way of reaching it.
 
-part of covers
+part of options
 
 // Shares of a cost are counted in fractions this small, and rounded down.
 const share_scale = 1 << 16
@@ -11,37 +11,44 @@ const share_scale = 1 << 16
 // What's left to do. The free patterns are those that a scan that's been paid for could still
 // answer, and `room` is how many of them those scans could take between them. Which scan isn't
 // kept, which can only make the rest seem cheaper.
-type Rest { covered: BitSet, ruled_out: BitSet, free: BitSet = BitSet.new(), room: Size = 0 }
+internal type Rest {
+  covered: BitSet,
+  ruled_out: BitSet,
+  free: BitSet = BitSet.new(),
+  room: Size = 0,
+}
 
-type RestKey = (List<u64>, List<u64>, List<u64>, Size)
+internal type RestKey = (List<u64>, List<u64>, List<u64>, Size)
 
 fn Rest.key(self) -> RestKey {
   (copy @covered.key(), copy @ruled_out.key(), copy @free.key(), @room)
 }
 
 // `least` is none for a dead end. Unless it's final, a longer search may raise it.
-type Known { least: i128?, is_final: Bool = false }
+internal type Known { least: i128?, is_final: Bool = false }
+
+internal type Memo = Map<RestKey, Known>
 
 // A way to cover one more pattern, and what that leaves.
 type Step { cost: i128, rest: Rest }
 
-fn Covers.rest_of(self, cover: Cover, edit effort: Effort) -> Rest {
+internal fn Options.rest_of(self, cover: Cover, edit effort: Effort) -> Rest {
   var rest = Rest { covered: cover.covered, ruled_out: cover.ruled_out }
   for scan in cover.scans { @free_sharers(edit rest, scan, edit effort) }
   rest
 }
 
-fn Covers.free_sharers(self, edit rest: Rest, scan: [Size], edit effort: Effort) {
-  effort.spend(@options[scan[0]].sharers.size * (scan.size + 1) + 2 * allocation)
+fn Options.free_sharers(self, edit rest: Rest, scan: [Size], edit effort: Effort) {
+  effort.spend(@all[scan[0]].sharers.size * (scan.size + 1) + 2 * allocation)
   var slots = BitSet.new()
-  for sharer in @options[scan[0]].sharers {
+  for sharer in @all[scan[0]].sharers {
     if not @fits(rest, sharer) or not @can_join(sharer, scan[1..]) { continue }
-    for pattern in @options[sharer].patterns { rest.free.add(pattern) }
-    for slot in @options[sharer].slots { slots.add(slot) }
+    for pattern in @all[sharer].patterns { rest.free.add(pattern) }
+    for slot in @all[sharer].slots { slots.add(slot) }
   }
 
   free = rest.free.count()
-  rest.room = if @options[scan[0]].slots.is_empty() {
+  rest.room = if @all[scan[0]].slots.is_empty() {
     free
   } else {
     min(rest.room + slots.count(), free)
@@ -50,37 +57,47 @@ fn Covers.free_sharers(self, edit rest: Rest, scan: [Size], edit effort: Effort)
 
 // Never more than the rest will cost, and none for a dead end. It stops looking once it knows that
 // the answer is at least `horizon`.
-fn Covers.least_to_finish(edit self, rest: Rest, horizon: i128, edit effort: Effort) -> i128? {
-  if rest.covered.count() == @options_for.size { return 0 }
+internal fn Options.least_to_finish(
+  self,
+  rest: Rest,
+  horizon: i128,
+  edit memo: Memo,
+  edit effort: Effort,
+) -> i128? {
+  if rest.covered.count() == @pattern_count() { return 0 }
 
   effort.spend(4 * allocation)
-  known = copy @known.get(rest.key()) else Known { least: @estimate(rest, edit effort) }
+  known = copy memo.get(rest.key()) else Known { least: @estimate(rest, edit effort) }
   at_least = try known.least
   if known.is_final or at_least >= horizon { return at_least }
 
   var best: i128? = none
   for step in @steps(rest, edit effort) {
     // allow(may-not-terminate): Each level covers one more of the query's patterns.
-    after = @least_to_finish(step.rest, min(horizon, best else horizon) - step.cost, edit effort)
-      else continue
+    after = @least_to_finish(
+      step.rest,
+      min(horizon, best else horizon) - step.cost,
+      edit memo,
+      edit effort,
+    ) else continue
     total = max(at_least, step.cost + after)
     best = min(total, best else total)
     if total == at_least { break }
   }
 
-  @known[rest.key()] = Known { least: best, is_final: best is some(least) and least < horizon }
+  memo[rest.key()] = Known { least: best, is_final: best is some(least) and least < horizon }
   best
 }
 
 // Each way to cover the next pattern, likeliest first. Free patterns go before the others, so that
 // covers that paid for different scans soon have the same rest.
-fn Covers.steps(self, rest: Rest, edit effort: Effort) -> List<Step> {
+fn Options.steps(self, rest: Rest, edit effort: Effort) -> List<Step> {
   patterns = if rest.free.is_empty() { @uncovered(rest.covered) } else { rest.free.list() }
   is_short_of_room = rest.room < rest.free.count()
   var cheapest = Map<RestKey, Step>()
-  for index in @fewest_options(patterns, rest, edit effort) {
+  for index in @fewest_among(patterns, rest, edit effort) {
     effort.spend(8 * allocation)
-    answered = @options[index].patterns
+    answered = @all[index].patterns
     is_free = answered.size <= rest.room and answered.all(pattern => rest.free.has(pattern))
     if is_free {
       keep_cheapest(edit cheapest, @step(copy rest, index, is_free: true, edit effort))
@@ -104,8 +121,8 @@ fn keep_cheapest(edit steps: Map<RestKey, Step>, take step: Step) {
   kept.cost = min(kept.cost, cost)
 }
 
-fn Covers.step(self, take rest: Rest, index: Size, is_free: Bool, edit effort: Effort) -> Step {
-  option = @options[index]
+fn Options.step(self, take rest: Rest, index: Size, is_free: Bool, edit effort: Effort) -> Step {
+  option = @all[index]
   @mark_covered(index, edit rest.covered, edit rest.ruled_out)
   for pattern in option.patterns { rest.free.remove(pattern) }
 
@@ -120,14 +137,14 @@ fn Covers.step(self, take rest: Rest, index: Size, is_free: Bool, edit effort: E
 
 // A quick guess that's never more than the rest will cost. It's none if some pattern has no option
 // left.
-fn Covers.estimate(self, rest: Rest, edit effort: Effort) -> i128? {
-  effort.spend(@options_for.size + allocation)
+internal fn Options.estimate(self, rest: Rest, edit effort: Effort) -> i128? {
+  effort.spend(@pattern_count() + allocation)
   var total: i128 = 0, divisor = 0
   for pattern in @uncovered(rest.covered) {
     if rest.free.has(pattern) { continue }
-    best = try @options_for[pattern].first_where(index => @fits(rest, index))
+    best = try @by_pattern[pattern].first_where(index => @fits(rest, index))
     total += @shares[best]
-    if divisor != 1 { divisor = divisor.gcd(@options[best].cost / @unit) }
+    if divisor != 1 { divisor = divisor.gcd(@all[best].cost / @unit) }
   }
 
   if total == 0 { return 0 }
@@ -137,7 +154,7 @@ fn Covers.estimate(self, rest: Rest, edit effort: Effort) -> i128? {
 // Raises a number of units past those that the prices of the options that are left can't add up to.
 // `known` divides some of those prices. One odd price mustn't spoil this if it's too high to be
 // paid, or its options are of no use.
-fn Covers.rounded_up(self, least: i128, known: Int, rest: Rest, edit effort: Effort) -> i128 {
+fn Options.rounded_up(self, least: i128, known: Int, rest: Rest, edit effort: Effort) -> i128 {
   var divisor = known
   for (price, indexes) in @prices {
     if divisor == 1 or price >= multiple_from(least, divisor) { break }
@@ -154,8 +171,8 @@ fn Covers.rounded_up(self, least: i128, known: Int, rest: Rest, edit effort: Eff
 }
 
 // Whether the option could be worth paying for.
-fn Covers.is_on_offer(self, rest: Rest, index: Size) -> Bool {
-  @fits(rest, index) and not @options[index].patterns.all(pattern => rest.free.has(pattern))
+internal fn Options.is_on_offer(self, rest: Rest, index: Size) -> Bool {
+  @fits(rest, index) and not @all[index].patterns.all(pattern => rest.free.has(pattern))
 }
 
 fn multiple_from(least: i128, divisor: i128) -> i128 { (least + divisor - 1) / divisor * divisor }

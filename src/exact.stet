@@ -3,10 +3,11 @@
 // A scan can only be part of one if its view maps into the query, since otherwise it would filter
 // out rows. So this fills in each piece's columns in every way that does, and looks for covers.
 
-import ./covers { Cover, Covers, Option }
+import ./covers { Covers }
 import ./distinct { Distinct }
 import ./effort { Effort, allocation, copying, without_limit }
 import ./mapping { mapped }
+import ./options { Option }
 import ./pieces { Piece, find_pieces }
 import ./plan { Plan }
 import ./query { Query, Term }

@@ -1,7 +1,8 @@
 // Finds the sets of items that have one from each of some groups, cheapest first.
 
-import ./covers { Covers, Option }
+import ./covers { Covers }
 import ./effort { Effort }
+import ./options { Option }
 
 // This is a search for covers, in which each group is a pattern, and an item that's been paid for
 // answers the rest of its groups for nothing.

@@ -17,11 +17,12 @@
 part draft, shorten
 
 import ./catalog { rules_among, views_with }
-import ./covers { Cover, Covers, Option, Sharing }
+import ./covers { Covers, Sharing }
 import ./effort { Effort, OutOfEffort, allocation, copying }
 import ./exact { exact_plans_within }
 import ./forms { Form, Forms }
 import ./minimize { needed_patterns_within }
+import ./options { Cover, Option }
 import ./pieces { Piece }
 import ./plan { Plan, Unfolding }
 import ./query { FreshNames, Pattern, Term }

@@ -1,0 +1,56 @@
+// The covers that a search has yet to visit, cheapest first.
+//
+// This makes it an A* search. There can be millions of covers, and it reaches the cheapest few
+// without visiting the rest.
+
+import ./effort { Effort, allocation }
+import ./options { Cover, Memo, Options }
+
+// Each call has to pass the same options.
+internal data Frontier { waiting: Heap<Entry> = Heap(), entry_count: Size = 0, memo: Memo = Map() }
+
+// The heap is ordered by the cover's bound and delay, then by what's left to cover, and then by
+// age. Without the third, a search among views of equal cost would visit every cover before
+// finishing one.
+internal type Entry { rank: (i128, i128, Int, Size), cover: Cover }
+
+fn comes_first(a: Entry, b: Entry) -> Bool { a.rank < b.rank }
+
+// Queues a cover, unless some pattern has no option left.
+internal fn Frontier.offer(edit self, take cover: Cover, options: Options, edit effort: Effort) {
+  effort.spend((cover.scans.size + 8) * allocation)
+  rest = options.estimate(options.rest_of(cover, edit effort), edit effort) else return
+  cover.bound = max(cover.bound, options.spent(cover) + rest)
+  @entry_count += 1
+  @waiting.push(
+    Entry { rank: (cover.bound, cover.delay, -cover.covered.count(), @entry_count), cover },
+    comes_first,
+  )
+}
+
+// Returns the waiting cover with the lowest bound, which may not be complete yet. It returns none
+// once no bound is under the ceiling.
+internal fn Frontier.next(
+  edit self,
+  options: Options,
+  edit effort: Effort,
+  ceiling: i128? = none,
+) -> Cover? {
+  loop {
+    cover = (try @waiting.pop(comes_first)).cover
+    if ceiling is some(too_dear) and cover.bound >= too_dear { return none }
+
+    // A cover that's far dearer than it seemed may never be needed, so this only looks a little way
+    // past its bound.
+    spent = options.spent(cover)
+    rest = options.rest_of(cover, edit effort)
+    horizon = cover.bound + (cover.bound / options.unit / 16 + 1) * options.unit
+    least = options.least_to_finish(rest, horizon - spent, edit @memo, edit effort) else continue
+    if spent + least <= cover.bound { return cover }
+
+    @offer(Cover { ..cover, bound: spent + least }, options, edit effort)
+  }
+}
+
+// Forgets the waiting covers, but not what it costs to finish them.
+internal fn Frontier.clear(edit self) { @waiting = Heap() }
