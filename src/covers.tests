@@ -1,3 +1,4 @@
+import bitset { BitSet }
 import random
 
 fn Cover.chosen(self) -> List<Size> { @scans.flat_map(scan => scan) }
@@ -170,59 +171,4 @@ test "a scan isn't supposed to answer more patterns than it has room for" {
   options = slot_options([10], List.filled_by(42, i => (Size(i / 2), Size(0), Size(i % 2))))
   (found, visited) = search(21, options, limit: 1, sharing: :optional)
   expect found[0].bound == 110 and visited == 22
-}
-
-// Whether these scans' options can cover the patterns that are left, each just once.
-fn can_cover(left: [Size], options: [Option], scans: [Size]) -> Bool {
-  first = left.first() else return true
-  options.any(option => {
-    scans.has(option.sharers[0])
-      and option.patterns.has(first)
-      and option.patterns.all(pattern => left.has(pattern))
-      and can_cover(left.filter(pattern => not option.patterns.has(pattern)), options, scans)
-  })
-}
-
-test "with fixed scans, each set that has none to spare comes once, whichever are lures" (
-  seed: Int,
-) {
-  var rng = random.new(seed)
-  patterns: List<Size> = [0, 1, 2, 3, 4]
-  var options = List<Option>(), scans = List<Size>()
-  for _ in 0..7 {
-    cost = rng.below(4) * (1 + rng.below(3))
-    sharers = List.filled_by(1 + rng.below(4), i => Size(options.size + i))
-    scans.push(options.size)
-    for _ in sharers {
-      count = 1 + rng.below(2)
-      options.push(Option { patterns: rng.sample(patterns, count), cost, sharers })
-    }
-  }
-
-  var expected = List<(i128, List<Size>)>()
-  for bits in 0..(1 << 7) {
-    set = BitSet.of_words([u64(bits)]).list().map(i => scans[i])
-    if expected.any(((_, other)) => other.all(scan => set.has(scan))) { continue }
-    if can_cover(patterns, options, set) {
-      expected.push((set.sum(scan => i128(options[scan].cost)), set))
-    }
-  }
-
-  var effort = Effort.of_units(none), found = List<(i128, List<Size>)>()
-  var covers = Covers.new(5, copy options, edit effort, :fixed)
-
-  // A search this small seldom finds a lure without a head start.
-  for scan in scans { covers.drops[scan] = rng.below(8) }
-  while covers.next(edit effort) is some(cover) {
-    set = cover.scans.map(scan => options[scan[0]].sharers[0]).sorted()
-    if expected.any(((_, other)) => other.size < set.size and other.all(scan => set.has(scan))) {
-      covers.drop(cover, edit effort)
-    } else if covers.is_complete(cover) {
-      found.push((cover.bound, set))
-    } else {
-      covers.extend(cover, edit effort)
-    }
-  }
-
-  expect found.map(each => each.0).is_sorted() and found.sorted() == expected.sorted()
 }

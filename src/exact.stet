@@ -3,15 +3,14 @@
 // A scan can only be part of one if its view maps into the query, since otherwise it would filter
 // out rows. So this fills in each piece's columns in every way that does, and looks for covers.
 
-import ./covers { Covers }
 import ./distinct { Distinct }
 import ./effort { Effort, allocation, copying, without_limit }
 import ./mapping { mapped }
-import ./options { Option }
 import ./pieces { Piece, find_pieces }
 import ./plan { Plan }
 import ./query { Query, Term }
 import ./rewriting { Scan, View }
+import ./scan_sets { Candidate, ScanSets }
 import ./search { Shape, find_mapping_within, find_mappings, shape_of }
 
 // Returns the plans that have no needless scan, cheapest first. The query mustn't have a needless
@@ -30,47 +29,43 @@ pub fn exact_plans_within(
 ) -> List<Plan> {
   claim if succeeds { result.all(plan => plan.reads_only(views)) }
 
-  Candidates { scans, options, scan_of } = Candidates.of(query, views, limit, edit effort)
-  var covers = Covers.new(query.body.size, options, edit effort, :fixed)
+  (scans, candidates) = useful_scans(query, views, limit, edit effort)
+  var sets = ScanSets.new(query.body.size, candidates, edit effort)
 
   var found = List<Plan>(), distinct = Distinct {}
 
   // Beside a scan that answers the whole query, any other is needless.
   var enough_alone = Set<Size>()
-  while found.size != limit and covers.next(edit effort) is some(cover) {
-    used = cover.scans.map(scan => scan_of[scan[0]]).sorted()
-    plan = Plan { head: query.head, scans: used.map(index => scans[index]) }
-    is_complete = covers.is_complete(cover)
-    is_wasteful = used.any(index => enough_alone.has(index))
-      or if is_complete {
+  while found.size != limit and sets.next(edit effort) is some(set) {
+    plan = Plan { head: query.head, scans: set.scans.map(index => scans[index]) }
+    is_wasteful = set.scans.any(index => enough_alone.has(index))
+      or if set.is_complete {
         plan.needless_scan(query, edit effort) is not none
       } else {
         has_implied_scan(plan, edit effort)
       }
 
     if is_wasteful {
-      covers.drop(cover, edit effort)
-    } else if is_complete {
+      sets.drop(set, edit effort)
+    } else if set.is_complete {
       if distinct.add(plan, edit effort) { found.push(plan) }
-      if used is [only] { enough_alone.add(only) }
+      if set.scans is [only] { enough_alone.add(only) }
     } else {
-      covers.extend(cover, edit effort)
+      sets.extend(set, edit effort)
     }
   }
 
   found
 }
 
-// The scans that lose no rows, and the parts of the query that each can answer.
-type Candidates { scans: List<Scan> = [], options: List<Option> = [], scan_of: List<Size> = [] }
-
-fn Candidates.of(
+// The scans that lose no rows, and for each of them, the parts of the query that it can answer.
+fn useful_scans(
   query: Shape,
   views: [Frozen<View>],
   limit: Size?,
   edit effort: Effort,
-) -> Candidates {
-  claim if succeeds { result.scans.all(scan => views.has(scan.view)) }
+) -> (List<Scan>, List<Candidate>) {
+  claim if succeeds { result.0.all(scan => views.has(scan.view)) }
 
   // Where in its view a piece lies makes no difference to a scan that loses no rows.
   found = find_pieces(query, views, edit effort, allows_equalities: false)
@@ -94,19 +89,13 @@ fn Candidates.of(
     }
   }
 
-  var candidates = Candidates {}
+  var scans = List<Scan>(), candidates = List<Candidate>()
   for (view, terms), parts in parts_by_scan {
-    first = candidates.options.size
-    sharers = List.filled_by(parts.size, i => Size(first + i))
-    for patterns in parts {
-      candidates.options.push(Option { patterns, cost: views[view].cost, sharers })
-      candidates.scan_of.push(candidates.scans.size)
-    }
-
-    candidates.scans.push(Scan { view: views[view], terms })
+    scans.push(Scan { view: views[view], terms })
+    candidates.push(Candidate { cost: views[view].cost, parts: parts.keys() })
   }
 
-  candidates
+  (scans, candidates)
 }
 
 // A view that joins a relation to itself n times can have n^n fillings. The best ones answer every

@@ -2,6 +2,10 @@
 //
 // This makes it an A* search. There can be millions of covers, and it reaches the cheapest few
 // without visiting the rest.
+//
+// One cheap, wide scan makes every cover seem cheap to finish, though the caller drops each one
+// that then reads it. Such a scan is a *lure*. A search *settles* it, by queuing the covers that
+// read it apart from those that rule it out.
 
 import ./effort { Effort, allocation }
 import ./options { Cover, Memo, Options }

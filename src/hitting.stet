@@ -1,12 +1,10 @@
 // Finds the sets of items that have one from each of some groups, cheapest first.
 
-import ./covers { Covers }
 import ./effort { Effort }
-import ./options { Option }
+import ./scan_sets { Candidate, ScanSets }
 
-// This is a search for covers, in which each group is a pattern, and an item that's been paid for
-// answers the rest of its groups for nothing.
-internal type HittingSets { groups: List<List<Size>>, covers: Covers, item_of: List<Size> }
+// This is a search for sets of scans, in which each item is a scan and each group is a pattern.
+internal type HittingSets { groups: List<List<Size>>, sets: ScanSets }
 
 // An item is a position in `costs`.
 internal fn HittingSets.new(
@@ -14,35 +12,24 @@ internal fn HittingSets.new(
   costs: [Size],
   edit effort: Effort,
 ) -> HittingSets {
-  var groups_of = List.filled(costs.size, List<Size>())
+  var items = costs.map(cost => Candidate { cost, parts: [] })
   for index, group in groups {
-    for item in group { groups_of[item].push(index) }
+    for item in group { items[item].parts.push([index]) }
   }
 
-  var options = List<Option>(), item_of = List<Size>()
-  for item, own in groups_of {
-    first = options.size
-    sharers = List.filled_by(own.size, i => Size(first + i))
-    for group in own {
-      options.push(Option { patterns: [group], cost: costs[item], sharers })
-      item_of.push(item)
-    }
-  }
-
-  HittingSets { covers: Covers.new(groups.size, options, edit effort, :fixed), groups, item_of }
+  HittingSets { sets: ScanSets.new(groups.size, items, edit effort), groups }
 }
 
 // Returns the next set that has no item to spare, in order.
 internal fn HittingSets.next(edit self, edit effort: Effort) -> List<Size>? {
   loop {
-    cover = try @covers.next(edit effort)
-    items = cover.scans.map(scan => @item_of[scan[0]]).sorted()
-    if @has_spare(items) {
-      @covers.drop(cover, edit effort)
-    } else if @covers.is_complete(cover) {
-      return items
+    set = try @sets.next(edit effort)
+    if @has_spare(set.scans) {
+      @sets.drop(set, edit effort)
+    } else if set.is_complete {
+      return set.scans
     } else {
-      @covers.extend(cover, edit effort)
+      @sets.extend(set, edit effort)
     }
   }
 }

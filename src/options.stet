@@ -9,7 +9,8 @@ import bitset { BitSet }
 import ./effort { Effort, allocation }
 
 // An option can join a scan of a view for nothing, if all the others there are among its `sharers`.
-// Any two that could end up in one scan have to list each other, and each list is in order.
+// Any two that could end up in one scan have to list each other, and each list is in order. One
+// that lists itself can be paid for before it's used.
 internal data Option {
   patterns: List<Size>,
   cost: Size,
