@@ -31,16 +31,28 @@ internal fn Covers.new(
   covers
 }
 
-// The best buy and its sharers, if it's far the best and they answer nearly every pattern.
+// Settling a lure here queues a cover for each of its options, and those share few of their bounds.
+// Doing that for every best buy took up to twice the steps on the warehouses in test/. So it's kept
+// for a view that misleads the bounds badly, such as a kept answer to the same query.
+//
+// Such a view costs under half as much for each pattern as any other, so the bounds of covers
+// without it are far too low. It also answers over three quarters of the patterns, so it leaves
+// most of those covers with a scan to spare. Neither figure is critical, but changing one changes
+// which searches are cut short.
+const lure_discount = 2
+const lure_quarters = 3
+
+// The best buy and its sharers, if they're a lure.
 fn lure_in(options: Options) -> Set<Size> {
   best = options.best_buy() else return Set()
   own = Set.of([best] + options.all[best].sharers)
   reach = Set.of(own.keys().flat_map(index => options.all[index].patterns))
   is_far_best = every index, share in options.shares {
-    own.has(index) or share > 2 * options.shares[best]
+    own.has(index) or share > lure_discount * options.shares[best]
   }
 
-  if is_far_best and 4 * reach.size > 3 * options.pattern_count() { own } else { Set() }
+  is_wide = 4 * reach.size > lure_quarters * options.pattern_count()
+  if is_far_best and is_wide { own } else { Set() }
 }
 
 // Returns the waiting cover with the lowest bound, which may not be complete yet. It returns none

@@ -32,6 +32,12 @@ internal fn Frontier.offer(edit self, take cover: Cover, options: Options, edit 
   )
 }
 
+// A cover that's far dearer than it seemed may never be needed, so `next` stops looking for its
+// true cost a sixteenth past its bound, and queues it again. Looking just one unit past took up to
+// twice the steps where costs run to thousands, since the cover kept coming back. Any small
+// fraction would do, but changing it changes which searches are cut short.
+const lookahead_divisor = 16
+
 // Returns the waiting cover with the lowest bound, which may not be complete yet. It returns none
 // once no bound is under the ceiling.
 internal fn Frontier.next(
@@ -44,11 +50,9 @@ internal fn Frontier.next(
     cover = (try @waiting.pop(comes_first)).cover
     if ceiling is some(too_dear) and cover.bound >= too_dear { return none }
 
-    // A cover that's far dearer than it seemed may never be needed, so this only looks a little way
-    // past its bound.
     spent = options.spent(cover)
     rest = options.rest_of(cover, edit effort)
-    horizon = cover.bound + (cover.bound / options.unit / 16 + 1) * options.unit
+    horizon = cover.bound + (cover.bound / options.unit / lookahead_divisor + 1) * options.unit
     least = options.least_to_finish(rest, horizon - spent, edit @memo, edit effort) else continue
     if spent + least <= cover.bound { return cover }
 
