@@ -73,6 +73,11 @@ internal fn Covers.offer(edit self, take cover: Cover, edit effort: Effort) {
   @frontier.offer(cover, @options, edit effort)
 }
 
+// Has the cover come again, once the others of its bound have come for the first time.
+internal fn Covers.revisit(edit self, cover: Cover, edit effort: Effort) {
+  @offer(Cover { ..cover, is_revisit: true, tie_break: 0 }, edit effort)
+}
+
 // Queues each way to add one of these options. Where paying for a new scan is a choice, it comes
 // last.
 fn Covers.offer_each(edit self, choices: [Size], cover: Cover, edit effort: Effort) {

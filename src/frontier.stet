@@ -13,10 +13,9 @@ import ./options { Cover, Memo, Options }
 // Each call has to pass the same options.
 internal data Frontier { waiting: Heap<Entry> = Heap(), entry_count: Size = 0, memo: Memo = Map() }
 
-// The heap is ordered by the cover's bound and delay, then by what's left to cover, and then by
-// age. Without the third, a search among views of equal cost would visit every cover before
-// finishing one.
-internal type Entry { rank: (i128, i128, Int, Size), cover: Cover }
+// Covers that the caller hasn't told apart go by what's left to cover, and then by age. Without the
+// first of those, a search among views of equal cost would visit every cover before finishing one.
+internal type Entry { rank: (i128, Bool, i128, Int, Size), cover: Cover }
 
 fn comes_first(a: Entry, b: Entry) -> Bool { a.rank < b.rank }
 
@@ -26,10 +25,8 @@ internal fn Frontier.offer(edit self, take cover: Cover, options: Options, edit 
   rest = options.estimate(options.rest_of(cover, edit effort), edit effort) else return
   cover.bound = max(cover.bound, options.spent(cover) + rest)
   @entry_count += 1
-  @waiting.push(
-    Entry { rank: (cover.bound, cover.delay, -cover.covered.count(), @entry_count), cover },
-    comes_first,
-  )
+  rank = (cover.bound, cover.is_revisit, cover.tie_break, -cover.covered.count(), @entry_count)
+  @waiting.push(Entry { rank, cover }, comes_first)
 }
 
 // A cover that's far dearer than it seemed may never be needed, so `next` stops looking for its

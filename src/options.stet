@@ -30,9 +30,10 @@ internal data Cover {
   ruled_out: BitSet = BitSet.new(),
   // The least that this cover can cost once it's complete.
   bound: i128 = 0,
-  // The caller may set this to put off a cover, and those that extend it, among others of its
-  // bound.
-  delay: i128 = 0,
+  // Among covers of one bound, those that are back for a second visit come last, and otherwise the
+  // lowest tie-break comes first. The caller sets both, and covers that extend this one keep them.
+  is_revisit: Bool = false,
+  tie_break: i128 = 0,
 }
 
 internal type Options {

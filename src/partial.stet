@@ -14,7 +14,7 @@
 //
 // With declarations, all of that is done for each of several forms of the query, into one list.
 
-part draft, shorten
+part draft, shorten, shortlist
 
 import ./catalog { rules_among, views_with }
 import ./covers { Covers, Sharing }
@@ -33,9 +33,6 @@ import ./unifier { Unifier }
 
 // If the search was cut short the plans are right, but they may not be the cheapest.
 pub data PartialPlans { plans: List<Plan> = [], is_cut_short: Bool = false }
-
-// `plain_cost` is what the plan cost before the rules made any of its scans needless.
-type Found { plan: Plan, cost: i128, plain_cost: i128, unfolding: Unfolding }
 
 // `exact_cost` is the cost of the cheapest exact rewriting, if there is one. That one gives every
 // row, so only plans that cost less are returned, which also means that none of them is exact.
@@ -58,63 +55,53 @@ pub fn partial_plans(
   related = views_with(asked + keyed, affordable, rules)
   own = rules_among(query.body, related, rules)
 
-  var found = List<Found>(), is_cut_short = false
+  var list = Shortlist { exact_cost, limit }, is_cut_short = false
   {
-    goal = Goal { query, views: related, rules: own, exact_cost, limit }
-    forms = goal.search(edit found, edit effort)
-    if goal.may_miss_a_shorter_plan(found, forms, edit effort) {
-      var all = List<Found>()
-      _ = Goal { ..goal, limit: none }.search(edit all, edit effort)
-      found = all
+    goal = Goal { query, views: related, rules: own }
+    forms = goal.search(edit list, edit effort)
+    if goal.may_miss_a_shorter_plan(list, forms, edit effort) {
+      var all = Shortlist { exact_cost, limit: none }
+      _ = goal.search(edit all, edit effort)
+      list = all
     }
   } catch OutOfEffort(_) {
     is_cut_short = true
   }
 
-  PartialPlans { plans: found.map(each => each.plan), is_cut_short }
+  PartialPlans { plans: list.plans(), is_cut_short }
 }
 
 // What's the same for each form of the query.
-type Goal {
-  query: Shape,
-  views: [Frozen<View>],
-  rules: read Rules,
-  exact_cost: i128?,
-  limit: Size?,
-}
+type Goal { query: Shape, views: [Frozen<View>], rules: read Rules }
 
-type Search { goal: read Goal, form: read Form }
+// One search for the covers of one form.
+type Search { goal: read Goal, form: read Form, outlook: Outlook }
 
 // What a search supposes about folds. Only the estimate can miss a plan, and it's there to fill the
 // list soon, in case the effort runs out.
 type Outlook = no_folds | estimate | any_fold
 
-// A cover that may fold has very many ways to be joined. So once it's been tidied, it waits with
-// this delay until the others of its bound have been too.
-const after_tidying = i128.max_value()
-
 // Each form has its first search before any has its second, since one of those may well use up the
 // effort. Returns the forms that were searched.
-fn Goal.search(self, edit found: List<Found>, edit effort: Effort) -> List<Form> {
-  claim if (old found).all(each => each.plan.reads_only(@views)) {
-    found.all(each => each.plan.reads_only(@views))
-  }
+fn Goal.search(self, edit list: Shortlist, edit effort: Effort) -> List<Form> {
+  claim if (old list).reads_only(@views) { list.reads_only(@views) }
 
   var source = Forms.new(@query, @views, @rules), forms = List<Form>()
   var pending = Deque<(Size, Outlook)>(), finished = List<(Size, Outlook)>()
   loop {
     if source.next(edit effort) is some(form) {
-      outlook = Search { goal: self, form }.first_outlook(edit effort) else continue
+      outlook = @first_outlook(form, edit effort) else continue
       pending.push_front((forms.size, outlook))
       forms.push(form)
     }
 
     (index, outlook) = pending.pop_front() else return forms
-    before = found.map(each => each.plan)
-    Search { goal: self, form: forms[index] }.run(edit found, outlook, edit effort)
+    before = list.plans()
+    Search { goal: self, form: forms[index], outlook }.run(edit list, edit effort)
 
     // A plan that was replaced may have left room for one that another form stopped short of.
-    if @limit is not none and not before.all(plan => found.any(each => each.plan == plan)) {
+    if list.limit is not none
+        and not before.all(plan => list.found.any(each => each.plan == plan)) {
       while finished.pop() is some(again) { pending.push_back(again) }
     }
 
@@ -127,23 +114,21 @@ fn Goal.search(self, edit found: List<Found>, edit effort: Effort) -> List<Form>
 }
 
 // Returns none if no cover of this form could be partial.
-fn Search.first_outlook(self, edit effort: Effort) -> Outlook? {
+fn Goal.first_outlook(self, form: Form, edit effort: Effort) -> Outlook? {
   // Each cover's patterns are among those of all the pieces together. So if the query can't be
   // folded into them then no cover folds, and if they lose no rows then only joining them can.
   // That takes a self-join, since otherwise a view maps into the query in just one way.
-  all = @all_pieces(edit effort) else return :estimate
-  asked = Unfolding { head: @goal.query.head, body: @goal.query.body }.under(
-    @goal.rules,
-    edit effort,
-  ) else panic("a query that's always empty wasn't refused")
+  all = @all_pieces(form, edit effort) else return :estimate
+  asked = Unfolding { head: @query.head, body: @query.body }.under(@rules, edit effort)
+    else panic("a query that's always empty wasn't refused")
   is_lossless = find_mapping_within(all.unfolding.shape(), asked.implied(), edit effort) is not none
   if is_lossless and not has_self_join(asked.implied().body) { return none }
 
   is_plainly_lossless = is_lossless
-    and (@goal.rules.is_empty()
-      or find_mapping_within(all.unfolding.shape(), @goal.query, edit effort) is not none)
+    and (@rules.is_empty()
+      or find_mapping_within(all.unfolding.shape(), @query, edit effort) is not none)
   if is_plainly_lossless
-      or not may_merge_terms(@form.shape(), all.unfolding.implied(), edit effort) {
+      or not may_merge_terms(form.shape(), all.unfolding.implied(), edit effort) {
     :no_folds
   } else {
     :estimate
@@ -151,81 +136,81 @@ fn Search.first_outlook(self, edit effort: Effort) -> Outlook? {
 }
 
 // A draft with every piece at once, or none if any has equalities or they clash.
-fn Search.all_pieces(self, edit effort: Effort) -> Draft? {
-  if @form.pieces.any(piece => not piece.equalities.is_empty()) { return none }
-  @draft(copy @form.pieces, edit effort)
+fn Goal.all_pieces(self, form: Form, edit effort: Effort) -> Draft? {
+  if form.pieces.any(piece => not piece.equalities.is_empty()) { return none }
+  @draft(form, copy form.pieces, edit effort)
 }
 
-fn Search.draft(self, take pieces: List<Piece>, edit effort: Effort) -> Draft? {
-  Draft.of(@form.shape(), @goal.views, pieces, copy @form.names, @goal.rules, edit effort)
+fn Goal.draft(self, form: Form, take pieces: List<Piece>, edit effort: Effort) -> Draft? {
+  Draft.of(form.shape(), @views, pieces, copy form.names, @rules, edit effort)
 }
 
-// Adds to `found` as it goes, so that what's there is kept if the effort runs out.
-fn Search.run(self, edit found: List<Found>, outlook: Outlook, edit effort: Effort) {
-  claim if (old found).all(each => each.plan.reads_only(@goal.views)) {
-    found.all(each => each.plan.reads_only(@goal.views))
+// Adds to the list as it goes, so that what's there is kept if the effort runs out.
+fn Search.run(self, edit list: Shortlist, edit effort: Effort) {
+  claim if (old list).reads_only(@goal.views) { list.reads_only(@goal.views) }
+
+  options = @options(edit effort)
+  sharing: Sharing = if @outlook is :any_fold { :always } else { :optional }
+  var covers = Covers.new(@form.body.size, options, edit effort, sharing)
+  var postponed = List<Cover>()
+  while covers.next(edit effort, list.ceiling()) is some(cover) {
+    draft = @goal.draft(@form, @pieces_of(cover), edit effort) else continue
+    if list.outdoes(draft.unfolding, cover.bound, edit effort) { continue }
+
+    if not list.has_room_for(draft.unfolding, cover.bound, edit effort) {
+      postponed.push(cover)
+    } else if not covers.is_complete(cover) {
+      covers.extend(Cover { ..cover, tie_break: @tie_break(draft) }, edit effort)
+    } else if @finish(cover, draft, edit covers, edit list, edit effort) {
+      // The new plan may have replaced several, which makes room again.
+      while postponed.pop() is some(waiting) { covers.offer(waiting, edit effort) }
+    }
   }
+}
+
+// The search for folds gives most covers the same bound, so it takes the likeliest first.
+fn Search.tie_break(self, draft: Draft) -> i128 {
+  if @outlook is :any_fold { draft.likely_cost() } else { 0 }
+}
+
+// Adds the plans of a complete cover, and returns whether the list took any.
+fn Search.finish(
+  self,
+  cover: Cover,
+  draft: Draft,
+  edit covers: Covers,
+  edit list: Shortlist,
+  edit effort: Effort,
+) -> Bool {
+  claim if (old list).reads_only(@goal.views) { list.reads_only(@goal.views) }
 
   names = @form.names
   rules = @goal.rules
-  options = @options(outlook, edit effort)
-  sharing: Sharing = if outlook is :any_fold { :always } else { :optional }
-  var covers = Covers.new(@form.body.size, options, edit effort, sharing)
-  var postponed = List<Cover>()
-  while covers.next(edit effort, @ceiling(found)) is some(cover) {
-    draft = @draft(@pieces_of(cover, outlook), edit effort) else continue
-    if is_outdone(draft.unfolding, cover.bound, found, edit effort) { continue }
-
-    best = found.first_items(@goal.limit else found.size)
-    is_full = best.size == @goal.limit and best.all(each => each.cost <= cover.bound)
-    if is_full
-        and not best.any(
-          each => outdoes(draft.unfolding, cover.bound, each.unfolding, each.cost, edit effort)
-        ) {
-      // There's no room for another plan of this cost, unless it could replace one.
-      postponed.push(cover)
-    } else if not covers.is_complete(cover) {
-      delay = if outlook is :any_fold { draft.likely_cost() } else { 0 }
-      covers.extend(Cover { ..cover, delay }, edit effort)
-    } else {
-      has_added = match outlook {
-        :no_folds =>
-          @add(edit found, draft.pruned(names, rules, edit effort), cover.bound, edit effort)
-        :estimate =>
-          @add(edit found, draft.pruned(names, rules, edit effort), draft.least_cost(), edit effort)
-        :any_fold if cover.delay == after_tidying =>
-          @add_each_joining(edit found, draft, edit effort)
-        :any_fold => {
-          covers.offer(Cover { ..cover, delay: after_tidying }, edit effort)
-          @add(edit found, draft.tidied(names, rules, edit effort), cover.bound, edit effort)
-        }
-      }
-
-      // A new plan may have replaced several, which makes room again.
-      while has_added and postponed.pop() is some(waiting) { covers.offer(waiting, edit effort) }
+  match @outlook {
+    :no_folds => @add(edit list, draft.pruned(names, rules, edit effort), cover.bound, edit effort)
+    :estimate =>
+      @add(edit list, draft.pruned(names, rules, edit effort), draft.least_cost(), edit effort)
+    :any_fold if cover.is_revisit => @add_each_joining(edit list, draft, edit effort)
+    :any_fold => {
+      // The cover has very many ways to be joined, so they wait until the others have been tidied.
+      covers.revisit(cover, edit effort)
+      @add(edit list, draft.tidied(names, rules, edit effort), cover.bound, edit effort)
     }
   }
 }
 
 // Tries each way to join the pieces of a complete cover, and returns whether any plan was added.
-fn Search.add_each_joining(
-  self,
-  edit found: List<Found>,
-  whole: Draft,
-  edit effort: Effort,
-) -> Bool {
-  claim if (old found).all(each => each.plan.reads_only(@goal.views)) {
-    found.all(each => each.plan.reads_only(@goal.views))
-  }
+fn Search.add_each_joining(self, edit list: Shortlist, whole: Draft, edit effort: Effort) -> Bool {
+  claim if (old list).reads_only(@goal.views) { list.reads_only(@goal.views) }
 
   // The pieces before `settled` won't be joined to an earlier one, so each way is made just once.
   var pending: List<(List<Piece>, Size)> = [(whole.pieces, 1)], has_added = false
   least = whole.least_cost()
   while pending.pop() is some((pieces, settled)) {
-    draft = @draft(copy pieces, edit effort) else continue
-    if is_outdone(draft.unfolding, least, found, edit effort) { continue }
+    draft = @goal.draft(@form, copy pieces, edit effort) else continue
+    if list.outdoes(draft.unfolding, least, edit effort) { continue }
     new = draft.pruned(@form.names, @goal.rules, edit effort)
-    if @add(edit found, new, least, edit effort) { has_added = true }
+    if @add(edit list, new, least, edit effort) { has_added = true }
 
     for later in settled..pieces.size {
       for earlier in 0..later {
@@ -243,23 +228,15 @@ fn Search.add_each_joining(
   has_added
 }
 
-// Only a plan that costs less than this could still be listed. One that ties with the last of a
-// full list could, since it may replace that one.
-fn Search.ceiling(self, found: [Found]) -> i128? {
-  best = found.first_items(@goal.limit else found.size)
-  if best.size != @goal.limit { return @goal.exact_cost }
-  if best.last() is some(dearest) { dearest.cost + 1 } else { 0 }
-}
-
 // A piece for each of the cover's scans, in the query's order. Where it was only supposed that
 // pieces share a scan, they're left apart.
-fn Search.pieces_of(self, cover: Cover, outlook: Outlook) -> List<Piece> {
+fn Search.pieces_of(self, cover: Cover) -> List<Piece> {
   var pieces = List<Piece>()
   for scan in cover.scans {
     var piece = copy @form.pieces[scan[0]]
     for index in scan[1..] {
       other = @form.pieces[index]
-      if outlook is not :any_fold or piece.reads_the_same_as(other) {
+      if @outlook is not :any_fold or piece.reads_the_same_as(other) {
         piece.join(other)
       } else if edit pieces.first_where(each => each.reads_the_same_as(other)) is some(twin) {
         twin.join(other)
@@ -278,28 +255,6 @@ fn has_self_join(body: [Pattern]) -> Bool {
   Set.of(body.map(pattern => pattern.relation)).size < body.size
 }
 
-fn is_cheaper(cost: i128, exact_cost: i128?) -> Bool {
-  if exact_cost is some(exact) { cost < exact } else { true }
-}
-
-// Whether the first gives all the rows that the other does, and costs no more.
-fn outdoes(
-  first: Unfolding,
-  cost: i128,
-  other: Unfolding,
-  other_cost: i128,
-  edit effort: Effort,
-) -> Bool {
-  cost <= other_cost
-    and find_mapping_within(first.shape(), other.implied(), edit effort) is not none
-}
-
-fn is_outdone(unfolding: Unfolding, cost: i128, found: [Found], edit effort: Effort) -> Bool {
-  found.any(each => outdoes(each.unfolding, each.cost, unfolding, cost, edit effort))
-}
-
-// Keeps `found` in order of cost, and drops the plans that the new one outdoes.
-//
 // `least` is the bound that a search that misses nothing has for the plan's cover. Keeping a plan
 // that's cheaper than that would make the list depend on where the search ends. Another cover gives
 // it or a wider one in good time, unless it makes variables equal just to save a scan.
@@ -308,32 +263,28 @@ fn is_outdone(unfolding: Unfolding, cost: i128, found: [Found], edit effort: Eff
 // it. So that's kept, and `may_miss_a_shorter_plan` says when a search then can't end early.
 fn Search.add(
   self,
-  edit found: List<Found>,
+  edit list: Shortlist,
   take new: Found,
   least: i128,
   edit effort: Effort,
 ) -> Bool {
   cost = if @form.is_split { new.cost } else { new.plain_cost }
-  if cost < least or not is_cheaper(new.cost, @goal.exact_cost) { return false }
-  if is_outdone(new.unfolding, new.cost, found, edit effort) { return false }
-
-  found.retain(each => not outdoes(new.unfolding, new.cost, each.unfolding, each.cost, edit effort))
-  found.insert(found.partition_point(each => each.cost <= new.cost), new)
-  true
+  cost >= least and list.add(new, edit effort)
 }
 
-fn Search.options(self, outlook: Outlook, edit effort: Effort) -> List<Option> {
+fn Search.options(self, edit effort: Effort) -> List<Option> {
   var by_view = List.filled(@goal.views.size, List<Size>())
   for index, piece in @form.pieces { by_view[piece.view].push(index) }
 
   effort.spend(@form.pieces.sum(piece => by_view[piece.view].size * (piece.columns.size + 1)))
   @form.pieces.map(piece => {
     own = by_view[piece.view]
-    may_fold = outlook is :any_fold or own.any(each => not @form.pieces[each].equalities.is_empty())
+    may_fold =
+      @outlook is :any_fold or own.any(each => not @form.pieces[each].equalities.is_empty())
     Option {
       patterns: piece.patterns,
       cost: @goal.views[piece.view].cost,
-      sharers: own.filter(other => may_share_a_scan(piece, @form.pieces[other], outlook)),
+      sharers: own.filter(other => may_share_a_scan(piece, @form.pieces[other], @outlook)),
       // It takes a fold for one of the view's patterns to answer two of the query's.
       slots: if may_fold { [] } else { piece.slots },
       reading: piece.reading,

@@ -7,18 +7,16 @@
 part of partial
 
 // Whether the search that filled the list may have stopped before the cover of such a plan.
-fn Goal.may_miss_a_shorter_plan(self, found: [Found], forms: [Form], edit effort: Effort) -> Bool {
-  if @rules.is_empty() or found.first_items(@limit else return false).size != @limit {
-    return false
-  }
-
-  forms.any(form => not form.is_split and Search { goal: self, form }.may_shorten(edit effort))
+fn Goal.may_miss_a_shorter_plan(self, list: Shortlist, forms: [Form], edit effort: Effort) -> Bool {
+  not @rules.is_empty()
+    and list.is_full()
+    and forms.any(form => not form.is_split and @may_shorten(form, edit effort))
 }
 
 // This can be true when there's no such plan, as it supposes that every piece is used at once.
-fn Search.may_shorten(self, edit effort: Effort) -> Bool {
+fn Goal.may_shorten(self, form: Form, edit effort: Effort) -> Bool {
   var fullest = List<Piece>(), has_many_joinings = false, clashes = Set<List<(Term, Term)>>()
-  for _, own in @form.pieces.group_by(piece => piece.view) {
+  for _, own in form.pieces.group_by(piece => piece.view) {
     for piece in own {
       effort.spend(own.size * (piece.columns.size + 1) * allocation)
       var joined = copy piece
@@ -39,14 +37,14 @@ fn Search.may_shorten(self, edit effort: Effort) -> Bool {
   if clashes.is_empty() { return false }
   if has_many_joinings { return true }
 
-  all = Draft.of(@form.shape(), @goal.views, fullest, copy @form.names, Rules {}, edit effort)
+  all = Draft.of(form.shape(), @views, fullest, copy form.names, Rules {}, edit effort)
     else panic("one constant clashed with itself")
-  implied = with_terms(all.unfolding.shape(), term => blurred(term)).under(@goal.rules, edit effort)
+  implied = with_terms(all.unfolding.shape(), term => blurred(term)).under(@rules, edit effort)
     else panic("one constant clashed with itself")
   clashes.any(equalities => {
     var unifier = Unifier {}
     for (first, second) in equalities { _ = unifier.unify(first, second) }
-    merged = with_terms(@form.shape(), term => blurred(unifier.resolve(term)))
+    merged = with_terms(form.shape(), term => blurred(unifier.resolve(term)))
     find_mapping_within(merged.shape(), implied.implied(), edit effort) is not none
   })
 }
