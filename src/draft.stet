@@ -83,9 +83,9 @@ fn Draft.likely_cost(self) -> i128 {
 }
 
 // The plan of a complete cover, without its needless scans.
-fn Draft.pruned(self, names: FreshNames, rules: Rules, edit effort: Effort) -> Found {
+fn Draft.pruned(self, edit effort: Effort) -> Plan {
   claim if succeeds {
-    result.plan.scans.all(kept => @scans.any(scan => scan.view == kept.view))
+    result.scans.all(kept => @scans.any(scan => scan.view == kept.view))
   }
 
   var plan = Plan { head: @unfolding.head, scans: @scans }
@@ -93,13 +93,13 @@ fn Draft.pruned(self, names: FreshNames, rules: Rules, edit effort: Effort) -> F
     _ = plan.scans.remove(position)
   }
 
-  Found.of(plan, names, rules, edit effort)
+  plan
 }
 
 // The cheapest plan that gives the same rows from the same views. That merges the scans that can be
 // merged, and drops any that's needless.
-fn Draft.tidied(self, names: FreshNames, rules: Rules, edit effort: Effort) -> Found {
-  claim if succeeds { result.plan.reads_only(@views) }
+fn Draft.tidied(self, edit effort: Effort) -> Plan {
+  claim if succeeds { result.reads_only(@views) }
 
   minimal = Shape {
     head: @unfolding.head,
@@ -108,16 +108,5 @@ fn Draft.tidied(self, names: FreshNames, rules: Rules, edit effort: Effort) -> F
 
   [plan] = exact_plans_within(minimal, @views, 1, edit effort)
     else panic("a plan doesn't answer its own unfolding")
-  Found.of(plan, names, rules, edit effort)
-}
-
-fn Found.of(take proposed: Plan, names: FreshNames, rules: Rules, edit effort: Effort) -> Found {
-  plain_cost = proposed.scans.sum(scan => i128(scan.view.cost))
-  plan = proposed.simplified(rules, names, edit effort)
-  Found {
-    plan: plan.renumbered(names),
-    cost: plan.scans.sum(scan => i128(scan.view.cost)),
-    plain_cost,
-    unfolding: plan.unfold().under(rules, edit effort) else panic("a plan is always empty"),
-  }
+  plan
 }

@@ -51,7 +51,7 @@ fn work(query: Query, views: [View], rules: Rules, limit: Size?) -> (List<Text>,
   frozen = views.map(view => Frozen.of(view))
   var effort = Effort { steps_left: 1 << 60 }
   exact = exact_plans_within(minimal, frozen, limit, edit effort)
-  exact_cost = exact.first().map(plan => plan.scans.sum(scan => i128(scan.view.cost)))
+  exact_cost = exact.first().map(plan => plan.cost())
   partial = partial_plans(minimal, frozen, exact_cost, limit, edit effort, rules).plans
   ((exact + partial).map(plan => plan.scans.map(scan => "{scan}").join(", ")), effort.steps_left)
 }

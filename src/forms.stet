@@ -24,6 +24,7 @@ internal data Form {
   body: List<Pattern>,
   pieces: List<Piece>,
   names: FreshNames,
+  // Whether its rows are split along their keys. Otherwise it's whole.
   is_split: Bool = false,
 }
 

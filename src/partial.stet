@@ -13,6 +13,11 @@
 // effort.
 //
 // With declarations, all of that is done for each of several forms of the query, into one list.
+// The rules can also *shorten* a dear plan into a cheap one. Where a limit may have ended the
+// search before it came to such a plan, the whole search is run again with no limit.
+//
+// draft.stet makes plans from covers, shorten.stet has all that concerns shortening, and
+// shortlist.stet keeps the best plans.
 
 part draft, shorten, shortlist
 
@@ -56,15 +61,7 @@ pub fn partial_plans(
   own = rules_among(query.body, related, rules)
 
   var list = Shortlist { exact_cost, limit }, is_cut_short = false
-  {
-    goal = Goal { query, views: related, rules: own }
-    forms = goal.search(edit list, edit effort)
-    if goal.may_miss_a_shorter_plan(list, forms, edit effort) {
-      var all = Shortlist { exact_cost, limit: none }
-      _ = goal.search(edit all, edit effort)
-      list = all
-    }
-  } catch OutOfEffort(_) {
+  Goal { query, views: related, rules: own }.fill(edit list, edit effort) catch OutOfEffort(_) {
     is_cut_short = true
   }
 
@@ -184,19 +181,19 @@ fn Search.finish(
 ) -> Bool {
   claim if (old list).reads_only(@goal.views) { list.reads_only(@goal.views) }
 
-  names = @form.names
-  rules = @goal.rules
-  match @outlook {
-    :no_folds => @add(edit list, draft.pruned(names, rules, edit effort), cover.bound, edit effort)
-    :estimate =>
-      @add(edit list, draft.pruned(names, rules, edit effort), draft.least_cost(), edit effort)
-    :any_fold if cover.is_revisit => @add_each_joining(edit list, draft, edit effort)
+  if cover.is_revisit { return @add_each_joining(edit list, draft, edit effort) }
+
+  (plan, least) = match @outlook {
+    :no_folds => (draft.pruned(edit effort), cover.bound)
+    :estimate => (draft.pruned(edit effort), draft.least_cost())
     :any_fold => {
       // The cover has very many ways to be joined, so they wait until the others have been tidied.
       covers.revisit(cover, edit effort)
-      @add(edit list, draft.tidied(names, rules, edit effort), cover.bound, edit effort)
+      (draft.tidied(edit effort), cover.bound)
     }
   }
+
+  @propose(plan, least, edit list, edit effort)
 }
 
 // Tries each way to join the pieces of a complete cover, and returns whether any plan was added.
@@ -209,8 +206,7 @@ fn Search.add_each_joining(self, edit list: Shortlist, whole: Draft, edit effort
   while pending.pop() is some((pieces, settled)) {
     draft = @goal.draft(@form, copy pieces, edit effort) else continue
     if list.outdoes(draft.unfolding, least, edit effort) { continue }
-    new = draft.pruned(@form.names, @goal.rules, edit effort)
-    if @add(edit list, new, least, edit effort) { has_added = true }
+    if @propose(draft.pruned(edit effort), least, edit list, edit effort) { has_added = true }
 
     for later in settled..pieces.size {
       for earlier in 0..later {
@@ -253,23 +249,6 @@ fn Search.pieces_of(self, cover: Cover) -> List<Piece> {
 
 fn has_self_join(body: [Pattern]) -> Bool {
   Set.of(body.map(pattern => pattern.relation)).size < body.size
-}
-
-// `least` is the bound that a search that misses nothing has for the plan's cover. Keeping a plan
-// that's cheaper than that would make the list depend on where the search ends. Another cover gives
-// it or a wider one in good time, unless it makes variables equal just to save a scan.
-//
-// But a plan that would be listed with nothing declared mustn't be lost because the rules shorten
-// it. So that's kept, and `may_miss_a_shorter_plan` says when a search then can't end early.
-fn Search.add(
-  self,
-  edit list: Shortlist,
-  take new: Found,
-  least: i128,
-  edit effort: Effort,
-) -> Bool {
-  cost = if @form.is_split { new.cost } else { new.plain_cost }
-  cost >= least and list.add(new, edit effort)
 }
 
 fn Search.options(self, edit effort: Effort) -> List<Option> {

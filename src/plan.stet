@@ -17,6 +17,8 @@ pub spec fn Plan.reads_only(self, views: [Frozen<View>]) -> Bool {
   every scan in @scans { views.has(scan.view) }
 }
 
+internal fn Plan.cost(self) -> i128 { @scans.sum(scan => i128(scan.view.cost)) }
+
 // What a plan asks of the source, with each scan replaced by its view's patterns.
 internal data Unfolding {
   head: List<Term>,

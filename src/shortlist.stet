@@ -2,8 +2,8 @@
 
 part of partial
 
-// `plain_cost` is what the plan cost before the rules made any of its scans needless.
-type Found { plan: Plan, cost: i128, plain_cost: i128, unfolding: Unfolding }
+// A plan that's been shortened, with what's needed to compare it with others.
+type Found { plan: Plan, cost: i128, unfolding: Unfolding }
 
 // The plans are in order of cost, and none outdoes another. There may be more than the limit, since
 // a later plan can replace several.
