@@ -19,6 +19,7 @@ import ./src/query as queries { agree_on_widths }
 import ./src/rewriting as rewritings { keeps_its_promise, relies_on_no_hidden_column }
 import ./src/rules { Rules }
 import ./src/schema as schemas
+import ./src/scope { Scope }
 import ./src/search { Shape, find_mapping, fits, shape_of }
 
 pub type Value = queries.Value
@@ -183,8 +184,7 @@ pub fn rewrite(query: Query, views: [View], limit: Size? = none, effort: Size? =
 
   minimal = Shape { head: query.head, body: needed_patterns(shape_of(query)) }
   var effort_left = Effort.of_units(effort)
-  partial =
-    partial_plans(minimal, views.map(view => Frozen.of(view)), exact_cost, limit, edit effort_left)
+  partial = partial_plans(minimal, Scope.plain(views), exact_cost, limit, edit effort_left)
   certified = partial.plans.map(plan => plan.certify(query, is_exact: false))
   prove certified.all(rewriting => rewriting.reads_only(views) and not rewriting.is_exact)
   prove every other in exact { exact[0].cost() <= other.cost() }

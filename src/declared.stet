@@ -134,18 +134,12 @@ pub fn rewrite_under(
   exact = rewrite_exactly_under(schema, query, views, at_least_one(limit))
   exact_cost = exact.first().map(rewriting => rewriting.cost())
 
-  rules = rules_for(schema, query, views)
+  offered = Scope.under(schema, query, views)
   asked = Shape { head: query.head, body: needed_patterns(shape_of(query)) }
   var effort_left = Effort.of_units(effort)
-  partial = partial_plans(
-    asked,
-    views.map(view => Frozen.of(view)),
-    exact_cost,
-    limit,
-    edit effort_left,
-    rules,
-  )
-  certified = partial.plans.map(plan => plan.certify_under(schema, rules, query, is_exact: false))
+  partial = partial_plans(asked, offered, exact_cost, limit, edit effort_left)
+  certified =
+    partial.plans.map(plan => plan.certify_under(schema, offered.rules, query, is_exact: false))
   prove certified.all(rewriting => rewriting.reads_only(views) and not rewriting.is_exact)
   prove every other in exact { exact[0].cost() <= other.cost() }
   Answer {
@@ -175,14 +169,11 @@ pub fn rewrite_exactly_under(
   check_fit(schema, [query] + views.map(view => view.definition))
   check_views(query, views)
 
-  rules = rules_for(schema, query, views)
-  (head, body) = minimal_under(shape_of(query), rules)
-  plans = exact_plans_under(Shape { head, body }, views.map(view => Frozen.of(view)), rules, limit)
-  cheapest(plans.map(plan => plan.certify_under(schema, rules, query, is_exact: true)), limit)
-}
-
-fn rules_for(schema: Schema, query: Query, views: [View]) -> Rules {
-  Rules.of(schema, query.body + views.flat_map(view => view.definition.body))
+  offered = Scope.under(schema, query, views)
+  (head, body) = minimal_under(shape_of(query), offered.rules)
+  plans = exact_plans_under(Shape { head, body }, offered, limit)
+  certified = plans.map(plan => plan.certify_under(schema, offered.rules, query, is_exact: true))
+  cheapest(certified, limit)
 }
 
 pub spec fn give_the_same_rows(

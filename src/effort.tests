@@ -8,6 +8,7 @@ import ./partial { PartialPlans, partial_plans }
 import ./query { Query }
 import ./rewriting { View }
 import ./rules { Rules }
+import ./scope { Scope }
 import ./search { Shape, shape_of }
 
 test "effort runs out just when more is spent than there is" {
@@ -22,7 +23,7 @@ test "effort runs out just when more is spent than there is" {
 fn search(query: Query, views: [View], limit: Size?, steps: i128) -> (PartialPlans, i128) {
   minimal = Shape { head: query.head, body: needed_patterns(shape_of(query)) }
   var effort = Effort { steps_left: steps }
-  found = partial_plans(minimal, views.map(view => Frozen.of(view)), none, limit, edit effort)
+  found = partial_plans(minimal, Scope.plain(views), none, limit, edit effort)
   (found, steps - (effort.steps_left else panic("the limit was lost")))
 }
 
@@ -52,7 +53,8 @@ fn work(query: Query, views: [View], rules: Rules, limit: Size?) -> (List<Text>,
   var effort = Effort { steps_left: 1 << 60 }
   exact = exact_plans_within(minimal, frozen, limit, edit effort)
   exact_cost = exact.first().map(plan => plan.cost())
-  partial = partial_plans(minimal, frozen, exact_cost, limit, edit effort, rules).plans
+  partial =
+    partial_plans(minimal, Scope { views: frozen, rules }, exact_cost, limit, edit effort).plans
   ((exact + partial).map(plan => plan.scans.map(scan => "{scan}").join(", ")), effort.steps_left)
 }
 

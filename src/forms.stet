@@ -76,6 +76,8 @@ internal fn Forms.next(edit self, edit effort: Effort) -> Form? {
 
 fn Forms.minimal(edit self, edit effort: Effort) -> Form {
   (head, body) = minimal_under(@asked, @rules)
+
+  // The views are only chased so that the query's rows can be found in them.
   rules = @rules.toward(body)
   @chased_views = @views.map(view => chased_view(view, rules, edit effort))
   @keys = ShownKeys.of(@chased_views, rules, edit effort)

@@ -7,7 +7,6 @@
 // Instead this collects *needs*: groups of scans, from each of which any rewriting has to read one.
 // It tries the cheapest set that meets the needs so far. If that isn't enough, it shows a new need.
 
-import ./catalog { rules_among, views_with }
 import ./chase { Chased, chase, chased_view }
 import ./distinct { Distinct }
 import ./effort { Effort, without_limit }
@@ -15,36 +14,25 @@ import ./exact { exact_plans }
 import ./hitting { HittingSets }
 import ./mapping { mapped }
 import ./plan { Plan }
-import ./query { FreshNames, Pattern, Query, Term, variables_in, variables_of }
+import ./query { FreshNames, Pattern, Term, variables_in, variables_of }
 import ./rewriting { Scan, View }
-import ./rules { Rules, relations_in }
+import ./rules { Rules }
+import ./scope { Scope }
 import ./search { Shape, find_mapping, find_mappings }
 
 // Returns the plans that have no needless scan, cheapest first. The query has to be minimal under
 // the rules.
-pub fn exact_plans_under(
-  query: Shape,
-  views: [Frozen<View>],
-  rules: Rules,
-  limit: Size?,
-) -> List<Plan> {
-  claim result.all(plan => plan.reads_only(views))
+pub fn exact_plans_under(query: Shape, offered: Scope, limit: Size?) -> List<Plan> {
+  claim result.all(plan => plan.reads_only(offered.views))
 
-  // Any other view could only be of use by making these ones' hidden columns equal, through keys.
-  implied = chase(query, rules) else panic("a query that's always empty wasn't refused")
-  answering = views_with(relations_in(query.body), views, rules).filter(view => {
-    rules.is_empty() or loses_no_rows(view.definition, implied.body)
-  })
+  implied = chase(query, offered.rules) else panic("a query that's always empty wasn't refused")
+  plain = offered.for_plain_exact_search(query, implied.body)
+  if gains_nothing(plain) { return exact_plans(query, plain.views, limit) }
 
-  own = rules_among(query.body, answering, rules)
-  if own.links.is_empty() and answering.all(view => gains_nothing(view.definition, own)) {
-    return exact_plans(query, answering, limit)
-  }
-
-  scans = lossless_scans(implied.body, views)
-  toward_query = rules.toward(query.body)
+  keyed = offered.for_keyed_exact_search(query)
+  scans = lossless_scans(implied.body, keyed.views)
   sets = without_limit((edit effort) => {
-    Pool.of(query, scans, toward_query, edit effort).smallest_sets(limit, edit effort)
+    Pool.of(query, scans, keyed.rules, edit effort).smallest_sets(limit, edit effort)
   })
 
   names = FreshNames.avoiding(query.body)
@@ -53,16 +41,15 @@ pub fn exact_plans_under(
   })
 }
 
-fn loses_no_rows(view: Query, implied: [Pattern]) -> Bool {
-  find_mapping(Shape { head: [], body: view.body }, Shape { head: [], body: implied }) is not none
-}
-
-// Keys say nothing new of a view that shows every column of its keyed rows. The plain search then
-// misses nothing, and doesn't have to make each of a self-join's scans.
-fn gains_nothing(view: Query, rules: Rules) -> Bool {
-  view.body.all(pattern => {
-    rules.keys_of(pattern.relation).is_empty()
-      or pattern.terms.all(term => term is :constant(_) or view.head.has(term))
+// Whether the rules say nothing new of these views, since there's no reference and they show every
+// column of their keyed rows. No other view can then help by making their hidden columns equal. So
+// the plain search misses nothing, and it doesn't have to make each of a self-join's scans.
+fn gains_nothing(scope: Scope) -> Bool {
+  scope.rules.links.is_empty() and scope.views.all(view => {
+    view.definition.body.all(pattern => {
+      scope.rules.keys_of(pattern.relation).is_empty()
+        or pattern.terms.all(term => term is :constant(_) or view.definition.head.has(term))
+    })
   })
 }
 

@@ -21,7 +21,6 @@
 
 part draft, shorten, shortlist
 
-import ./catalog { rules_among, views_with }
 import ./covers { Covers, Sharing }
 import ./effort { Effort, OutOfEffort, allocation, copying }
 import ./exact { exact_plans_within }
@@ -32,7 +31,8 @@ import ./pieces { Piece }
 import ./plan { Plan, Unfolding }
 import ./query { FreshNames, Pattern, Term }
 import ./rewriting { Scan, View }
-import ./rules { Rules, relations_in }
+import ./rules { Rules }
+import ./scope { Scope }
 import ./search { Shape, find_mapping_within, may_merge_terms }
 import ./unifier { Unifier }
 
@@ -43,27 +43,20 @@ pub data PartialPlans { plans: List<Plan> = [], is_cut_short: Bool = false }
 // row, so only plans that cost less are returned, which also means that none of them is exact.
 pub fn partial_plans(
   query: Shape,
-  views: [Frozen<View>],
+  offered: Scope,
   exact_cost: i128?,
   limit: Size?,
   edit effort: Effort,
-  rules: Rules = Rules {},
 ) -> PartialPlans {
-  claim result.plans.all(plan => plan.reads_only(views))
+  claim result.plans.all(plan => plan.reads_only(offered.views))
 
-  affordable = views.filter(view => is_cheaper(view.cost, exact_cost))
+  affordable = offered.views.filter(view => is_cheaper(view.cost, exact_cost))
   if limit == 0 or affordable.is_empty() { return PartialPlans {} }
 
-  // A detour goes through the keyed rows of a view that has one of the query's.
-  asked = relations_in(query.body)
-  keyed = rules_among(query.body, views_with(asked, affordable, rules), rules).keys.keys()
-  related = views_with(asked + keyed, affordable, rules)
-  own = rules_among(query.body, related, rules)
-
+  scope = Scope { ..offered, views: affordable }.for_partial_search(query)
+  goal = Goal { query, views: scope.views, rules: scope.rules }
   var list = Shortlist { exact_cost, limit }, is_cut_short = false
-  Goal { query, views: related, rules: own }.fill(edit list, edit effort) catch OutOfEffort(_) {
-    is_cut_short = true
-  }
+  goal.fill(edit list, edit effort) catch OutOfEffort(_) { is_cut_short = true }
 
   PartialPlans { plans: list.plans(), is_cut_short }
 }

@@ -40,7 +40,8 @@ pub fn Rules.of(schema: Schema, patterns: [Pattern]) -> Rules {
   Rules.all_of(schema).among(patterns)
 }
 
-// The rules that matter if these are the only patterns.
+// The rules that matter if these are the only patterns. That's what `toward` leaves, on just the
+// relations that these patterns have or imply.
 pub fn Rules.among(self, patterns: [Pattern]) -> Rules {
   var rules = @toward(patterns)
   reached =
