@@ -4,10 +4,14 @@
 // city)`. Each column that matters gets a pattern of its own. If the key is itself a column of
 // another keyed row, the column also gets its own copy of the *route* that leads to it, so a view
 // may hide the key if it shows one that's further up.
+//
+// This file chooses the routes, and split.stet writes them out.
+
+part split
 
 import graph
 import ./effort { Effort, copying }
-import ./junctions { ShownKeys }
+import ./junctions { ShownKey, ShownKeys }
 import ./query { FreshNames, Pattern, Term }
 import ./rules { Rules }
 import ./unifier { Unifier }
@@ -112,11 +116,8 @@ fn Routes.with_source(take self, term: Term, cell: Cell?) -> Routes {
   self
 }
 
-// Each way to enter the next row.
-//
-// Some view has to show the entry, or else another row has to give it. A route goes on through the
-// row's other keys. So among keys of one column, it's needless to enter by one that another can
-// replace, unless another column may stand in for one.
+// Each way to enter the next row. Some view has to show the entry, or else another row has to give
+// it.
 fn Routes.entry_choices(
   self,
   head: [Term],
@@ -124,35 +125,49 @@ fn Routes.entry_choices(
   shown: ShownKeys,
   twins: Twins,
 ) -> List<Routes> {
-  index = @entries.size
-  row = @rows[index]
+  row = @next_row()
   keys = shown.keys_of(row.relation)
   if keys.is_empty() {
     return [@with_entry(List.filled_by(row.terms.size, i => Size(i)))]
   }
 
-  // A key that's given is also enough if it only joins two rows, and no view needs it to be joined.
-  given =
-    keys.filter(key => key.columns is [column] and is_given(row.terms[column], @rows, index, rules))
-  others = shown.junctions_of(row.relation).filter(junction => not given.any(key => {
-    key.can_replace(junction)
-      or (junction.can_replace(key) and @only_joins(row.terms[key.columns[0]], head))
-  }))
+  given = keys.filter(key => @is_given_key(key, rules))
+  others = shown.junctions_of(row.relation).filter(junction => {
+    not given.any(key => @is_as_good_an_entry(key, junction, head))
+  })
 
-  needs_each =
-    keys.any(key => key.columns.size > 1 or twins.has((copy row.relation, key.columns[0])))
-  var choices =
-    (if needs_each { keys } else { given + others }).map(key => @with_entry(key.columns))
-  if others.is_empty() { return choices }
+  entries = if needs_each_key(row, keys, twins) { keys } else { given + others }
+  choices = entries.map(key => @with_entry(key.columns))
 
   // The views of the row that gives a key may hide it, and show another that leads back to it.
-  for key in given {
-    var choice = @with_entry(key.columns)
-    choice.round_trips.push(Cell { row: index, column: key.columns[0] })
-    choices.push(choice)
-  }
+  if others.is_empty() { choices } else { choices + given.map(key => @with_round_trip(key)) }
+}
 
-  choices
+// The first row that has no entry yet.
+fn Routes.next_row(self) -> read Pattern { @rows[@entries.size] }
+
+// Whether this key of the next row is one column, which another row gives.
+fn Routes.is_given_key(self, key: ShownKey, rules: Rules) -> Bool {
+  key.columns is [column] and is_given(@next_row().terms[column], @rows, @entries.size, rules)
+}
+
+// Whether entering the next row by a key that's given makes it needless to enter by the junction.
+// The key needn't be shown as often if it only joins two rows, and no view needs it to be joined.
+fn Routes.is_as_good_an_entry(self, given: ShownKey, junction: ShownKey, head: [Term]) -> Bool {
+  given.can_replace(junction)
+    or (junction.can_replace(given) and @only_joins(@next_row().terms[given.columns[0]], head))
+}
+
+// A route goes on through the row's other keys, so it's usually needless to enter by one that
+// another can replace. That doesn't hold if a key has several columns, or another column may stand
+// in for it.
+fn needs_each_key(row: Pattern, keys: [ShownKey], twins: Twins) -> Bool {
+  keys.any(key => key.columns.size > 1 or twins.has((copy row.relation, key.columns[0])))
+}
+
+fn Routes.with_round_trip(take self, key: ShownKey) -> Routes {
+  @round_trips.push(Cell { row: @entries.size, column: key.columns[0] })
+  @with_entry(key.columns)
 }
 
 fn Routes.with_entry(take self, columns: [Size]) -> Routes {
@@ -224,156 +239,3 @@ fn Routes.leads_to(self, term: Term, row: Size, is_settled: Bool, edit effort: E
 fn Routes.term_at(self, cell: Cell) -> Term { @rows[cell.row].terms[cell.column] }
 
 fn Routes.source_of(self, term: Term) -> Cell? { try @sources.get(term) }
-
-// Patterns that say the same as the rows, on data that obeys the keys. With a stand-in, they say
-// more.
-internal data Split {
-  body: List<Pattern> = [],
-  // Leads from each variable that was made up to the term that it has to equal.
-  originals: Unifier = Unifier {},
-  names: FreshNames,
-}
-
-// All of the choices have to be made.
-internal fn Routes.split(self, head: [Term], keys: ShownKeys) -> Split {
-  var split = Split { names: FreshNames.avoiding(@rows) }
-  for row, pattern in @rows {
-    var is_used = false
-    for column, term in pattern.terms {
-      if @entries[row].has(column) or not @matters(term, head) { continue }
-
-      is_used = true
-      cell = Cell { row, column }
-      var copies = Map<Term, Term>()
-      if @source_of(term) != cell {
-        value = split.reach(term, self, keys, edit copies)
-        split.add_cell(cell, value, self, keys, edit copies)
-      } else if term is :constant(_) or head.has(term) {
-        split.add_route(cell, term, self, keys, edit copies)
-      }
-    }
-
-    if not is_used {
-      var copies = Map<Term, Term>()
-      entry = split.enter(row, self, keys, edit copies)
-      split.add_pattern(pattern, entry)
-    }
-  }
-
-  split
-}
-
-// Returns this route's copy of a term, and adds the patterns that lead to it if they're not there.
-fn Split.reach(
-  edit self,
-  term: Term,
-  routes: Routes,
-  keys: ShownKeys,
-  edit copies: Map<Term, Term>,
-) -> Term {
-  cell = routes.source_of(term) else return term
-  if copies.get(term) is some(known) { return known }
-
-  value = @copy_of(term)
-  copies[term] = value
-
-  // allow(may-not-terminate): No route goes through the term that it leads to.
-  @add_route(cell, value, routes, keys, edit copies)
-  value
-}
-
-// Adds the patterns that lead from a term's source to this value for it.
-fn Split.add_route(
-  edit self,
-  source: Cell,
-  value: Term,
-  routes: Routes,
-  keys: ShownKeys,
-  edit copies: Map<Term, Term>,
-) {
-  term = routes.term_at(source)
-  entry = routes.round_trips.first_where(cell => routes.term_at(cell) == term) else {
-    @add_cell(source, value, routes, keys, edit copies)
-    return
-  }
-
-  outward = @copy_of(term)
-  @add_cell(source, outward, routes, keys, edit copies)
-  @cross_row(Map.of_pairs([(entry.column, outward)]), entry, value, routes, keys)
-}
-
-// The terms of the key by which the row is reached, by their columns.
-fn Split.enter(
-  edit self,
-  row: Size,
-  routes: Routes,
-  keys: ShownKeys,
-  edit copies: Map<Term, Term>,
-) -> Map<Size, Term> {
-  var entry = Map<Size, Term>()
-  for column in routes.entries[row] {
-    entry[column] = @reach(routes.rows[row].terms[column], routes, keys, edit copies)
-  }
-
-  entry
-}
-
-fn Split.add_cell(
-  edit self,
-  cell: Cell,
-  value: Term,
-  routes: Routes,
-  keys: ShownKeys,
-  edit copies: Map<Term, Term>,
-) {
-  entry = @enter(cell.row, routes, keys, edit copies)
-  @cross_row(entry, cell, value, routes, keys)
-}
-
-// Leads from the known terms of the row's entry to one of its cells. It goes through each of the
-// row's other keys on the way, since views may show any of them.
-fn Split.cross_row(
-  edit self,
-  take known: Map<Size, Term>,
-  cell: Cell,
-  value: Term,
-  routes: Routes,
-  keys: ShownKeys,
-) {
-  row = routes.rows[cell.row]
-  columns = routes.columns_for(cell)
-  stops = keys.stops(row.relation, key => {
-    key == routes.entries[cell.row] or key.any(column => columns.has(column))
-  })
-
-  for key in stops {
-    for column in key {
-      if not known.has(column) { known[column] = @copy_of(row.terms[column]) }
-    }
-
-    @add_pattern(row, known)
-    known.retain((column, _) => key.has(column))
-  }
-
-  for i in 1..columns.size {
-    var equal = copy known
-    shared = @copy_of(row.terms[cell.column])
-    for column in columns[i - 1..=i] { equal[column] = shared }
-    @add_pattern(row, equal)
-  }
-
-  known[columns[columns.size - 1]] = value
-  @add_pattern(row, known)
-}
-
-fn Split.add_pattern(edit self, row: Pattern, known: Map<Size, Term>) {
-  var terms = List<Term>()
-  for column, term in row.terms { terms.push(known.get(column) else @copy_of(term)) }
-  @body.push(Pattern { relation: row.relation, terms })
-}
-
-fn Split.copy_of(edit self, term: Term) -> Term {
-  made_up = @names.next()
-  if made_up is :variable(name) { @originals.replacements[name] = term }
-  made_up
-}
