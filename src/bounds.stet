@@ -25,12 +25,12 @@ fn Rest.key(self) -> RestKey {
 }
 
 // `least` is none for a dead end. Unless it's final, a longer search may raise it.
-internal type Known { least: i128?, is_final: Bool = false }
+internal type RestCost { least: i128?, is_final: Bool = false }
 
-internal type Memo = Map<RestKey, Known>
+internal type Memo = Map<RestKey, RestCost>
 
 // A way to cover one more pattern, and what that leaves.
-type Step { cost: i128, rest: Rest }
+type Move { cost: i128, rest: Rest }
 
 internal fn Options.rest_of(self, cover: Cover, edit effort: Effort) -> Rest {
   var rest = Rest { covered: cover.covered, ruled_out: cover.ruled_out }
@@ -67,61 +67,61 @@ internal fn Options.least_to_finish(
   if rest.covered.count() == @pattern_count() { return 0 }
 
   effort.spend(4 * allocation)
-  known = copy memo.get(rest.key()) else Known { least: @estimate(rest, edit effort) }
+  known = copy memo.get(rest.key()) else RestCost { least: @estimate(rest, edit effort) }
   at_least = try known.least
   if known.is_final or at_least >= horizon { return at_least }
 
   var best: i128? = none
-  for step in @steps(rest, edit effort) {
+  for move in @moves(rest, edit effort) {
     // allow(may-not-terminate): Each level covers one more of the query's patterns.
     after = @least_to_finish(
-      step.rest,
-      min(horizon, best else horizon) - step.cost,
+      move.rest,
+      min(horizon, best else horizon) - move.cost,
       edit memo,
       edit effort,
     ) else continue
-    total = max(at_least, step.cost + after)
+    total = max(at_least, move.cost + after)
     best = min(total, best else total)
     if total == at_least { break }
   }
 
-  memo[rest.key()] = Known { least: best, is_final: best is some(least) and least < horizon }
+  memo[rest.key()] = RestCost { least: best, is_final: best is some(least) and least < horizon }
   best
 }
 
 // Each way to cover the next pattern, likeliest first. Free patterns go before the others, so that
 // covers that paid for different scans soon have the same rest.
-fn Options.steps(self, rest: Rest, edit effort: Effort) -> List<Step> {
+fn Options.moves(self, rest: Rest, edit effort: Effort) -> List<Move> {
   patterns = if rest.free.is_empty() { @uncovered(rest.covered) } else { rest.free.list() }
   is_short_of_room = rest.room < rest.free.count()
-  var cheapest = Map<RestKey, Step>()
+  var cheapest = Map<RestKey, Move>()
   for index in @fewest_among(patterns, rest, edit effort) {
     effort.spend(8 * allocation)
     answered = @all[index].patterns
     is_free = answered.size <= rest.room and answered.all(pattern => rest.free.has(pattern))
     if is_free {
-      keep_cheapest(edit cheapest, @step(copy rest, index, is_free: true, edit effort))
+      keep_cheapest(edit cheapest, @move(copy rest, index, is_free: true, edit effort))
     }
 
     // An option that's free may be worth paying for, to leave its room for another.
     if not is_free or is_short_of_room {
-      keep_cheapest(edit cheapest, @step(copy rest, index, is_free: false, edit effort))
+      keep_cheapest(edit cheapest, @move(copy rest, index, is_free: false, edit effort))
     }
   }
 
   var ranked =
-    cheapest.filter_map((_, step) => (step.cost + try @estimate(step.rest, edit effort), step))
+    cheapest.filter_map((_, move) => (move.cost + try @estimate(move.rest, edit effort), move))
   ranked.sort_by(((total, _)) => total)
-  ranked.map(((_, step)) => step)
+  ranked.map(((_, move)) => move)
 }
 
-fn keep_cheapest(edit steps: Map<RestKey, Step>, take step: Step) {
-  cost = step.cost
-  edit kept = steps.get_or_insert(step.rest.key(), step)
+fn keep_cheapest(edit moves: Map<RestKey, Move>, take move: Move) {
+  cost = move.cost
+  edit kept = moves.get_or_insert(move.rest.key(), move)
   kept.cost = min(kept.cost, cost)
 }
 
-fn Options.step(self, take rest: Rest, index: Size, is_free: Bool, edit effort: Effort) -> Step {
+fn Options.move(self, take rest: Rest, index: Size, is_free: Bool, edit effort: Effort) -> Move {
   option = @all[index]
   @mark_covered(index, edit rest.covered, edit rest.ruled_out)
   for pattern in option.patterns { rest.free.remove(pattern) }
@@ -129,10 +129,10 @@ fn Options.step(self, take rest: Rest, index: Size, is_free: Bool, edit effort: 
   if is_free { rest.room -= option.patterns.size }
   rest.room = min(rest.room, rest.free.count())
   if rest.room == 0 { rest.free.clear() }
-  if is_free { return Step { cost: 0, rest } }
+  if is_free { return Move { cost: 0, rest } }
 
   @free_sharers(edit rest, [index], edit effort)
-  Step { cost: option.cost, rest }
+  Move { cost: option.cost, rest }
 }
 
 // A quick guess that's never more than the rest will cost. It's none if some pattern has no option

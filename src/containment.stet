@@ -3,9 +3,7 @@
 part proofs/containment
 
 import ./mapping { Mapping, maps_into, match_is_pulled_back }
-import ./meaning {
-  Assignment, Fact, agree, gives, matches, matches_all, obeys, spells, upholds, value_of,
-}
+import ./meaning { Assignment, Fact, agree, gives, matches_all, obeys, spells, upholds, value_of }
 import ./query { Pattern, Query, Term, Value }
 import ./schema { Declaration, Schema }
 

@@ -78,8 +78,8 @@ pub fn minimize_under(schema: Schema, query: Query) -> MinimizedUnder fails Misf
   }
 
   check_fit(schema, [query])
-  (head, body) = minimal_under(shape_of(query), Rules.of(schema, query.body))
-  smaller = Query.new(query.name, head, body) catch error {
+  minimal = minimal_under(shape_of(query), Rules.of(schema, query.body))
+  smaller = Query.new(query.name, minimal.head, minimal.body) catch error {
     panic("minimizing broke a query: {error}")
   }
 
@@ -170,8 +170,8 @@ pub fn rewrite_exactly_under(
   check_views(query, views)
 
   offered = Scope.under(schema, query, views)
-  (head, body) = minimal_under(shape_of(query), offered.rules)
-  plans = exact_plans_under(Shape { head, body }, offered, limit)
+  minimal = minimal_under(shape_of(query), offered.rules)
+  plans = exact_plans_under(minimal.shape(), offered, limit)
   certified = plans.map(plan => plan.certify_under(schema, offered.rules, query, is_exact: true))
   cheapest(certified, limit)
 }

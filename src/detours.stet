@@ -46,7 +46,7 @@ internal fn detours(
 }
 
 fn is_hidden_join(term: Term, view: Query) -> Bool {
-  not is_shown(term, view) and view.body.count(pattern => pattern.terms.has(term)) > 1
+  not view.shows(term) and view.body.count(pattern => pattern.terms.has(term)) > 1
 }
 
 // The columns of one row that a view hides, but that it says are equal and that its keys fix.
@@ -108,25 +108,28 @@ fn column_groups(row: Pattern, rules: Rules) -> List<List<Size>> {
   groups.into_list()
 }
 
-fn is_shown(term: Term, view: Query) -> Bool { term is :constant(_) or view.head.has(term) }
-
 // A cell of a view, and the columns of the key that fixes it.
-internal data Source { cell: Cell, key: List<Size> }
+internal data FixedCell { cell: Cell, key: List<Size> }
 
-// The first source for each term that a view hides, but that follows from the keys that it shows.
-internal fn hidden_sources(view: Query, rules: Rules, avoided: [Cell] = []) -> Map<Term, Source> {
-  var sources = Map<Term, Source>()
+// For each term that a view hides, but that follows from the keys that it shows, the first cell
+// that gives it.
+internal fn hidden_sources(
+  view: Query,
+  rules: Rules,
+  avoided: [Cell] = [],
+) -> Map<Term, FixedCell> {
+  var sources = Map<Term, FixedCell>()
   loop {
     count = sources.size
     for row, pattern in view.body {
-      is_known = pattern.terms.map(term => is_shown(term, view) or sources.has(term))
+      is_known = pattern.terms.map(term => view.shows(term) or sources.has(term))
       key = rules.smallest_keys_of(pattern.relation)
           .first_where(key => key.all(column => is_known[column]))
         else continue
       for column, term in pattern.terms {
         cell = Cell { row, column }
         if not is_known[column] and not sources.has(term) and not avoided.has(cell) {
-          sources[term] = Source { cell, key }
+          sources[term] = FixedCell { cell, key }
         }
       }
     }
@@ -138,7 +141,7 @@ internal fn hidden_sources(view: Query, rules: Rules, avoided: [Cell] = []) -> M
 // A copy of the cells of a view that lead to some of its hidden terms.
 type Detour {
   view: [Pattern],
-  sources: Map<Term, Source>,
+  sources: Map<Term, FixedCell>,
   names: FreshNames,
   routes: Routes = Routes { rows: [] },
   // Where each of the view's rows is among those of the routes, and the variable for each term of a
@@ -160,7 +163,7 @@ fn Detour.lead_to(edit self, hidden: Term, term: Term) {
   @routes.sources[term] = cell
 }
 
-fn Detour.add_row(edit self, source: Source) -> Size {
+fn Detour.add_row(edit self, source: FixedCell) -> Size {
   if @positions.get(source.cell.row) is some(position) { return position }
 
   inner = @view[source.cell.row]

@@ -9,7 +9,7 @@ import ./chase { chased_view }
 import ./detours { detours, hidden_sources, twins_in }
 import ./effort { Effort, allocation, copying }
 import ./junctions { ShownKeys }
-import ./minimize { minimal_under }
+import ./minimize { Minimal, minimal_under }
 import ./pieces { Piece, find_pieces }
 import ./query { FreshNames, Pattern, Term, is_made_up }
 import ./rewriting { View }
@@ -75,7 +75,7 @@ internal fn Forms.next(edit self, edit effort: Effort) -> Form? {
 }
 
 fn Forms.minimal(edit self, edit effort: Effort) -> Form {
-  (head, body) = minimal_under(@asked, @rules)
+  Minimal { head, body } = minimal_under(@asked, @rules)
 
   // The views are only chased so that the query's rows can be found in them.
   rules = @rules.toward(body)

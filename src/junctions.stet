@@ -28,8 +28,7 @@ internal fn ShownKeys.of(views: [Frozen<View>], rules: Rules, edit effort: Effor
       edit keys = by_relation.get(pattern.relation) else continue
       effort.spend(keys.size * (view.definition.head.size + allocation))
       for edit key in keys {
-        terms = key.columns.map(column => pattern.terms[column])
-        if terms.all(term => term is :constant(_) or view.definition.head.has(term)) {
+        if key.columns.all(column => view.definition.shows(pattern.terms[column])) {
           key.shown_by.add(position)
         }
       }

@@ -7,14 +7,14 @@
 // Instead this collects *needs*: groups of scans, from each of which any rewriting has to read one.
 // It tries the cheapest set that meets the needs so far. If that isn't enough, it shows a new need.
 
-import ./chase { Chased, chase, chased_view }
+import ./chase { chase, chased_view }
 import ./distinct { Distinct }
 import ./effort { Effort, without_limit }
 import ./exact { exact_plans }
 import ./hitting { HittingSets }
 import ./mapping { mapped }
 import ./plan { Plan }
-import ./query { FreshNames, Pattern, Term, variables_in, variables_of }
+import ./query { FreshNames, Pattern, Term, variables_of }
 import ./rewriting { Scan, View }
 import ./rules { Rules }
 import ./scope { Scope }
@@ -48,7 +48,7 @@ fn gains_nothing(scope: Scope) -> Bool {
   scope.rules.links.is_empty() and scope.views.all(view => {
     view.definition.body.all(pattern => {
       scope.rules.keys_of(pattern.relation).is_empty()
-        or pattern.terms.all(term => term is :constant(_) or view.definition.head.has(term))
+        or pattern.terms.all(term => view.definition.shows(term))
     })
   })
 }

@@ -33,10 +33,17 @@ pub fn needed_patterns_within(query: Shape, edit effort: Effort) -> List<Pattern
   kept
 }
 
-// Returns a head and a body in which the terms that the keys make equal are one, and that has no
-// pattern that the rest imply. The query mustn't be always empty.
-pub fn minimal_under(query: Shape, rules: Rules) -> (List<Term>, List<Pattern>) {
-  if rules.is_empty() { return (query.head, needed_patterns(query)) }
+// A query in which the terms that the keys make equal are one, and that has no pattern that the
+// rest imply. Unlike a Shape, it owns its head and body.
+pub data Minimal { head: List<Term>, body: List<Pattern> }
+
+pub fn Minimal.shape(self) -> Shape { Shape { head: @head, body: @body } }
+
+// The query mustn't be always empty.
+pub fn minimal_under(query: Shape, rules: Rules) -> Minimal {
+  if rules.is_empty() {
+    return Minimal { head: query.head, body: needed_patterns(query) }
+  }
 
   whole = chase(query, rules) else panic("a query that's always empty wasn't refused")
   merged = query.body.map(pattern => whole.unifier.resolve_pattern(pattern))
@@ -52,5 +59,5 @@ pub fn minimal_under(query: Shape, rules: Rules) -> (List<Term>, List<Pattern>) 
     }
   }
 
-  (whole.head, kept)
+  Minimal { head: whole.head, body: kept }
 }

@@ -77,27 +77,28 @@ pub fn Query.parse(text: Str) -> Query fails SyntaxError | QueryError | ColumnMi
   }
 
   head_terms = names.fill(head.terms)
-  patterns = body.map(draft => Pattern { relation: draft.name, terms: names.fill(draft.terms) })
+  patterns =
+    body.map(written => Pattern { relation: written.name, terms: names.fill(written.terms) })
   Query.new(head.name, head_terms, patterns)
 }
 
 // A pattern as it was written, with none for each wildcard.
-type Draft { name: Text, terms: List<Term?> }
+type WrittenPattern { name: Text, terms: List<Term?> }
 
-fn read_rule(text: Str) -> (Draft, List<Draft>) {
+fn read_rule(text: Str) -> (WrittenPattern, List<WrittenPattern>) {
   var input = scan.new(text)
-  head = read_draft(edit input)
+  head = read_pattern(edit input)
   input.expect_token(":-")
 
-  var body: List<Draft> = [read_draft(edit input)]
-  while input.eat_token(",") { body.push(read_draft(edit input)) }
+  var body: List<WrittenPattern> = [read_pattern(edit input)]
+  while input.eat_token(",") { body.push(read_pattern(edit input)) }
 
   _ = input.eat_token(".")  // Datalog ends a rule with a period.
   input.expect_end()
   (head, body)
 }
 
-fn read_draft(edit input: scan.Scanner) -> Draft {
+fn read_pattern(edit input: scan.Scanner) -> WrittenPattern {
   name = match input.skip_to_token() {
     some('`') => read_quoted(edit input, "`")
     some(first) if starts_name(first) => Text(input.eat_while(name_characters))
@@ -105,12 +106,12 @@ fn read_draft(edit input: scan.Scanner) -> Draft {
   }
 
   input.expect_token("(")
-  if input.eat_token(")") { return Draft { name, terms: [] } }
+  if input.eat_token(")") { return WrittenPattern { name, terms: [] } }
 
   var terms: List<Term?> = [read_term(edit input)]
   while input.eat_token(",") { terms.push(read_term(edit input)) }
   input.expect_token(")")
-  Draft { name, terms }
+  WrittenPattern { name, terms }
 }
 
 fn read_term(edit input: scan.Scanner) -> Term? {

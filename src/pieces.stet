@@ -69,14 +69,14 @@ internal fn find_pieces(
   edit effort: Effort,
   allows_equalities: Bool = true,
 ) -> List<Piece> {
-  var start = Draft { allows_equalities }
+  var start = Matching { allows_equalities }
   for name in variables_of(query.head) { start.places[name] = :shown }
 
   var pieces = Set<Piece>()
   for first in 0..query.body.size {
     for index, view in views {
-      for draft in start.completions(query, first, view.definition, edit effort) {
-        pieces.add(draft.piece(index, view.definition))
+      for matching in start.completions(query, first, view.definition, edit effort) {
+        pieces.add(matching.piece(index, view.definition))
       }
     }
   }
@@ -87,7 +87,8 @@ internal fn find_pieces(
 // Where one of the query's variables fell in the view.
 type Place = shown | hidden(Text)
 
-type Draft {
+// A piece that's being found, by matching more and more of the query's patterns with a view's.
+type Matching {
   allows_equalities: Bool,
   patterns: BitSet = BitSet.new(),
   slots: BitSet = BitSet.new(),
@@ -97,33 +98,34 @@ type Draft {
   unifier: Unifier = Unifier {},
 }
 
-// The finished drafts whose first pattern is `first`.
-fn Draft.completions(
+// The finished matchings whose first pattern is `first`.
+fn Matching.completions(
   self,
   query: Shape,
   first: Size,
   view: Query,
   edit effort: Effort,
-) -> List<Draft> {
-  var finished = List<Draft>(), pending = @extensions(query, first, view, edit effort)
-  while pending.pop() is some(draft) {
+) -> List<Matching> {
+  var finished = List<Matching>(), pending = @extensions(query, first, view, edit effort)
+  while pending.pop() is some(matching) {
     effort.spend(query.body.sum(pattern => pattern.terms.size) + view.head.size * allocation)
-    forced = draft.forced_patterns(query)
+    forced = matching.forced_patterns(query)
     if forced.any(pattern => pattern < first) { continue }  // It was found from that pattern.
 
     // Taking the pattern with the fewest matches finds a dead end soonest.
-    choices = forced.map(pattern => draft.extensions(query, pattern, view, edit effort))
+    choices = forced.map(pattern => matching.extensions(query, pattern, view, edit effort))
     match choices.min_by(extensions => extensions.size) {
       some(extensions) => pending.extend(extensions)
-      none => finished.push(draft)
+      none => finished.push(matching)
     }
   }
 
   finished.reversed()
 }
 
-// The patterns that the draft doesn't have yet, but has to, since it hides one of their variables.
-fn Draft.forced_patterns(self, query: Shape) -> List<Size> {
+// The patterns that the matching doesn't have yet, but has to, since it hides one of their
+// variables.
+fn Matching.forced_patterns(self, query: Shape) -> List<Size> {
   var forced = List<Size>()
   for index, pattern in query.body {
     if not @patterns.has(index) and pattern.terms.any(term => @hides(term)) { forced.push(index) }
@@ -132,35 +134,35 @@ fn Draft.forced_patterns(self, query: Shape) -> List<Size> {
   forced
 }
 
-fn Draft.hides(self, term: Term) -> Bool {
+fn Matching.hides(self, term: Term) -> Bool {
   term is :variable(name) and @places.get(name) is some(:hidden(_))
 }
 
 // Each way to add one of the query's patterns, by matching it with one of the view's.
-fn Draft.extensions(
+fn Matching.extensions(
   self,
   query: Shape,
   index: Size,
   view: Query,
   edit effort: Effort,
-) -> List<Draft> {
+) -> List<Matching> {
   effort.spend(view.body.size)
   pattern = query.body[index]
-  var drafts = List<Draft>()
+  var matchings = List<Matching>()
   for slot, inner in view.body {
     if inner.relation != pattern.relation or inner.terms.size != pattern.terms.size { continue }
 
     effort.spend((@places.size + @columns.size + pattern.terms.size + 4) * 4 * allocation)
-    var draft = copy self
-    draft.patterns.add(index)
-    draft.slots.add(slot)
-    if draft.match_pattern(pattern, inner, view) { drafts.push(draft) }
+    var matching = copy self
+    matching.patterns.add(index)
+    matching.slots.add(slot)
+    if matching.match_pattern(pattern, inner, view) { matchings.push(matching) }
   }
 
-  drafts
+  matchings
 }
 
-fn Draft.match_pattern(edit self, pattern: Pattern, inner: Pattern, view: Query) -> Bool {
+fn Matching.match_pattern(edit self, pattern: Pattern, inner: Pattern, view: Query) -> Bool {
   for i, term in pattern.terms {
     if not @match_term(term, inner.terms[i], view) { return false }
   }
@@ -168,7 +170,7 @@ fn Draft.match_pattern(edit self, pattern: Pattern, inner: Pattern, view: Query)
   @allows_equalities or @unifier.replacements.is_empty()
 }
 
-fn Draft.match_term(edit self, term: Term, inner: Term, view: Query) -> Bool {
+fn Matching.match_term(edit self, term: Term, inner: Term, view: Query) -> Bool {
   :variable(name) = inner else return @put(term, :shown) and @unifier.unify(term, inner)
   if not view.head.has(inner) { return @put(term, :hidden(name)) }
 
@@ -177,14 +179,14 @@ fn Draft.match_term(edit self, term: Term, inner: Term, view: Query) -> Bool {
 }
 
 // A variable has one place throughout, and a constant can't be tested against a hidden column.
-fn Draft.put(edit self, term: Term, place: Place) -> Bool {
+fn Matching.put(edit self, term: Term, place: Place) -> Bool {
   match term {
     :variable(name) => @places.get_or_insert(name, place) == place
     :constant(_) => place is :shown
   }
 }
 
-fn Draft.piece(self, index: Size, view: Query) -> Piece {
+fn Matching.piece(self, index: Size, view: Query) -> Piece {
   columns: List<Term?> = view.head.map(term => match term {
     :variable(name) => @columns.get(name)
     :constant(_) => term

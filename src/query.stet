@@ -61,6 +61,9 @@ pub fn Query.new(name: Str, take head: List<Term>, take body: List<Pattern>) -> 
   Query { name, head, body }
 }
 
+// Whether a term of the body can be known from the query's rows.
+internal fn Query.shows(self, term: Term) -> Bool { term is :constant(_) or @head.has(term) }
+
 pub spec fn is_well_formed(head: [Term], body: [Pattern]) -> Bool {
   body.size > 0 and agree_on_widths(body, body) and every term in head {
     term is :constant(_) or any pattern in body { pattern.terms.has(term) }
@@ -138,7 +141,8 @@ internal fn FreshNames.next(edit self) -> Term {
   :variable("_{@count}")
 }
 
-// A caller may use such a name too, so this is only for choosing between names.
+// A caller's own variable counts too, if it starts with _. This decides which of two equal terms is
+// kept, and which rewritings are copies of each other. No promise about rows may depend on it.
 internal fn is_made_up(term: Term) -> Bool { term is :variable(name) and name.starts_with("_") }
 
 // Puts a new variable in each gap.

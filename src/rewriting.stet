@@ -33,8 +33,9 @@ pub data Evidence {
   // If the rewriting is exact, a mapping for each scan, from its view's variables into the query.
   // These show that the views filter out no row that the query wants.
   view_mappings: List<Mapping>,
-  // This is only there if the rewriting rests on declarations. The fields above are then about its
-  // query, in place of the one that was asked.
+  // This is there if the rewriting rests on declarations. A call with a schema may also give it to
+  // one that rests on nothing. The fields above are then about its query, in place of the one that
+  // was asked.
   unfolded: Unfolded? = none,
 }
 
@@ -66,7 +67,9 @@ pub fn Rewriting.cost(self) -> i128 {
 }
 
 // Whether the evidence shows that this is a rewriting of `query`, and an exact one if it says so.
-// It takes the scans' views on trust, so for a rewriting from elsewhere, ask `reads_only` too.
+// It takes the scans' views on trust, so for a rewriting from elsewhere, ask `reads_only` too. It's
+// false if the evidence has an unfolded part, so for one from a call with a schema, use
+// `is_proved_under`.
 pub fn Rewriting.is_proved_for(self, query: Query) -> Bool {
   claim never panics
   claim if result { keeps_its_promise(self, query) }
