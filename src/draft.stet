@@ -12,6 +12,10 @@ type Draft {
   unfolding: Unfolding,
 }
 
+spec fn Draft.reads_only(self, views: [Frozen<View>]) -> Bool {
+  @views.all(view => views.has(view)) and @scans.all(scan => views.has(scan.view))
+}
+
 // Returns none if the pieces need one variable to equal two constants, or a key makes it so.
 fn Draft.of(
   query: Shape,
@@ -21,8 +25,7 @@ fn Draft.of(
   rules: Rules,
   edit effort: Effort,
 ) -> Draft? {
-  claim if succeeds and result is some(draft) { draft.views.all(view => views.has(view)) }
-  claim if succeeds and result is some(draft) { draft.scans.all(scan => views.has(scan.view)) }
+  claim if succeeds and result is some(draft) { draft.reads_only(views) }
 
   unfolded = pieces.sum(piece => copying(views[piece.view].definition.body))
   effort.spend(3 * (copying(query.body) + unfolded))

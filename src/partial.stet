@@ -172,7 +172,9 @@ fn Search.finish(
   edit list: Shortlist,
   edit effort: Effort,
 ) -> Bool {
-  claim if (old list).reads_only(@goal.views) { list.reads_only(@goal.views) }
+  claim if (old list).reads_only(@goal.views) and draft.reads_only(@goal.views) {
+    list.reads_only(@goal.views)
+  }
 
   if cover.is_revisit { return @add_each_joining(edit list, draft, edit effort) }
 

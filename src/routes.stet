@@ -136,7 +136,8 @@ fn Routes.entry_choices(
     not given.any(key => @is_as_good_an_entry(key, junction, head))
   })
 
-  entries = if needs_each_key(row, keys, twins) { keys } else { given + others }
+  fewest = given + others
+  entries = if needs_each_key(row, keys, twins) { keys } else { fewest[..] }
   choices = entries.map(key => @with_entry(key.columns))
 
   // The views of the row that gives a key may hide it, and show another that leads back to it.
