@@ -1,61 +1,19 @@
 // Runs large problems that have keys and references, and checks what's found and how soon.
 
 import random { Rng }
-import rewriter { Answer, Declaration, Query, Schema, View }
-
-// How long `rewrite_under` may keep a caller waiting with the usual effort.
-const longest_wait = 2s
-
-// This is many times what the other workloads take, so a slow machine passes and a blowup doesn't.
-const time_limit = 20s
-
-data WrongAnswer { workload: Text }
-data TooSlow { workload: Text, took: Duration }
-
-fn first_ten(
-  workload: Str,
-  schema: Schema,
-  query: Str,
-  views: [View],
-  within: Duration = time_limit,
-) -> Answer {
-  start = Clock.monotonic()
-  answer = rewriter.rewrite_under(schema, Query.parse(query), views, limit: 10)
-  took = Clock.monotonic() - start
-  ending = if answer.is_cut_short { "cut short" } else { "finished" }
-  Console.print("{workload}: {costs(answer)}, {ending} in {took}")
-  if took > within { fail TooSlow { workload, took } }
-  answer
+import rewriter { Declaration, Query, Schema, View }
+import ./support/harness { Limit, are_all_exact, ask, check, costs, longest_wait, no_blowup, timed }
+import ./support/shapes {
+  below, chain, joined, keyed_row, ones_and_twos, random_runs, sales, view, wide_row,
 }
-
-fn costs(answer: Answer) -> List<i128> { answer.rewritings.map(each => each.cost()) }
-
-fn are_all_exact(answer: Answer, expected: [i128]) -> Bool {
-  costs(answer) == expected
-    and answer.rewritings.all(each => each.is_exact)
-    and not answer.is_cut_short
-}
-
-fn joined(numbers: [Int], part: fn(Int) -> Text) -> Text { numbers.map(i => part(i)).join(", ") }
-
-fn below(count: Size) -> List<Int> { List.filled_by(count, i => Int(i)) }
-
-fn view(text: Str, cost: Size) -> View { View { definition: Query.parse(text), cost } }
 
 // Each view shows the key and one column, or two that are neighbors.
-fn wide_row(width: Size, within: Duration) {
-  columns = joined(below(width), i => "a{i}")
-  row = "people(id, {columns})"
-  views = below(width).map(i => view("one{i}(id, a{i}) :- {row}", 10))
-    + below(width - 1).map(i => view("two{i}(id, a{i}, a{i + 1}) :- {row}", 15))
-
+fn row_in_ones_and_twos(width: Size, limit: Limit) {
   workload = "a row of {width} columns, in ones and twos"
-  schema = Schema.new([:relation("people", width + 1), :key("people", [0])])
-  answer = first_ten(workload, schema, "q(id, {columns}) :- {row}", views, within)
+  views = ones_and_twos(width, (name, columns) => wide_row(name, width, columns))
+  answer = ask(workload, limit, wide_row("q", width, below(width)), views, 10, keyed_row(width))
   least = i128(width / 2 * 15)
-  if not are_all_exact(answer, [least] + List.filled(9, least + 5)) {
-    fail WrongAnswer { workload }
-  }
+  check(workload, are_all_exact(answer, [least] + List.filled(9, least + 5)))
 }
 
 fn warehouse(dimension_count: Size) -> Schema {
@@ -74,36 +32,32 @@ fn warehouse(dimension_count: Size) -> Schema {
   Schema.new(declarations)
 }
 
-// Joins the facts to these dimensions, and shows only the id and their attributes.
-fn attributes(name: Str, dimension_count: Size, dimensions: [Int]) -> Text {
-  facts = "facts(id, {joined(below(dimension_count), i => "k{i}")})"
-  joins = joined(dimensions, i => "d{i}(k{i}, a{i})")
-  "{name}(id, {joined(dimensions, i => "a{i}")}) :- {facts}, {joins}"
+fn keyless_sales(name: Str, dimension_count: Size, dimensions: [Int]) -> Text {
+  sales(name, dimension_count, dimensions, shows_keys: false)
 }
 
 fn pairs(dimension_count: Size) -> List<View> {
   below(dimension_count).flat_map(j => {
-    below(dimension_count)[..j].map(i => view(attributes("v{i}_{j}", dimension_count, [i, j]), 100))
+    below(j).map(i => view(keyless_sales("v{i}_{j}", dimension_count, [i, j]), 100))
   })
 }
 
-fn hidden_keys(dimension_count: Size, asked: Size, within: Duration) {
+fn hidden_keys(dimension_count: Size, asked: Size, limit: Limit) {
   workload = "{asked} of {dimension_count} dimensions, saved in pairs"
-  query = attributes("q", dimension_count, below(asked))
-  answer = first_ten(workload, warehouse(dimension_count), query, pairs(dimension_count), within)
-  if not are_all_exact(answer, List.filled(10, i128(asked.ceil_div(2) * 100))) {
-    fail WrongAnswer { workload }
-  }
+  query = keyless_sales("q", dimension_count, below(asked))
+  answer = ask(workload, limit, query, pairs(dimension_count), 10, warehouse(dimension_count))
+  check(workload, are_all_exact(answer, List.filled(10, i128(asked.ceil_div(2) * 100))))
 }
 
 fn hidden_keys_with_filters() {
   workload = "8 of 12 dimensions, in pairs and singly with a filter"
-  rush = below(12).map(i => view(attributes("rush{i}", 12, [i]) + ", rush(id)", 30))
-  answer = first_ten(workload, warehouse(12), attributes("q", 12, below(8)), pairs(12) + rush)
-  if costs(answer) != [240] + List.filled(9, i128(400)) { fail WrongAnswer { workload } }
+  rush = below(12).map(i => view(keyless_sales("rush{i}", 12, [i]) + ", rush(id)", 30))
+  query = keyless_sales("q", 12, below(8))
+  answer = ask(workload, no_blowup, query, pairs(12) + rush, 10, warehouse(12))
+  check(workload, costs(answer) == [240] + List.filled(9, i128(400)))
 }
 
-// Each of 200 relations has a key and refers to the next. A view is a run of up to four of them.
+// Each of 200 relations has a key and refers to the next.
 fn chain_of_references() {
   var declarations = List<Declaration>(), rng = random.new(1)
   for i in 0..204 {
@@ -112,19 +66,10 @@ fn chain_of_references() {
 
   for i in 0..203 { declarations.push(:reference("r{i}", [1], "r{i + 1}", [0])) }
 
-  views = below(2_000).map(index => {
-    first = rng.below(200)
-    size = 1 + rng.below(4)
-    shown = below(size + 1).filter(i => i == 0 or i == size or rng.chance(0.5))
-    body = joined(below(size), i => "r{first + i}(x{i}, x{i + 1})")
-    filter = if rng.chance(0.5) { ", f{rng.below(20)}(x0)" } else { "" }
-    view("v{index}({joined(shown, i => "x{i}")}) :- {body}{filter}", 1 + rng.below(1000))
-  })
-
   workload = "20 references in a chain, 2,000 views"
-  query = "q(x0, x20) :- {joined(below(20), i => "r{i}(x{i}, x{i + 1})")}"
-  answer = first_ten(workload, Schema.new(declarations), query, views)
-  if answer.rewritings.size != 10 or answer.cheapest_exact is none { fail WrongAnswer { workload } }
+  views = random_runs(edit rng, 2_000, 0.5)
+  answer = ask(workload, no_blowup, chain("q", 20), views, 10, Schema.new(declarations))
+  check(workload, answer.rewritings.size == 10 and answer.cheapest_exact is not none)
 }
 
 // Each row can be reached by either of two keys, so the query can be split in 2^20 ways.
@@ -141,8 +86,8 @@ fn many_routes() {
   workload = "20 rows with two keys each"
   body = joined(below(20), i => "r{i}(a{i}, a{i + 1}, _, _, x{i}, y{i})")
   query = "q({joined(below(20), i => "x{i}, y{i}")}) :- {body}"
-  answer = first_ten(workload, Schema.new(declarations), query, views, longest_wait)
-  if costs(answer) != [40] { fail WrongAnswer { workload } }
+  answer = ask(workload, longest_wait, query, views, 10, Schema.new(declarations))
+  check(workload, costs(answer) == [40])
 }
 
 const shop_rows: List<(Text, List<Text>)> = [
@@ -171,36 +116,36 @@ fn drawn_shop_reports() {
 
   workload = "500 shop reports with eight views each"
   shop = Schema.new(declarations)
-  var rng = random.new(1), before = 0, after = 0
-  start = Clock.monotonic()
-  for _ in 0..500 {
-    query = Query.parse(shop_report(edit rng, "q"))
-    views = below(8).map(i => {
-      definition = shop_report(edit rng, "v{i}")
-      view(definition, 1 + rng.below(100))
-    })
+  gained = timed(workload, no_blowup, () => {
+    var rng = random.new(1), count = 0
+    for _ in 0..500 {
+      query = Query.parse(shop_report(edit rng, "q"))
+      views = below(8).map(i => {
+        definition = shop_report(edit rng, "v{i}")
+        view(definition, 1 + rng.below(100))
+      })
 
-    answer = rewriter.rewrite_under(shop, query, views)
-    if answer.is_cut_short { fail WrongAnswer { workload } }
-    if answer.cheapest_exact is not none { after += 1 }
+      answer = rewriter.rewrite_under(shop, query, views)
+      check(workload, not answer.is_cut_short)
+      if rewriter.rewrite(query, views).cheapest_exact is some(plain) {
+        check(workload, answer.cheapest_exact is some(exact) and exact.cost() <= plain.cost())
+      } else if answer.cheapest_exact is not none {
+        count += 1
+      }
+    }
 
-    plain = rewriter.rewrite(query, views).cheapest_exact else continue
-    before += 1
-    is_no_dearer = answer.cheapest_exact is some(exact) and exact.cost() <= plain.cost()
-    if not is_no_dearer { fail WrongAnswer { workload } }
-  }
+    count
+  })
 
-  took = Clock.monotonic() - start
-  Console.print("{workload}: {after} exact, up from {before}, in {took}")
-  if after <= before { fail WrongAnswer { workload } }
-  if took > time_limit { fail TooSlow { workload, took } }
+  Console.print("  {gained} are exact only with the declarations")
+  check(workload, gained > 0)
 }
 
 fn main() {
-  wide_row(20, longest_wait)
+  row_in_ones_and_twos(20, longest_wait)
   hidden_keys(12, 8, longest_wait)
-  wide_row(60, time_limit)
-  hidden_keys(16, 15, time_limit)
+  row_in_ones_and_twos(60, no_blowup)
+  hidden_keys(16, 15, no_blowup)
   hidden_keys_with_filters()
   chain_of_references()
   many_routes()

@@ -41,13 +41,13 @@ pub fn check(workload: Str, is_right: Bool) {
   if not is_right { fail WrongAnswer { workload } }
 }
 
-// Asks for the first few rewritings, with the usual effort.
+// Asks for up to `count` rewritings, with the usual effort.
 pub fn ask(
   workload: Str,
   limit: Limit,
   query: Str,
   views: [View],
-  count: Size,
+  count: Size?,
   schema: Schema? = none,
 ) -> Answer {
   asked = Query.parse(query)
@@ -56,7 +56,8 @@ pub fn ask(
     none => rewriter.rewrite(asked, views, count)
   })
 
-  Console.print("  {costs(answer)}, {if answer.is_cut_short { "cut short" } else { "finished" }}")
+  ending = if answer.is_cut_short { "cut short" } else { "finished" }
+  Console.print("  {answer.rewritings.size} from {costs(answer).first_items(10)}, {ending}")
   answer
 }
 
