@@ -1,10 +1,6 @@
-import /tests/helpers { customer_key, order_customer, order_key, shop }
+import /tests/helpers { customer_key, order_customer, order_key, renaming, shop }
 
 fn pattern(text: Str) -> Pattern { Query.parse("q() :- {text}").body[0] }
-
-fn renaming(pairs: [(Str, Str)]) -> Mapping {
-  Map.of(pairs, ((from, to)) => (Text(from), Term.variable(to)))
-}
 
 fn same_customer() -> Containment {
   step = Step {

@@ -1,3 +1,5 @@
+import /tests/helpers { renaming }
+
 fn scan_of(definition: Str, names: [Str], cost: Size = 1) -> Scan {
   Scan {
     view: Frozen.of(View { definition: Query.parse(definition), cost }),
@@ -6,10 +8,6 @@ fn scan_of(definition: Str, names: [Str], cost: Size = 1) -> Scan {
 }
 
 fn shown(name: Str) -> Source { :shown(:variable(name)) }
-
-fn renaming(pairs: [(Str, Str)]) -> Mapping {
-  Map.of(pairs, ((from, to)) => (Text(from), Term.variable(to)))
-}
 
 fn two_steps() -> Query { Query.parse("q(x, z) :- r(x, y), s(y, z)") }
 

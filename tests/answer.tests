@@ -2,8 +2,8 @@
 
 import random
 import rewriter { Answer, Query }
-import ./helpers { patterns_of, summary, views_of }
-import ./model
+import ./helpers { summary, views_of }
+import ./model { rows_of }
 
 test "the exact rewriting is given beside a list that has no room for it" {
   query = Query.parse("q(o, m) :- orders(o, m)")
@@ -44,7 +44,7 @@ test "whatever the limit and the effort, there's a cheapest exact rewriting if a
 
     some(rewriting) = exact else continue
     expect rewriting.is_exact and rewriting.is_proved_for(query)
-    expect model.run(rewriting.head, patterns_of(rewriting), own_rows).has(head)
+    expect rows_of(rewriting, own_rows).has(head)
     expect rewriter.rewrite_exactly(query, views).all(other => rewriting.cost() <= other.cost())
   }
 }

@@ -2,9 +2,9 @@
 
 import random
 import rewriter { Declaration, Pattern, Query, Rewriting, Schema, Term, View }
-import ./helpers { patterns_of, summary }
+import ./helpers { summary }
 import ./keyed_model
-import ./model
+import ./model { patterns_of }
 
 fn renamed(declaration: Declaration) -> Declaration {
   match declaration {

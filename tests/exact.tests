@@ -1,7 +1,8 @@
 import random
 import rewriter { ColumnMismatch, DuplicateView, Fact, Query, Rewriting, View }
-import ./helpers { listed, patterns_of, star, summary, views_of }
-import ./model
+import /test/support/shapes { chain, star }
+import ./helpers { listed, summary, views_of }
+import ./model { patterns_of }
 
 fn exact(query: Str, views: [(Str, Size)], limit: Size? = none) -> List<Text> {
   rewriter.rewrite_exactly(Query.parse(query), views_of(views), limit).map(summary)
@@ -158,8 +159,8 @@ fn sorted_scans(rewriting: Rewriting) -> List<Text> {
 }
 
 test "a limit gives the cheapest for stars too, whichever has more arms" {
-  query = Query.parse("q{star(each(1..=3))}")
-  views = views_of([("v{star(each(2..=3))}", 2), ("one{star(1)}", each(1, 3))])
+  query = Query.parse(star("q", each(1..=3)))
+  views = views_of([(star("v", each(2..=3)), 2), (star("one", 1), each(1, 3))])
   costs = rewriter.rewrite_exactly(query, views).map(each => each.cost())
   for limit in 1..=8 {
     few = rewriter.rewrite_exactly(query, views, limit)
@@ -168,9 +169,9 @@ test "a limit gives the cheapest for stars too, whichever has more arms" {
 }
 
 test "a view of a whole star is found without making each of its 8^8 scans" {
-  head = star(8).cut_text(" :- ").0
-  expect exact("q{star(8)}", [("v{star(8)}", 1)], limit: 1) == ["exact 1: q{head} :- v{head}"]
-  expect Set.of(exact("q{star(8)}", [("v{star(8)}", 1)], limit: 30)).size == 30
+  head = star("", 8).cut_text(" :- ").0
+  expect exact(star("q", 8), [(star("v", 8), 1)], limit: 1) == ["exact 1: q{head} :- v{head}"]
+  expect Set.of(exact(star("q", 8), [(star("v", 8), 1)], limit: 30)).size == 30
 }
 
 test "a view that matches each pattern twice doesn't have 2^30 matches tried" {
@@ -183,8 +184,7 @@ test "a view that matches each pattern twice doesn't have 2^30 matches tried" {
 expect "{DuplicateView { name: "v" }}" == "two views are named v"
 
 test "a query may have more patterns than a word has bits" {
-  steps = List.filled_by(70, i => "r{i}(x{i}, x{i + 1})")
-  query = Query.parse("q(x0, x70) :- {steps.join(", ")}")
+  query = Query.parse(chain("q", 70))
   views = List.filled_by(70, i => View { definition: Query.parse("v{i}(a, b) :- r{i}(a, b)") })
   expect rewriter.rewrite_exactly(query, views).map(each => each.cost()) == [70]
   expect rewriter.rewrite_exactly(query, views[..69]).is_empty()
@@ -199,8 +199,7 @@ test "a relation with no columns needs a view like any other" {
 
 // Each view joins two steps of a chain and hides the middle, so an odd chain has a step left over.
 test "a step that's left over isn't found again for each of 4^15 ways to answer the rest" {
-  steps = List.filled_by(31, i => "r{i}(x{i}, x{i + 1})")
-  query = Query.parse("q(x0, x31) :- {steps.join(", ")}")
+  query = Query.parse(chain("q", 31))
   pairs = List.filled_by(4 * 30, i => {
     View { definition: Query.parse("v{i}(a, c) :- r{i / 4}(a, b), r{i / 4 + 1}(b, c)") }
   })

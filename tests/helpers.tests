@@ -1,12 +1,7 @@
-import rewriter { Declaration, Pattern, Query, Rewriting, Schema, View }
+import rewriter { Declaration, Mapping, Query, Rewriting, Schema, Term, View }
 
 pub fn views_of(definitions: [(Str, Size)]) -> List<View> {
   definitions.map(((text, cost)) => View { definition: Query.parse(text), cost })
-}
-
-// The rewriting's scans, as patterns that the model can run on the views' rows.
-pub fn patterns_of(rewriting: Rewriting) -> List<Pattern> {
-  rewriting.scans.map(scan => Pattern { relation: scan.view.definition.name, terms: scan.terms })
 }
 
 pub fn summary(rewriting: Rewriting) -> Text {
@@ -17,11 +12,8 @@ pub fn listed(query: Str, views: [View]) -> List<Text> {
   rewriter.rewrite(Query.parse(query), views).rewritings.map(summary)
 }
 
-// A head and a body that return this many attributes of one subject.
-pub fn star(size: Size) -> Text {
-  head = List.filled_by(size, i => "p{i}, v{i}")
-  body = List.filled_by(size, i => "attr(s, p{i}, v{i})")
-  "(s, {head.join(", ")}) :- {body.join(", ")}"
+pub fn renaming(pairs: [(Str, Str)]) -> Mapping {
+  Map.of(pairs, ((from, to)) => (Text(from), Term.variable(to)))
 }
 
 pub const customer_key: Declaration = :key("customers", [0])

@@ -1,6 +1,7 @@
 import rewriter {
-  BadScan, ColumnMismatch, DuplicateView, Misfit, Query, QueryError, Rewriting, Scan, Schema, View,
+  BadScan, ColumnMismatch, DuplicateView, Misfit, Query, QueryError, Rewriting, Scan, View,
 }
+import /test/support/shapes { below, keyed_row, view, wide_row }
 import ./helpers { customer_key, listed, order_customer, shop, small_shop, summary, views_of }
 
 const sales = "q(item, city) :- orders(_, who, item), customers(who, city)"
@@ -199,15 +200,9 @@ test "a rewriting is refused if its views, written out, aren't a query" {
 }
 
 test "a partial answer that's kept doesn't get the same query cut short" {
-  columns = List.filled_by(16, i => "a{i}")
-  head = "(id, {columns.join(", ")})"
-  schema = Schema.new([:relation("people", 17), :key("people", [0])])
-  var views = views_of([("kept{head} :- people{head}, red(id)", 5)])
-  for i in 0..32 {
-    definition = Query.parse("v{i}(id, a{i / 2}) :- people{head}")
-    views.push(View { definition, cost: 10 })
-  }
-
-  answer = rewriter.rewrite_under(schema, Query.parse("q{head} :- people{head}"), views, 2, 10)
+  kept = view(wide_row("kept", 16, below(16)) + ", red(id)", 5)
+  views = [kept] + below(32).map(i => view(wide_row("v{i}", 16, [i / 2]), 10))
+  query = Query.parse(wide_row("q", 16, below(16)))
+  answer = rewriter.rewrite_under(keyed_row(16), query, views, 2, 10)
   expect answer.rewritings.map(each => each.cost()) == [5, 160] and not answer.is_cut_short
 }

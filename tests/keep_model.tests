@@ -2,21 +2,20 @@
 
 import random { Rng }
 import rewriter { Fact, Query, Rewriting, Scan, Term, View }
-import ./helpers { patterns_of }
 import ./keyed_model
-import ./model { Row }
-
-fn rows_of(rewriting: Rewriting, views: [View], facts: [Fact]) -> Set<Row> {
-  model.run(rewriting.head, patterns_of(rewriting), model.saved_rows(views, facts))
-}
+import ./model { Witness, gives_row, patterns_of, rows_of }
 
 // Besides `facts`, this tries the least data on which either of the two gives a row.
 fn expect_true_to(kept: View, rewriting: Rewriting, views: [View], facts: [Fact]) {
   definition = kept.definition
   head = model.frozen_row(definition.head)
   expect definition.head == rewriting.head and Query.parse("{definition}") == definition
-  expect model.answers(definition, facts) == rows_of(rewriting, views, facts)
-  expect rows_of(rewriting, views, model.frozen_facts(definition.body)).has(head)
+  expect model.answers(definition, facts) == rows_of(rewriting, model.saved_rows(views, facts))
+  expect gives_row(
+    rewriting,
+    Witness { row: head, facts: model.frozen_facts(definition.body) },
+    views,
+  )
 
   implied = model.implied_facts(views, model.frozen_facts(patterns_of(rewriting)))
   expect model.answers(definition, implied).has(head)

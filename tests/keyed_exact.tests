@@ -1,8 +1,9 @@
 import random
 import rewriter { Declaration, Fact, Misfit, Query, Rewriting, Schema, View }
-import ./helpers { ladder, patterns_of, shop, small_shop, star, summary, views_of }
+import /test/support/shapes { star }
+import ./helpers { ladder, shop, small_shop, summary, views_of }
 import ./keyed_model
-import ./model { Row }
+import ./model { Row, patterns_of }
 
 fn found(query: Str, views: [(Str, Size)], schema: Schema = shop()) -> List<Rewriting> {
   rewriter.rewrite_exactly_under(schema, Query.parse(query), views_of(views))
@@ -136,8 +137,8 @@ test "a view that doesn't fit the declarations is refused, even if it's of no us
 
 test "a key doesn't have each of a star's 8^8 scans made" {
   schema = Schema.new([:relation("attr", 3), :key("attr", [0, 1])])
-  views = views_of([("v{star(8)}", 1)])
-  expect rewriter.rewrite_exactly_under(schema, Query.parse("q{star(8)}"), views, 1).size == 1
+  views = views_of([(star("v", 8), 1)])
+  expect rewriter.rewrite_exactly_under(schema, Query.parse(star("q", 8)), views, 1).size == 1
 }
 
 test "2^40 routes of references aren't followed to relations that no view has" {

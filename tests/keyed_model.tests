@@ -3,7 +3,7 @@
 
 import random { Rng }
 import rewriter { Declaration, Fact, Pattern, Query, Schema, Term, Value, View }
-import ./model { Row }
+import ./model { Row, Witness }
 
 // A frozen variable starts with ?, and a value that's hidden or made up starts with #.
 fn starts_with(value: Value, mark: Str) -> Bool { value is :text(text) and text.starts_with(mark) }
@@ -91,9 +91,6 @@ pub fn mended(take facts: List<Fact>, declarations: [Declaration]) -> List<Fact>
     }
   }
 }
-
-// A row, and the least data on which it's given.
-pub data Witness { row: Row, facts: List<Fact> }
 
 pub fn witness(row: Row, facts: [Fact], schema: Schema) -> Witness? {
   all = try mended([Fact { relation: "the row", values: row }] + facts, schema.declarations)

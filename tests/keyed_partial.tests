@@ -1,10 +1,10 @@
 import random
 import rewriter { Answer, Declaration, Fact, Misfit, Pattern, Query, Rewriting, Schema, View }
 import ./helpers {
-  customer_key, line_order, order_customer, order_key, patterns_of, shop, stores, summary, views_of,
+  customer_key, line_order, order_customer, order_key, shop, stores, summary, views_of,
 }
-import ./keyed_model { Witness }
-import ./model
+import ./keyed_model
+import ./model { Witness, gives_row, patterns_of, rows_of }
 
 fn answer(query: Str, views: [(Str, Size)], schema: Schema = shop()) -> Answer {
   found = rewriter.rewrite_under(schema, Query.parse(query), views_of(views))
@@ -303,11 +303,6 @@ fn own_data(rewriting: Rewriting, views: [View], schema: Schema) -> Witness? {
   keyed_model.implied_data(model.frozen_row(rewriting.head), scans, views, schema)
 }
 
-fn gives_row(rewriting: Rewriting, data: Witness, views: [View]) -> Bool {
-  saved = model.saved_rows(views, data.facts)
-  model.run(rewriting.head, patterns_of(rewriting), saved).has(data.row)
-}
-
 fn has_needless_scan(rewriting: Rewriting, views: [View], schema: Schema) -> Bool {
   head = model.frozen_row(rewriting.head)
   scans = model.frozen_facts(patterns_of(rewriting))
@@ -382,7 +377,7 @@ test "each keeps its promise on data that obeys just what it rests on" (seed: In
     (schema, query, views) = keyed_model.random_problem(edit rng)
     for rewriting in rewriter.rewrite_under(schema, query, views, limit: 5).rewritings {
       facts = keyed_model.random_facts(edit rng, schema, rewriting.rests_on())
-      rows = model.run(rewriting.head, patterns_of(rewriting), model.saved_rows(views, facts))
+      rows = rows_of(rewriting, model.saved_rows(views, facts))
       answers = model.answers(query, facts)
       expect answers.has_all(rows) and (rows == answers or not rewriting.is_exact)
 

@@ -2,7 +2,7 @@
 // uses none of the package's searches or checks.
 
 import random { Rng }
-import rewriter { Fact, Pattern, Query, Term, Value, View }
+import rewriter { Fact, Pattern, Query, Rewriting, Term, Value, View }
 
 pub type Row = List<Value>
 
@@ -83,6 +83,29 @@ pub fn implied_facts(views: [View], saved: [Fact]) -> List<Fact> {
   }
 
   facts
+}
+
+// A row, and the least data on which it's given.
+pub data Witness { row: Row, facts: List<Fact> }
+
+// The least data on which the views have these rows, if nothing is declared.
+pub fn implied_data(row: Row, saved: [Fact], views: [View]) -> Witness {
+  Witness { row, facts: implied_facts(views, saved) }
+}
+
+// The rewriting's scans, as patterns that the model can run on the views' rows.
+pub fn patterns_of(rewriting: Rewriting) -> List<Pattern> {
+  rewriting.scans.map(scan => Pattern { relation: scan.view.definition.name, terms: scan.terms })
+}
+
+// What the rewriting gives when the views hold these rows.
+pub fn rows_of(rewriting: Rewriting, saved: [Fact]) -> Set<Row> {
+  run(rewriting.head, patterns_of(rewriting), saved)
+}
+
+// If it gives this row on its least data, it gives every row of whatever that data was made for.
+pub fn gives_row(rewriting: Rewriting, data: Witness, views: [View]) -> Bool {
+  rows_of(rewriting, saved_rows(views, data.facts)).has(data.row)
 }
 
 // The answers that follow from the views' rows, whatever else the source holds.

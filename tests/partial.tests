@@ -1,7 +1,8 @@
 import random
 import rewriter { Answer, Fact, Query, Rewriting, View }
-import ./helpers { patterns_of, star, summary, views_of }
-import ./model { Row }
+import /test/support/shapes { path, star }
+import ./helpers { summary, views_of }
+import ./model { Row, gives_row, patterns_of, rows_of }
 
 fn rewritings(query: Str, views: [(Str, Size)], limit: Size? = none) -> List<Text> {
   rewriter.rewrite(Query.parse(query), views_of(views), limit).rewritings.map(summary)
@@ -180,23 +181,18 @@ test "a view that a rewriting doesn't read can't make it narrower" {
     == ["partial 2: q(x, y) :- v(x, y), v(y, x)"]
 }
 
-fn path(size: Size) -> Query {
-  steps = List.filled_by(size, i => "e(x{i}, x{i + 1})")
-  Query.parse("q(x0, x{size}) :- {steps.join(", ")}")
-}
-
 fn colors() -> List<View> {
   List.filled_by(5, i => View { definition: Query.parse("v{i}(a, b) :- e(a, b), color(a, {i})") })
 }
 
 test "a fold that was found is kept when the effort runs out" {
   views = colors() + views_of([("loop(a) :- e(a, a)", 1)])
-  expect summary(rewriter.rewrite(path(8), views, limit: 10).rewritings[0])
+  expect summary(rewriter.rewrite(Query.parse(path("q", 8)), views, limit: 10).rewritings[0])
     == "partial 1: q(x0, x0) :- loop(x0)"
 }
 
 test "a path that can't fold doesn't have its 5^12 covers searched for one that does" {
-  found = rewriter.rewrite(path(12), colors(), limit: 2, effort: none).rewritings
+  found = rewriter.rewrite(Query.parse(path("q", 12)), colors(), limit: 2, effort: none).rewritings
   expect found.map(each => each.cost()) == [12, 12]
 }
 
@@ -217,10 +213,6 @@ test "the effort also ends the search for the cheapest form of one large cover" 
 fn random_effort(edit rng: random.Rng) -> Size? {
   efforts: List<Size?> = [0, 100, 100, none]
   efforts[rng.below(efforts.size)]
-}
-
-fn rows_of(rewriting: Rewriting, saved: [Fact]) -> Set<Row> {
-  model.run(rewriting.head, patterns_of(rewriting), saved)
 }
 
 fn check_on(facts: [Fact], query: Query, views: [View], answer: Answer) {
@@ -253,11 +245,6 @@ test "on data, no row is wrong, and together they give every row that the views 
   }
 }
 
-// Whether `wider` gives every row that these scans do, judged on the least data that they need.
-fn gives_all_of(wider: Rewriting, head: Row, scans: [Fact], views: [View]) -> Bool {
-  rows_of(wider, model.saved_rows(views, model.implied_facts(views, scans))).has(head)
-}
-
 test "none is wrongly called partial, has a needless scan or is outdone by another" (seed: Int) {
   var rng = random.new(seed)
   for _ in 0..10 {
@@ -273,7 +260,8 @@ test "none is wrongly called partial, has a needless scan or is outdone by anoth
       head = model.frozen_row(rewriting.head)
       scans = model.frozen_facts(patterns_of(rewriting))
       for i in 0..scans.size {
-        expect not gives_all_of(rewriting, head, scans[..i] + scans[i + 1..], views)
+        rest = model.implied_data(head, scans[..i] + scans[i + 1..], views)
+        expect not gives_row(rewriting, rest, views)
       }
 
       for other_index, other in found {
@@ -281,7 +269,7 @@ test "none is wrongly called partial, has a needless scan or is outdone by anoth
           continue
         }
 
-        expect not gives_all_of(other, head, scans, views)
+        expect not gives_row(other, model.implied_data(head, scans, views), views)
       }
     }
 
@@ -326,7 +314,8 @@ test "where no scan can absorb another, a limit gives the cheapest of the whole 
 fn is_matched(rewriting: Rewriting, cost: i128, found: [Rewriting], views: [View]) -> Bool {
   head = model.frozen_row(rewriting.head)
   scans = model.frozen_facts(patterns_of(rewriting))
-  found.any(other => other.cost() <= cost and gives_all_of(other, head, scans, views))
+  own = model.implied_data(head, scans, views)
+  found.any(other => other.cost() <= cost and gives_row(other, own, views))
 }
 
 test "any way to read the views that keeps the variables apart is listed or outdone" (seed: Int) {
@@ -345,7 +334,8 @@ test "any way to read the views that keeps the variables apart is listed or outd
       if others.any(rest => model.certain_answers(query, views, rest).has(head)) { continue }
 
       cost = model.total_cost(views, scans)
-      expect found.any(each => each.cost() <= cost and gives_all_of(each, head, scans, views))
+      own = model.implied_data(head, scans, views)
+      expect found.any(each => each.cost() <= cost and gives_row(each, own, views))
     }
   }
 }
@@ -427,22 +417,23 @@ test "the largest costs give the same list as small ones in the same proportions
 }
 
 test "a star's 3^12 covers aren't searched for a partial rewriting, if its view loses no rows" {
-  found = rewritings("q{star(12)}", [("v{star(3)}", 1)], limit: 1)
+  found = rewritings(star("q", 12), [(star("v", 3), 1)], limit: 1)
   expect found.size == 1 and found[0].starts_with("exact 4: ")
 }
 
 test "a path's 3^13 covers aren't searched as if steps far apart could be read in one scan" {
   views = views_of([("hops(a, b, c, d) :- e(a, b), e(b, c), e(c, d)", 1)])
-  expect rewriter.rewrite(path(13), views, limit: 2).rewritings.map(each => each.cost()) == [5, 5]
+  found = rewriter.rewrite(Query.parse(path("q", 13)), views, limit: 2).rewritings
+  expect found.map(each => each.cost()) == [5, 5]
 }
 
 // Each view is the query's first few patterns, and shows all of their columns.
 test "views that are cut from a large star or path give just the exact rewritings" (seed: Int) {
   var rng = random.new(seed)
   query = if rng.chance(0.5) {
-    Query.parse("q{star(rng.between(6, 10))}")
+    Query.parse(star("q", rng.between(6, 10)))
   } else {
-    path(rng.between(8, 16))
+    Query.parse(path("q", rng.between(8, 16)))
   }
 
   views = List.filled_by(1 + rng.below(3), i => {
