@@ -1,4 +1,4 @@
-import rewriter { Declaration, Mapping, Query, Rewriting, Schema, Term, View }
+import rewriter { Answer, Declaration, Mapping, Query, Rewriting, Schema, Term, View }
 
 pub fn views_of(definitions: [(Str, Size)]) -> List<View> {
   definitions.map(((text, cost)) => View { definition: Query.parse(text), cost })
@@ -11,6 +11,19 @@ pub fn summary(rewriting: Rewriting) -> Text {
 pub fn listed(query: Str, views: [View]) -> List<Text> {
   rewriter.rewrite(Query.parse(query), views).rewritings.map(summary)
 }
+
+// The whole answer, which mustn't be cut short.
+pub fn answer_under(query: Str, views: [(Str, Size)], schema: Schema = shop()) -> Answer {
+  found = rewriter.rewrite_under(schema, Query.parse(query), views_of(views))
+  expect not found.is_cut_short
+  found
+}
+
+pub fn listed_under(query: Str, views: [(Str, Size)], schema: Schema = shop()) -> List<Text> {
+  answer_under(query, views, schema).rewritings.map(summary)
+}
+
+pub fn costs(found: [Rewriting]) -> List<i128> { found.map(each => each.cost()) }
 
 pub fn renaming(pairs: [(Str, Str)]) -> Mapping {
   Map.of(pairs, ((from, to)) => (Text(from), Term.variable(to)))
@@ -53,6 +66,16 @@ pub fn stores(adding: [Declaration] = []) -> Schema {
 
   Schema.new(declarations + adding)
 }
+
+// Under the key a[0], the query's rewriting that reads both of these views needs only the second.
+pub const shortened_query = "q(w, s) :- free(u, w), a('1', w, x), a(w, _, s)"
+
+pub const shortened_views: List<(Str, Size)> = [
+  ("v0(x) :- a('1', _, x)", 1),
+  ("v1(u, w, x) :- a(w, _, _), free(u, w), a(x, w, u)", 5),
+]
+
+pub fn shortening_key() -> Schema { Schema.new([:relation("a", 3), :key("a", [0])]) }
 
 // Each of r0 to r39 refers twice to the next.
 pub fn ladder() -> Schema {

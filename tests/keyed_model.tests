@@ -2,8 +2,8 @@
 // and uses none of the package's searches or checks.
 
 import random { Rng }
-import rewriter { Declaration, Fact, Pattern, Query, Schema, Term, Value, View }
-import ./model { Row, Witness }
+import rewriter { Declaration, Fact, Pattern, Query, Rewriting, Schema, Term, Value, View }
+import ./model { Row, Witness, gives_row, patterns_of }
 
 // A frozen variable starts with ?, and a value that's hidden or made up starts with #.
 fn starts_with(value: Value, mark: Str) -> Bool { value is :text(text) and text.starts_with(mark) }
@@ -116,6 +116,21 @@ pub fn implied_data(row: Row, saved: [Fact], views: [View], schema: Schema) -> W
 pub fn vouches_for(row: Row, query: Query, saved: [Fact], views: [View], schema: Schema) -> Bool {
   own = implied_data(row, saved, views, schema) else return false
   model.answers(query, own.facts).has(own.row)
+}
+
+// The least data on which the rewriting gives a row, or none if it's always empty.
+pub fn least_data(rewriting: Rewriting, views: [View], schema: Schema) -> Witness? {
+  scans = model.frozen_facts(patterns_of(rewriting))
+  implied_data(model.frozen_row(rewriting.head), scans, views, schema)
+}
+
+pub fn has_needless_scan(rewriting: Rewriting, views: [View], schema: Schema) -> Bool {
+  head = model.frozen_row(rewriting.head)
+  scans = model.frozen_facts(patterns_of(rewriting))
+  any i in 0..scans.size {
+    implied_data(head, scans[..i] + scans[i + 1..], views, schema) is some(rest)
+      and gives_row(rewriting, rest, views)
+  }
 }
 
 // The query's answers that have no hidden value.
