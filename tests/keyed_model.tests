@@ -255,7 +255,8 @@ pub fn random_problem(edit rng: Rng) -> (Schema, Query, List<View>) {
 }
 
 // Some views' rows, the least data that has them, and the one row there that they're all about.
-pub data Parts { saved: List<Fact>, facts: List<Fact>, whole: Fact }
+// `by_key` is as much of that row as follows from the key, with no link through any other row.
+pub data Parts { saved: List<Fact>, facts: List<Fact>, whole: Fact, by_key: Fact }
 
 // A row from each of some views, which agree on one key of the relation and on nothing else. It's
 // none if no view shows that key, or if they clash.
@@ -280,12 +281,29 @@ pub fn random_parts(edit rng: Rng, relation: Str, views: [View], schema: Schema)
     saved.push(Fact { relation: own.name, values })
   }
 
-  data =
-    try implied_data(List.filled_by(key.size, i => Value.text("?key {i}")), saved, views, schema)
-  whole = try data.facts.first_where(
-    fact => fact.relation == relation and values_at(fact, key) == data.row
-  )
-  Parts { saved, facts: data.facts, whole }
+  values = List.filled_by(key.size, i => Value.text("?key {i}"))
+  data = try implied_data(values, saved, views, schema)
+  whole = try row_with_key(data, relation, key)
+
+  var apart = List<Fact>()
+  for number, row in saved {
+    own = try row_with_key(try implied_data(values, [row], views, schema), relation, key)
+    apart.push(Fact { relation, values: own.values.map(value => hidden_in(number, value)) })
+  }
+
+  // A key of no columns makes all of the rows one.
+  by_key = (try mended(apart, [:key(relation, [])]))[0]
+  Parts { saved, facts: data.facts, whole, by_key }
+}
+
+// The relation's row that has the witness's row as its key.
+fn row_with_key(data: Witness, relation: Str, key: [Size]) -> Fact? {
+  data.facts.first_where(fact => fact.relation == relation and values_at(fact, key) == data.row)
+}
+
+// Keeps what one view hides apart from what the others do.
+fn hidden_in(view: Size, value: Value) -> Value {
+  if starts_with(value, "#") { :text("#{view} {value}") } else { value }
 }
 
 // Data that obeys these keys and references, and needn't obey the schema's others.

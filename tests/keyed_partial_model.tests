@@ -107,8 +107,8 @@ test "unless the search is cut short, a limit gives the cheapest of the whole li
   }
 }
 
-// About one seed in 100,000 fails here, by drawing views that also link two of the row's columns
-// through other rows. That's a longer chain than README.md says is looked for.
+// If this fails on a view that joins the relation to itself, see whether another key shortens the
+// missing rewriting. README.md lists that gap among the limits, and one seed in 480,000 has met it.
 test "the row that views with the same key put together is given, for no more than they cost" (
   seed: Int,
 ) {
@@ -121,6 +121,10 @@ test "the row that views with the same key put together is given, for no more th
     for _ in 0..10 {
       parts =
         keyed_model.random_parts(edit rng, query.body[0].relation, views, schema) else continue
+
+      // Views may also link the row's columns through other rows, but no such chain is promised.
+      if keyed_model.vouched_rows(query, [parts.by_key]).is_empty() { continue }
+
       for row in keyed_model.vouched_rows(query, [parts.whole]) {
         cost = model.total_cost(views, parts.saved)
         expect found.any(
